@@ -1,0 +1,77 @@
+// A lab for tests, in which a benchmark takes 100 ms unless a quirk of its flags says otherwise.
+import ./lab { Build, Failure, Lab, Outcome, Stage }
+
+pub type Effect =
+  | adds(Duration)
+  | stalls(runs: List<Int>)  // These runs of the benchmark, counting from 1, take 10 s more.
+  | erratic                  // The runs take 1 ms and 10 s in turn, which never settles anything.
+  | breaks_build
+  | hangs(run: Int)
+  | breaks_lab
+
+// It applies to a build that has all of the flags in `given`, and none of those in `unless`.
+pub data Quirk { given: Text, effect: Effect, unless: Text = "" }
+
+pub fn words(text: Str) -> List<Text> { text.words().map(word => copy word) }
+
+pub fn Quirk.applies_to(self, flags: [Text]) -> Bool {
+  words(@given).all(flag => flags.has(flag)) and not words(@unless).any(flag => flags.has(flag))
+}
+
+pub type FakeLab {
+  pub quirks: List<Quirk>,
+  // The flags of every build so far, in order.
+  pub built: List<List<Text>> = [],
+  // How often each build that hasn't been discarded has been benchmarked.
+  pub runs: Map<Int, Int> = Map(),
+  pub most_at_once: Int = 0,
+}
+
+pub FakeLab is Lab {
+  fn run(edit self, stage: Stage, builds: [Build]) -> Lab.run {
+    @most_at_once = max(@most_at_once, builds.size)
+    var outcomes = List<Outcome>()
+    for build in builds {
+      effects = @quirks.filter(quirk => quirk.applies_to(build.flags)).map(quirk => quirk.effect)
+      if effects.has(:breaks_lab) { return :broken("the disk is full") }
+      outcomes.push(match stage {
+        :build => @compile(build, effects)
+        :benchmark => @benchmark(build, effects)
+      })
+    }
+
+    :ended(outcomes)
+  }
+
+  fn discard_builds(edit self) -> Lab.discard_builds {
+    @runs.clear()
+    :done
+  }
+}
+
+fn FakeLab.compile(edit self, build: Build, effects: [Effect]) -> Outcome {
+  @built.push(build.flags)
+  if effects.has(:breaks_build) { return :failed(Failure { stage: :build, cause: :exited(1) }) }
+  @runs[build.number] = 0
+  :took(1m)
+}
+
+fn FakeLab.benchmark(edit self, build: Build, effects: [Effect]) -> Outcome {
+  run = (@runs.get(build.number) else panic("a missing build was benchmarked")) + 1
+  @runs[build.number] = run
+  if effects.has(:hangs(run)) {
+    return :failed(Failure { stage: :benchmark, cause: :timed_out })
+  }
+
+  if effects.has(:erratic) {
+    return :took(if run % 2 == 1 { 1ms } else { 10s })
+  }
+
+  var time = 100ms
+  for effect in effects {
+    if effect is :adds(more) { time += more }
+    if effect is :stalls(runs) and runs.has(run) { time += 10s }
+  }
+
+  :took(time)
+}
