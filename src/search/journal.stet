@@ -1,0 +1,53 @@
+// The record of everything that a search has measured. Every verdict is worked out from it.
+pub module
+
+import ./interval { Interval }
+import ./subset { Subset }
+import ./trial { Reading }
+import ./verdict { References, Verdict }
+
+// `timings` has every run so far, in order, and `reading` is made from all of them.
+pub data Measurement {
+  number: Size,
+  subset: Subset,
+  reading: Reading,
+  timings: List<Duration>,
+  retests: Size,
+}
+
+// A subset's first test or one of its retests, with the verdict as it stood then.
+pub data Attempt { measurement: Measurement, verdict: Verdict }
+
+pub data Journal {
+  // This is none until the baseline and the slow build have been told apart.
+  references: References? = none,
+  latest: Map<Subset, Measurement> = Map(),
+  attempts: List<Attempt> = [],
+}
+
+// A failure is neither slow nor fast, and nothing is until there are references to compare it with.
+pub fn verdict_for(reading: Reading, references: References?) -> Verdict {
+  claim if result != :undecided {
+    reading is :timed(interval) and references is some(both) and result == both.judge(interval)
+  }
+
+  :timed(interval) = reading else return :undecided
+  references?.judge(interval) else :undecided
+}
+
+// Returns none if the subset hasn't been measured.
+pub fn Journal.verdict(self, subset: Subset) -> Verdict? {
+  verdict_for((try @latest.get(subset)).reading, @references)
+}
+
+pub fn Journal.record(edit self, take measurement: Measurement) -> Attempt {
+  attempt = Attempt { measurement, verdict: verdict_for(measurement.reading, @references) }
+  @latest[measurement.subset] = measurement
+  @attempts.push(attempt)
+  attempt
+}
+
+// One word for the verdict, which tells a failure apart from other undecided sets.
+pub fn Attempt.label(self) -> Text {
+  if @measurement.reading is :failed(_) { "failed" } else { @verdict.name }
+}

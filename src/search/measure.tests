@@ -1,0 +1,59 @@
+import ./fake_lab { FakeLab, Quirk, words }
+
+with Lab = FakeLab { quirks: [Quirk { given: "a", effect: :adds(100ms) }] }
+
+fn plan(retests: Retests) -> Plan { Plan { flags: words("a b"), repeat: 6, retests, jobs: 2 } }
+
+// Measures the references, which are sets 1 and 2, and then "a" and "b", which are sets 3 and 4.
+fn history(retests: Retests) -> Text {
+  var journal = Journal {}
+  measure_references(edit journal, plan(retests))
+  if journal.references is not none {
+    measure(edit journal, plan(retests), Subset.first(2).parts_and_complements(2))
+  }
+
+  journal.attempts.map(attempt => "{attempt.measurement.number} {attempt.label()}").join(", ")
+}
+
+test "what's settled at once isn't retested, and its build is discarded" {
+  expect history(3) == "1 fast, 2 slow, 3 slow, 4 fast"
+  expect Lab.run.calls.size == 2 * (1 + 6)
+  expect Lab.runs.is_empty()
+}
+
+test "a stall is settled by a retest of the same build" {
+  Lab.quirks.push(Quirk { given: "b", unless: "a", effect: :stalls([2]) })
+  expect history(3) == "1 fast, 2 slow, 3 slow, 4 undecided, 4 fast"
+  expect Lab.built.size == 4
+}
+
+test "a set that never settles is retested exactly as often as the budget allows" {
+  retests = each(0, 1, 3)
+  Lab.quirks.push(Quirk { given: "b", unless: "a", effect: :erratic })
+  expect history(retests) == "1 fast, 2 slow, 3 slow" + ", 4 undecided".repeat(1 + retests)
+}
+
+test "a failure isn't retested, even if it comes in a retest" {
+  Lab.quirks.push(Quirk { given: "a", unless: "b", effect: :breaks_build })
+  Lab.quirks.push(Quirk { given: "b", unless: "a", effect: :erratic })
+  Lab.quirks.push(Quirk { given: "b", unless: "a", effect: :hangs(8) })
+  expect history(3) == "1 fast, 2 slow, 3 failed, 4 undecided, 4 failed"
+}
+
+test "references that overlap are both retested" {
+  Lab.quirks.push(Quirk { given: "", unless: "a b", effect: :stalls([1]) })
+  expect history(1) == "1 undecided, 2 undecided, 1 fast, 2 slow, 3 slow, 4 fast"
+  expect history(0) == "1 undecided, 2 undecided"
+}
+
+test "a reference that fails ends the retests of both" {
+  Lab.quirks.push(Quirk { given: "a b", effect: :breaks_build })
+  expect history(3) == "1 undecided, 2 failed"
+}
+
+test "each attempt is announced, with its retest count" {
+  Lab.quirks.push(Quirk { given: "b", unless: "a", effect: :stalls([2]) })
+  _ = history(3)
+  expect Progress.measured.calls.map(call => call.args.attempt.measurement.retests)
+    == [0, 0, 0, 0, 1]
+}
