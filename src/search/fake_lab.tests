@@ -18,7 +18,7 @@ pub fn Quirk.applies_to(self, flags: [Text]) -> Bool {
   words(@given).all(flag => flags.has(flag)) and not words(@unless).any(flag => flags.has(flag))
 }
 
-pub type FakeLab {
+pub shared type FakeLab {
   pub quirks: List<Quirk>,
   // The flags of every build so far, in order.
   pub built: List<List<Text>> = [],

@@ -27,8 +27,10 @@ pub data Journal {
 
 // A failure is neither slow nor fast, and nothing is until there are references to compare it with.
 pub fn verdict_for(reading: Reading, references: References?) -> Verdict {
-  claim if result != :undecided {
-    reading is :timed(interval) and references is some(both) and result == both.judge(interval)
+  claim if reading is :timed(interval) and references is some(both) {
+    result == both.judge(interval)
+  } else {
+    result == :undecided
   }
 
   :timed(interval) = reading else return :undecided
@@ -38,6 +40,29 @@ pub fn verdict_for(reading: Reading, references: References?) -> Verdict {
 // Returns none if the subset hasn't been measured.
 pub fn Journal.verdict(self, subset: Subset) -> Verdict? {
   verdict_for((try @latest.get(subset)).reading, @references)
+}
+
+// Of sets with the same size, it returns the one that's most clearly slow.
+pub fn Journal.smallest_slow(self) -> Subset? {
+  claim if result is some(smallest) { @verdict(smallest) == :slow }
+  claim every subset, _ in @latest {
+    if @verdict(subset) == :slow {
+      result is some(smallest) and smallest.size() <= subset.size()
+    }
+  }
+
+  var best: (Subset, Duration)? = none
+  for subset, measurement in @latest {
+    if verdict_for(measurement.reading, @references) != :slow { continue }
+    :timed(interval) = measurement.reading else panic("a failure is never slow")
+    if best is some((rival, low)) and (rival.size(), -low) <= (subset.size(), -interval.low) {
+      continue
+    }
+
+    best = (subset, interval.low)
+  }
+
+  (try best).0
 }
 
 pub fn Journal.record(edit self, take measurement: Measurement) -> Attempt {
