@@ -3,6 +3,9 @@ stet 55 sha384:26ddffcae810c9e652173bd82c143449b901fbec22662ef3d37be99e9c436ea6b
 // The search decides what to measure, and can reach no file or program.
 folder src/search restricted
 
+// This layer runs the commands that the search asks for.
+folder src/launch trusted
+
 // All that this program may access. If its code needs more, stet check says what to add.
 limits src/main.stet
   may read args
