@@ -37,9 +37,30 @@ pub fn verdict_for(reading: Reading, references: References?) -> Verdict {
   references?.judge(interval) else :undecided
 }
 
+pub fn Journal.verdict_of(self, measurement: Measurement) -> Verdict {
+  verdict_for(measurement.reading, @references)
+}
+
 // Returns none if the subset hasn't been measured.
-pub fn Journal.verdict(self, subset: Subset) -> Verdict? {
-  verdict_for((try @latest.get(subset)).reading, @references)
+pub fn Journal.verdict(self, subset: Subset) -> Verdict? { @verdict_of(try @latest.get(subset)) }
+
+// This includes the sets that failed.
+pub fn Journal.undecided(self) -> List<Measurement> {
+  claim every subset, measurement in @latest {
+    if @verdict(subset) == :undecided { result.has(measurement) }
+  }
+
+  @latest.values().filter(measurement => @verdict_of(measurement) == :undecided)
+}
+
+pub fn Journal.is_known_minimal(self, culprit: Subset) -> Bool {
+  claim result == every index in 0..culprit.size() { @verdict(culprit.without(index)) == :fast }
+
+  for index in 0..culprit.size() {
+    if @verdict(culprit.without(index)) != :fast { return false }
+  }
+
+  true
 }
 
 // Of sets with the same size, it returns the one that's most clearly slow.
@@ -53,7 +74,7 @@ pub fn Journal.smallest_slow(self) -> Subset? {
 
   var best: (Subset, Duration)? = none
   for subset, measurement in @latest {
-    if verdict_for(measurement.reading, @references) != :slow { continue }
+    if @verdict_of(measurement) != :slow { continue }
     :timed(interval) = measurement.reading else panic("a failure is never slow")
     if best is some((rival, low)) and (rival.size(), -low) <= (subset.size(), -interval.low) {
       continue
@@ -66,13 +87,13 @@ pub fn Journal.smallest_slow(self) -> Subset? {
 }
 
 pub fn Journal.record(edit self, take measurement: Measurement) -> Attempt {
-  attempt = Attempt { measurement, verdict: verdict_for(measurement.reading, @references) }
+  attempt = Attempt { measurement, verdict: @verdict_of(measurement) }
   @latest[measurement.subset] = measurement
   @attempts.push(attempt)
   attempt
 }
 
-// One word for the verdict, which tells a failure apart from other undecided sets.
-pub fn Attempt.label(self) -> Text {
-  if @measurement.reading is :failed(_) { "failed" } else { @verdict.name }
+// One word for a verdict, which tells a failure apart from other undecided sets.
+pub fn Measurement.label(self, verdict: Verdict) -> Text {
+  if @reading is :failed(_) { "failed" } else { verdict.name }
 }

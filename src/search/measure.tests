@@ -12,7 +12,11 @@ fn history(retests: Retests) -> Text {
     measure(edit journal, plan(retests), Subset.first(2).parts_and_complements(2))
   }
 
-  journal.attempts.map(attempt => "{attempt.measurement.number} {attempt.label()}").join(", ")
+  journal.attempts
+    .map(attempt => {
+      "{attempt.measurement.number} {attempt.measurement.label(attempt.verdict)}"
+    })
+    .join(", ")
 }
 
 test "what's settled at once isn't retested, and its build is discarded" {
