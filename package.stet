@@ -8,4 +8,6 @@ folder src/launch trusted
 
 // All that this program may access. If its code needs more, stet check says what to add.
 limits src/main.stet
-  may read args
+  may edit $TMPDIR, /tmp
+  may run sh -c *
+  only src/launch/ may use programs, exec.any_program

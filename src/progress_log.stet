@@ -1,0 +1,27 @@
+// Logs each test and retest on standard error, as it ends.
+import logging
+import search/journal { Attempt }
+import search/measure { Progress }
+
+pub data ProgressLog {}
+
+pub ProgressLog is Progress {
+  fn measured(self, attempt: Attempt, flags: [Text]) {
+    measurement = attempt.measurement
+    evidence: (LogLine, LogLine) = match measurement.reading {
+      :timed(interval) => ("interval", "{interval.describe()}")
+      :failed(failure) => ("failure", "{failure.describe()}")
+    }
+
+    logging.log(
+      if attempt.verdict == :undecided { :warn } else { :info },
+      "set {measurement.number}",
+      [
+        ("verdict", "{measurement.label(attempt.verdict)}"),
+        evidence,
+        ("retests", "{measurement.retests}"),
+        ("flags", "{flags.join(" ")}"),
+      ],
+    )
+  }
+}
