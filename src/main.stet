@@ -1,6 +1,7 @@
 // slowflags --build COMMAND --bench COMMAND [options] -- FLAG...
 import cli
 import io
+import sockets
 import launch/shell_lab { ShellCommand, ShellLab }
 import search/lab { Lab }
 import search/measure { Plan, Progress, Retests }
@@ -72,7 +73,8 @@ fn run(options: Options) -> u8 {
     return io.report(Exit.could_not_finish.code, "slowflags: couldn't make a temporary folder: {e}")
   }
 
-  io.write_stdout(report.write(findings, plan)) catch e {
+  // After a signal, this still shows what was measured until then.
+  as_cleanup(() => io.write_stdout(report.write(findings, plan))) catch e {
     return io.report(Exit.could_not_finish.code, "slowflags: the report was lost: {e}")
   }
 
@@ -81,5 +83,9 @@ fn run(options: Options) -> u8 {
 
 fn main() -> u8 {
   options = cli.read<Options>("slowflags") catch e { return cli.report(e) }
-  run(options)
+  (exit_code, received) = sockets.until_signal([:int, :term, :hup], 10s, () => run(options))
+
+  // Shells expect a program to end by the signal that it received.
+  if received is some(signal) { Signals.exit_with_signal(signal) }
+  exit_code
 }

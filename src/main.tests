@@ -1,7 +1,8 @@
 // These tests run the real main on a simulated machine, whose shell plays scripts.
 import exec { Script }
 import sim
-import server/scenarios { CommandResult, run_command }
+import unix
+import server/scenarios { run_command, start_command, wait }
 
 with scenarios
 
@@ -90,5 +91,18 @@ test "a wrong command line exits with 2, and runs nothing" {
     result = run_command(line)
     expect result.exit_code == 2 and result.stderr.contains(message)
     expect Exec.calls.is_empty()
+  })
+}
+
+test "a signal ends it with a report of what was measured, and the cut-off run is no timing" {
+  (signal, code) = each((unix.SignalKind.int, 130), (:term, 143), (:hup, 129))
+  with_tool(() => {
+    // The references take 9 s. The next sets are then built for 5 s, and timed for 2 s.
+    process = start_command(arguments)
+    wait(each(11s, 15.5s))
+    process.signal(signal)
+    expect process.wait_for_exit(2s) == code
+    expect process.stdout().starts_with("No culprit: the search was interrupted.")
+    expect process.stdout().ends_with("slow, 2000.000..2000.000 ms, new runs: 2000.000 2000.000\n")
   })
 }

@@ -39,3 +39,31 @@ echo "A failed build is reported with its output."
 expect_exit 4 --build '[ $# = 0 ] || { seq 100000; echo "no such flag" >&2; exit 7; }' --bench true -- -x
 expect_line '  set 2, test: failed, the build exited with code 7'
 expect_line '    | no such flag'
+
+# This command ignores SIGTERM, and so does a process that it starts in a session of its own.
+stubborn='trap "" TERM; setsid sleep 60 & echo $! $$ >> pids; touch "$BUILD_DIR/out"; wait'
+
+expect_no_survivors() {
+  for pid in $(cat pids); do
+    if kill -0 "$pid" 2> /dev/null; then fail "process $pid is still running"; fi
+  done
+  rm pids
+}
+
+echo "A timeout ends the whole command."
+expect_exit 4 --build true --bench "$stubborn" --bench-timeout 2s -- -x
+expect_line '  set 1, test: failed, the benchmark timed out'
+expect_no_survivors
+
+echo "A signal ends the commands and removes the builds."
+touch pids
+"$PROGRAM" --build "$stubborn" --bench true -- -x > out 2> err &
+program=$!
+for _ in $(seq 300); do [ "$(wc -l < pids)" = 2 ] || sleep 0.1; done
+kill -TERM $program
+code=0
+wait $program || code=$?
+[ "$code" = 143 ] || fail "expected to end by SIGTERM, but got $code"
+[ -z "$(ls -A tmp)" ] || fail "a build was left behind"
+expect_line 'No culprit: the search was interrupted.'
+expect_no_survivors
