@@ -1,7 +1,8 @@
 # Notes
 
 ## Open questions about the spec
-- **What is a subset whose interval is both above the baseline's and below the slow build's?** It meets the spec's condition for slow and its condition for fast. That's common: a few flags may cause part of the slowdown, and a machine that drifts by 1% puts innocent flags just above the baseline. Here the middle of the gap between those two intervals decides. Wholly above it is slow, wholly below it is fast, and across it is undecided. So a culprit explains most of the slowdown, and maybe not all.
+- **Is excluding a reference enough for a verdict?** The spec says "only when", and here that's needed but not enough. If a machine drifts a little and one run stalls, an innocent set meets the condition for slow. With a drift of 10% and one run in twenty stalling, going by that alone blamed the wrong flags in 32 of 32 searches. So a slow set's median also has to be above the halfway time, which is midway between the baseline's median and the slow build's, and a fast set's median can't be. Otherwise the set is undecided, and is retested. A culprit therefore explains over half of the slowdown, and maybe not all.
+- **What is a set whose interval is both above the baseline's and below the slow build's?** It meets the spec's condition for slow and its condition for fast. Here it's slow if its whole interval is above the halfway time, fast if none of it is, and otherwise undecided.
 - **What is a one-flag-smaller set whose build fails?** The spec wants it fast or listed as undecided, and also recorded as a failure. Here it's recorded as a failure, and listed with the undecided sets.
 - **Is "smallest" the smallest of all?** That could take a build of every subset. Here it's what the spec's third paragraph asks: no one flag can be dropped. If separate groups of flags each cause the slowdown, one group is reported.
 

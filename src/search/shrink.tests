@@ -47,6 +47,11 @@ test "a set that's undecided or fails is never the culprit, even if it's truly s
   expect culprit_of("a b c d", [slow("a"), Quirk { given: "a", unless: "b", effect }]) == "a b"
 }
 
+test "a slight drift and one stall don't get an innocent flag blamed" {
+  drift = Quirk { ..slow("b", 1ms), unless: "a" }
+  expect culprit_of("a b c", [slow("a c"), drift, Quirk { ..drift, effect: :stalls([3]) }]) == "a c"
+}
+
 test "there's no search without a slowdown" {
   Lab.quirks = [each(slow("a", 0ms), slow("a", -50ms), Quirk { given: "a", effect: :erratic })]
   expect search(plan("a b")).ending == :no_slowdown
