@@ -40,6 +40,13 @@ expect_exit 4 --build '[ $# = 0 ] || { seq 100000; echo "no such flag" >&2; exit
 expect_line '  set 2, test: failed, the build exited with code 7'
 expect_line '    | no such flag'
 
+echo "BUILD_DIR works from any folder, even if TMPDIR is relative."
+(
+  TMPDIR=tmp
+  expect_exit 4 --build 'cd / && touch "$BUILD_DIR/out"' --bench 'exit 9' -- -x
+  expect_line '  set 2, test: failed, the benchmark exited with code 9'
+)
+
 # This command ignores SIGTERM, and so does a process that it starts in a session of its own.
 stubborn='trap "" TERM; setsid sleep 60 & echo $! $$ >> pids; touch "$BUILD_DIR/out"; wait'
 

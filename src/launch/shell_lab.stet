@@ -48,19 +48,19 @@ fn ShellLab.command(self, stage: Stage) -> ShellCommand {
   }
 }
 
-// The names are equally long, for the reason that `start` gives.
-fn ShellLab.folder_of(self, build: Build) -> Path { "{@builds_folder}/{build.number.zero_pad(6)}" }
-
 // What's known of one child so far.
 data Run { started_at: MonotonicTime, output: List<u8> = [], outcome: Outcome? = none }
 
 fn ShellLab.run_all(self, stage: Stage, builds: [Build]) -> List<Outcome> fails Trouble {
   claim if succeeds { result.size == builds.size }
 
-  if stage == :build { @make_folders(builds) }
+  folders = builds.map(build => @folder_for(build))
 
   // The starts overlap, so that no child's time includes the wait for the others to start.
-  starts = tasks.map(builds, build => (Clock.monotonic(), @start(stage, build)))
+  starts = tasks.map_index(builds.size, at => {
+    (Clock.monotonic(), @start(stage, builds[at], folders[at]))
+  })
+
   var running = Children<Size>.new(max_queued_bytes: 0), runs = List<Run>()
   for (started_at, started) in take starts {
     // The grace period lets a compiler remove its temporary files.
@@ -77,20 +77,24 @@ fn ShellLab.run_all(self, stage: Stage, builds: [Build]) -> List<Outcome> fails 
   runs.map(run => run.outcome else panic("every child has exited"))
 }
 
-fn ShellLab.make_folders(self, builds: [Build]) fails Trouble {
-  for build in builds {
-    io.make_folders(@folder_of(build), durable: false) catch e {
-      if e.reason == :canceled { fail Trouble.canceled }
-      fail Trouble.broken("couldn't make a folder for a build: {e.unquoted()}")
-    }
+// Makes the build's folder if it's missing, and returns its absolute path, which still works after
+// a command changes folder. The names are equally long, for the reason that `start` gives.
+fn ShellLab.folder_for(self, build: Build) -> Text fails Trouble {
+  folder: Path = "{@builds_folder}/{build.number.zero_pad(6)}"
+  {
+    io.make_folders(folder, durable: false)
+    io.real_path(folder)
+  } catch e {
+    if e.reason == :canceled { fail Trouble.canceled }
+    fail Trouble.broken("couldn't make a folder for a build: {e.unquoted()}")
   }
 }
 
 // The flags go in as arguments and in a variable, so that the shell never reads them as code. The
 // benchmark doesn't get the variable: the size of a program's environment moves its stack, which
 // can change its speed, and that would look like an effect of the flags.
-fn ShellLab.start(self, stage: Stage, build: Build) -> exec.StartResult {
-  var env: List<exec.Variable> = [exec.Variable { name: "BUILD_DIR", value: "{@folder_of(build)}" }]
+fn ShellLab.start(self, stage: Stage, build: Build, folder: Str) -> exec.StartResult {
+  var env: List<exec.Variable> = [exec.Variable { name: "BUILD_DIR", value: folder }]
   if stage == :build {
     env.push(exec.Variable { name: "FLAGS", value: build.flags.join(" ") })
   }
@@ -146,7 +150,7 @@ fn outcome_of(stage: Stage, status: exec.ExitStatus, elapsed: Duration, output: 
     :timed_out => :timed_out
     :canceled => fail Trouble.canceled
     :not_runnable => fail Trouble.broken("couldn't run sh for the {stage.name}")
-    :failed(reason) => fail Trouble.broken("couldn't run the {stage.name}: {reason}")
+    :failed(reason) => fail Trouble.broken("couldn't run sh for the {stage.name}: {reason}")
     :needs_terminal => fail Trouble.broken("the {stage.name} tried to use the terminal")
     :too_large => panic("the output has no limit")
   }

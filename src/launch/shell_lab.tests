@@ -37,8 +37,9 @@ test "each stage has its own command, and only a build has the flags in a variab
   _ = run(:benchmark, ["-a"])
   expect Exec.calls.map(words => words.join(" "))
     == ["sh -c -- make build -a", "sh -c -- ./bench benchmark -a"]
+  folder = io.real_path("builds/000001")
   expect Exec.start_settings.map(start => start.env.map(each => each.value).join(" "))
-    == ["builds/000001 -a", "builds/000001"]
+    == ["{folder} -a", folder]
   expect io.list_names("builds") == ["000001"]
 }
 
