@@ -50,6 +50,8 @@ test "without a slowdown, it uses up the retests and exits with 1" {
       "No culprit: the build with all flags wasn't measurably slower"
     )
     expect Exec.calls.size == 2 * (1 + 3 * 6)
+    expect result.stderr.lines().last()
+      == `warn: set 2 verdict="undecided" interval="1000.000..1000.000 ms" retests=2 flags="-x -y"`
   })
 }
 

@@ -13,6 +13,7 @@ pub data Findings { journal: Journal, ending: Ending }
 
 pub fn search(plan: Plan) -> Findings uses Lab, Progress {
   claim if result.ending is :found(culprit) { is_culprit(culprit, result.journal) }
+  claim before Lab.run(_, builds) { builds.size <= plan.jobs }
 
   var journal = Journal {}
   ending = find_ending(edit journal, plan) catch halt { Ending.halted(halt) }
