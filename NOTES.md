@@ -13,4 +13,16 @@
 4. Flags stay in my command-line order, in every build and every reported set.
 5. A build or a benchmark that fails or times out is recorded as a failure, and never as a timing.
 6. No more commands run at once than I allowed, and no set is retested more often than I allowed.
-7. When the tool ends, even by Ctrl-C, it leaves no process running and no build behind.
+7. When the tool ends, by itself or at Ctrl-C, SIGTERM or SIGHUP, it leaves no process running and no build behind.
+
+## Other rules
+- A failure is never retested. One failed run of the benchmark makes its set a failure, and the set's earlier runs then give no interval.
+- If the baseline's and the slow build's intervals overlap, both are retested, from the same budget as any set. Until they're apart, both are undecided.
+- Trouble that says nothing about the flags, such as a shell that won't start, ends the search with code 4, and isn't recorded against a set.
+- Each set is built once, and a retest uses the same build. No build runs while a benchmark does.
+- Sets are measured in groups of `--jobs`. If several are slow, the search goes on from the smallest, and among those from the one with the highest lower bound. So if there are several causes, `--jobs` can change which is found.
+- A flag that's given twice counts as two flags.
+- The median of an even number of timings is the lower of the middle two.
+- Whatever a command leaves running is killed when it ends. A command that's stopped gets SIGTERM, and SIGKILL a second later.
+- Commands get no input, and a benchmark's standard output is discarded. For a failure, the run log shows the last 8 lines of the last 2,000 bytes of the other output.
+- A progress line shows at most 1,000 bytes of flags. The report shows them all.
