@@ -24,6 +24,7 @@ fn play(words: [Text], time: Duration, code: Int = 0) {
 }
 
 test "it finds the culprit, and logs each set as it goes" {
+  set_time_limit(120s)
   with_tool(() => {
     result = run_command(arguments)
     expect result.exit_code == 0
@@ -69,6 +70,7 @@ test "if a set with one flag fewer times out, it's undecided and the exit code i
 }
 
 test "if the slow build's benchmark times out, that's no slowdown, and it exits with 4" {
+  set_time_limit(120s)
   with_tool(() => {
     result = run_command("--bench-timeout 1.5s {arguments}")
     expect result.exit_code == 4
@@ -78,6 +80,7 @@ test "if the slow build's benchmark times out, that's no slowdown, and it exits 
 }
 
 test "a wrong command line exits with 2, and runs nothing" {
+  set_time_limit(120s)
   (line, message) = each(
     ("--bench b -- -x", "--build"),
     ("--build a -- -x", "--bench"),
