@@ -20,6 +20,8 @@ pub fn Quirk.applies_to(self, flags: [Text]) -> Bool {
 
 pub shared type FakeLab {
   pub quirks: List<Quirk>,
+  // What a benchmark takes more for each other one that runs beside it, and doesn't fail.
+  pub crowding: Duration = 0ms,
   // The flags of every build so far, in order.
   pub built: List<List<Text>> = [],
   // How often each build that hasn't been discarded has been benchmarked.
@@ -38,6 +40,11 @@ pub FakeLab is Lab {
         :build => @compile(build, effects)
         :benchmark => @benchmark(build, effects)
       })
+    }
+
+    delay = @crowding * (outcomes.count(outcome => outcome is :took(_)) - 1)
+    for edit outcome in outcomes {
+      if outcome is :took(time) { outcome = :took(time + delay) }
     }
 
     :ended(outcomes)

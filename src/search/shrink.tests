@@ -70,10 +70,16 @@ test "a search that's halted keeps what it had measured" {
   expect findings.journal.latest.size == 4
 }
 
-type Nature = quick | sluggish | unsettled | broken
+type Nature = quick | sluggish | unsettled | broken | hanging
 
 // Gives each subset of five flags a nature of its own, with no pattern for the search to rely on.
-test "the rules hold however the subsets behave" (natures: [Nature; 32], extra_jobs: u8) {
+// A verdict has to follow from that nature alone, however much the benchmarks slow each other.
+test "the rules hold however the subsets behave" (
+  natures: [Nature; 32],
+  extra_jobs: u8,
+  crowding_ms: u8,
+) {
+  Lab.crowding = Duration.from_ms(crowding_ms)
   all_flags = words("e b d a c")
   var truth = Map<List<Text>, Nature>()
   for mask, drawn in natures {
@@ -89,6 +95,7 @@ test "the rules hold however the subsets behave" (natures: [Nature; 32], extra_j
       :sluggish => :adds(100ms)
       :unsettled => :erratic
       :broken => :breaks_build
+      :hanging => :hangs(2)
     }
 
     Lab.quirks.push(Quirk { given: given.join(" "), unless: absent.join(" "), effect })
@@ -111,7 +118,7 @@ test "the rules hold however the subsets behave" (natures: [Nature; 32], extra_j
     nature = truth[subset.flags(all_flags)]
     expect (findings.journal.verdict(subset) == :slow) == (nature == :sluggish)
     expect (findings.journal.verdict(subset) == :fast) == (nature == :quick)
-    expect (measurement.reading is :failed(_)) == (nature == :broken)
+    expect (measurement.reading is :failed(_)) == (nature is :broken | :hanging)
     expect measurement.retests == if nature == :unsettled { 2 } else { 0 }
   }
 }
