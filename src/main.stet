@@ -4,9 +4,9 @@ import io
 import sockets
 import launch/shell_lab { ShellCommand, ShellLab }
 import search/lab { Lab }
-import search/measure { Plan, Progress, Retests }
+import search/measure { Plan, Progress }
 import search/shrink { Findings }
-import search/trial { Jobs, Repeat }
+import search/trial { FillerLog, Jobs, Repeat, Retests }
 import ./progress_log { ProgressLog }
 import ./report
 
@@ -58,7 +58,7 @@ fn search_in(folder: Path, options: Options, plan: Plan) -> Findings {
     builds_folder: "{folder}/builds",
   }
 
-  with Lab = shell, Progress = ProgressLog {} { shrink.search(plan) }
+  with Lab = shell, Progress, FillerLog = ProgressLog {} { shrink.search(plan) }
 }
 
 fn run(options: Options) -> u8 {

@@ -50,7 +50,8 @@ test "without a slowdown, it uses up the retests and exits with 1" {
     expect result.stdout.starts_with(
       "No culprit: the build with all flags wasn't measurably slower"
     )
-    expect Exec.calls.size == 2 * (1 + 3 * 6)
+    expect Exec.start_settings.count(start => not start.env[0].value.ends_with("/f00001"))
+      == 2 * (1 + 3 * 6)
     expect result.stderr.lines().last()
       == `warn: set 2 verdict="undecided" interval="1000.000..1000.000 ms" retests=2 flags="-x -y"`
   })
@@ -79,6 +80,33 @@ test "if the slow build's benchmark times out, that's no slowdown, and it exits 
   })
 }
 
+test "if the baseline's benchmark fails, that's what is reported, though the fillers fail too" {
+  set_time_limit(120s)
+  with_tool(() => {
+    play(["benchmark"], 1s, code: 5)
+    play(["benchmark", "-x"], 2s)
+    result = run_command(arguments)
+    expect result.exit_code == 4
+    expect result.stdout.starts_with("No culprit: the baseline or the build with all flags failed.")
+    expect result.stdout.contains("set 1, test: failed, the benchmark exited with code 5\n")
+    expect result.stderr.contains(`a filler failed failure="the benchmark exited with code 5"`)
+  })
+}
+
+test "if the fillers keep failing, it blames no set and exits with 4" {
+  with_tool(() => {
+    process = start_command(arguments)
+    wait(18s)  // The references have been measured.
+    play(["benchmark"], 0.1s, code: 5)
+    play(["benchmark", "-x"], 2s)
+    play(["benchmark", "-z"], 1s)
+    expect process.wait_for_exit(1m) == 4
+    expect process.stdout().starts_with(
+      "No culprit: the baseline's fillers kept failing: the benchmark exited with code 5.\n"
+    )
+  })
+}
+
 test "a wrong command line exits with 2, and runs nothing" {
   set_time_limit(120s)
   (line, message) = each(
@@ -102,9 +130,10 @@ test "a wrong command line exits with 2, and runs nothing" {
 test "a signal ends it with a report of what was measured, and the cut-off run is no timing" {
   (signal, code) = each((unix.SignalKind.int, 130), (:term, 143), (:hup, 129))
   with_tool(() => {
-    // The references take 9 s. The next sets are then built for 5 s, and timed for 2 s.
+    // The filler and the references take 14 to 16 s. The next sets are then built for 5 s, and
+    // timed for at least 2 s.
     process = start_command(arguments)
-    wait(each(11s, 15.5s))
+    wait(each(18s, 21.5s))
     process.signal(signal)
     expect process.wait_for_exit(2s) == code
     expect process.stdout().starts_with("No culprit: the search was interrupted.")

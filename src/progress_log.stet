@@ -1,7 +1,9 @@
-// Logs each test and retest on standard error, as it ends.
+// Logs each test and retest on standard error, as it ends, and each filler that fails.
 import logging
 import search/journal { Attempt }
+import search/lab { Failure }
 import search/measure { Progress }
+import search/trial { FillerLog }
 
 pub data ProgressLog {}
 
@@ -23,5 +25,11 @@ pub ProgressLog is Progress {
         ("flags", "{flags.join(" ")}"),
       ],
     )
+  }
+}
+
+pub ProgressLog is FillerLog {
+  fn failed(self, failure: Failure) {
+    logging.warn("a filler failed", [("failure", "{failure.describe()}")])
   }
 }

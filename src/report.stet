@@ -37,6 +37,8 @@ fn headline(findings: Findings, plan: Plan) -> Text {
     :reference_failed => "No culprit: the baseline or the build with all flags failed."
     :halted(:interrupted) => "No culprit: the search was interrupted."
     :halted(:lab_broke(problem)) => "No culprit: {printf.replace_control_chars(problem)}."
+    :halted(:fillers_failed(failure)) =>
+      "No culprit: the baseline's fillers kept failing: {failure.describe()}."
   }
 }
 

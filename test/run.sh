@@ -64,7 +64,7 @@ expect_no_survivors
 
 echo "A signal ends the commands and removes the builds."
 touch pids
-"$PROGRAM" --build "$stubborn" --bench true -- -x > out 2> err &
+"$PROGRAM" --jobs 3 --build "$stubborn" --bench true -- -x -y -z > out 2> err &
 program=$!
 for _ in $(seq 300); do [ "$(wc -l < pids)" = 2 ] || sleep 0.1; done
 kill -TERM $program

@@ -6,7 +6,7 @@ import exec
 import io
 import logging
 import tasks
-import search/lab { Build, Cause, Failure, Lab, Outcome, Stage }
+import search/lab { Build, Cause, Failure, Lab, Outcome, Round, Stage, load_of }
 
 // How much of the end of a command's output is kept, to explain a failure.
 const kept_output_bytes = 2000
@@ -14,27 +14,29 @@ const kept_output_bytes = 2000
 // `line` is a line for sh.
 pub data ShellCommand { line: Text, timeout: Duration }
 
-// Each build gets a folder of its own inside `builds_folder`, which this creates and removes.
+// Each build gets a folder of its own inside `builds_folder`, which this creates.
 pub data ShellLab { build: ShellCommand, benchmark: ShellCommand, builds_folder: Path }
 
 type Trouble = canceled | broken(Text)
 
 pub ShellLab is Lab {
-  fn run(self, stage: Stage, builds: [Build]) -> Lab.run {
-    outcomes = @run_all(stage, builds) catch trouble {
+  fn run(self, stage: Stage, builds: [Build], fillers: [Build]) -> Lab.run {
+    round = @run_all(stage, builds, fillers) catch trouble {
       return match trouble {
         :canceled => :canceled
         :broken(problem) => :broken(problem)
       }
     }
 
-    :ended(outcomes)
+    :ended(round)
   }
 
   // A build that can't be removed only costs disk space, so the search goes on.
-  fn discard_builds(self) -> Lab.discard_builds {
-    io.remove_tree(@builds_folder) catch e {
-      if e.reason != :canceled { logging.warn("couldn't remove a build", [("reason", "{e}")]) }
+  fn discard(self, builds: [Build]) -> Lab.discard {
+    for build in builds {
+      io.remove_tree(@folder_of(build)) catch e {
+        if e.reason != :canceled { logging.warn("couldn't remove a build", [("reason", "{e}")]) }
+      }
     }
 
     :done
@@ -48,39 +50,64 @@ fn ShellLab.command(self, stage: Stage) -> ShellCommand {
   }
 }
 
-// What's known of one child so far.
-data Run { started_at: MonotonicTime, output: List<u8> = [], outcome: Outcome? = none }
+// What a round's tasks share. Fillers are named by their positions.
+type Rota { unfinished_builds: Size, idle_fillers: List<Size>, failure: Failure? = none }
 
-fn ShellLab.run_all(self, stage: Stage, builds: [Build]) -> List<Outcome> fails Trouble {
-  claim if succeeds { result.size == builds.size }
+shared port Fillers = Rota { finish_build, next_filler, finish_filler, first_failure }
 
-  folders = builds.map(build => @folder_for(build))
+fn Rota.finish_build(edit self) { @unfinished_builds -= 1 }
 
-  // The starts overlap, so that no child's time includes the wait for the others to start.
-  starts = tasks.map_index(builds.size, at => {
-    (Clock.monotonic(), @start(stage, builds[at], folders[at]))
-  })
+// After a filler fails, the round's times are of no use, so no more are started.
+fn Rota.next_filler(edit self) -> Size? {
+  if @unfinished_builds == 0 or @failure is not none { return none }
+  @idle_fillers.pop()
+}
 
-  var running = Children<Size>.new(max_queued_bytes: 0), runs = List<Run>()
-  for (started_at, started) in take starts {
-    // The grace period lets a compiler remove its temporary files.
-    stop = exec.StopOptions { grace: 1s }
-    _ = running.add(runs.size, started, timeout: @command(stage).timeout, stop: stop)
-    runs.push(Run { started_at })
+fn Rota.finish_filler(edit self, filler: Size, outcome: Outcome) {
+  @idle_fillers.push(filler)
+  if @failure is none and outcome is :failed(failure) { @failure = failure }
+}
+
+fn Rota.first_failure(self) -> Failure? { @failure }
+
+// Each lane runs one command at a time, in its own task, so that no child's time includes the wait
+// for another to start. A filler is left to finish, since killing it could leave a lock behind.
+fn ShellLab.run_all(self, stage: Stage, builds: [Build], fillers: [Build]) -> Round fails Trouble {
+  claim if succeeds { result.outcomes.size == builds.size }
+
+  folders = builds.map(build => @make_folder(build))
+  filler_folders = fillers.map(filler => @make_folder(filler))
+  idle_fillers = List.filled_by(fillers.size, at => Size(at))
+  with Fillers = Rota { unfinished_builds: builds.size, idle_fillers } {
+    lanes = tasks.map_index(max(builds.size, load_of(fillers)), lane => {
+      var outcome: Outcome? = none
+      if lane < builds.size {
+        outcome = @run_one(stage, builds[lane], folders[lane])
+        Fillers.finish_build()
+      }
+
+      while Fillers.next_filler() is some(at) {
+        Fillers.finish_filler(at, @run_one(stage, fillers[at], filler_folders[at]))
+      }
+
+      outcome
+    })
+
+    outcomes = lanes[..builds.size].map(outcome => outcome else panic("this lane ran a build"))
+    Round { outcomes, filler_failure: Fillers.first_failure() }
   }
+}
 
-  wait_for_all(edit running, edit runs, stage) catch trouble {
-    running.stop_all()
-    fail trouble
-  }
-
-  runs.map(run => run.outcome else panic("every child has exited"))
+// The names are equally long, for the reason that `start` gives.
+fn ShellLab.folder_of(self, build: Build) -> Path {
+  name = if build.is_filler { "f{build.number.zero_pad(5)}" } else { build.number.zero_pad(6) }
+  "{@builds_folder}/{name}"
 }
 
 // Makes the build's folder if it's missing, and returns its absolute path, which still works after
-// a command changes folder. The names are equally long, for the reason that `start` gives.
-fn ShellLab.folder_for(self, build: Build) -> Text fails Trouble {
-  folder: Path = "{@builds_folder}/{build.number.zero_pad(6)}"
+// a command changes folder.
+fn ShellLab.make_folder(self, build: Build) -> Text fails Trouble {
+  folder = @folder_of(build)
   {
     io.make_folders(folder, durable: false)
     io.real_path(folder)
@@ -112,28 +139,34 @@ fn ShellLab.start(self, stage: Stage, build: Build, folder: Str) -> exec.StartRe
   exec.start(exec.any_program("sh", words + build.flags), options)
 }
 
-fn wait_for_all(edit running: Children<Size>, edit runs: List<Run>, stage: Stage) fails Trouble {
-  while not running.is_empty() {
-    running.wait()
-    now = Clock.monotonic()
-    if tasks.is_canceled() { fail Trouble.canceled }
+fn ShellLab.run_one(self, stage: Stage, build: Build, folder: Str) -> Outcome fails Trouble {
+  var child = Children<Size>.new(max_queued_bytes: 0), output = List<u8>()
 
-    while running.next() is some(event) {
+  // The grace period lets a compiler remove its temporary files.
+  stop = exec.StopOptions { grace: 1s }
+  started_at = Clock.monotonic()
+  _ = child.add(0, @start(stage, build, folder), timeout: @command(stage).timeout, stop: stop)
+  loop {
+    child.wait()
+    elapsed = Clock.monotonic() - started_at
+    if tasks.is_canceled() {
+      child.stop_all()
+      fail Trouble.canceled
+    }
+
+    while child.next() is some(event) {
       match event {
-        :output(at, bytes) | :error(at, bytes) => runs[at].keep_output(bytes)
+        :output(_, bytes) | :error(_, bytes) => keep_end(edit output, bytes)
         :writable(_) => {}
-        :exited(at, ending) => {
-          edit run = runs[at]
-          run.outcome = outcome_of(stage, ending.status, now - run.started_at, run.output)
-        }
+        :exited(_, ending) => return outcome_of(stage, ending.status, elapsed, output)
       }
     }
   }
 }
 
-fn Run.keep_output(edit self, bytes: [u8]) {
-  @output.extend(bytes)
-  if @output.size > kept_output_bytes { @output.remove_range(0, @output.size - kept_output_bytes) }
+fn keep_end(edit output: List<u8>, bytes: [u8]) {
+  output.extend(bytes)
+  if output.size > kept_output_bytes { output.remove_range(0, output.size - kept_output_bytes) }
 }
 
 fn outcome_of(stage: Stage, status: exec.ExitStatus, elapsed: Duration, output: [u8]) -> Outcome

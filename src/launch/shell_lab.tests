@@ -5,18 +5,23 @@ import system { FakeDisk }
 with Exec, Scripts = FakeExec.new(), Net = FakeStreams.new()
 with Fs, Disk, FileInfo, FileControl = FakeDisk.new()
 
-// Runs one build for each flag, and numbers them from 1.
-fn run(stage: Stage, flags: [Text]) -> Lab.run {
-  sim.set_max_delay(0s)  // This makes the simulated times exact.
-  shell = ShellLab {
+fn shell() -> ShellLab {
+  ShellLab {
     build: ShellCommand { line: "make", timeout: 1m },
     benchmark: ShellCommand { line: "./bench", timeout: 10s },
     builds_folder: "builds",
   }
-
-  builds = List.filled_by(flags.size, at => Build { number: at + 1, flags: [flags[at]] })
-  with Lab = shell { Lab.run(stage, builds) }
 }
+
+// Runs one build for each flag, and numbers them from 1.
+fn run(stage: Stage, flags: [Text], filler_count: Size = 0) -> Lab.run {
+  sim.set_max_delay(0s)  // This makes the simulated times exact.
+  fillers = List.filled_by(filler_count, at => Build { number: at + 1, flags: [], is_filler: true })
+  builds = List.filled_by(flags.size, at => Build { number: at + 1, flags: [flags[at]] })
+  with Lab = shell() { Lab.run(stage, builds, fillers) }
+}
+
+fn ended(outcomes: List<Outcome>) -> Lab.run { :ended(Round { outcomes }) }
 
 fn script(flag: Text, steps: List<exec.ScriptStep>, code: Int = 0) {
   Exec.register("sh", Script { steps, code }, [flag])
@@ -27,7 +32,7 @@ test "the commands run at the same time, and each has its own time" {
   script("-b", [:sleep(1s)])
   script("-z", [:stderr("a warning"), :sleep(2s)])
   start = Clock.monotonic()
-  expect run(:benchmark, ["-a", "-b", "-z"]) == :ended([:took(3s), :took(1s), :took(2s)])
+  expect run(:benchmark, ["-a", "-b", "-z"]) == ended([:took(3s), :took(1s), :took(2s)])
   expect Clock.monotonic() - start == 3s
 }
 
@@ -47,19 +52,22 @@ test "a failure and a timeout are no timings, and keep the end of their output" 
   script("-a", [:stdout("x".repeat(5000)), :stdout("error")], code: 2)
   script("-b", [:stdout("linking"), :sleep(2m)])
   script("-z", [:sleep(30s)])
-  expect run(:build, ["-a", "-b", "-z"]) == :ended([
+  expect run(:build, ["-a", "-b", "-z"]) == ended([
     :failed(Failure { stage: :build, cause: :exited(2), output: "x".repeat(1995) + "error" }),
     :failed(Failure { stage: :build, cause: :timed_out, output: "linking" }),
     :took(30s),
   ])
   expect run(:benchmark, ["-z"])
-    == :ended([:failed(Failure { stage: :benchmark, cause: :timed_out })])
+    == ended([:failed(Failure { stage: :benchmark, cause: :timed_out })])
 }
 
 test "a shell that won't start is no fault of the flags, and the other children are stopped" {
   Exec.register("sh", Script { runnable: false }, ["-a"])
   script("-b", [:sleep(30s)])
   expect run(:build, ["-a", "-b"]) == :broken("couldn't run sh for the build")
+  expect Exec.calls.size == 1  // The other never started.
+
+  expect run(:build, ["-b", "-a"]) == :broken("couldn't run sh for the build")
   expect Exec.signals.has(:term)
 }
 
@@ -67,4 +75,33 @@ test "a cancel stops the children, and gives no timing" {
   script("-a", [:sleep(30s)])
   expect tasks.limit_waits(1s, () => run(:build, ["-a"])) is :canceled | :timed_out
   expect Exec.signals.has(:term)
+}
+
+test "fillers take the place of builds that have ended, and are left to finish" {
+  Exec.register("sh", Script { steps: [:sleep(2s)] })
+  script("-a", [:sleep(7s)])
+  script("-b", [:sleep(1.5s)])
+  start = Clock.monotonic()
+  expect run(:benchmark, ["-a", "-b"], filler_count: 2) == ended([:took(7s), :took(1.5s)])
+
+  // One lane has fillers from 0 s to 8 s, and another from 1.5 s to 7.5 s.
+  expect Exec.calls.size == 2 + 4 + 3
+  expect Clock.monotonic() - start == 8s
+  expect Exec.signals.is_empty()
+}
+
+test "a filler's failure is reported, and it isn't started again" {
+  Exec.register("sh", Script { code: 3 })
+  script("-a", [:sleep(7s)])
+  filler_failure = Failure { stage: :benchmark, cause: :exited(3) }
+  expect run(:benchmark, ["-a"], filler_count: 1)
+    == :ended(Round { outcomes: [:took(7s)], filler_failure })
+  expect Exec.calls.size == 2
+}
+
+test "a discarded build's folder is removed, and the filler's with the same number stays" {
+  Exec.register("sh", Script { steps: [:sleep(1s)] })
+  _ = run(:benchmark, ["-a"], filler_count: 1)
+  with Lab = shell() { _ = Lab.discard([Build { number: 1, flags: ["-a"] }]) }
+  expect io.list_names("builds") == ["f00001"]
 }

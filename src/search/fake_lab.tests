@@ -1,5 +1,5 @@
 // A lab for tests, in which a benchmark takes 100 ms unless a quirk of its flags says otherwise.
-import ./lab { Build, Failure, Lab, Outcome, Stage }
+import ./lab { Build, Failure, Lab, Outcome, Round, Stage, load_of }
 
 pub type Effect =
   | adds(Duration)
@@ -22,18 +22,19 @@ pub shared type FakeLab {
   pub quirks: List<Quirk>,
   // What a benchmark takes more for each other one that runs beside it, and doesn't fail.
   pub crowding: Duration = 0ms,
-  // The flags of every build so far, in order.
+  // The flags of every set that has been built so far, in order.
   pub built: List<List<Text>> = [],
   // How often each build that hasn't been discarded has been benchmarked.
-  pub runs: Map<Int, Int> = Map(),
+  pub runs: Map<Build, Int> = Map(),
   pub most_at_once: Int = 0,
 }
 
 pub FakeLab is Lab {
-  fn run(edit self, stage: Stage, builds: [Build]) -> Lab.run {
-    @most_at_once = max(@most_at_once, builds.size)
+  fn run(edit self, stage: Stage, builds: [Build], fillers: [Build]) -> Lab.run {
+    running = builds + fillers.first_items(max(load_of(fillers) - builds.size, 0))
+    @most_at_once = max(@most_at_once, running.size)
     var outcomes = List<Outcome>()
-    for build in builds {
+    for build in running {
       effects = @quirks.filter(quirk => quirk.applies_to(build.flags)).map(quirk => quirk.effect)
       if effects.has(:breaks_lab) { return :broken("the disk is full") }
       outcomes.push(match stage {
@@ -47,25 +48,30 @@ pub FakeLab is Lab {
       if outcome is :took(time) { outcome = :took(time + delay) }
     }
 
-    :ended(outcomes)
+    var round = Round { outcomes: copy outcomes[..builds.size] }
+    for outcome in outcomes[builds.size..] {
+      if outcome is :failed(failure) { round.filler_failure = failure }
+    }
+
+    :ended(round)
   }
 
-  fn discard_builds(edit self) -> Lab.discard_builds {
-    @runs.clear()
+  fn discard(edit self, builds: [Build]) -> Lab.discard {
+    @runs.retain((build, _) => not builds.has(build))
     :done
   }
 }
 
 fn FakeLab.compile(edit self, build: Build, effects: [Effect]) -> Outcome {
-  @built.push(build.flags)
+  if not build.is_filler { @built.push(build.flags) }
   if effects.has(:breaks_build) { return :failed(Failure { stage: :build, cause: :exited(1) }) }
-  @runs[build.number] = 0
+  @runs[build] = 0
   :took(1m)
 }
 
 fn FakeLab.benchmark(edit self, build: Build, effects: [Effect]) -> Outcome {
-  run = (@runs.get(build.number) else panic("a missing build was benchmarked")) + 1
-  @runs[build.number] = run
+  run = (@runs.get(build) else panic("a missing build was benchmarked")) + 1
+  @runs[build] = run
   if effects.has(:hangs(run)) {
     return :failed(Failure { stage: :benchmark, cause: :timed_out })
   }

@@ -3,8 +3,9 @@ pub module
 
 pub type Stage = build | benchmark
 
-// One subset's build. No two builds of a search have the same number.
-pub data Build { number: Size, flags: List<Text> }
+// One subset's build, or a filler: a further build of the baseline, whose benchmark is run only for
+// the load that it puts on the machine. No two builds of the same kind have the same number.
+pub data Build { number: Size, flags: List<Text>, is_filler: Bool = false }
 
 pub type Cause = exited(code: Int) | killed(signal: Int) | timed_out
 
@@ -13,16 +14,23 @@ pub data Failure { stage: Stage, cause: Cause, output: Text = "" }
 
 pub type Outcome = took(Duration) | failed(Failure)
 
+// If a filler failed, the load may have dropped while the other commands ran.
+pub data Round { outcomes: List<Outcome>, filler_failure: Failure? = none }
+
 pub port Lab {
   // Runs the stage's command once for each build, all at the same time, and returns the outcomes in
-  // the same order. `broken` is for trouble that says nothing about the flags, such as a shell that
-  // won't start.
-  run(stage: Stage, builds: [Build]) within forever -> ended(List<Outcome>) | broken(Text)
-    guarded claim if result is :ended(outcomes) { outcomes.size == builds.size }
+  // the same order. Until the last of them ends, it runs the command for idle fillers too, whenever
+  // fewer than `load_of(fillers)` are running. `broken` is for trouble that says nothing about the
+  // flags, such as a shell that won't start.
+  run(stage: Stage, builds: [Build], fillers: [Build]) within forever -> ended(Round) | broken(Text)
+    guarded claim if result is :ended(round) { round.outcomes.size == builds.size }
 
-  // Removes what has been built so far, which won't be benchmarked again.
-  discard_builds() within forever -> done
+  // Removes builds that won't be benchmarked again.
+  discard(builds: [Build]) within forever -> done
 }
+
+// How many commands the fillers can keep running, even when only one other is left.
+pub fn load_of(fillers: [Build]) -> Int { fillers.size + 1 }
 
 pub fn Failure.describe(self) -> Text {
   match @cause {

@@ -2,15 +2,17 @@
 pub module
 
 import ./journal { Attempt, Journal, Measurement }
-import ./lab { Lab }
+import ./lab { Build, Lab }
 import ./subset { Subset }
-import ./trial { Halt, Jobs, Repeat, Trial, build_all, time_all }
+import ./trial { FillerLog, Halt, Jobs, Repeat, Retests, Trial, build_all, time_all }
 import ./verdict { References }
-
-pub type Retests = Int where it >= 0, "can't be negative"
 
 // `retests` is the budget of each subset. A retest adds `repeat` runs of the same build.
 pub data Plan { flags: List<Text>, repeat: Repeat, retests: Retests, jobs: Jobs }
+
+// How many benchmarks run at once. The search seldom has more sets to time than there are flags, so
+// any more would mostly be fillers. The two references can always run side by side.
+pub fn Plan.load(self) -> Jobs { min(@jobs, max(@flags.size, 2)) }
 
 // Hears of each attempt as it ends, for whoever is watching a long search.
 pub port Progress {
@@ -19,10 +21,18 @@ pub port Progress {
 
 // Measures the build with no flags and the one with all of them. If they can be told apart, they
 // become the journal's references.
-pub fn measure_references(edit journal: Journal, plan: Plan) fails Halt uses lab.Lab, Progress {
+pub fn measure_references(edit journal: Journal, plan: Plan, fillers: [Build]) fails Halt
+    uses lab.Lab, Progress, FillerLog {
   var pair = start_trials([Subset.first(0), Subset.first(plan.flags.size)], journal, plan)
   for retests in 0..=plan.retests {
-    time_all(edit pair, plan.repeat, plan.jobs)
+    time_all(edit pair, fillers, plan.repeat, plan.retests) catch halt {
+      // The fillers are builds of the baseline, so they fail if it does. Report the cause.
+      failed = pair.filter(trial => trial.failure is not none)
+      if halt is not :fillers_failed(_) or failed.is_empty() { fail halt }
+      record_all(edit journal, failed, retests)
+      break
+    }
+
     if pair[0].reading() is :timed(baseline) and pair[1].reading() is :timed(slow_build) {
       journal.references = References.of(baseline, slow_build)
     }
@@ -31,21 +41,22 @@ pub fn measure_references(edit journal: Journal, plan: Plan) fails Halt uses lab
     if journal.references is not none or pair.any(trial => trial.failure is not none) { break }
   }
 
-  _ = Lab.discard_builds()
+  _ = Lab.discard(pair.map(trial => trial.build))
 }
 
 // Measures subsets that aren't in the journal yet.
-pub fn measure(edit journal: Journal, plan: Plan, subsets: [Subset]) fails Halt
-    uses lab.Lab, Progress {
+pub fn measure(edit journal: Journal, plan: Plan, fillers: [Build], subsets: [Subset]) fails Halt
+    uses lab.Lab, Progress, FillerLog {
   var trials = start_trials(subsets, journal, plan)
+  builds = trials.map(trial => trial.build)
   for retests in 0..=plan.retests {
-    time_all(edit trials, plan.repeat, plan.jobs)
+    time_all(edit trials, fillers, plan.repeat, plan.retests)
     record_all(edit journal, trials, retests)
     trials.retain(trial => trial.failure is none and journal.verdict(trial.subset) == :undecided)
     if trials.is_empty() { break }
   }
 
-  _ = Lab.discard_builds()
+  _ = Lab.discard(builds)
 }
 
 // Every build ends before any benchmark starts, so that no compiler competes with a timing.

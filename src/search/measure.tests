@@ -7,9 +7,10 @@ fn plan(retests: Retests) -> Plan { Plan { flags: words("a b"), repeat: 6, retes
 // Measures the references, which are sets 1 and 2, and then "a" and "b", which are sets 3 and 4.
 fn history(retests: Retests) -> Text {
   var journal = Journal {}
-  measure_references(edit journal, plan(retests))
+  fillers = trial.build_fillers(1)
+  measure_references(edit journal, plan(retests), fillers)
   if journal.references is not none {
-    measure(edit journal, plan(retests), Subset.first(2).parts_and_complements(2))
+    measure(edit journal, plan(retests), fillers, Subset.first(2).parts_and_complements(2))
   }
 
   journal.attempts
@@ -21,8 +22,8 @@ fn history(retests: Retests) -> Text {
 
 test "what's settled at once isn't retested, and its build is discarded" {
   expect history(3) == "1 fast, 2 slow, 3 slow, 4 fast"
-  expect Lab.run.calls.size == 2 * (1 + 6)
-  expect Lab.runs.is_empty()
+  expect Lab.run.calls.size == 1 + 2 * (1 + 6)
+  expect Lab.runs.keys().map(build => build.is_filler) == [true]
 }
 
 test "a stall is settled by a retest of the same build" {

@@ -2,18 +2,26 @@
 pub module
 
 import ./journal { Journal }
-import ./lab { Lab }
+import ./lab { Build, Lab }
 import ./measure { Plan, Progress, measure, measure_references }
 import ./subset { Subset }
-import ./trial { Halt }
+import ./trial { FillerLog, Halt, build_fillers }
 
 pub type Ending = found(culprit: Subset) | no_slowdown | reference_failed | halted(Halt)
 
 pub data Findings { journal: Journal, ending: Ending }
 
-pub fn search(plan: Plan) -> Findings uses Lab, Progress {
+pub fn search(plan: Plan) -> Findings uses Lab, Progress, FillerLog {
   claim if result.ending is :found(culprit) { is_culprit(culprit, result.journal) }
-  claim before Lab.run(_, builds) { builds.size <= plan.jobs }
+  claim before Lab.run(_, builds, fillers) { builds.size <= plan.jobs and fillers.size < plan.jobs }
+
+  // Every benchmark is run under one load: with the same fillers, and no more sets than they cover.
+  claim build_fillers.calls.size <= 1
+  claim before Lab.run(stage, builds, fillers) {
+    if stage == :benchmark {
+      builds.size <= fillers.size + 1 and last build_fillers returned built and built == fillers
+    }
+  }
 
   var journal = Journal {}
   ending = find_ending(edit journal, plan) catch halt { Ending.halted(halt) }
@@ -34,15 +42,16 @@ spec fn is_culprit(culprit: Subset, journal: Journal) -> Bool {
 fn find_ending(edit journal: Journal, plan: Plan) -> Ending {
   claim if succeeds and result is :found(culprit) { is_culprit(culprit, journal) }
 
-  measure_references(edit journal, plan)
-  if journal.references is not none { return :found(narrow(edit journal, plan)) }
+  fillers = build_fillers(plan.load() - 1)
+  measure_references(edit journal, plan, fillers)
+  if journal.references is not none { return :found(narrow(edit journal, plan, fillers)) }
   has_failure = journal.latest.any((_, measurement) => measurement.reading is :failed(_))
   if has_failure { :reference_failed } else { :no_slowdown }
 }
 
 // Cuts the smallest slow set into parts, and looks for a slow part or complement. If there's none,
 // it cuts finer, until the complements are the sets with one flag fewer.
-fn narrow(edit journal: Journal, plan: Plan) -> Subset {
+fn narrow(edit journal: Journal, plan: Plan, fillers: [Build]) -> Subset {
   claim if succeeds { is_culprit(result, journal) }
 
   var part_count = 2
@@ -51,7 +60,7 @@ fn narrow(edit journal: Journal, plan: Plan) -> Subset {
     if has_tried_dropping_each_flag(suspect, journal) { return suspect }
 
     candidates = suspect.parts_and_complements(part_count)
-    part_count = match measure_until_slow(edit journal, plan, candidates) {
+    part_count = match measure_until_slow(edit journal, plan, fillers, candidates) {
       none => min(2 * part_count, suspect.size())
       some(smaller) if candidates[..part_count].has(smaller) => 2
       some(_) => max(part_count - 1, 2)
@@ -70,10 +79,15 @@ fn has_tried_dropping_each_flag(suspect: Subset, journal: Journal) -> Bool {
 }
 
 // Measures the candidates that are new, `jobs` at a time, and stops when a group has a slow one.
-fn measure_until_slow(edit journal: Journal, plan: Plan, candidates: [Subset]) -> Subset? {
+fn measure_until_slow(
+  edit journal: Journal,
+  plan: Plan,
+  fillers: [Build],
+  candidates: [Subset],
+) -> Subset? {
   unmeasured = candidates.filter(candidate => not journal.latest.has(candidate))
   for group in unmeasured.chunks(plan.jobs) {
-    measure(edit journal, plan, group)
+    measure(edit journal, plan, fillers, group)
     if group.any(subset => journal.verdict(subset) == :slow) { return journal.smallest_slow() }
   }
 

@@ -6,7 +6,7 @@ fn measure_four(jobs: Jobs) -> List<Trial> {
   subsets = [whole, whole.without(0), whole.without(1), whole.without(2)]
   var trials = List.filled_by(4, at => Trial.new(subsets[at], at, words("a b c")))
   build_all(edit trials, jobs)
-  time_all(edit trials, 3, jobs)
+  time_all(edit trials, build_fillers(min(jobs, 4) - 1), 3, retries: 1)
   trials
 }
 
@@ -30,7 +30,10 @@ test "a failed build isn't benchmarked, and doesn't disturb the others"
 test "a benchmark that times out after a good run is a failure, and isn't run again"
     with Lab = FakeLab { quirks: [Quirk { given: "a b c", effect: :hangs(2) }] } {
   expect measure_four(2)[0].reading() == :failed(Failure { stage: :benchmark, cause: :timed_out })
-  expect Lab.runs.values() == [2, 3, 3, 3]
+
+  // The run beside it was made again, next to the filler, which also joined the last set's last
+  // run.
+  expect Lab.runs.values() == [2, 4, 3, 3, 2]
 }
 
 test "an interruption or a broken lab isn't blamed on the flags" with Lab = FakeLab { quirks: [] } {
@@ -39,4 +42,34 @@ test "an interruption or a broken lab isn't blamed on the flags" with Lab = Fake
 
   Lab.run.answer_next(:broken("no shell"))
   expect measure_four(2) fails Halt.lab_broke("no shell")
+}
+
+test "a time that was taken beside a failure is dropped, and taken again"
+    with Lab = FakeLab { quirks: [Quirk { given: "a b c", effect: :hangs(2) }], crowding: 10ms } {
+  expect measure_four(4)[1..].all(trial => trial.timings == [130ms, 130ms, 130ms])
+}
+
+test "a round whose filler fails is run again, as often as the budget allows"
+    with Lab = FakeLab { quirks: [] } {
+  var trials: List<Trial> = [Trial.new(Subset.first(1), 1, words("a"))]
+  build_all(edit trials, 2)
+  fillers = build_fillers(1)
+  filler_failure = Failure { stage: :benchmark, cause: :timed_out }
+  spoiled = Round { outcomes: [:took(1ms)], filler_failure }
+
+  for _ in 0..2 { Lab.run.answer_next(:ended(spoiled)) }
+  time_all(edit trials, fillers, 2, retries: 2)
+  expect trials[0].timings == [100ms, 100ms]
+  expect FillerLog.failed.calls.size == 2
+
+  for _ in 0..3 { Lab.run.answer_next(:ended(spoiled)) }
+  expect time_all(edit trials, fillers, 2, retries: 2) fails Halt.fillers_failed(filler_failure)
+  expect trials[0].timings == [100ms, 100ms] and trials[0].failure is none
+}
+
+test "a filler that doesn't build is logged and left out" with Lab = FakeLab { quirks: [] } {
+  failure = Failure { stage: :build, cause: :exited(1) }
+  Lab.run.answer_next(:ended(Round { outcomes: [:took(1s), :failed(failure), :took(1s)] }))
+  expect build_fillers(3).map(filler => filler.number) == [1, 3]
+  expect FillerLog.failed.calls.map(call => call.args.failure) == [failure]
 }
