@@ -32,9 +32,14 @@ test "the whole list can be the culprit" {
   expect culprit_of(flags, [slow(flags)]) == flags
 }
 
-test "of two separate causes that are both seen, the smaller is kept" {
+test "of two separate causes that are both seen, the one that a single job finds is kept" {
   quirks = [slow("a b c"), Quirk { ..slow("d e"), unless: "a" }]
-  expect culprit_of("a b c d e", quirks) == "d e"
+  expect culprit_of("a b c d e", quirks, each(1, 2, 8)) == "a b c"
+}
+
+test "of two flags that are each slow, the first is kept, even if the other is slower" {
+  quirks = [slow("a"), Quirk { ..slow("b", 120ms), unless: "a" }]
+  expect culprit_of("a b", quirks, each(1, 2)) == "a"
 }
 
 test "flags that each add a little are kept until they explain over half of the slowdown" {
