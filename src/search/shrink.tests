@@ -126,4 +126,11 @@ test "the rules hold however the subsets behave" (
     expect (measurement.reading is :failed(_)) == (nature is :broken | :hanging)
     expect measurement.retests == if nature == :unsettled { 2 } else { 0 }
   }
+
+  // A single job finds the same culprit, and measures no smaller set that's slow.
+  alone = search(plan(all_flags.join(" "), 1))
+  expect alone.ending == findings.ending
+  for subset, _ in alone.journal.latest {
+    expect alone.journal.verdict(subset) != :slow or subset.size() >= culprit.size()
+  }
 }
