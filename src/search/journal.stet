@@ -63,27 +63,9 @@ pub fn Journal.is_known_minimal(self, culprit: Subset) -> Bool {
   true
 }
 
-// Of sets with the same size, it returns the one that's most clearly slow.
-pub fn Journal.smallest_slow(self) -> Subset? {
-  claim if result is some(smallest) { @verdict(smallest) == :slow }
-  claim every subset, _ in @latest {
-    if @verdict(subset) == :slow {
-      result is some(smallest) and smallest.size() <= subset.size()
-    }
-  }
-
-  var best: (Subset, Duration)? = none
-  for subset, measurement in @latest {
-    if @verdict_of(measurement) != :slow { continue }
-    :timed(interval) = measurement.reading else panic("a failure is never slow")
-    if best is some((rival, low)) and (rival.size(), -low) <= (subset.size(), -interval.low) {
-      continue
-    }
-
-    best = (subset, interval.low)
-  }
-
-  (try best).0
+// Every set that had a verdict in the earlier journal still has the same one.
+pub spec fn Journal.keeps_verdicts_of(self, earlier: Journal) -> Bool {
+  every subset, _ in earlier.latest { @verdict(subset) == earlier.verdict(subset) }
 }
 
 pub fn Journal.record(edit self, take measurement: Measurement) -> Attempt {

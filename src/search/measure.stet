@@ -47,9 +47,15 @@ pub fn measure_references(edit journal: Journal, plan: Plan, fillers: [Build]) f
 // Measures subsets that aren't in the journal yet.
 pub fn measure(edit journal: Journal, plan: Plan, fillers: [Build], subsets: [Subset]) fails Halt
     uses lab.Lab, Progress, FillerLog {
+  proved require every subset in subsets { not journal.latest.has(subset) }
+  claim journal.keeps_verdicts_of(old journal)
+
   var trials = start_trials(subsets, journal, plan)
   builds = trials.map(trial => trial.build)
   for retests in 0..=plan.retests {
+    invariant journal.keeps_verdicts_of(old journal)
+    invariant every trial in trials { not (old journal).latest.has(trial.subset) }
+
     time_all(edit trials, fillers, plan.repeat, plan.retests)
     record_all(edit journal, trials, retests)
     trials.retain(trial => trial.failure is none and journal.verdict(trial.subset) == :undecided)
@@ -70,6 +76,12 @@ fn start_trials(subsets: [Subset], journal: Journal, plan: Plan) -> List<Trial> 
 }
 
 fn record_all(edit journal: Journal, trials: [Trial], retests: Size) {
+  claim every subset: Subset {
+    if (every trial in trials { trial.subset != subset }) {
+      journal.verdict(subset) == (old journal).verdict(subset)
+    }
+  }
+
   for trial in trials {
     measurement = Measurement {
       number: trial.build.number,

@@ -28,15 +28,11 @@ pub fn search(plan: Plan) -> Findings uses Lab, Progress, FillerLog {
   Findings { journal, ending }
 }
 
-// It was measured slow, and no smaller set was. Each set with one flag fewer was measured too.
+// It was measured slow. Each set with one flag fewer was measured too, and wasn't slow.
 spec fn is_culprit(culprit: Subset, journal: Journal) -> Bool {
-  journal.verdict(culprit) == :slow
-    and (every other, _ in journal.latest {
-      if journal.verdict(other) == :slow { other.size() >= culprit.size() }
-    })
-    and every index in 0..culprit.size() {
-      journal.verdict(culprit.without(index)) is some(:fast | :undecided)
-    }
+  journal.verdict(culprit) == :slow and every index in 0..culprit.size() {
+    journal.verdict(culprit.without(index)) is some(:fast | :undecided)
+  }
 }
 
 fn find_ending(edit journal: Journal, plan: Plan) -> Ending {
@@ -44,52 +40,89 @@ fn find_ending(edit journal: Journal, plan: Plan) -> Ending {
 
   fillers = build_fillers(plan.load() - 1)
   measure_references(edit journal, plan, fillers)
+
+  // allow(slow-guard): it only looks up the two references, once.
   if journal.references is not none { return :found(narrow(edit journal, plan, fillers)) }
+
   has_failure = journal.latest.any((_, measurement) => measurement.reading is :failed(_))
   if has_failure { :reference_failed } else { :no_slowdown }
 }
 
-// Cuts the smallest slow set into parts, and looks for a slow part or complement. If there's none,
+// Cuts the suspect into parts, and goes on from the first slow part or complement. If there's none,
 // it cuts finer, until the complements are the sets with one flag fewer.
+//
+// With several jobs, the journal also has sets that were measured ahead of their turn. They only
+// count once the search has `passed` them or stopped at one, so its path doesn't depend on `jobs`.
 fn narrow(edit journal: Journal, plan: Plan, fillers: [Build]) -> Subset {
+  require journal.verdict(Subset.first(plan.flags.size)) == :slow
+  require journal.verdict(Subset.first(0)) == :fast
   claim if succeeds { is_culprit(result, journal) }
 
-  var part_count = 2
-  loop {
-    suspect = journal.smallest_slow() else panic("the slow build is slow")
-    if has_tried_dropping_each_flag(suspect, journal) { return suspect }
+  var suspect = Subset.first(plan.flags.size), passed = Set.of([Subset.first(0)]), part_count = 2
+  while not has_tried_dropping_each_flag(suspect, passed) {
+    invariant journal.verdict(suspect) == :slow
+    invariant every subset in passed { journal.verdict(subset) is some(:fast | :undecided) }
 
     candidates = suspect.parts_and_complements(part_count)
-    part_count = match measure_until_slow(edit journal, plan, fillers, candidates) {
-      none => min(2 * part_count, suspect.size())
-      some(smaller) if candidates[..part_count].has(smaller) => 2
-      some(_) => max(part_count - 1, 2)
+    at = measure_until_slow(edit journal, plan, fillers, candidates)
+    passed.extend(candidates[..at])
+    if at == candidates.size {
+      part_count = min(2 * part_count, suspect.size())
+    } else {
+      suspect = candidates[at]
+      part_count = if at < part_count { 2 } else { max(part_count - 1, 2) }
     }
   }
+
+  suspect
 }
 
-fn has_tried_dropping_each_flag(suspect: Subset, journal: Journal) -> Bool {
-  claim result == every index in 0..suspect.size() { journal.latest.has(suspect.without(index)) }
+fn has_tried_dropping_each_flag(suspect: Subset, passed: Set<Subset>) -> Bool {
+  claim result == every index in 0..suspect.size() { passed.has(suspect.without(index)) }
 
   for index in 0..suspect.size() {
-    if not journal.latest.has(suspect.without(index)) { return false }
+    if not passed.has(suspect.without(index)) { return false }
   }
 
   true
 }
 
-// Measures the candidates that are new, `jobs` at a time, and stops when a group has a slow one.
+// Returns how many candidates come before the first slow one. When it comes to one that's new, it
+// measures the next few new ones with it.
 fn measure_until_slow(
   edit journal: Journal,
   plan: Plan,
   fillers: [Build],
   candidates: [Subset],
-) -> Subset? {
-  unmeasured = candidates.filter(candidate => not journal.latest.has(candidate))
-  for group in unmeasured.chunks(plan.jobs) {
-    measure(edit journal, plan, fillers, group)
-    if group.any(subset => journal.verdict(subset) == :slow) { return journal.smallest_slow() }
+) -> Size {
+  claim if succeeds {
+    result <= candidates.size
+      and journal.keeps_verdicts_of(old journal)
+      and (every i in 0..result { journal.verdict(candidates[i]) is some(:fast | :undecided) })
+      and (result == candidates.size or journal.verdict(candidates[result]) == :slow)
   }
 
-  none
+  for at, candidate in candidates {
+    invariant journal.keeps_verdicts_of(old journal)
+    invariant every i in 0..at { journal.verdict(candidates[i]) is some(:fast | :undecided) }
+
+    if not journal.latest.has(candidate) {
+      measure(edit journal, plan, fillers, first_unmeasured(candidates[at..], journal, plan.jobs))
+    }
+
+    verdict = journal.verdict(candidate) else panic("the candidate has been measured")
+    if verdict == :slow { return at }
+  }
+
+  candidates.size
+}
+
+fn first_unmeasured(candidates: [Subset], journal: Journal, count: Int) -> List<Subset> {
+  var found = List<Subset>()
+  for candidate in candidates {
+    if found.size == count { break }
+    if not journal.latest.has(candidate) { found.push(candidate) }
+  }
+
+  found
 }
