@@ -31,7 +31,7 @@ Both commands are lines for `sh`, and run in the current folder.
 |-|-|-|
 | `-n`, `--repeat` | 6 | Runs of the benchmark in each test, at least 2 |
 | `--retests` | 3 | More tests that each undecided set may get |
-| `-j`, `--jobs` | 2 | Commands at once. Benchmarks run side by side too, so stay within your idle cores |
+| `-j`, `--jobs` | 2 | Commands at once. Benchmarks run [side by side](#running-side-by-side) too, so stay within your idle cores |
 | `--build-timeout` | 30m | Time limit of a build |
 | `--bench-timeout` | 10m | Time limit of one run of the benchmark |
 
@@ -51,15 +51,32 @@ A set is **slow** only if its interval is wholly above the baseline's, and **fas
 
 The baseline and the all-flags build are only measured at the start. If the machine later slows down for a whole test, by over half of the slowdown that you're looking for, an innocent set can be called slow.
 
+## Running side by side
+
+Benchmarks slow each other, so a search keeps the same number of them running from the start of every timed run to its end. That number is `--jobs`, or the number of flags if that's less, though one flag still gets two jobs. Where there are too few sets to time, or one finishes early, *fillers* take the free places. These are further builds of the baseline, each with its own `$BUILD_DIR`, whose times aren't used. The search takes the same path at any `--jobs`, so the same verdicts give the same culprit.
+
+What it costs:
+- There's one more build of the baseline for each job after the first, and it's kept until the end.
+- `--bench` runs more often than the run log shows, and a round of runs waits for its last filler, which can double its time. So more jobs mostly save time on builds. If builds are quick, `--jobs 2` may be no faster than `--jobs 1`.
+- The reported times are those under that load, and `--bench-timeout` has to allow for it.
+
+What it risks:
+- The number of neighbors is fixed, but not their flags. If some flags make a benchmark much harder on the others, as by using far more memory, an innocent set beside it can be called slow.
+- Load can hide a slowdown, or show one that a lone run doesn't have. A loop that's slow only for its arithmetic may look no slower while every copy waits for memory.
+- Times are noisier. Starting and replacing processes isn't instant, which can shift a set's times by a millisecond or so.
+
+If any of those could matter, use `--jobs 1`, which has no fillers, or check the culprit by giving just its flags to `--jobs 1`.
+
 ## What's proved, and what's tested
 
 Proved:
 - A set is judged slow or fast only under the conditions above, and a failure is judged neither.
-- If the search gives a culprit, it was judged slow, and no smaller set that was measured was. Every set with one flag fewer was tried, and is either fast or among the undecided.
+- If the search gives a culprit, it was judged slow. Every set with one flag fewer was tried, and is either fast or among the undecided.
 - A set's flags are in their command-line order.
 - Only a benchmark that exits with 0 gives a timing, and a set with a recorded failure has no interval. Matching each process to its set is only tested.
-- The search never asks for more than `--jobs` commands at once.
+- The search never asks for more than `--jobs` commands at once, counting fillers.
+- It asks for every benchmark with the same fillers, and so for the same number at once. Keeping that many running, and dropping the times that were taken beside a failure, are only tested.
 
-Only tested: that the search ends and finds the true culprit, the intervals' confidence, the retest budget, the report's text, the log and the exit codes. So is all that concerns processes: passing the flags, timing, timeouts, and cleaning up after a signal.
+Only tested: that the search ends and finds the true culprit, that it finds the same one at any `--jobs`, the intervals' confidence, the retest budget, the report's text, the log and the exit codes. So is all that concerns processes: passing the flags, timing, timeouts, keeping each `$BUILD_DIR` to one command, and cleaning up after a signal.
 
 src/search decides what to measure and can reach no file or program. src/launch runs the commands.

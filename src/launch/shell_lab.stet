@@ -70,8 +70,8 @@ fn Rota.finish_filler(edit self, filler: Size, outcome: Outcome) {
 
 fn Rota.first_failure(self) -> Failure? { @failure }
 
-// Each lane runs one command at a time, in its own task, so that no child's time includes the wait
-// for another to start. A filler is left to finish, since killing it could leave a lock behind.
+// Each lane runs one command at a time, in its own task, so that a child's end is seen even while
+// another is starting. A filler is left to finish, since killing it could leave a lock behind.
 fn ShellLab.run_all(self, stage: Stage, builds: [Build], fillers: [Build]) -> Round fails Trouble {
   claim if succeeds { result.outcomes.size == builds.size }
 
