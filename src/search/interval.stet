@@ -6,14 +6,69 @@ pub module
 
 pub data Interval { low: Duration, median: Duration, high: Duration } where low <= median <= high
 
+// The median is the middle timing, or the lower of the middle two. The bounds are as far from their
+// ends as each other.
+pub spec fn Interval.is_of(self, timings: [Duration]) -> Bool {
+  has_rank(@median, (timings.size - 1) / 2, timings) and any dropped in 0..timings.size {
+    is_most_to_drop(dropped, timings.size)
+      and has_rank(@low, dropped, timings)
+      and has_rank(@high, timings.size - 1 - dropped, timings)
+  }
+}
+
+// The shortest timing has rank 0. Timings that tie have all of their ranks.
+spec fn has_rank(time: Duration, rank: Int, timings: [Duration]) -> Bool {
+  timings.count(other => other < time) <= rank < timings.count(other => other <= time)
+}
+
+spec fn is_most_to_drop(dropped: Int, count: Int) -> Bool {
+  (dropped == 0 or keeps_four_deviations(dropped, count))
+    and not keeps_four_deviations(dropped + 1, count)
+}
+
+// The bounds are at least 2 * sqrt(count) ranks apart.
+spec fn keeps_four_deviations(dropped: Int, count: Int) -> Bool {
+  width = count - 1 - 2 * dropped
+  width >= 0 and width * width >= 4 * count
+}
+
 pub fn Interval.of(timings: [Duration]) -> Interval {
   require not timings.is_empty()
   claim timings.has(result.low) and timings.has(result.high)
+  claim result.is_of(timings)
+
+  // Stalls can't move the median unless they're over half of the runs.
+  claim every usual: Duration {
+    if 2 * timings.count(time => time <= usual) >= timings.size { result.median <= usual }
+  }
 
   sorted = timings.sorted()
   last = sorted.size - 1
   dropped = dropped_from_each_end(sorted.size)
+  proof position_is_rank(sorted, timings, dropped)
+  proof position_is_rank(sorted, timings, last / 2)
+  proof position_is_rank(sorted, timings, last - dropped)
+  prove every usual: Duration {
+    if usual < sorted[last / 2] { timings.count(time => time <= usual) <= last / 2 }
+  } by {
+    prove timings.count(time => time <= usual) <= timings.count(time => time < sorted[last / 2])
+  }
+
   Interval { low: sorted[dropped], median: sorted[last / 2], high: sorted[last - dropped] }
+}
+
+proof fn position_is_rank(sorted: [Duration], timings: [Duration], at: Int) {
+  require is_permutation(sorted, timings), 0 <= at < sorted.size
+  require every i in 0..sorted.size {
+    every j in i..sorted.size { sorted[i] <= sorted[j] }
+  }
+
+  claim has_rank(sorted[at], at, timings)
+
+  prove sorted[at..].count(other => other < sorted[at]) == 0
+  prove sorted.count(other => other < sorted[at]) <= at
+  prove sorted[..at + 1].count(other => other <= sorted[at]) == at + 1
+  prove sorted.count(other => other <= sorted[at]) > at
 }
 
 // How many timings can be left out at each end, with at least 95% confidence that the true median
@@ -23,6 +78,7 @@ pub fn Interval.of(timings: [Duration]) -> Interval {
 fn dropped_from_each_end(count: Size) -> Size {
   require count > 0
   claim 2 * result < count
+  claim is_most_to_drop(result, count)
 
   four_deviations = (4 * count - 1).isqrt() + 1  // This is 2 * sqrt(count), rounded up.
   max(count - 1 - four_deviations, 0) / 2
