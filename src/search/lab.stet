@@ -32,6 +32,25 @@ pub port Lab {
 // How many commands the fillers can keep running, even when only one other is left.
 pub fn load_of(fillers: [Build]) -> Int { fillers.size + 1 }
 
+// What counts of all that the lab has said of one build, in order.
+pub spec fn outcomes_of(build: Build, calls: [CallOf<Lab.run>]) -> [Outcome] {
+  calls.flat_map(call => {
+    if call.result is some(:ended(round)) {
+      outcome_in(build, call.args.stage, call.args.builds, round)
+    } else {
+      []
+    }
+  })
+}
+
+// A failure always counts. A time counts if it's a benchmark's, and no command failed beside it.
+pub spec fn outcome_in(build: Build, stage: Stage, builds: [Build], round: Round) -> [Outcome] {
+  at = builds.find_where(each => each == build) else return []
+  outcome = round.outcomes.get(at) else return []
+  is_fair = round.filler_failure is none and every each in round.outcomes { each is :took(_) }
+  if outcome is :failed(_) or (stage == :benchmark and is_fair) { [outcome] } else { [] }
+}
+
 pub fn Failure.describe(self) -> Text {
   match @cause {
     :exited(code) => "the {@stage.name} exited with code {code}"

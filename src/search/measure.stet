@@ -4,7 +4,9 @@ pub module
 import ./journal { Attempt, Journal, Measurement }
 import ./lab { Build, Lab }
 import ./subset { Subset }
-import ./trial { FillerLog, Halt, Jobs, Repeat, Retests, Trial, build_all, time_all }
+import ./trial {
+  FillerLog, Halt, Jobs, Repeat, Retests, Trial, build_all, have_own_builds, time_all,
+}
 import ./verdict { References }
 
 // `retests` is the budget of each subset. A retest adds `repeat` runs of the same build.
@@ -25,6 +27,8 @@ pub fn measure_references(edit journal: Journal, plan: Plan, fillers: [Build]) f
     uses lab.Lab, Progress, FillerLog {
   var pair = start_trials([Subset.first(0), Subset.first(plan.flags.size)], journal, plan)
   for retests in 0..=plan.retests {
+    invariant have_own_builds(pair)
+
     time_all(edit pair, fillers, plan.repeat, plan.retests) catch halt {
       // The fillers are builds of the baseline, so they fail if it does. Report the cause.
       failed = pair.filter(trial => trial.failure is not none)
@@ -55,6 +59,7 @@ pub fn measure(edit journal: Journal, plan: Plan, fillers: [Build], subsets: [Su
   for retests in 0..=plan.retests {
     invariant journal.keeps_verdicts_of(old journal)
     invariant every trial in trials { not (old journal).latest.has(trial.subset) }
+    invariant have_own_builds(trials)
 
     time_all(edit trials, fillers, plan.repeat, plan.retests)
     record_all(edit journal, trials, retests)
@@ -67,6 +72,8 @@ pub fn measure(edit journal: Journal, plan: Plan, fillers: [Build], subsets: [Su
 
 // Every build ends before any benchmark starts, so that no compiler competes with a timing.
 fn start_trials(subsets: [Subset], journal: Journal, plan: Plan) -> List<Trial> {
+  claim if succeeds { have_own_builds(result) }
+
   var trials = List.filled_by(subsets.size, at => {
     Trial.new(subsets[at], journal.latest.size + at + 1, plan.flags)
   })

@@ -2,7 +2,7 @@
 pub module
 
 import ./interval { Interval }
-import ./lab { Build, Failure, Lab, Outcome, Round, Stage, load_of }
+import ./lab { Build, Failure, Lab, Outcome, Round, Stage, load_of, outcome_in, outcomes_of }
 import ./subset { Subset }
 
 pub type Jobs = Int where it >= 1, "has to be at least 1"
@@ -22,8 +22,47 @@ pub type Trial {
   pub readonly failure: Failure? = none,
 }
 
+// Its timings, and then the failure that ended it, if one did.
+pub spec fn Trial.outcomes(self) -> [Outcome] {
+  @timings.map(time => Outcome.took(time))
+    + if @failure is some(failure) { [Outcome.failed(failure)] } else { [] }
+}
+
+// Each trial has gained just what the lab said of its own build in these calls, and the calls said
+// nothing of any other.
+pub spec fn follow(trials: [Trial], earlier: [Trial], calls: [CallOf<Lab.run>]) -> Bool {
+  trials.size == earlier.size
+    and (every at in 0..trials.size {
+      build = earlier[at].build
+      trials[at].subset == earlier[at].subset
+        and trials[at].build == build
+        and earlier[at].timings.is_prefix_of(trials[at].timings)
+        and (earlier[at].failure is none or trials[at] == earlier[at])
+        and trials[at].outcomes() == earlier[at].outcomes() + outcomes_of(build, calls)
+    })
+    and every build: Build {
+      if (every trial in earlier { trial.build != build }) { outcomes_of(build, calls) == [] }
+    }
+}
+
+pub spec fn have_own_builds(trials: [Trial]) -> Bool {
+  every i in 0..trials.size {
+    every j in 0..i { trials[j].build.number != trials[i].build.number }
+  }
+}
+
+// The group has positions of trials that haven't failed, and none of them twice.
+spec fn is_group(group: [Int], trials: [Trial]) -> Bool {
+  (every at in group { 0 <= at < trials.size and trials[at].failure is none })
+    and every i in 0..group.size {
+      every j in 0..i { group[j] < group[i] }
+    }
+}
+
 pub fn Trial.new(subset: Subset, number: Size, all_flags: [Text]) -> Trial {
   claim result.subset == subset and result.build.flags == subset.flags(all_flags)
+  claim result.build.number == number and not result.build.is_filler
+  claim result.timings.is_empty() and result.failure is none
 
   Trial { subset, build: Build { number, flags: subset.flags(all_flags) } }
 }
@@ -74,35 +113,86 @@ pub fn build_fillers(count: Size) -> List<Build> fails Halt uses lab.Lab, Filler
 }
 
 pub fn build_all(edit trials: List<Trial>, jobs: Jobs) fails Halt uses lab.Lab {
-  for group in working(trials).chunks(jobs) {
-    round = run_round(:build, group.map(at => trials[at].build), [])
-    for index, at in group { trials[at].record(:build, round.outcomes[index]) }
+  proved require have_own_builds(trials)
+  claim follow(trials, old trials, Lab.run.calls)
+  claim every at in 0..trials.size { trials[at].timings == (old trials)[at].timings }
+
+  positions = working(trials)
+  for from in 0..positions.size by jobs {
+    invariant follow(trials, old trials, Lab.run.calls)
+    invariant every at in 0..trials.size { trials[at].timings == (old trials)[at].timings }
+    invariant every i in from..positions.size { trials[positions[i]].failure is none }
+
+    _ = run_group(edit trials, :build, positions[from..].first_items(jobs), [])
   }
 }
 
 // The trials take turns, one run each, so that a change in the machine's speed reaches all of them.
 pub fn time_all(edit trials: List<Trial>, fillers: [Build], repeat: Repeat, retries: Retests)
     fails Halt uses lab.Lab, FillerLog {
-  for _ in 0..repeat {
-    for group in working(trials).chunks(load_of(fillers)) {
-      time_once(edit trials, group, fillers, retries)
+  proved require have_own_builds(trials)
+  claim follow(trials, old trials, Lab.run.calls)
+  claim if succeeds { have_more_timings(trials, old trials, repeat) }
+
+  for run in 0..repeat {
+    invariant follow(trials, old trials, Lab.run.calls)
+    invariant have_more_timings(trials, old trials, run)
+
+    time_each_once(edit trials, fillers, retries)
+  }
+}
+
+pub spec fn have_more_timings(trials: [Trial], earlier: [Trial], more: Int) -> Bool {
+  trials.size == earlier.size and every at in 0..trials.size {
+    if trials[at].failure is none { trials[at].timings.size == earlier[at].timings.size + more }
+  }
+}
+
+fn time_each_once(edit trials: List<Trial>, fillers: [Build], retries: Retests) {
+  proved require have_own_builds(trials)
+  claim follow(trials, old trials, Lab.run.calls)
+  claim if succeeds { have_more_timings(trials, old trials, 1) }
+
+  positions = working(trials)
+  var from = 0
+  while from < positions.size {
+    invariant follow(trials, old trials, Lab.run.calls)
+    invariant 0 <= from <= positions.size
+    invariant every i in from..positions.size { trials[positions[i]] == (old trials)[positions[i]] }
+    invariant every i in 0..from {
+      at = positions[i]
+      if trials[at].failure is none { trials[at].timings.size == (old trials)[at].timings.size + 1 }
     }
+
+    group = positions[from..].first_items(load_of(fillers))
+    time_once(edit trials, group, fillers, retries)
+    from += group.size
   }
 }
 
 // A command that fails may have hung or done no work, so the times beside it weren't taken under
 // the usual load. They're dropped, and the trials that still work are run again.
 fn time_once(edit trials: List<Trial>, group: [Int], fillers: [Build], retries: Retests) {
+  proved require have_own_builds(trials), is_group(group, trials)
+  claim follow(trials, old trials, Lab.run.calls)
+  claim every at in 0..trials.size { group.has(at) or trials[at] == (old trials)[at] }
+  claim if succeeds {
+    every at in group {
+      if trials[at].failure is none { trials[at].timings.size == (old trials)[at].timings.size + 1 }
+    }
+  }
+
   var left = copy group, retries_left = retries
   while not left.is_empty() {
-    round = run_round(:benchmark, left.map(at => trials[at].build), fillers)
-    had_full_load = round.filler_failure is none and round.outcomes.all(each => each is :took(_))
-    for index, at in left {
-      outcome = round.outcomes[index]
-      if had_full_load or outcome is :failed(_) { trials[at].record(:benchmark, outcome) }
-    }
+    invariant follow(trials, old trials, Lab.run.calls)
+    invariant is_group(left, trials)
+    invariant every at in left { group.has(at) }
+    invariant every at in group { left.has(at) or trials[at].failure is not none }
+    invariant every at in 0..trials.size { group.has(at) or trials[at] == (old trials)[at] }
+    invariant every at in 0..trials.size { trials[at].timings == (old trials)[at].timings }
 
-    if had_full_load { return }
+    round = run_group(edit trials, :benchmark, left, fillers)
+    if had_full_load(round) { return }
     left.retain(at => trials[at].failure is none)
     if round.filler_failure is some(failure) {
       FillerLog.failed(failure)
@@ -112,12 +202,71 @@ fn time_once(edit trials: List<Trial>, group: [Int], fillers: [Build], retries: 
   }
 }
 
+// Runs one round for the group, and records each failure, and each time that counts.
+fn run_group(edit trials: List<Trial>, stage: Stage, group: [Int], fillers: [Build]) -> Round {
+  proved require have_own_builds(trials), is_group(group, trials)
+  claim follow(trials, old trials, Lab.run.calls)
+  claim every at in 0..trials.size { group.has(at) or trials[at] == (old trials)[at] }
+  claim if succeeds {
+    result.outcomes.size == group.size and every index, at in group {
+      (trials[at].failure is none) == (result.outcomes[index] is :took(_))
+        and trials[at].timings.size
+          == (old trials)[at].timings.size + Int(stage == :benchmark and had_full_load(result))
+    }
+  }
+
+  builds = group.map(at => trials[at].build)
+  round = run_round(stage, builds, fillers)
+  times_count = had_full_load(round)
+  for index, at in group {
+    invariant trials.size == (old trials).size
+    invariant every other in 0..trials.size {
+      group[..index].has(other) or trials[other] == (old trials)[other]
+    }
+
+    invariant every i in 0..index {
+      is_recorded(
+        trials[group[i]],
+        (old trials)[group[i]],
+        round.outcomes[i],
+        stage == :benchmark and times_count,
+      )
+    }
+
+    outcome = round.outcomes[index]
+    if times_count or outcome is :failed(_) { trials[at].record(stage, outcome) }
+  }
+
+  round
+}
+
+spec fn is_recorded(trial: Trial, earlier: Trial, outcome: Outcome, times_count: Bool) -> Bool {
+  trial.subset == earlier.subset and trial.build == earlier.build and match outcome {
+    :took(time) => trial.failure is none
+      and trial.timings == if times_count { earlier.timings + [time] } else { earlier.timings }
+    :failed(failure) => trial.failure == failure and trial.timings == earlier.timings
+  }
+}
+
+fn had_full_load(round: Round) -> Bool {
+  round.filler_failure is none and round.outcomes.all(each => each is :took(_))
+}
+
 // The positions of the trials that haven't failed.
 fn working(trials: [Trial]) -> List<Int> {
+  claim is_group(result, trials)
+  claim every at in 0..trials.size { result.has(at) or trials[at].failure is not none }
+
   List.filled_by(trials.size, at => at).filter(at => trials[at].failure is none)
 }
 
 fn run_round(stage: Stage, builds: [Build], fillers: [Build]) -> Round {
+  claim if succeeds { result.outcomes.size == builds.size }
+  claim every build: Build {
+    outcomes_of(build, Lab.run.calls)
+      == if succeeds { outcome_in(build, stage, builds, result) } else { [] }
+  }
+
   match Lab.run(stage, builds, fillers) {
     :ended(round) => round
     :broken(problem) => fail Halt.lab_broke(problem)
