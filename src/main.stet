@@ -4,7 +4,7 @@ import io
 import sockets
 import launch/shell_lab { ShellCommand, ShellLab }
 import search/lab { Lab }
-import search/measure { Plan, Progress }
+import search/measure { Flags, Plan, Progress }
 import search/shrink { Findings }
 import search/trial { FillerLog, Jobs, Repeat, Retests }
 import ./progress_log { ProgressLog }
@@ -32,7 +32,6 @@ Options is cli.Cli {
 
 type ShellLine = Text where not it.is_blank(), "can't be blank"
 type Timeout = Duration where it > 0s, "has to be more than 0s"
-type Flags = List<Text> where it.size > 0
 
 // A wrong command line exits with 2.
 table Exit         | code: u8 {

@@ -20,7 +20,7 @@ pub fn write(findings: Findings, plan: Plan) -> Text {
 
   report.add(section("Undecided", measurement_table(journal.undecided(), journal, plan)))
   report.add(section("Measurements", measurement_table(journal.latest.values(), journal, plan)))
-  report.add(section("Run log", journal.attempts.map(attempt => log_entry(attempt, plan)).join("")))
+  report.add(section("Run log", journal.attempts.map(attempt => log_entry(attempt)).join("")))
   report
 }
 
@@ -98,16 +98,14 @@ fn measurement_table(measurements: [Measurement], journal: Journal, plan: Plan) 
   unicode.format_table(rows, [])
 }
 
-fn log_entry(attempt: Attempt, plan: Plan) -> Text {
+fn log_entry(attempt: Attempt) -> Text {
   measurement = attempt.measurement
   kind = if measurement.retests == 0 { "test" } else { "retest {measurement.retests}" }
   label = measurement.label(attempt.verdict)
   heading = "set {measurement.number}, {kind}: {label}, {evidence(measurement)}"
   match measurement.reading {
-    :timed(_) => {
-      new_runs = measurement.timings.last_items(plan.repeat)
-      "{heading}, new runs: {new_runs.map(time => milliseconds(time)).join(" ")}\n"
-    }
+    :timed(_) =>
+      "{heading}, new runs: {attempt.new_runs.map(time => milliseconds(time)).join(" ")}\n"
     :failed(failure) => {
       lines = failure.output.lines()
       shown = lines.last_items(shown_output_lines)

@@ -15,7 +15,8 @@ fn timed(number: Size, subset: Subset, timings: List<Duration>) -> Measurement {
 fn journal_with(second: [Measurement]) -> Journal {
   baseline: List<Duration> = [11ms, 10ms]
   slow: List<Duration> = [20ms, 21ms]
-  var journal = Journal { references: References.of(Interval.of(baseline), Interval.of(slow)) }
+  var journal = Journal.new()
+  journal.references = References.of(Interval.of(baseline), Interval.of(slow))
   _ = journal.record(timed(1, Subset.first(0), baseline))
   _ = journal.record(timed(2, Subset.first(2), slow))
   _ = journal.record(timed(3, Subset.first(1), [10ms, 12ms]))

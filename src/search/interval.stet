@@ -9,6 +9,7 @@ pub data Interval { low: Duration, median: Duration, high: Duration } where low 
 // The median is the middle timing, or the lower of the middle two. The bounds are as far from their
 // ends as each other.
 pub spec fn Interval.is_of(self, timings: [Duration]) -> Bool {
+  opaque
   has_rank(@median, (timings.size - 1) / 2, timings) and any dropped in 0..timings.size {
     is_most_to_drop(dropped, timings.size)
       and has_rank(@low, dropped, timings)
@@ -55,6 +56,28 @@ pub fn Interval.of(timings: [Duration]) -> Interval {
   }
 
   Interval { low: sorted[dropped], median: sorted[last / 2], high: sorted[last - dropped] }
+}
+
+// The timings leave no choice of interval, so anyone who has them can work it out.
+pub proof fn timings_have_one_interval(timings: [Duration], one: Interval, other: Interval) {
+  require one.is_of(timings), other.is_of(timings)
+  claim one == other
+
+  prove every a: Duration {
+    every b: Duration {
+      if a < b {
+        timings.count(time => time <= a) <= timings.count(time => time < b)
+      }
+    }
+  }
+
+  prove every a in 0..timings.size {
+    every b in 0..timings.size {
+      if a < b and keeps_four_deviations(b, timings.size) {
+        keeps_four_deviations(a + 1, timings.size)
+      }
+    }
+  }
 }
 
 proof fn position_is_rank(sorted: [Duration], timings: [Duration], at: Int) {

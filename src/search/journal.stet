@@ -16,13 +16,52 @@ pub data Measurement {
 }
 
 // A subset's first test or one of its retests, with the verdict as it stood then.
-pub data Attempt { measurement: Measurement, verdict: Verdict }
+pub data Attempt { measurement: Measurement, verdict: Verdict, new_runs: List<Duration> }
 
-pub data Journal {
+pub type Journal {
   // This is none until the baseline and the slow build have been told apart.
-  references: References? = none,
-  latest: Map<Subset, Measurement> = Map(),
-  attempts: List<Attempt> = [],
+  pub references: References? = none,
+  pub readonly latest: Map<Subset, Measurement> = Map(),
+  pub readonly attempts: List<Attempt> = [],
+}
+  // A set's interval is made from its own timings.
+  claim every subset, measurement in @latest {
+    measurement.subset == subset
+      and if measurement.reading is :timed(interval) { interval.is_of(measurement.timings) }
+  }
+
+  // No two sets have one number.
+  claim every subset, measurement in @latest {
+    every other, its in @latest { other == subset or its.number != measurement.number }
+  }
+
+  // The attempts are those of the measured sets, and tell the whole of each one's story.
+  claim every attempt in @attempts {
+    @latest.get(attempt.measurement.subset) is some(now)
+      and now.number == attempt.measurement.number
+  }
+  claim every _, measurement in @latest {
+    lead_to(attempts_of(measurement.number, @attempts), measurement)
+  }
+
+pub spec fn attempts_of(number: Int, attempts: [Attempt]) -> [Attempt] {
+  opaque
+  attempts.filter(attempt => attempt.measurement.number == number)
+}
+
+// There's a test and then each retest, and their new runs are the measurement's timings.
+pub spec fn lead_to(attempts: [Attempt], measurement: Measurement) -> Bool {
+  opaque
+  attempts.size == measurement.retests + 1
+    and (every retests, attempt in attempts { attempt.measurement.retests == retests })
+    and attempts[measurement.retests].measurement == measurement
+    and attempts.flat_map(attempt => attempt.new_runs) == measurement.timings
+}
+
+pub fn Journal.new() -> Journal {
+  claim result.references is none and result.latest.is_empty()
+
+  Journal {}
 }
 
 // A failure is neither slow nor fast, and nothing is until there are references to compare it with.
@@ -63,13 +102,75 @@ pub fn Journal.is_known_minimal(self, culprit: Subset) -> Bool {
   true
 }
 
-// Every set that had a verdict in the earlier journal still has the same one.
+// Every set that was in the earlier journal still has the same measurement and the same verdict.
 pub spec fn Journal.keeps_verdicts_of(self, earlier: Journal) -> Bool {
-  every subset, _ in earlier.latest { @verdict(subset) == earlier.verdict(subset) }
+  @references == earlier.references and every subset, measurement in earlier.latest {
+    @latest.get(subset) == measurement and @verdict(subset) == earlier.verdict(subset)
+  }
+}
+
+// The references are the intervals of the set with no flags and the set with all of them.
+pub spec fn Journal.has_true_references(self, flag_count: Int) -> Bool {
+  if @references is some(both) {
+    (any subset, measurement in @latest {
+      subset.is_first(0) and measurement.reading == :timed(both.baseline)
+    })
+      and any subset, measurement in @latest {
+        subset.is_first(flag_count) and measurement.reading == :timed(both.slow_build)
+      }
+  }
+}
+
+// The numbers above the count of sets are free.
+pub spec fn Journal.is_numbered(self) -> Bool {
+  every _, measurement in @latest { measurement.number <= @latest.size }
+}
+
+// It's either a new set's first test, or the next retest of one that hasn't failed.
+pub spec fn Journal.expects(
+  self,
+  subset: Subset,
+  number: Int,
+  timings: [Duration],
+  retests: Int,
+) -> Bool {
+  opaque
+  if @latest.get(subset) is some(earlier) {
+    earlier.reading is :timed(_)
+      and number == earlier.number
+      and retests == earlier.retests + 1
+      and earlier.timings.is_prefix_of(timings)
+  } else {
+    retests == 0 and every _, other in @latest { other.number != number }
+  }
+}
+
+// The set's last attempt has the verdict that it has now.
+pub spec fn Journal.has_logged(self, measurement: Measurement) -> Bool {
+  attempts_of(measurement.number, @attempts).last() is some(attempt)
+    and attempt.verdict == @verdict_of(measurement)
 }
 
 pub fn Journal.record(edit self, take measurement: Measurement) -> Attempt {
-  attempt = Attempt { measurement, verdict: @verdict_of(measurement) }
+  proved require @expects(
+    measurement.subset, measurement.number, measurement.timings, measurement.retests,
+  )
+  proved require if measurement.reading is :timed(interval) { interval.is_of(measurement.timings) }
+  claim @references == old @references
+  claim @latest.get(measurement.subset) == measurement and @has_logged(measurement)
+  claim @latest.size == (old @latest).size + Int(measurement.retests == 0)
+  claim every other: Subset {
+    other == measurement.subset or @latest.get(other) == (old @latest).get(other)
+  }
+
+  claim every number: Int {
+    number == measurement.number
+      or attempts_of(number, @attempts) == attempts_of(number, old @attempts)
+  }
+
+  earlier_runs = @latest.get(measurement.subset)?.timings.size else 0
+  new_runs = copy measurement.timings[earlier_runs..]
+  attempt = Attempt { measurement, verdict: @verdict_of(measurement), new_runs }
   @latest[measurement.subset] = measurement
   @attempts.push(attempt)
   attempt

@@ -1,20 +1,68 @@
 // Measures subsets, and retests those that stay undecided until their budget is spent.
 pub module
 
-import ./journal { Attempt, Journal, Measurement }
-import ./lab { Build, Lab }
+part measure_proofs
+
+import ./journal { Attempt, Journal, Measurement, attempts_of }
+import ./lab { Build, Lab, Stage }
 import ./subset { Subset }
 import ./trial {
-  FillerLog, Halt, Jobs, Repeat, Retests, Trial, build_all, have_own_builds, time_all,
+  FillerLog, Halt, Jobs, Repeat, Retests, Trial, build_all, continue_from, follow, have_own_builds,
+  time_all,
 }
 import ./verdict { References }
 
+pub type Flags = List<Text> where it.size > 0
+
 // `retests` is the budget of each subset. A retest adds `repeat` runs of the same build.
-pub data Plan { flags: List<Text>, repeat: Repeat, retests: Retests, jobs: Jobs }
+pub data Plan { flags: Flags, repeat: Repeat, retests: Retests, jobs: Jobs }
 
 // How many benchmarks run at once. The search seldom has more sets to time than there are flags, so
 // any more would mostly be fillers. The two references can always run side by side.
 pub fn Plan.load(self) -> Jobs { min(@jobs, max(@flags.size, 2)) }
+
+// No set has had more retests than its budget, each test gave `repeat` timings, and each set's
+// verdict is the one that was last logged for it.
+pub spec fn keeps_to(journal: Journal, plan: Plan) -> Bool {
+  every _, measurement in journal.latest { is_within(measurement, journal, plan) }
+}
+
+spec fn is_within(measurement: Measurement, journal: Journal, plan: Plan) -> Bool {
+  measurement.retests <= plan.retests
+    and (measurement.reading is :failed(_)
+      or measurement.timings.size == plan.runs_in(measurement.retests + 1))
+    and journal.has_logged(measurement)
+}
+
+spec fn Plan.runs_in(self, tests: Int) -> Int {
+  opaque
+  @repeat * tests
+}
+
+// A set is only left undecided if it failed, or has had all of its retests.
+pub spec fn is_finished(measurement: Measurement, journal: Journal, plan: Plan) -> Bool {
+  journal.verdict_of(measurement) != :undecided
+    or measurement.reading is :failed(_)
+    or measurement.retests == plan.retests
+}
+
+pub spec fn are_all_finished(journal: Journal, plan: Plan) -> Bool {
+  every _, measurement in journal.latest { is_finished(measurement, journal, plan) }
+}
+
+// Builds run up to `jobs` at once, and benchmarks beside the search's fillers.
+pub spec fn is_allowed(
+  stage: Stage,
+  builds: [Build],
+  beside: [Build],
+  fillers: [Build],
+  plan: Plan,
+) -> Bool {
+  match stage {
+    :build => builds.size <= plan.jobs and beside.is_empty()
+    :benchmark => builds.size <= fillers.size + 1 and beside == fillers
+  }
+}
 
 // Hears of each attempt as it ends, for whoever is watching a long search.
 pub port Progress {
@@ -25,54 +73,172 @@ pub port Progress {
 // become the journal's references.
 pub fn measure_references(edit journal: Journal, plan: Plan, fillers: [Build]) fails Halt
     uses lab.Lab, Progress, FillerLog {
+  proved require journal.latest.is_empty() and journal.references is none
+  claim before Lab.run(stage, builds, beside) { is_allowed(stage, builds, beside, fillers, plan) }
+  claim keeps_to(journal, plan) and journal.has_true_references(plan.flags.size)
+  claim every subset, _ in journal.latest { subset.is_first(0) or subset.is_first(plan.flags.size) }
+  claim if succeeds and (journal.references is not none or not has_failure(journal)) {
+    journal.latest.size == 2 and journal.is_numbered() and are_all_finished(journal, plan)
+  }
+
   var pair = start_trials([Subset.first(0), Subset.first(plan.flags.size)], journal, plan)
   for retests in 0..=plan.retests {
-    invariant have_own_builds(pair)
+    invariant pair.size == 2
+      and pair[0].subset.is_first(0)
+      and pair[1].subset.is_first(plan.flags.size)
+    invariant pair[0].build.number == 1 and pair[1].build.number == 2
+    invariant journal.references is none and keeps_to(journal, plan)
+    invariant every subset, _ in journal.latest {
+      subset == pair[0].subset or subset == pair[1].subset
+    }
 
-    time_all(edit pair, fillers, plan.repeat, plan.retests) catch halt {
+    invariant journal.latest.size == if retests == 0 { 0 } else { 2 }
+    invariant are_due(pair, journal, retests) and have_had_tests(pair, plan, retests)
+
+    spec untested = pair
+    test_all(edit pair, fillers, plan) catch halt {
+      proof stay_due(pair, untested, journal, retests)
+
       // The fillers are builds of the baseline, so they fail if it does. Report the cause.
       failed = pair.filter(trial => trial.failure is not none)
       if halt is not :fillers_failed(_) or failed.is_empty() { fail halt }
-      record_all(edit journal, failed, retests)
+      record_all(edit journal, failed, plan, retests)
       break
     }
 
+    proof stay_due(pair, untested, journal, retests)
     if pair[0].reading() is :timed(baseline) and pair[1].reading() is :timed(slow_build) {
       journal.references = References.of(baseline, slow_build)
     }
 
-    record_all(edit journal, pair, retests)
+    record_all(edit journal, pair, plan, retests)
     if journal.references is not none or pair.any(trial => trial.failure is not none) { break }
   }
 
   _ = Lab.discard(pair.map(trial => trial.build))
 }
 
+pub spec fn has_failure(journal: Journal) -> Bool {
+  any _, measurement in journal.latest { measurement.reading is :failed(_) }
+}
+
 // Measures subsets that aren't in the journal yet.
 pub fn measure(edit journal: Journal, plan: Plan, fillers: [Build], subsets: [Subset]) fails Halt
     uses lab.Lab, Progress, FillerLog {
   proved require every subset in subsets { not journal.latest.has(subset) }
-  claim journal.keeps_verdicts_of(old journal)
+  proved require are_distinct(subsets)
+  proved require keeps_to(journal, plan)
+    and journal.is_numbered()
+    and are_all_finished(journal, plan)
+  claim before Lab.run(stage, builds, beside) { is_allowed(stage, builds, beside, fillers, plan) }
+  claim journal.keeps_verdicts_of(old journal) and keeps_to(journal, plan)
+  claim every subset, _ in journal.latest {
+    (old journal).latest.has(subset) or subsets.has(subset)
+  }
+
+  claim if succeeds { journal.is_numbered() and are_all_finished(journal, plan) }
+  claim if succeeds {
+    every subset in subsets { journal.latest.has(subset) }
+  }
 
   var trials = start_trials(subsets, journal, plan)
   builds = trials.map(trial => trial.build)
   for retests in 0..=plan.retests {
     invariant journal.keeps_verdicts_of(old journal)
     invariant every trial in trials { not (old journal).latest.has(trial.subset) }
-    invariant have_own_builds(trials)
+    invariant every trial in trials {
+      subsets.has(trial.subset) and trial.build.number <= (old journal).latest.size + subsets.size
+    }
 
-    time_all(edit trials, fillers, plan.repeat, plan.retests)
-    record_all(edit journal, trials, retests)
-    trials.retain(trial => trial.failure is none and journal.verdict(trial.subset) == :undecided)
+    invariant are_due(trials, journal, retests) and have_had_tests(trials, plan, retests)
+    invariant keeps_to(journal, plan) and journal.is_numbered()
+    invariant every subset, _ in journal.latest {
+      (old journal).latest.has(subset) or subsets.has(subset)
+    }
+
+    invariant journal.latest.size
+      == (old journal).latest.size + if retests == 0 { 0 } else { subsets.size }
+    invariant if retests == 0 {
+      trials.size == subsets.size
+        and every at in 0..trials.size { trials[at].subset == subsets[at] }
+    } else {
+      every subset in subsets { journal.latest.has(subset) }
+    }
+
+    invariant every subset, measurement in journal.latest {
+      is_finished(measurement, journal, plan) or any trial in trials { trial.subset == subset }
+    }
+
+    test_and_record(edit journal, edit trials, plan, fillers, retests)
     if trials.is_empty() { break }
   }
 
   _ = Lab.discard(builds)
 }
 
+// Leaves the trials that are still undecided.
+fn test_and_record(
+  edit journal: Journal,
+  edit trials: List<Trial>,
+  plan: Plan,
+  fillers: [Build],
+  retests: Size,
+) fails Halt {
+  proved require are_due(trials, journal, retests) and have_had_tests(trials, plan, retests)
+  proved require retests <= plan.retests and keeps_to(journal, plan)
+  claim before Lab.run(stage, builds, beside) { is_allowed(stage, builds, beside, fillers, plan) }
+  claim if fails { identical(journal, old journal) }
+  claim keeps_to(journal, plan) and differs_only_in(old trials, journal, old journal)
+  claim if succeeds {
+    are_due(trials, journal, retests + 1)
+      and have_had_tests(trials, plan, retests + 1)
+      and journal.latest.size
+        == (old journal).latest.size + if retests == 0 { (old trials).size } else { 0 }
+  }
+
+  claim if succeeds {
+    every trial in trials {
+      any earlier in old trials {
+        earlier.subset == trial.subset and earlier.build == trial.build
+      }
+    }
+  }
+
+  claim if succeeds {
+    every earlier in old trials {
+      journal.latest.get(earlier.subset) is some(measurement)
+        and measurement.number == earlier.build.number
+        and (is_finished(measurement, journal, plan)
+          or (retests < plan.retests and any trial in trials { trial.subset == earlier.subset }))
+    }
+  }
+
+  test_all(edit trials, fillers, plan)
+  proof stay_due(trials, old trials, journal, retests)
+  record_all(edit journal, trials, plan, retests)
+  keep_undecided(edit trials, journal)
+}
+
+fn keep_undecided(edit trials: List<Trial>, journal: Journal) {
+  claim every trial in trials { (old trials).has(trial) and trial.failure is none }
+  claim every trial in old trials {
+    trials.has(trial) or trial.failure is not none or journal.verdict(trial.subset) != :undecided
+  }
+
+  claim if are_apart(old trials) { are_apart(trials) }
+
+  trials.retain(trial => trial.failure is none and journal.verdict(trial.subset) == :undecided)
+}
+
 // Every build ends before any benchmark starts, so that no compiler competes with a timing.
 fn start_trials(subsets: [Subset], journal: Journal, plan: Plan) -> List<Trial> {
-  claim if succeeds { have_own_builds(result) }
+  claim if succeeds {
+    result.size == subsets.size and every at in 0..result.size {
+      result[at].subset == subsets[at]
+        and result[at].build.number == journal.latest.size + at + 1
+        and result[at].timings.is_empty()
+    }
+  }
 
   var trials = List.filled_by(subsets.size, at => {
     Trial.new(subsets[at], journal.latest.size + at + 1, plan.flags)
@@ -82,14 +248,47 @@ fn start_trials(subsets: [Subset], journal: Journal, plan: Plan) -> List<Trial> 
   trials
 }
 
-fn record_all(edit journal: Journal, trials: [Trial], retests: Size) {
-  claim every subset: Subset {
-    if (every trial in trials { trial.subset != subset }) {
-      journal.verdict(subset) == (old journal).verdict(subset)
+fn test_all(edit trials: List<Trial>, fillers: [Build], plan: Plan) fails Halt {
+  proved require have_own_builds(trials)
+  claim continue_from(trials, old trials)
+  claim follow(trials, old trials, Lab.run.calls)
+  claim every tests: Size {
+    if succeeds and have_had_tests(old trials, plan, tests) {
+      have_had_tests(trials, plan, tests + 1)
     }
   }
 
-  for trial in trials {
+  time_all(edit trials, fillers, plan.repeat, plan.retests)
+}
+
+pub spec fn are_distinct(subsets: [Subset]) -> Bool {
+  every i in 0..subsets.size {
+    every j in 0..i { subsets[j] != subsets[i] }
+  }
+}
+
+fn record_all(edit journal: Journal, trials: [Trial], plan: Plan, retests: Size) {
+  proved require are_due(trials, journal, retests)
+  proved require retests <= plan.retests and have_had_tests(trials, plan, retests + 1)
+  proved require every subset, measurement in journal.latest {
+    is_within(measurement, journal, plan) or any trial in trials { trial.subset == subset }
+  }
+
+  claim keeps_to(journal, plan)
+  claim every trial in trials { is_recorded(trial, journal, retests) }
+  claim differs_only_in(trials, journal, old journal)
+  claim journal.latest.size
+    == (old journal).latest.size + if retests == 0 { trials.size } else { 0 }
+
+  for at, trial in trials {
+    invariant every i in 0..at { is_recorded(trials[i], journal, retests) }
+    invariant every i in at..trials.size {
+      journal.expects(trials[i].subset, trials[i].build.number, trials[i].timings, retests)
+    }
+
+    invariant differs_only_in(trials[..at], journal, old journal)
+    invariant journal.latest.size == (old journal).latest.size + if retests == 0 { at } else { 0 }
+
     measurement = Measurement {
       number: trial.build.number,
       subset: trial.subset,

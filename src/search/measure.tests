@@ -6,7 +6,7 @@ fn plan(retests: Retests) -> Plan { Plan { flags: words("a b"), repeat: 6, retes
 
 // Measures the references, which are sets 1 and 2, and then "a" and "b", which are sets 3 and 4.
 fn history(retests: Retests) -> Text {
-  var journal = Journal {}
+  var journal = Journal.new()
   fillers = trial.build_fillers(1)
   measure_references(edit journal, plan(retests), fillers)
   if journal.references is not none {

@@ -3,7 +3,9 @@ pub module
 
 import ./journal { Journal }
 import ./lab { Build, Lab }
-import ./measure { Plan, Progress, measure, measure_references }
+import ./measure {
+  Plan, Progress, are_all_finished, are_distinct, is_allowed, keeps_to, measure, measure_references,
+}
 import ./subset { Subset }
 import ./trial { FillerLog, Halt, build_fillers }
 
@@ -13,6 +15,9 @@ pub data Findings { journal: Journal, ending: Ending }
 
 pub fn search(plan: Plan) -> Findings uses Lab, Progress, FillerLog {
   claim if result.ending is :found(culprit) { is_culprit(culprit, result.journal) }
+  claim result.journal.has_true_references(plan.flags.size)
+  claim keeps_to(result.journal, plan)
+  claim if result.ending is :found(_) | :no_slowdown { are_all_finished(result.journal, plan) }
   claim before Lab.run(_, builds, fillers) { builds.size <= plan.jobs and fillers.size < plan.jobs }
 
   // Every benchmark is run under one load: with the same fillers, and no more sets than they cover.
@@ -23,7 +28,7 @@ pub fn search(plan: Plan) -> Findings uses Lab, Progress, FillerLog {
     }
   }
 
-  var journal = Journal {}
+  var journal = Journal.new()
   ending = find_ending(edit journal, plan) catch halt { Ending.halted(halt) }
   Findings { journal, ending }
 }
@@ -36,7 +41,10 @@ spec fn is_culprit(culprit: Subset, journal: Journal) -> Bool {
 }
 
 fn find_ending(edit journal: Journal, plan: Plan) -> Ending {
+  proved require journal.latest.is_empty() and journal.references is none
   claim if succeeds and result is :found(culprit) { is_culprit(culprit, journal) }
+  claim journal.has_true_references(plan.flags.size) and keeps_to(journal, plan)
+  claim if succeeds and result is :found(_) | :no_slowdown { are_all_finished(journal, plan) }
 
   fillers = build_fillers(plan.load() - 1)
   measure_references(edit journal, plan, fillers)
@@ -56,11 +64,15 @@ fn find_ending(edit journal: Journal, plan: Plan) -> Ending {
 fn narrow(edit journal: Journal, plan: Plan, fillers: [Build]) -> Subset {
   require journal.verdict(Subset.first(plan.flags.size)) == :slow
   require journal.verdict(Subset.first(0)) == :fast
-  claim if succeeds { is_culprit(result, journal) }
+  proved require is_settled(journal, plan)
+  claim before Lab.run(stage, builds, beside) { is_allowed(stage, builds, beside, fillers, plan) }
+  claim if succeeds { is_culprit(result, journal) and is_settled(journal, plan) }
+  claim journal.keeps_verdicts_of(old journal) and keeps_to(journal, plan)
 
   var suspect = Subset.first(plan.flags.size), passed = Set.of([Subset.first(0)]), part_count = 2
   while not has_tried_dropping_each_flag(suspect, passed) {
     invariant journal.verdict(suspect) == :slow
+    invariant journal.keeps_verdicts_of(old journal) and is_settled(journal, plan)
     invariant every subset in passed { journal.verdict(subset) is some(:fast | :undecided) }
 
     candidates = suspect.parts_and_complements(part_count)
@@ -75,6 +87,10 @@ fn narrow(edit journal: Journal, plan: Plan, fillers: [Build]) -> Subset {
   }
 
   suspect
+}
+
+spec fn is_settled(journal: Journal, plan: Plan) -> Bool {
+  keeps_to(journal, plan) and journal.is_numbered() and are_all_finished(journal, plan)
 }
 
 fn has_tried_dropping_each_flag(suspect: Subset, passed: Set<Subset>) -> Bool {
@@ -95,15 +111,18 @@ fn measure_until_slow(
   fillers: [Build],
   candidates: [Subset],
 ) -> Size {
+  proved require is_settled(journal, plan)
+  claim before Lab.run(stage, builds, beside) { is_allowed(stage, builds, beside, fillers, plan) }
+  claim journal.keeps_verdicts_of(old journal) and keeps_to(journal, plan)
   claim if succeeds {
     result <= candidates.size
-      and journal.keeps_verdicts_of(old journal)
+      and is_settled(journal, plan)
       and (every i in 0..result { journal.verdict(candidates[i]) is some(:fast | :undecided) })
       and (result == candidates.size or journal.verdict(candidates[result]) == :slow)
   }
 
   for at, candidate in candidates {
-    invariant journal.keeps_verdicts_of(old journal)
+    invariant journal.keeps_verdicts_of(old journal) and is_settled(journal, plan)
     invariant every i in 0..at { journal.verdict(candidates[i]) is some(:fast | :undecided) }
 
     if not journal.latest.has(candidate) {
@@ -118,10 +137,12 @@ fn measure_until_slow(
 }
 
 fn first_unmeasured(candidates: [Subset], journal: Journal, count: Int) -> List<Subset> {
+  claim are_distinct(result) and every subset in result { not journal.latest.has(subset) }
+
   var found = List<Subset>()
   for candidate in candidates {
     if found.size == count { break }
-    if not journal.latest.has(candidate) { found.push(candidate) }
+    if not journal.latest.has(candidate) { found.push_unique(candidate) }
   }
 
   found

@@ -8,9 +8,12 @@ pub type Subset { pub readonly positions: List<Size> }
 
 pub Subset is Equal
 
+pub spec fn Subset.is_first(self, count: Int) -> Bool {
+  @positions.size == count and every i in 0..count { @positions[i] == i }
+}
+
 pub fn Subset.first(count: Size) -> Subset {
-  claim result.size() == count
-  claim every i in 0..count { result.positions[i] == i }
+  claim result.is_first(count)
 
   Subset { positions: List.filled_by(count, i => i) }
 }

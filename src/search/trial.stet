@@ -28,17 +28,22 @@ pub spec fn Trial.outcomes(self) -> [Outcome] {
     + if @failure is some(failure) { [Outcome.failed(failure)] } else { [] }
 }
 
+// They're the same trials, with no timing lost, and those that had failed are as they were.
+pub spec fn continue_from(trials: [Trial], earlier: [Trial]) -> Bool {
+  trials.size == earlier.size and every at in 0..trials.size {
+    trials[at].subset == earlier[at].subset
+      and trials[at].build == earlier[at].build
+      and earlier[at].timings.is_prefix_of(trials[at].timings)
+      and (earlier[at].failure is none or trials[at] == earlier[at])
+  }
+}
+
 // Each trial has gained just what the lab said of its own build in these calls, and the calls said
 // nothing of any other.
 pub spec fn follow(trials: [Trial], earlier: [Trial], calls: [CallOf<Lab.run>]) -> Bool {
   trials.size == earlier.size
     and (every at in 0..trials.size {
-      build = earlier[at].build
-      trials[at].subset == earlier[at].subset
-        and trials[at].build == build
-        and earlier[at].timings.is_prefix_of(trials[at].timings)
-        and (earlier[at].failure is none or trials[at] == earlier[at])
-        and trials[at].outcomes() == earlier[at].outcomes() + outcomes_of(build, calls)
+      trials[at].outcomes() == earlier[at].outcomes() + outcomes_of(earlier[at].build, calls)
     })
     and every build: Build {
       if (every trial in earlier { trial.build != build }) { outcomes_of(build, calls) == [] }
@@ -85,7 +90,10 @@ fn Trial.record(edit self, stage: Stage, outcome: Outcome) {
 
 // One failed run spoils the others, since the runs that finished aren't a fair sample.
 pub fn Trial.reading(self) -> Reading {
-  claim (result is :failed(_)) == (@failure is not none)
+  claim match result {
+    :timed(interval) => @failure is none and interval.is_of(@timings)
+    :failed(failure) => @failure == failure
+  }
 
   if @failure is some(failure) { :failed(failure) } else { :timed(Interval.of(@timings)) }
 }
@@ -114,11 +122,17 @@ pub fn build_fillers(count: Size) -> List<Build> fails Halt uses lab.Lab, Filler
 
 pub fn build_all(edit trials: List<Trial>, jobs: Jobs) fails Halt uses lab.Lab {
   proved require have_own_builds(trials)
+  claim before Lab.run(stage, builds, beside) {
+    stage == :build and builds.size <= jobs and beside.is_empty()
+  }
+
+  claim continue_from(trials, old trials)
   claim follow(trials, old trials, Lab.run.calls)
   claim every at in 0..trials.size { trials[at].timings == (old trials)[at].timings }
 
   positions = working(trials)
   for from in 0..positions.size by jobs {
+    invariant continue_from(trials, old trials)
     invariant follow(trials, old trials, Lab.run.calls)
     invariant every at in 0..trials.size { trials[at].timings == (old trials)[at].timings }
     invariant every i in from..positions.size { trials[positions[i]].failure is none }
@@ -131,10 +145,16 @@ pub fn build_all(edit trials: List<Trial>, jobs: Jobs) fails Halt uses lab.Lab {
 pub fn time_all(edit trials: List<Trial>, fillers: [Build], repeat: Repeat, retries: Retests)
     fails Halt uses lab.Lab, FillerLog {
   proved require have_own_builds(trials)
+  claim before Lab.run(stage, builds, beside) {
+    stage == :benchmark and builds.size <= fillers.size + 1 and beside == fillers
+  }
+
+  claim continue_from(trials, old trials)
   claim follow(trials, old trials, Lab.run.calls)
   claim if succeeds { have_more_timings(trials, old trials, repeat) }
 
   for run in 0..repeat {
+    invariant continue_from(trials, old trials)
     invariant follow(trials, old trials, Lab.run.calls)
     invariant have_more_timings(trials, old trials, run)
 
@@ -150,12 +170,14 @@ pub spec fn have_more_timings(trials: [Trial], earlier: [Trial], more: Int) -> B
 
 fn time_each_once(edit trials: List<Trial>, fillers: [Build], retries: Retests) {
   proved require have_own_builds(trials)
+  claim continue_from(trials, old trials)
   claim follow(trials, old trials, Lab.run.calls)
   claim if succeeds { have_more_timings(trials, old trials, 1) }
 
   positions = working(trials)
   var from = 0
   while from < positions.size {
+    invariant continue_from(trials, old trials)
     invariant follow(trials, old trials, Lab.run.calls)
     invariant 0 <= from <= positions.size
     invariant every i in from..positions.size { trials[positions[i]] == (old trials)[positions[i]] }
@@ -174,6 +196,7 @@ fn time_each_once(edit trials: List<Trial>, fillers: [Build], retries: Retests) 
 // the usual load. They're dropped, and the trials that still work are run again.
 fn time_once(edit trials: List<Trial>, group: [Int], fillers: [Build], retries: Retests) {
   proved require have_own_builds(trials), is_group(group, trials)
+  claim continue_from(trials, old trials)
   claim follow(trials, old trials, Lab.run.calls)
   claim every at in 0..trials.size { group.has(at) or trials[at] == (old trials)[at] }
   claim if succeeds {
@@ -184,6 +207,7 @@ fn time_once(edit trials: List<Trial>, group: [Int], fillers: [Build], retries: 
 
   var left = copy group, retries_left = retries
   while not left.is_empty() {
+    invariant continue_from(trials, old trials)
     invariant follow(trials, old trials, Lab.run.calls)
     invariant is_group(left, trials)
     invariant every at in left { group.has(at) }
@@ -205,6 +229,7 @@ fn time_once(edit trials: List<Trial>, group: [Int], fillers: [Build], retries: 
 // Runs one round for the group, and records each failure, and each time that counts.
 fn run_group(edit trials: List<Trial>, stage: Stage, group: [Int], fillers: [Build]) -> Round {
   proved require have_own_builds(trials), is_group(group, trials)
+  claim continue_from(trials, old trials)
   claim follow(trials, old trials, Lab.run.calls)
   claim every at in 0..trials.size { group.has(at) or trials[at] == (old trials)[at] }
   claim if succeeds {

@@ -1,0 +1,71 @@
+// Terms and lemmas that only the proofs in measure.stet use.
+part of measure
+
+// They're trials of different sets, and the journal expects this retest of each.
+spec fn are_due(trials: [Trial], journal: Journal, retests: Int) -> Bool {
+  are_apart(trials) and every trial in trials {
+    journal.expects(trial.subset, trial.build.number, trial.timings, retests)
+  }
+}
+
+spec fn are_apart(trials: [Trial]) -> Bool {
+  every i in 0..trials.size {
+    every j in 0..i {
+      trials[j].subset != trials[i].subset and trials[j].build.number != trials[i].build.number
+    }
+  }
+}
+
+spec fn have_had_tests(trials: [Trial], plan: Plan, tests: Int) -> Bool {
+  every trial in trials {
+    trial.failure is not none or trial.timings.size == plan.runs_in(tests)
+  }
+}
+
+spec fn is_recorded(trial: Trial, journal: Journal, retests: Int) -> Bool {
+  journal.latest.get(trial.subset) is some(measurement)
+    and measurement.number == trial.build.number
+    and measurement.reading == trial.reading()
+    and measurement.timings == trial.timings
+    and measurement.retests == retests
+    and journal.has_logged(measurement)
+}
+
+// The journal is as it was, apart from these trials' sets.
+spec fn differs_only_in(trials: [Trial], journal: Journal, earlier: Journal) -> Bool {
+  journal.references == earlier.references
+    and (every subset: Subset {
+      journal.latest.get(subset) == earlier.latest.get(subset)
+        or any trial in trials { trial.subset == subset }
+    })
+    and every subset, measurement in earlier.latest {
+      attempts_of(measurement.number, journal.attempts)
+          == attempts_of(measurement.number, earlier.attempts)
+        or any trial in trials { trial.subset == subset }
+    }
+}
+
+proof fn stay_due(trials: [Trial], earlier: [Trial], journal: Journal, retests: Int) {
+  require continue_from(trials, earlier), are_due(earlier, journal, retests)
+  claim are_due(trials, journal, retests)
+
+  prove every at in 0..trials.size {
+    journal.expects(trials[at].subset, trials[at].build.number, trials[at].timings, retests)
+  } by {
+    prove journal.expects(
+      earlier[at].subset,
+      earlier[at].build.number,
+      earlier[at].timings,
+      retests,
+    )
+    prove earlier[at].timings.is_prefix_of(trials[at].timings)
+    if journal.latest.get(earlier[at].subset) is some(measurement) {
+      prefix_of_prefix(measurement.timings, earlier[at].timings, trials[at].timings)
+    }
+  }
+}
+
+proof fn prefix_of_prefix<T: Exact>(short: [T], middle: [T], long: [T]) {
+  require short.is_prefix_of(middle), middle.is_prefix_of(long)
+  claim short.is_prefix_of(long)
+}
