@@ -2,6 +2,7 @@
 pub module
 
 import ./interval { Interval }
+import ./lab { Build, Outcome }
 import ./subset { Subset }
 import ./trial { Reading }
 import ./verdict { References, Verdict }
@@ -13,6 +14,17 @@ pub data Measurement {
   reading: Reading,
   timings: List<Duration>,
   retests: Size,
+}
+
+// The build that was made for it.
+pub spec fn Measurement.build(self, all_flags: [Text]) -> Build {
+  Build { number: @number, flags: @subset.picked_from(all_flags) }
+}
+
+// Its timings, and then the failure that ended it, if one did.
+pub spec fn Measurement.outcomes(self) -> [Outcome] {
+  @timings.map(time => Outcome.took(time))
+    + if @reading is :failed(failure) { [Outcome.failed(failure)] } else { [] }
 }
 
 // A subset's first test or one of its retests, with the verdict as it stood then.

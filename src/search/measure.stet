@@ -4,7 +4,7 @@ pub module
 part measure_proofs
 
 import ./journal { Attempt, Journal, Measurement, attempts_of }
-import ./lab { Build, Lab, Stage }
+import ./lab { Build, Lab, Stage, outcomes_of }
 import ./subset { Subset }
 import ./trial {
   FillerLog, Halt, Jobs, Repeat, Retests, Trial, build_all, continue_from, follow, have_own_builds,
@@ -50,6 +50,39 @@ pub spec fn are_all_finished(journal: Journal, plan: Plan) -> Bool {
   every _, measurement in journal.latest { is_finished(measurement, journal, plan) }
 }
 
+// It has what the lab said of this set's own build, in order, and nothing else. It can only lack
+// the end, where a test was cut short.
+pub spec fn is_from(
+  calls: [CallOf<Lab.run>],
+  measurement: Measurement,
+  plan: Plan,
+  is_whole: Bool,
+) -> Bool {
+  said = outcomes_of(measurement.build(plan.flags), calls)
+  if is_whole { measurement.outcomes() == said } else { measurement.outcomes().is_prefix_of(said) }
+}
+
+// The journal's new sets are from these calls, which said nothing of any other set.
+pub spec fn gains_from(
+  calls: [CallOf<Lab.run>],
+  journal: Journal,
+  earlier: Journal,
+  plan: Plan,
+  is_whole: Bool,
+) -> Bool {
+  journal.latest.size >= earlier.latest.size
+    and (every subset, measurement in journal.latest {
+      earlier.latest.has(subset)
+        or (measurement.number > earlier.latest.size
+          and is_from(calls, measurement, plan, is_whole))
+    })
+    and every build: Build {
+      if build.number <= earlier.latest.size or (is_whole and build.number > journal.latest.size) {
+        outcomes_of(build, calls) == []
+      }
+    }
+}
+
 // Builds run up to `jobs` at once, and benchmarks beside the search's fillers.
 pub spec fn is_allowed(
   stage: Stage,
@@ -75,6 +108,13 @@ pub fn measure_references(edit journal: Journal, plan: Plan, fillers: [Build]) f
     uses lab.Lab, Progress, FillerLog {
   proved require journal.latest.is_empty() and journal.references is none
   claim before Lab.run(stage, builds, beside) { is_allowed(stage, builds, beside, fillers, plan) }
+  claim gains_from(
+    Lab.run.calls,
+    journal,
+    old journal,
+    plan,
+    succeeds and (journal.references is not none or not has_failure(journal)),
+  )
   claim keeps_to(journal, plan) and journal.has_true_references(plan.flags.size)
   claim every subset, _ in journal.latest { subset.is_first(0) or subset.is_first(plan.flags.size) }
   claim if succeeds and (journal.references is not none or not has_failure(journal)) {
@@ -93,16 +133,35 @@ pub fn measure_references(edit journal: Journal, plan: Plan, fillers: [Build]) f
     }
 
     invariant journal.latest.size == if retests == 0 { 0 } else { 2 }
+    invariant have_their_flags(pair, plan)
+    invariant are_from(Lab.run.calls, pair)
+    invariant every _, measurement in journal.latest {
+      is_from(Lab.run.calls, measurement, plan, true)
+    }
+
+    invariant every build: Build {
+      build.number is 1 | 2 or outcomes_of(build, Lab.run.calls) == []
+    }
+
     invariant are_due(pair, journal, retests) and have_had_tests(pair, plan, retests)
 
     spec untested = pair
     test_all(edit pair, fillers, plan) catch halt {
       proof stay_due(pair, untested, journal, retests)
+      prove are_from(Lab.run.calls, pair)
+      prove every _, measurement in journal.latest {
+        is_from(Lab.run.calls, measurement, plan, false)
+      }
 
       // The fillers are builds of the baseline, so they fail if it does. Report the cause.
       failed = pair.filter(trial => trial.failure is not none)
       if halt is not :fillers_failed(_) or failed.is_empty() { fail halt }
       record_all(edit journal, failed, plan, retests)
+      prove has_failure(journal)
+      prove every _, measurement in journal.latest {
+        is_from(Lab.run.calls, measurement, plan, false)
+      }
+
       break
     }
 
@@ -112,6 +171,8 @@ pub fn measure_references(edit journal: Journal, plan: Plan, fillers: [Build]) f
     }
 
     record_all(edit journal, pair, plan, retests)
+    prove are_from(Lab.run.calls, pair)
+    prove every _, measurement in journal.latest { is_from(Lab.run.calls, measurement, plan, true) }
     if journal.references is not none or pair.any(trial => trial.failure is not none) { break }
   }
 
@@ -131,6 +192,7 @@ pub fn measure(edit journal: Journal, plan: Plan, fillers: [Build], subsets: [Su
     and journal.is_numbered()
     and are_all_finished(journal, plan)
   claim before Lab.run(stage, builds, beside) { is_allowed(stage, builds, beside, fillers, plan) }
+  claim gains_from(Lab.run.calls, journal, old journal, plan, succeeds)
   claim journal.keeps_verdicts_of(old journal) and keeps_to(journal, plan)
   claim every subset, _ in journal.latest {
     (old journal).latest.has(subset) or subsets.has(subset)
@@ -148,6 +210,22 @@ pub fn measure(edit journal: Journal, plan: Plan, fillers: [Build], subsets: [Su
     invariant every trial in trials { not (old journal).latest.has(trial.subset) }
     invariant every trial in trials {
       subsets.has(trial.subset) and trial.build.number <= (old journal).latest.size + subsets.size
+    }
+
+    invariant have_their_flags(trials, plan)
+    invariant every trial in trials { trial.build.number > (old journal).latest.size }
+    invariant every subset, measurement in journal.latest {
+      (old journal).latest.has(subset) or measurement.number > (old journal).latest.size
+    }
+
+    invariant are_from(Lab.run.calls, trials)
+    invariant every subset, measurement in journal.latest {
+      (old journal).latest.has(subset) or is_from(Lab.run.calls, measurement, plan, true)
+    }
+
+    invariant every build: Build {
+      (old journal).latest.size < build.number <= (old journal).latest.size + subsets.size
+        or outcomes_of(build, Lab.run.calls) == []
     }
 
     invariant are_due(trials, journal, retests) and have_had_tests(trials, plan, retests)
@@ -187,6 +265,24 @@ fn test_and_record(
   proved require are_due(trials, journal, retests) and have_had_tests(trials, plan, retests)
   proved require retests <= plan.retests and keeps_to(journal, plan)
   claim before Lab.run(stage, builds, beside) { is_allowed(stage, builds, beside, fillers, plan) }
+  claim every build: Build {
+    outcomes_of(build, Lab.run.calls) == [] or any trial in old trials { trial.build == build }
+  }
+
+  claim if succeeds {
+    every earlier in old trials {
+      journal.latest.get(earlier.subset) is some(measurement)
+        and measurement.outcomes() == earlier.outcomes() + outcomes_of(earlier.build, Lab.run.calls)
+    }
+  }
+
+  claim if succeeds {
+    every trial in trials {
+      journal.latest.get(trial.subset) is some(measurement)
+        and measurement.outcomes() == trial.outcomes()
+    }
+  }
+
   claim if fails { identical(journal, old journal) }
   claim keeps_to(journal, plan) and differs_only_in(old trials, journal, old journal)
   claim if succeeds {
@@ -238,6 +334,13 @@ fn start_trials(subsets: [Subset], journal: Journal, plan: Plan) -> List<Trial> 
         and result[at].build.number == journal.latest.size + at + 1
         and result[at].timings.is_empty()
     }
+  }
+
+  claim if succeeds { have_their_flags(result, plan) }
+  claim if succeeds { are_from(Lab.run.calls, result) }
+  claim every build: Build {
+    outcomes_of(build, Lab.run.calls) == []
+      or journal.latest.size < build.number <= journal.latest.size + subsets.size
   }
 
   var trials = List.filled_by(subsets.size, at => {

@@ -22,11 +22,22 @@ spec fn have_had_tests(trials: [Trial], plan: Plan, tests: Int) -> Bool {
   }
 }
 
+spec fn have_their_flags(trials: [Trial], plan: Plan) -> Bool {
+  every trial in trials {
+    not trial.build.is_filler and trial.build.flags == trial.subset.picked_from(plan.flags)
+  }
+}
+
+spec fn are_from(calls: [CallOf<Lab.run>], trials: [Trial]) -> Bool {
+  every trial in trials { trial.outcomes() == outcomes_of(trial.build, calls) }
+}
+
 spec fn is_recorded(trial: Trial, journal: Journal, retests: Int) -> Bool {
   journal.latest.get(trial.subset) is some(measurement)
     and measurement.number == trial.build.number
     and measurement.reading == trial.reading()
     and measurement.timings == trial.timings
+    and measurement.outcomes() == trial.outcomes()
     and measurement.retests == retests
     and journal.has_logged(measurement)
 }

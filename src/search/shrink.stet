@@ -4,7 +4,8 @@ pub module
 import ./journal { Journal }
 import ./lab { Build, Lab }
 import ./measure {
-  Plan, Progress, are_all_finished, are_distinct, is_allowed, keeps_to, measure, measure_references,
+  Plan, Progress, are_all_finished, are_distinct, gains_from, is_allowed, is_from, keeps_to,
+  measure, measure_references,
 }
 import ./subset { Subset }
 import ./trial { FillerLog, Halt, build_fillers }
@@ -16,6 +17,10 @@ pub data Findings { journal: Journal, ending: Ending }
 pub fn search(plan: Plan) -> Findings uses Lab, Progress, FillerLog {
   claim if result.ending is :found(culprit) { is_culprit(culprit, result.journal) }
   claim result.journal.has_true_references(plan.flags.size)
+  claim every _, measurement in result.journal.latest {
+    is_from(Lab.run.calls, measurement, plan, is_whole: result.ending is :found(_) | :no_slowdown)
+  }
+
   claim keeps_to(result.journal, plan)
   claim if result.ending is :found(_) | :no_slowdown { are_all_finished(result.journal, plan) }
   claim before Lab.run(_, builds, fillers) { builds.size <= plan.jobs and fillers.size < plan.jobs }
@@ -43,6 +48,15 @@ spec fn is_culprit(culprit: Subset, journal: Journal) -> Bool {
 fn find_ending(edit journal: Journal, plan: Plan) -> Ending {
   proved require journal.latest.is_empty() and journal.references is none
   claim if succeeds and result is :found(culprit) { is_culprit(culprit, journal) }
+  claim every _, measurement in journal.latest {
+    is_from(
+      Lab.run.calls,
+      measurement,
+      plan,
+      is_whole: succeeds and result is :found(_) | :no_slowdown,
+    )
+  }
+
   claim journal.has_true_references(plan.flags.size) and keeps_to(journal, plan)
   claim if succeeds and result is :found(_) | :no_slowdown { are_all_finished(journal, plan) }
 
@@ -66,12 +80,14 @@ fn narrow(edit journal: Journal, plan: Plan, fillers: [Build]) -> Subset {
   require journal.verdict(Subset.first(0)) == :fast
   proved require is_settled(journal, plan)
   claim before Lab.run(stage, builds, beside) { is_allowed(stage, builds, beside, fillers, plan) }
+  claim gains_from(Lab.run.calls, journal, old journal, plan, succeeds)
   claim if succeeds { is_culprit(result, journal) and is_settled(journal, plan) }
   claim journal.keeps_verdicts_of(old journal) and keeps_to(journal, plan)
 
   var suspect = Subset.first(plan.flags.size), passed = Set.of([Subset.first(0)]), part_count = 2
   while not has_tried_dropping_each_flag(suspect, passed) {
     invariant journal.verdict(suspect) == :slow
+    invariant gains_from(Lab.run.calls, journal, old journal, plan, true)
     invariant journal.keeps_verdicts_of(old journal) and is_settled(journal, plan)
     invariant every subset in passed { journal.verdict(subset) is some(:fast | :undecided) }
 
@@ -114,6 +130,7 @@ fn measure_until_slow(
   proved require is_settled(journal, plan)
   claim before Lab.run(stage, builds, beside) { is_allowed(stage, builds, beside, fillers, plan) }
   claim journal.keeps_verdicts_of(old journal) and keeps_to(journal, plan)
+  claim gains_from(Lab.run.calls, journal, old journal, plan, succeeds)
   claim if succeeds {
     result <= candidates.size
       and is_settled(journal, plan)
@@ -123,6 +140,7 @@ fn measure_until_slow(
 
   for at, candidate in candidates {
     invariant journal.keeps_verdicts_of(old journal) and is_settled(journal, plan)
+    invariant gains_from(Lab.run.calls, journal, old journal, plan, true)
     invariant every i in 0..at { journal.verdict(candidates[i]) is some(:fast | :undecided) }
 
     if not journal.latest.has(candidate) {

@@ -20,7 +20,12 @@ pub fn Subset.first(count: Size) -> Subset {
 
 pub fn Subset.size(self) -> Size { @positions.size }
 
+pub spec fn Subset.picked_from(self, all_flags: [Text]) -> [Text] {
+  @positions.map(position => all_flags.get(position) else "")
+}
+
 pub fn Subset.flags(self, all_flags: [Text]) -> List<Text> {
+  claim result == @picked_from(all_flags)
   claim result.size == @size()
   claim every i in 0..@size() { result[i] == all_flags[@positions[i]] }
 

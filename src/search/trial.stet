@@ -65,7 +65,7 @@ spec fn is_group(group: [Int], trials: [Trial]) -> Bool {
 }
 
 pub fn Trial.new(subset: Subset, number: Size, all_flags: [Text]) -> Trial {
-  claim result.subset == subset and result.build.flags == subset.flags(all_flags)
+  claim result.subset == subset and result.build.flags == subset.picked_from(all_flags)
   claim result.build.number == number and not result.build.is_filler
   claim result.timings.is_empty() and result.failure is none
 
@@ -106,6 +106,7 @@ pub port FillerLog {
 // Returns the fillers that built. With fewer, the load is lower, but just as even.
 pub fn build_fillers(count: Size) -> List<Build> fails Halt uses lab.Lab, FillerLog {
   claim if succeeds { result.size <= count }
+  claim every build: Build { build.is_filler or outcomes_of(build, Lab.run.calls) == [] }
 
   if count == 0 { return [] }
   builds = List.filled_by(count, at => Build { number: at + 1, flags: [], is_filler: true })
