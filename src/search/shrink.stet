@@ -86,6 +86,12 @@ fn narrow(edit journal: Journal, plan: Plan, fillers: [Build]) -> Subset {
 
   var suspect = Subset.first(plan.flags.size), passed = Set.of([Subset.first(0)]), part_count = 2
   while not has_tried_dropping_each_flag(suspect, passed) {
+    decreases (
+      suspect.size(),
+      max(suspect.size() - part_count, 0),
+      Int(not has_each_smaller(passed, suspect)),
+    )
+    invariant suspect.size() == 1 or 2 <= part_count <= suspect.size()
     invariant journal.verdict(suspect) == :slow
     invariant gains_from(Lab.run.calls, journal, old journal, plan, true)
     invariant journal.keeps_verdicts_of(old journal) and is_settled(journal, plan)
@@ -95,6 +101,7 @@ fn narrow(edit journal: Journal, plan: Plan, fillers: [Build]) -> Subset {
     at = measure_until_slow(edit journal, plan, fillers, candidates)
     passed.extend(candidates[..at])
     if at == candidates.size {
+      prove if part_count == suspect.size() { has_each_smaller(passed, suspect) }
       part_count = min(2 * part_count, suspect.size())
     } else {
       suspect = candidates[at]
@@ -109,7 +116,14 @@ spec fn is_settled(journal: Journal, plan: Plan) -> Bool {
   keeps_to(journal, plan) and journal.is_numbered() and are_all_finished(journal, plan)
 }
 
+spec fn has_each_smaller(passed: Set<Subset>, suspect: Subset) -> Bool {
+  every index in 0..suspect.size() {
+    any subset in passed { subset.positions == suspect.positions.without(index) }
+  }
+}
+
 fn has_tried_dropping_each_flag(suspect: Subset, passed: Set<Subset>) -> Bool {
+  claim result == has_each_smaller(passed, suspect)
   claim result == every index in 0..suspect.size() { passed.has(suspect.without(index)) }
 
   for index in 0..suspect.size() {

@@ -35,7 +35,7 @@ pub fn Subset.flags(self, all_flags: [Text]) -> List<Text> {
 // Returns the set without the flag that's at this index within it.
 pub fn Subset.without(self, index: Size) -> Subset {
   require index < @size()
-  claim result.positions == @positions[..index] + @positions[index + 1..]
+  claim result.positions == @positions.without(index)
 
   @outside(index, index + 1)
 }
@@ -50,11 +50,62 @@ fn Subset.outside(self, from: Size, to: Size) -> Subset {
   Subset { positions: @positions[..from] + @positions[to..] }
 }
 
+// The parts are numbered first, and then their complements.
+pub spec fn piece_of(positions: [Size], part_count: Int, at: Int) -> [Size] {
+  opaque
+
+  claim if 2 <= part_count <= positions.size and 0 <= at < 2 * part_count {
+    0 < result.size < positions.size
+  }
+
+  claim if 2 <= part_count <= positions.size and part_count <= at < 2 * part_count {
+    result.size >= part_count - 1
+  }
+
+  if not (2 <= part_count <= positions.size and 0 <= at < 2 * part_count) { return [] }
+  part = if at < part_count { at } else { at - part_count }
+  proof parts_fit(positions.size, part_count, part)
+  from = start_of(part, positions.size, part_count)
+  to = start_of(part + 1, positions.size, part_count)
+  if at < part_count { positions[from..to] } else { positions[..from] + positions[to..] }
+}
+
+spec fn start_of(part: Int, size: Int, part_count: Int) -> Int {
+  if part_count <= 0 { 0 } else { part * (size / part_count) + min(part, size % part_count) }
+}
+
+// Each part has a flag, and leaves one for each of the others.
+proof fn parts_fit(size: Int, part_count: Int, part: Int) {
+  require 0 <= part < part_count <= size
+  claim part <= start_of(part, size, part_count) < start_of(part + 1, size, part_count)
+  claim start_of(part + 1, size, part_count) <= size - (part_count - part - 1)
+
+  prove size / part_count >= 1
+  prove (part_count - part - 1) * (size / part_count) >= part_count - part - 1
+}
+
 // Cuts the set into nearly equal parts. Returns each part, and then the rest of the set without
 // each part. The longer parts come first, so that when one is dropped and what's left is cut into
 // one part fewer, the same parts come out, and needn't be measured again.
 pub fn Subset.parts_and_complements(self, part_count: Size) -> List<Subset> {
   require 2 <= part_count <= @size()
+  claim result.size == if part_count == 2 { 2 } else { 2 * part_count }
+  claim every at, piece in result { piece.positions == piece_of(@positions, part_count, at) }
+  claim every piece in result { 0 < piece.size() < @size() }
+  claim every piece in result[part_count..] { piece.size() >= part_count - 1 }
+
+  // The finest cut has every set with one flag fewer.
+  claim if part_count == @size() {
+    every index in 0..@size() {
+      any piece in result { piece.positions == @positions.without(index) }
+    }
+  }
+
+  prove every part in 0..part_count {
+    start_of(part, @size(), part_count) < start_of(part + 1, @size(), part_count)
+  } by {
+    parts_fit(@size(), part_count, part)
+  }
 
   starts = List.filled_by(part_count + 1, part => {
     part * (@size() / part_count) + min(part, @size() % part_count)

@@ -210,6 +210,8 @@ fn time_once(edit trials: List<Trial>, group: [Int], fillers: [Build], retries: 
   while not left.is_empty() {
     invariant continue_from(trials, old trials)
     invariant follow(trials, old trials, Lab.run.calls)
+    decreases left.size + retries_left + 1
+    invariant retries_left >= 0 or (retries_left == -1 and left.is_empty())
     invariant is_group(left, trials)
     invariant every at in left { group.has(at) }
     invariant every at in group { left.has(at) or trials[at].failure is not none }
