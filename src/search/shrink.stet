@@ -7,7 +7,8 @@ import ./measure {
   Plan, Progress, are_all_finished, are_distinct, gains_from, is_allowed, is_from, keeps_to,
   measure, measure_references,
 }
-import ./subset { Subset }
+import ./plain_search { agrees_with, has_each_smaller, is_on_path, plain_culprit, stays_on_path }
+import ./subset { Subset, pieces_of }
 import ./trial { FillerLog, Halt, build_fillers }
 
 pub type Ending = found(culprit: Subset) | no_slowdown | reference_failed | halted(Halt)
@@ -16,6 +17,10 @@ pub data Findings { journal: Journal, ending: Ending }
 
 pub fn search(plan: Plan) -> Findings uses Lab, Progress, FillerLog {
   claim if result.ending is :found(culprit) { is_culprit(culprit, result.journal) }
+  claim if result.ending is :found(culprit) {
+    is_plain_culprit(culprit, result.journal, plan.flags.size)
+  }
+
   claim result.journal.has_true_references(plan.flags.size)
   claim every _, measurement in result.journal.latest {
     is_from(Lab.run.calls, measurement, plan, is_whole: result.ending is :found(_) | :no_slowdown)
@@ -45,6 +50,15 @@ spec fn is_culprit(culprit: Subset, journal: Journal) -> Bool {
   }
 }
 
+// It's what the plain search finds, whatever the sets that weren't measured are like. That has no
+// jobs, so two searches whose verdicts agree have the same culprit.
+spec fn is_plain_culprit(culprit: Subset, journal: Journal, flag_count: Int) -> Bool {
+  opaque
+  every slow: List<List<Int>> {
+    if agrees_with(slow, journal) { culprit.positions == plain_culprit(slow, flag_count) }
+  }
+}
+
 fn find_ending(edit journal: Journal, plan: Plan) -> Ending {
   proved require journal.latest.is_empty() and journal.references is none
   claim if succeeds and result is :found(culprit) { is_culprit(culprit, journal) }
@@ -55,6 +69,10 @@ fn find_ending(edit journal: Journal, plan: Plan) -> Ending {
       plan,
       is_whole: succeeds and result is :found(_) | :no_slowdown,
     )
+  }
+
+  claim if succeeds and result is :found(culprit) {
+    is_plain_culprit(culprit, journal, plan.flags.size)
   }
 
   claim journal.has_true_references(plan.flags.size) and keeps_to(journal, plan)
@@ -81,27 +99,38 @@ fn narrow(edit journal: Journal, plan: Plan, fillers: [Build]) -> Subset {
   proved require is_settled(journal, plan)
   claim before Lab.run(stage, builds, beside) { is_allowed(stage, builds, beside, fillers, plan) }
   claim gains_from(Lab.run.calls, journal, old journal, plan, succeeds)
+  claim if succeeds { is_plain_culprit(result, journal, plan.flags.size) }
   claim if succeeds { is_culprit(result, journal) and is_settled(journal, plan) }
   claim journal.keeps_verdicts_of(old journal) and keeps_to(journal, plan)
 
   var suspect = Subset.first(plan.flags.size), passed = Set.of([Subset.first(0)]), part_count = 2
+  spec var tried: [[Int]] = [[]]
+  prove suspect.positions == range_list(0, plan.flags.size)
   while not has_tried_dropping_each_flag(suspect, passed) {
     decreases (
       suspect.size(),
       max(suspect.size() - part_count, 0),
-      Int(not has_each_smaller(passed, suspect)),
+      Int(not has_each_smaller(tried, suspect.positions)),
     )
     invariant suspect.size() == 1 or 2 <= part_count <= suspect.size()
     invariant journal.verdict(suspect) == :slow
+    invariant are_positions_of(tried, passed) and tried.has([])
+    invariant is_on_path(journal, plan.flags.size, suspect.positions, tried, part_count)
     invariant gains_from(Lab.run.calls, journal, old journal, plan, true)
     invariant journal.keeps_verdicts_of(old journal) and is_settled(journal, plan)
     invariant every subset in passed { journal.verdict(subset) is some(:fast | :undecided) }
 
     candidates = suspect.parts_and_complements(part_count)
+    spec earlier = journal
+    spec pieces = pieces_of(suspect.positions, part_count)
     at = measure_until_slow(edit journal, plan, fillers, candidates)
+    proof stays_on_path(
+      earlier, journal, plan.flags.size, suspect.positions, tried, part_count, candidates, at,
+    )
     passed.extend(candidates[..at])
+    spec tried = tried + pieces[..at]
     if at == candidates.size {
-      prove if part_count == suspect.size() { has_each_smaller(passed, suspect) }
+      prove pieces[..at] == pieces
       part_count = min(2 * part_count, suspect.size())
     } else {
       suspect = candidates[at]
@@ -116,14 +145,17 @@ spec fn is_settled(journal: Journal, plan: Plan) -> Bool {
   keeps_to(journal, plan) and journal.is_numbered() and are_all_finished(journal, plan)
 }
 
-spec fn has_each_smaller(passed: Set<Subset>, suspect: Subset) -> Bool {
-  every index in 0..suspect.size() {
-    any subset in passed { subset.positions == suspect.positions.without(index) }
+spec fn are_positions_of(sets: [[Int]], subsets: Set<Subset>) -> Bool {
+  (every subset in subsets { sets.has(subset.positions) }) and every set in sets {
+    any subset in subsets { subset.positions == set }
   }
 }
 
 fn has_tried_dropping_each_flag(suspect: Subset, passed: Set<Subset>) -> Bool {
-  claim result == has_each_smaller(passed, suspect)
+  claim result == every index in 0..suspect.size() {
+    any subset in passed { subset.positions == suspect.positions.without(index) }
+  }
+
   claim result == every index in 0..suspect.size() { passed.has(suspect.without(index)) }
 
   for index in 0..suspect.size() {

@@ -50,8 +50,13 @@ fn Subset.outside(self, from: Size, to: Size) -> Subset {
   Subset { positions: @positions[..from] + @positions[to..] }
 }
 
+pub spec fn pieces_of(set: [Int], part_count: Int) -> [[Int]] {
+  range_list(0, if part_count == 2 { 2 } else { 2 * part_count })
+    .map(at => piece_of(set, part_count, at))
+}
+
 // The parts are numbered first, and then their complements.
-pub spec fn piece_of(positions: [Size], part_count: Int, at: Int) -> [Size] {
+pub spec fn piece_of(positions: [Int], part_count: Int, at: Int) -> [Int] {
   opaque
 
   claim if 2 <= part_count <= positions.size and 0 <= at < 2 * part_count {
@@ -90,6 +95,7 @@ proof fn parts_fit(size: Int, part_count: Int, part: Int) {
 pub fn Subset.parts_and_complements(self, part_count: Size) -> List<Subset> {
   require 2 <= part_count <= @size()
   claim result.size == if part_count == 2 { 2 } else { 2 * part_count }
+  claim result.map(piece => piece.positions) == pieces_of(@positions, part_count)
   claim every at, piece in result { piece.positions == piece_of(@positions, part_count, at) }
   claim every piece in result { 0 < piece.size() < @size() }
   claim every piece in result[part_count..] { piece.size() >= part_count - 1 }
