@@ -21,6 +21,10 @@ pub fn search(plan: Plan) -> Findings uses Lab, Progress, FillerLog {
     is_plain_culprit(culprit, result.journal, plan.flags.size)
   }
 
+  claim if plan.jobs == 1 and result.ending is :found(culprit) {
+    is_smallest_slow(culprit, result.journal)
+  }
+
   claim result.journal.has_true_references(plan.flags.size)
   claim every _, measurement in result.journal.latest {
     is_from(Lab.run.calls, measurement, plan, is_whole: result.ending is :found(_) | :no_slowdown)
@@ -59,6 +63,14 @@ spec fn is_plain_culprit(culprit: Subset, journal: Journal, flag_count: Int) -> 
   }
 }
 
+// No set with fewer flags was measured slow. With several jobs, one that was measured ahead of its
+// turn can be.
+spec fn is_smallest_slow(culprit: Subset, journal: Journal) -> Bool {
+  every subset, _ in journal.latest {
+    journal.verdict(subset) != :slow or subset.size() >= culprit.size()
+  }
+}
+
 fn find_ending(edit journal: Journal, plan: Plan) -> Ending {
   proved require journal.latest.is_empty() and journal.references is none
   claim if succeeds and result is :found(culprit) { is_culprit(culprit, journal) }
@@ -73,6 +85,10 @@ fn find_ending(edit journal: Journal, plan: Plan) -> Ending {
 
   claim if succeeds and result is :found(culprit) {
     is_plain_culprit(culprit, journal, plan.flags.size)
+  }
+
+  claim if succeeds and plan.jobs == 1 and result is :found(culprit) {
+    is_smallest_slow(culprit, journal)
   }
 
   claim journal.has_true_references(plan.flags.size) and keeps_to(journal, plan)
@@ -97,8 +113,13 @@ fn narrow(edit journal: Journal, plan: Plan, fillers: [Build]) -> Subset {
   require journal.verdict(Subset.first(plan.flags.size)) == :slow
   require journal.verdict(Subset.first(0)) == :fast
   proved require is_settled(journal, plan)
+  proved require every subset, _ in journal.latest {
+    subset.is_first(0) or subset.is_first(plan.flags.size)
+  }
+
   claim before Lab.run(stage, builds, beside) { is_allowed(stage, builds, beside, fillers, plan) }
   claim gains_from(Lab.run.calls, journal, old journal, plan, succeeds)
+  claim if succeeds and plan.jobs == 1 { is_smallest_slow(result, journal) }
   claim if succeeds { is_plain_culprit(result, journal, plan.flags.size) }
   claim if succeeds { is_culprit(result, journal) and is_settled(journal, plan) }
   claim journal.keeps_verdicts_of(old journal) and keeps_to(journal, plan)
@@ -114,6 +135,7 @@ fn narrow(edit journal: Journal, plan: Plan, fillers: [Build]) -> Subset {
     )
     invariant suspect.size() == 1 or 2 <= part_count <= suspect.size()
     invariant journal.verdict(suspect) == :slow
+    invariant if plan.jobs == 1 { is_smallest_slow(suspect, journal) }
     invariant are_positions_of(tried, passed) and tried.has([])
     invariant is_on_path(journal, plan.flags.size, suspect.positions, tried, part_count)
     invariant gains_from(Lab.run.calls, journal, old journal, plan, true)
@@ -184,7 +206,22 @@ fn measure_until_slow(
       and (result == candidates.size or journal.verdict(candidates[result]) == :slow)
   }
 
+  // One job measures nothing ahead of its turn.
+  claim if succeeds and plan.jobs == 1 {
+    every subset, _ in journal.latest {
+      (old journal).latest.has(subset)
+        or journal.verdict(subset) != :slow
+        or candidates.get(result) == subset
+    }
+  }
+
   for at, candidate in candidates {
+    invariant if plan.jobs == 1 {
+      every subset, _ in journal.latest {
+        (old journal).latest.has(subset) or journal.verdict(subset) != :slow
+      }
+    }
+
     invariant journal.keeps_verdicts_of(old journal) and is_settled(journal, plan)
     invariant gains_from(Lab.run.calls, journal, old journal, plan, true)
     invariant every i in 0..at { journal.verdict(candidates[i]) is some(:fast | :undecided) }
@@ -202,6 +239,11 @@ fn measure_until_slow(
 
 fn first_unmeasured(candidates: [Subset], journal: Journal, count: Int) -> List<Subset> {
   claim are_distinct(result) and every subset in result { not journal.latest.has(subset) }
+
+  claim if count >= 0 { result.size <= count }
+  claim if count > 0 and candidates.first() is some(first) and not journal.latest.has(first) {
+    result.first() == first
+  }
 
   var found = List<Subset>()
   for candidate in candidates {
