@@ -133,6 +133,19 @@ pub spec fn Journal.has_true_references(self, flag_count: Int) -> Bool {
   }
 }
 
+// Both were timed, and the set with all flags isn't wholly above the one with none.
+pub spec fn Journal.shows_no_slowdown(self, flag_count: Int) -> Bool {
+  any no_flags, first in @latest {
+    any all_flags, second in @latest {
+      no_flags.is_first(0)
+        and all_flags.is_first(flag_count)
+        and first.reading is :timed(baseline)
+        and second.reading is :timed(slow_build)
+        and slow_build.low <= baseline.high
+    }
+  }
+}
+
 // The numbers above the count of sets are free.
 pub spec fn Journal.is_numbered(self) -> Bool {
   every _, measurement in @latest { measurement.number <= @latest.size }

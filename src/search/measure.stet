@@ -115,6 +115,10 @@ pub fn measure_references(edit journal: Journal, plan: Plan, fillers: [Build]) f
     plan,
     succeeds and (journal.references is not none or not has_failure(journal)),
   )
+  claim if succeeds and journal.references is none and not has_failure(journal) {
+    journal.shows_no_slowdown(plan.flags.size)
+  }
+
   claim keeps_to(journal, plan) and journal.has_true_references(plan.flags.size)
   claim every subset, _ in journal.latest { subset.is_first(0) or subset.is_first(plan.flags.size) }
   claim if succeeds and (journal.references is not none or not has_failure(journal)) {
@@ -248,6 +252,13 @@ pub fn measure(edit journal: Journal, plan: Plan, fillers: [Build], subsets: [Su
     }
 
     test_and_record(edit journal, edit trials, plan, fillers, retests)
+
+    // The loop may end here, where its invariants say nothing.
+    prove every subset, measurement in journal.latest {
+      (old journal).latest.has(subset) or is_from(Lab.run.calls, measurement, plan, true)
+    }
+
+    prove journal.latest.size == (old journal).latest.size + subsets.size
     if trials.is_empty() { break }
   }
 

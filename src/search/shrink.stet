@@ -25,6 +25,8 @@ pub fn search(plan: Plan) -> Findings uses Lab, Progress, FillerLog {
     is_smallest_slow(culprit, result.journal)
   }
 
+  claim is_explained(result.ending, result.journal, plan.flags.size)
+  claim if result.ending is :halted(_) { trial.run_round failed _ or FillerLog.failed called }
   claim result.journal.has_true_references(plan.flags.size)
   claim every _, measurement in result.journal.latest {
     is_from(Lab.run.calls, measurement, plan, is_whole: result.ending is :found(_) | :no_slowdown)
@@ -71,6 +73,18 @@ spec fn is_smallest_slow(culprit: Subset, journal: Journal) -> Bool {
   }
 }
 
+// It only goes without a culprit for the reason that it gives.
+spec fn is_explained(ending: Ending, journal: Journal, flag_count: Int) -> Bool {
+  match ending {
+    :found(_) => journal.references is not none
+    :no_slowdown => journal.references is none and journal.shows_no_slowdown(flag_count)
+    :reference_failed => any subset, measurement in journal.latest {
+      (subset.is_first(0) or subset.is_first(flag_count)) and measurement.reading is :failed(_)
+    }
+    :halted(_) => true
+  }
+}
+
 fn find_ending(edit journal: Journal, plan: Plan) -> Ending {
   proved require journal.latest.is_empty() and journal.references is none
   claim if succeeds and result is :found(culprit) { is_culprit(culprit, journal) }
@@ -89,6 +103,10 @@ fn find_ending(edit journal: Journal, plan: Plan) -> Ending {
 
   claim if succeeds and plan.jobs == 1 and result is :found(culprit) {
     is_smallest_slow(culprit, journal)
+  }
+
+  claim if succeeds {
+    result is not :halted(_) and is_explained(result, journal, plan.flags.size)
   }
 
   claim journal.has_true_references(plan.flags.size) and keeps_to(journal, plan)

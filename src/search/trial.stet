@@ -290,6 +290,7 @@ fn working(trials: [Trial]) -> List<Int> {
 
 fn run_round(stage: Stage, builds: [Build], fillers: [Build]) -> Round {
   claim if succeeds { result.outcomes.size == builds.size }
+  claim succeeds == (Lab.run returned :ended(_))
   claim every build: Build {
     outcomes_of(build, Lab.run.calls)
       == if succeeds { outcome_in(build, stage, builds, result) } else { [] }
