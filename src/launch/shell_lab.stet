@@ -7,6 +7,7 @@ import io
 import logging
 import tasks
 import search/lab { Build, Cause, Failure, Lab, Outcome, Round, Stage, load_of }
+import ./rota { Rota, Turn }
 
 // How much of the end of a command's output is kept, to explain a failure.
 const kept_output_bytes = 2000
@@ -50,58 +51,46 @@ fn ShellLab.command(self, stage: Stage) -> ShellCommand {
   }
 }
 
-// What a round's tasks share. Fillers are named by their positions.
-type Rota { unfinished_builds: Size, idle_fillers: List<Size>, failure: Failure? = none }
-
-shared port Fillers = Rota { finish_build, next_filler, finish_filler, first_failure }
-
-fn Rota.finish_build(edit self) { @unfinished_builds -= 1 }
-
-// After a filler fails, the round's times are of no use, so no more are started.
-fn Rota.next_filler(edit self) -> Size? {
-  if @unfinished_builds == 0 or @failure is not none { return none }
-  @idle_fillers.pop()
-}
-
-fn Rota.finish_filler(edit self, filler: Size, outcome: Outcome) {
-  @idle_fillers.push(filler)
-  if @failure is none and outcome is :failed(failure) { @failure = failure }
-}
-
-fn Rota.first_failure(self) -> Failure? { @failure }
+shared port Turns = Rota { next_turn, end_turn, outcome_of, first_filler_failure }
 
 // Each lane runs one command at a time, in its own task, so that a child's end is seen even while
 // another is starting. A filler is left to finish, since killing it could leave a lock behind.
 fn ShellLab.run_all(self, stage: Stage, builds: [Build], fillers: [Build]) -> Round fails Trouble {
   claim if succeeds { result.outcomes.size == builds.size }
 
-  folders = builds.map(build => @make_folder(build))
-  filler_folders = fillers.map(filler => @make_folder(filler))
-  idle_fillers = List.filled_by(fillers.size, at => Size(at))
-  with Fillers = Rota { unfinished_builds: builds.size, idle_fillers } {
-    lanes = tasks.map_index(max(builds.size, load_of(fillers)), lane => {
-      var outcome: Outcome? = none
-      if lane < builds.size {
-        outcome = @run_one(stage, builds[lane], folders[lane])
-        Fillers.finish_build()
-      }
+  // A command needs a turn, and they all come from one rota.
+  claim never uses programs except [ShellLab.run_one]
+  claim Rota.new.calls.size <= 1
+  claim before Rota.new(build_count, filler_count) {
+    build_count == builds.size and filler_count == fillers.size
+  }
 
-      while Fillers.next_filler() is some(at) {
-        Fillers.finish_filler(at, @run_one(stage, fillers[at], filler_folders[at]))
+  all = builds + fillers
+  folders = all.map(build => @make_folder(build))
+  with Turns = Rota.new(builds.size, fillers.size) {
+    _ = tasks.map_index(max(builds.size, load_of(fillers)), _ => {
+      while Turns.next_turn() is some(turn) {
+        var held = take turn
+        outcome = @run_one(stage, edit held, all, folders)
+        Turns.end_turn(held, outcome)
       }
-
-      outcome
     })
 
-    outcomes = lanes[..builds.size].map(outcome => outcome else panic("this lane ran a build"))
-    Round { outcomes, filler_failure: Fillers.first_failure() }
+    outcomes = List.filled_by(builds.size, at => Turns.outcome_of(at))
+    Round { outcomes, filler_failure: Turns.first_filler_failure() }
   }
 }
 
+fn ShellLab.folder_of(self, build: Build) -> Path { "{@builds_folder}/{folder_name(build)}" }
+
 // The names are equally long, for the reason that `start` gives.
-fn ShellLab.folder_of(self, build: Build) -> Path {
-  name = if build.is_filler { "f{build.number.zero_pad(5)}" } else { build.number.zero_pad(6) }
-  "{@builds_folder}/{name}"
+fn folder_name(build: Build) -> Text {
+  if build.is_filler { "f{build.number.zero_pad(5)}" } else { build.number.zero_pad(6) }
+}
+
+pub proof fn builds_have_own_folders(one: Build, other: Build) {
+  require one.number != other.number or one.is_filler != other.is_filler
+  claim folder_name(one) != folder_name(other)
 }
 
 // Makes the build's folder if it's missing, and returns its absolute path, which still works after
@@ -121,6 +110,12 @@ fn ShellLab.make_folder(self, build: Build) -> Text fails Trouble {
 // benchmark doesn't get the variable: the size of a program's environment moves its stack, which
 // can change its speed, and that would look like an effect of the flags.
 fn ShellLab.start(self, stage: Stage, build: Build, folder: Str) -> exec.StartResult {
+  claim before exec.start(_, options) {
+    options.env.first() is some(variable)
+      and variable.name == "BUILD_DIR"
+      and variable.value == folder
+  }
+
   var env: List<exec.Variable> = [exec.Variable { name: "BUILD_DIR", value: folder }]
   if stage == :build {
     env.push(exec.Variable { name: "FLAGS", value: build.flags.join(" ") })
@@ -139,7 +134,27 @@ fn ShellLab.start(self, stage: Stage, build: Build, folder: Str) -> exec.StartRe
   exec.start(exec.any_program("sh", words + build.flags), options)
 }
 
-fn ShellLab.run_one(self, stage: Stage, build: Build, folder: Str) -> Outcome fails Trouble {
+// The turn is passed with `edit`, so that nothing else can use it until this returns.
+fn ShellLab.run_one(
+  self,
+  stage: Stage,
+  edit turn: Turn,
+  builds: [Build],
+  folders: [Text],
+) -> Outcome fails Trouble {
+  claim ShellLab.start.calls.size <= 1
+  claim before ShellLab.start(_, started, build, folder) {
+    started == stage and builds.get((old turn).at) == build and folders.get((old turn).at) == folder
+  }
+
+  claim if succeeds {
+    last Children<Size>.next returned some(:exited(_, _))
+      and last outcome_of returned outcome
+      and outcome == result
+  }
+
+  build = builds[turn.at]
+  folder = folders[turn.at]
   var child = Children<Size>.new(max_queued_bytes: 0), output = List<u8>()
 
   // The grace period lets a compiler remove its temporary files.

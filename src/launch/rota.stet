@@ -1,0 +1,84 @@
+// Decides which of a round's commands may start. The sets' builds are numbered first, and then the
+// fillers.
+import search/lab { Failure, Outcome }
+
+// The right to run one build's command. It can't be copied, and only a Rota gives one out.
+pub unique type Turn { pub readonly at: Size }
+
+// A filler goes back to waiting when it ends.
+type State = waiting | running | ended(Outcome)
+
+pub type Rota { build_count: Size, states: List<State>, filler_failure: Failure? = none }
+  claim @build_count <= @states.size
+  claim every at in @build_count..@states.size { @states[at] is not :ended(_) }
+
+  // No more turns are out than there are builds, or than one build and all of the fillers.
+  claim @states.count(state => state == :running)
+    <= max(@build_count, @states.size - @build_count + 1)
+
+pub fn Rota.new(build_count: Size, filler_count: Size) -> Rota {
+  claim result.build_count == build_count and result.states.size == build_count + filler_count
+  claim result.filler_failure is none and every state in result.states { state == :waiting }
+
+  Rota { build_count, states: List.filled(build_count + filler_count, State.waiting) }
+}
+
+// After a filler fails, the round's times are of no use, so no more fillers are started.
+pub fn Rota.next_turn(edit self) -> Turn? {
+  claim @build_count == old @build_count and @filler_failure == old @filler_failure
+
+  // A build has one turn at a time.
+  claim if result is some(turn) {
+    (old @states).get(turn.at) == :waiting
+      and @states == (old @states).with_item_at(turn.at, :running)
+  } else {
+    @states == old @states
+  }
+
+  // While a set's command has yet to end, a turn is only refused if the load is full.
+  claim if result is none
+      and @filler_failure is none
+      and any at in 0..@build_count { @states[at] is not :ended(_) } {
+    @states.count(state => state == :running) >= @states.size - @build_count + 1
+  }
+
+  filler_count = @states.size - @build_count
+  if @states.count(state => state == :running) >= max(@build_count, filler_count + 1) {
+    return none
+  }
+
+  at = try @states.find(:waiting)
+  needs_fillers = @filler_failure is none and @states[..@build_count].has(:running)
+  if at >= @build_count and not needs_fillers { return none }
+
+  @states[at] = :running
+  Turn { at }
+}
+
+pub fn Rota.end_turn(edit self, take turn: Turn, take outcome: Outcome) {
+  claim @build_count == old @build_count
+  claim @states == (old @states).with_item_at(
+    turn.at,
+    if turn.at < @build_count { :ended(outcome) } else { :waiting },
+  )
+
+  // No filler's failure goes unreported, and no set's is taken for one.
+  claim (@filler_failure is not none)
+    == (old @filler_failure is not none or (turn.at >= @build_count and outcome is :failed(_)))
+
+  if turn.at < @build_count {
+    @states[turn.at] = :ended(outcome)
+  } else {
+    @states[turn.at] = :waiting
+    if @filler_failure is none and outcome is :failed(failure) { @filler_failure = failure }
+  }
+}
+
+pub fn Rota.outcome_of(self, at: Size) -> Outcome {
+  claim @states.get(at) == :ended(result)
+
+  :ended(outcome) = @states[at] else panic("every build has had its turn")
+  outcome
+}
+
+pub fn Rota.first_filler_failure(self) -> Failure? { @filler_failure }

@@ -1,0 +1,44 @@
+type Count = Int where 0 <= it <= 4
+
+// Asks for a turn, or ends one of those that are out.
+type Step = ask | end(which: u8, has_failed: Bool)
+
+test "turns that overlap keep to the limit, and no build has two at once" (
+  build_count: Count,
+  filler_count: Count,
+  steps: List<Step>,
+) {
+  failure = Failure { stage: :benchmark, cause: :exited(1) }
+  var rota = Rota.new(build_count, filler_count), out = List<Turn>()
+  var outcomes = Map<Int, Outcome>(), has_filler_failed = false
+  for number, step in steps {
+    match step {
+      :ask => {
+        is_needed = outcomes.size < build_count and not has_filler_failed
+        if rota.next_turn() is some(turn) {
+          expect not out.any(other => other.at == turn.at) and not outcomes.has(turn.at)
+          expect turn.at < build_count or is_needed
+          out.push(turn)
+        } else if is_needed {
+          expect out.size >= filler_count + 1
+        }
+      }
+      :end(which, has_failed) => if not out.is_empty() {
+        turn = out.remove(Int(which) % out.size)
+        outcome: Outcome = if has_failed { :failed(failure) } else { :took(number * 1ms) }
+        if turn.at < build_count {
+          outcomes[turn.at] = outcome
+        } else if has_failed {
+          has_filler_failed = true
+        }
+
+        rota.end_turn(turn, outcome)
+      }
+    }
+
+    expect out.size <= max(build_count, filler_count + 1)
+  }
+
+  for at, outcome in outcomes { expect rota.outcome_of(at) == outcome }
+  expect (rota.first_filler_failure() is not none) == has_filler_failed
+}
