@@ -7,6 +7,19 @@ pub type Stage = build | benchmark
 // the load that it puts on the machine. No two builds of the same kind have the same number.
 pub data Build { number: Size, flags: List<Text>, is_filler: Bool = false }
 
+// No two of them would get the same folder.
+pub spec fn are_different(builds: [Build]) -> Bool {
+  every i in 0..builds.size {
+    every j in 0..i {
+      builds[j].number != builds[i].number or builds[j].is_filler != builds[i].is_filler
+    }
+  }
+}
+
+pub spec fn are_different_sets(builds: [Build]) -> Bool {
+  are_different(builds) and every build in builds { not build.is_filler }
+}
+
 pub type Cause = exited(code: Int) | killed(signal: Int) | timed_out
 
 // `output` is the end of what the command printed.

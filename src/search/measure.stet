@@ -4,7 +4,7 @@ pub module
 part measure_proofs
 
 import ./journal { Attempt, Journal, Measurement, attempts_of }
-import ./lab { Build, Lab, Stage, outcomes_of }
+import ./lab { Build, Lab, Stage, are_different_sets, outcomes_of }
 import ./subset { Subset }
 import ./trial {
   FillerLog, Halt, Jobs, Repeat, Retests, Trial, build_all, continue_from, follow, have_own_builds,
@@ -91,7 +91,7 @@ pub spec fn is_allowed(
   fillers: [Build],
   plan: Plan,
 ) -> Bool {
-  match stage {
+  are_different_sets(builds) and match stage {
     :build => builds.size <= plan.jobs and beside.is_empty()
     :benchmark => builds.size <= fillers.size + 1 and beside == fillers
   }

@@ -2,7 +2,7 @@
 pub module
 
 import ./journal { Journal }
-import ./lab { Build, Lab }
+import ./lab { Build, Lab, are_different }
 import ./measure {
   Plan, Progress, are_all_finished, are_distinct, gains_from, is_allowed, is_from, keeps_to,
   measure, measure_references,
@@ -35,6 +35,7 @@ pub fn search(plan: Plan) -> Findings uses Lab, Progress, FillerLog {
   claim keeps_to(result.journal, plan)
   claim if result.ending is :found(_) | :no_slowdown { are_all_finished(result.journal, plan) }
   claim before Lab.run(_, builds, fillers) { builds.size <= plan.jobs and fillers.size < plan.jobs }
+  claim before Lab.run(_, builds, fillers) { are_different(builds + fillers) }
 
   // Every benchmark is run under one load: with the same fillers, and no more sets than they cover.
   claim build_fillers.calls.size <= 1

@@ -2,7 +2,10 @@
 pub module
 
 import ./interval { Interval }
-import ./lab { Build, Failure, Lab, Outcome, Round, Stage, load_of, outcome_in, outcomes_of }
+import ./lab {
+  Build, Failure, Lab, Outcome, Round, Stage, are_different, are_different_sets, load_of,
+  outcome_in, outcomes_of,
+}
 import ./subset { Subset }
 
 pub type Jobs = Int where it >= 1, "has to be at least 1"
@@ -21,6 +24,7 @@ pub type Trial {
   pub readonly timings: List<Duration> = [],
   pub readonly failure: Failure? = none,
 }
+  claim not @build.is_filler
 
 // Its timings, and then the failure that ended it, if one did.
 pub spec fn Trial.outcomes(self) -> [Outcome] {
@@ -106,12 +110,26 @@ pub port FillerLog {
 // Returns the fillers that built. With fewer, the load is lower, but just as even.
 pub fn build_fillers(count: Size) -> List<Build> fails Halt uses lab.Lab, FillerLog {
   claim if succeeds { result.size <= count }
+  claim if succeeds {
+    are_different(result)
+      and every filler in result { filler.is_filler and filler.flags.is_empty() }
+  }
+
+  claim before Lab.run(stage, builds, beside) {
+    stage == :build and builds.size <= count and are_different(builds) and beside.is_empty()
+  }
+
   claim every build: Build { build.is_filler or outcomes_of(build, Lab.run.calls) == [] }
 
   if count == 0 { return [] }
   builds = List.filled_by(count, at => Build { number: at + 1, flags: [], is_filler: true })
   var fillers = List<Build>()
   for at, outcome in run_round(:build, builds, []).outcomes {
+    invariant are_different(fillers) and fillers.size <= at
+    invariant every filler in fillers {
+      filler.number <= at and filler.is_filler and filler.flags.is_empty()
+    }
+
     match outcome {
       :took(_) => fillers.push(builds[at])
       :failed(failure) => FillerLog.failed(failure)
@@ -123,6 +141,7 @@ pub fn build_fillers(count: Size) -> List<Build> fails Halt uses lab.Lab, Filler
 
 pub fn build_all(edit trials: List<Trial>, jobs: Jobs) fails Halt uses lab.Lab {
   proved require have_own_builds(trials)
+  claim before Lab.run(_, builds, _) { are_different_sets(builds) }
   claim before Lab.run(stage, builds, beside) {
     stage == :build and builds.size <= jobs and beside.is_empty()
   }
@@ -146,6 +165,7 @@ pub fn build_all(edit trials: List<Trial>, jobs: Jobs) fails Halt uses lab.Lab {
 pub fn time_all(edit trials: List<Trial>, fillers: [Build], repeat: Repeat, retries: Retests)
     fails Halt uses lab.Lab, FillerLog {
   proved require have_own_builds(trials)
+  claim before Lab.run(_, builds, _) { are_different_sets(builds) }
   claim before Lab.run(stage, builds, beside) {
     stage == :benchmark and builds.size <= fillers.size + 1 and beside == fillers
   }
