@@ -4,7 +4,7 @@ import io
 import sockets
 import launch/shell_lab { ShellCommand, ShellLab }
 import search/lab { Lab }
-import search/measure { Flags, Plan, Progress }
+import search/measure { Flags, Plan, Progress, keeps_to }
 import search/shrink { Findings }
 import search/trial { FillerLog, Jobs, Repeat, Retests }
 import ./progress_log { ProgressLog }
@@ -51,6 +51,8 @@ fn exit_for(findings: Findings) -> Exit {
 }
 
 fn search_in(folder: Path, options: Options, plan: Plan) -> Findings {
+  claim keeps_to(result.journal, plan)
+
   shell = ShellLab {
     build: ShellCommand { line: options.build, timeout: options.build_timeout },
     benchmark: ShellCommand { line: options.bench, timeout: options.bench_timeout },

@@ -3,24 +3,29 @@ import printf
 import shlex
 import unicode
 import search/interval { milliseconds }
-import search/journal { Attempt, Journal, Measurement }
-import search/measure { Plan }
-import search/shrink { Findings }
-import search/subset { Subset }
+import search/journal { Attempt, Measurement }
+import search/measure { Plan, keeps_to }
+import search/shrink { Ending, Findings }
+import ./listing { Answer, Listing, Row }
 
 // How many of a failed command's last lines the run log shows.
 const shown_output_lines = 8
 
 pub fn write(findings: Findings, plan: Plan) -> Text {
-  journal = findings.journal
-  var report = "{headline(findings, plan)}\n"
-  if findings.ending is :found(culprit) {
-    report.add(section("With one flag fewer", one_flag_fewer(culprit, journal, plan)))
+  proved require keeps_to(findings.journal, plan)
+
+  put_into_words(findings.ending, Listing.of(findings, plan))
+}
+
+fn put_into_words(ending: Ending, listed: Listing) -> Text {
+  var report = "{headline(ending, listed.answer)}\n"
+  if listed.answer is some(answer) {
+    report.add(section("With one flag fewer", one_flag_fewer(answer)))
   }
 
-  report.add(section("Undecided", measurement_table(journal.undecided(), journal, plan)))
-  report.add(section("Measurements", measurement_table(journal.latest.values(), journal, plan)))
-  report.add(section("Run log", journal.attempts.map(attempt => log_entry(attempt)).join("")))
+  report.add(section("Undecided", measurement_table(listed.undecided)))
+  report.add(section("Measurements", measurement_table(listed.measured)))
+  report.add(section("Run log", listed.log.map(attempt => log_entry(attempt)).join("")))
   report
 }
 
@@ -29,9 +34,9 @@ fn section(title: Str, body: Str) -> Text {
   "\n{title}:\n" + body.lines().map(line => "  {line}\n").join("")
 }
 
-fn headline(findings: Findings, plan: Plan) -> Text {
-  match findings.ending {
-    :found(culprit) => describe_culprit(culprit, findings.journal, plan)
+fn headline(ending: Ending, answer: Answer?) -> Text {
+  match ending {
+    :found(_) => describe_culprit(answer else panic("a culprit is listed"))
     :no_slowdown =>
       "No culprit: the build with all flags wasn't measurably slower than the baseline."
     :reference_failed => "No culprit: the baseline or the build with all flags failed."
@@ -42,33 +47,32 @@ fn headline(findings: Findings, plan: Plan) -> Text {
   }
 }
 
-fn describe_culprit(culprit: Subset, journal: Journal, plan: Plan) -> Text {
-  references = journal.references else panic("a culprit was compared with the references")
-  :timed(interval) = journal.latest[culprit].reading else panic("a culprit was measured slow")
-  verdict = if journal.is_known_minimal(culprit) {
+fn describe_culprit(answer: Answer) -> Text {
+  :timed(interval) = answer.culprit.measurement.reading else panic("a culprit was measured slow")
+  verdict = if answer.is_minimal {
     "Every set with one flag fewer was measured fast."
   } else {
     "It may not need all of these flags: a set with one flag fewer is undecided."
   }
 
   """
-    Culprit: {flag_list(culprit, plan)}
+    Culprit: {flag_list(answer.culprit.flags)}
     {verdict}
 
-      baseline   {references.baseline.describe()}
-      all flags  {references.slow_build.describe()}
+      baseline   {answer.references.baseline.describe()}
+      all flags  {answer.references.slow_build.describe()}
       culprit    {interval.describe()}
     """
 }
 
-fn one_flag_fewer(culprit: Subset, journal: Journal, plan: Plan) -> Text {
+fn one_flag_fewer(answer: Answer) -> Text {
   var rows = List<List<Text>>()
-  for index, flag in culprit.flags(plan.flags) {
-    measurement = journal.latest[culprit.without(index)]
+  for index, flag in answer.culprit.flags {
+    measurement = answer.one_fewer[index].measurement
     rows.push([
       "without {quoted(flag)}",
       "set {measurement.number}",
-      journal.verdict_of(measurement).name,
+      answer.one_fewer[index].verdict.name,
       evidence(measurement),
     ])
   }
@@ -76,14 +80,15 @@ fn one_flag_fewer(culprit: Subset, journal: Journal, plan: Plan) -> Text {
   unicode.format_table(rows, [])
 }
 
-fn measurement_table(measurements: [Measurement], journal: Journal, plan: Plan) -> Text {
-  if measurements.is_empty() { return "" }
+fn measurement_table(listed: [Row]) -> Text {
+  if listed.is_empty() { return "" }
 
   var rows: List<List<Text>> = [["set", "verdict", "interval", "median", "retests", "flags"]]
-  for measurement in measurements {
+  for row in listed {
+    measurement = row.measurement
     rows.push([
       "{measurement.number}",
-      measurement.label(journal.verdict_of(measurement)),
+      measurement.label(row.verdict),
       evidence(measurement),
       if measurement.reading is :timed(interval) {
         "{milliseconds(interval.median)} ms"
@@ -91,7 +96,7 @@ fn measurement_table(measurements: [Measurement], journal: Journal, plan: Plan) 
         "-"
       },
       "{measurement.retests}",
-      flag_list(measurement.subset, plan),
+      flag_list(row.flags),
     ])
   }
 
@@ -121,9 +126,9 @@ fn evidence(measurement: Measurement) -> Text {
   }
 }
 
-fn flag_list(subset: Subset, plan: Plan) -> Text {
-  if subset.size() == 0 { return "(none)" }
-  printf.replace_control_chars(subset.flags(plan.flags).map(flag => quoted(flag)).join(" "))
+fn flag_list(flags: [Text]) -> Text {
+  if flags.is_empty() { return "(none)" }
+  printf.replace_control_chars(flags.map(flag => quoted(flag)).join(" "))
 }
 
 // Quotes a flag so that it can be pasted into a shell. shlex also quotes for an "=", which many

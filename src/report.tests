@@ -1,5 +1,7 @@
 import search/interval { Interval }
+import search/journal { Journal }
 import search/lab { Failure }
+import search/subset { Subset }
 import search/verdict { References }
 
 fn plan() -> Plan {

@@ -66,6 +66,9 @@ pub spec fn lead_to(attempts: [Attempt], measurement: Measurement) -> Bool {
   opaque
   attempts.size == measurement.retests + 1
     and (every retests, attempt in attempts { attempt.measurement.retests == retests })
+    and (every retests in 0..measurement.retests {
+      attempts[retests].measurement.reading is :timed(_)
+    })
     and attempts[measurement.retests].measurement == measurement
     and attempts.flat_map(attempt => attempt.new_runs) == measurement.timings
 }
@@ -94,15 +97,6 @@ pub fn Journal.verdict_of(self, measurement: Measurement) -> Verdict {
 
 // Returns none if the subset hasn't been measured.
 pub fn Journal.verdict(self, subset: Subset) -> Verdict? { @verdict_of(try @latest.get(subset)) }
-
-// This includes the sets that failed.
-pub fn Journal.undecided(self) -> List<Measurement> {
-  claim every subset, measurement in @latest {
-    if @verdict(subset) == :undecided { result.has(measurement) }
-  }
-
-  @latest.values().filter(measurement => @verdict_of(measurement) == :undecided)
-}
 
 pub fn Journal.is_known_minimal(self, culprit: Subset) -> Bool {
   claim result == every index in 0..culprit.size() { @verdict(culprit.without(index)) == :fast }
