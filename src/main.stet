@@ -41,7 +41,27 @@ table Exit         | code: u8 {
   could_not_finish | 4
 }
 
+// These are the codes that README.md gives.
+spec fn is_code_for(code: u8, findings: Findings) -> Bool {
+  match findings.ending {
+    :found(culprit) => {
+      is_minimal = every index in 0..culprit.size() {
+        any subset, _ in findings.journal.latest {
+          subset.positions == culprit.positions.without(index)
+            and findings.journal.verdict(subset) == :fast
+        }
+      }
+
+      code == if is_minimal { 0 } else { 3 }
+    }
+    :no_slowdown => code == 1
+    :reference_failed | :halted(_) => code == 4
+  }
+}
+
 fn exit_for(findings: Findings) -> Exit {
+  claim is_code_for(result.code, findings)
+
   match findings.ending {
     :found(culprit) if findings.journal.is_known_minimal(culprit) => :minimal_culprit
     :found(_) => :unsure_culprit
@@ -63,6 +83,28 @@ fn search_in(folder: Path, options: Options, plan: Plan) -> Findings {
 }
 
 fn run(options: Options) -> u8 {
+  claim before shrink.search(plan) {
+    plan.flags == options.flags
+      and plan.repeat == options.repeat
+      and plan.retests == options.retests
+      and plan.jobs == options.jobs
+  }
+
+  // The report and the exit code are those of the one search, unless the report is lost.
+  claim shrink.search.calls.size <= 1
+  claim before report.write(findings, plan) {
+    any shrink.search(searched) returned found { searched == plan and identical(found, findings) }
+  }
+
+  claim before io.write_stdout(bytes) {
+    any report.write returned text { bytes == text.bytes }
+  }
+
+  claim io.write_stdout returned _ or result == 4
+  claim io.write_stdout failed _
+    or io.with_temp_folder failed _
+    or any shrink.search returned findings { is_code_for(result, findings) }
+
   plan = Plan {
     flags: options.flags,
     repeat: options.repeat,
