@@ -1,6 +1,7 @@
+import random
 import search/interval { Interval }
 import search/journal { Journal }
-import search/lab { Failure }
+import search/lab { Build, Failure, Lab, Round, Stage }
 import search/subset { Subset }
 import search/verdict { References }
 
@@ -91,4 +92,129 @@ test "a search that didn't finish names no culprit, but shows what it measured" 
   report = write(Findings { journal: journal_with([]), ending: :halted(:interrupted) }, plan())
   expect report.starts_with("No culprit: the search was interrupted.\n\nUndecided: none\n")
   expect report.contains("set 3, test: fast")
+}
+
+// Times are noisy, a few commands fail, and a build with -f1 and -f4 is slower.
+shared type NoisyLab {
+  rng: random.Rng,
+  noise_us: Int,
+  // The times that it gave for each set in rounds without a failure, by the set's number.
+  fair_times: Map<Int, List<Int>> = Map(),
+}
+
+NoisyLab is Lab {
+  fn run(edit self, stage: Stage, builds: [Build], fillers: [Build]) -> Lab.run {
+    failure = Failure { stage, cause: :exited(1), output: "set 1, test: slow, new runs: 1.000" }
+    var round = Round { outcomes: [] }
+    for build in builds {
+      usual = if build.flags.has("-f1") and build.flags.has("-f4") { 20_000 } else { 10_000 }
+      time = (usual + @rng.below(@noise_us)) * 1us
+      round.outcomes.push(if @rng.below(150) == 0 { :failed(failure) } else { :took(time) })
+    }
+
+    if not fillers.is_empty() and @rng.below(100) == 0 { round.filler_failure = failure }
+    is_fair = round.filler_failure is none and not round.outcomes.has(:failed(failure))
+    for at, outcome in round.outcomes {
+      if stage == :benchmark and is_fair and outcome is :took(time) {
+        @fair_times.get_or_insert(builds[at].number, []).push(time.micros())
+      }
+    }
+
+    :ended(round)
+  }
+
+  fn discard(self, _builds: [Build]) -> Lab.discard { :done }
+}
+
+// What a reader works out for one set from the run log. Times are in microseconds.
+data Story { times: List<Int> = [], tests: Int = 0, has_failed: Bool = false }
+data Bounds { low: Int, median: Int, high: Int }
+
+fn lines_under(title: Str, report: Str) -> List<Text> {
+  (_, some(rest)) = report.cut_text("\n{title}:\n") else return []
+  rest.cut_text("\n\n").0.lines().map(line => line.words().list().join(" "))
+}
+
+fn micros(printed: Str) -> Int { printed.replace(".", "").to_int() else panic("it's a time") }
+fn in_ms(time: Int) -> Text { "{time / 1000}.{(time % 1000).zero_pad(3)}" }
+
+fn read_run_log(report: Str) -> Map<Int, Story> {
+  var stories = Map<Int, Story>()
+  for line in lines_under("Run log", report) {
+    entry = line.strip_prefix("set ") else continue
+    edit story = stories.get_or_insert(entry.cut(',').0.to_int() else panic("a number"), Story {})
+    story.tests += 1
+    story.has_failed = entry.contains(": failed, ")
+    runs = entry.cut_text("new runs: ").1 else ""
+    for run in runs.words() { story.times.push(micros(run)) }
+  }
+
+  stories
+}
+
+// This and `verdict_by_hand` follow README.md and NOTES.md, and share nothing with the program.
+fn bounds_by_hand(times: [Int]) -> Bounds {
+  var kept = times.sorted()
+  median = kept[(kept.size - 1) / 2]
+  while F64(kept.size - 3) >= 2.0 * F64(times.size).sqrt() { kept = copy kept[1..kept.size - 1] }
+  Bounds { low: kept[0], median, high: kept[kept.size - 1] }
+}
+
+fn verdict_by_hand(set: Bounds, baseline: Bounds, slow: Bounds) -> Text {
+  if baseline.high >= slow.low { return "undecided" }
+  halfway = (baseline.median + slow.median) / 2
+  may_be_slow = set.low > baseline.high
+  may_be_fast = set.high < slow.low
+  if may_be_slow and (if may_be_fast { set.low } else { set.median }) > halfway { return "slow" }
+  if may_be_fast and (if may_be_slow { set.high } else { set.median }) <= halfway { return "fast" }
+  "undecided"
+}
+
+// Returns the start of each set's row, up to its flags.
+fn rows_by_hand(stories: Map<Int, Story>) -> List<Text> {
+  has_references = [1, 2].all(number => stories.get(number)?.has_failed == false)
+  stories.map((number, story) => {
+    if story.has_failed { return "{number} failed " }
+    set = bounds_by_hand(story.times)
+    verdict = if has_references {
+      verdict_by_hand(set, bounds_by_hand(stories[1].times), bounds_by_hand(stories[2].times))
+    } else {
+      "undecided"
+    }
+
+    interval = "{in_ms(set.low)}..{in_ms(set.high)} ms"
+    "{number} {verdict} {interval} {in_ms(set.median)} ms {story.tests - 1} "
+  })
+}
+
+type Few = Int where 0 <= it <= 4
+
+test "each printed interval, verdict and retest count can be worked out from the run log" (
+  seed: u32,
+  noise: Few,
+  more_runs: Few,
+  retests: Few,
+  more_jobs: Few,
+) {
+  flags = List.filled_by(8, at => "-f{at}")
+  noisy = Plan { flags, repeat: 2 + more_runs, retests, jobs: 1 + more_jobs }
+  with Lab = NoisyLab { rng: random.new(seed), noise_us: 1 + 5000 * noise } {
+    findings = shrink.search(noisy)
+    report = write(findings, noisy)
+    stories = read_run_log(report)
+    for number, story in stories {
+      expect story.tests <= 1 + retests
+      if story.has_failed { continue }
+      expect story.times.size == story.tests * noisy.repeat
+      expect Lab.fair_times[number].first_items(story.times.size) == story.times
+    }
+
+    printed = lines_under("Measurements", report).filter(row => not row.starts_with("set "))
+    expected = rows_by_hand(stories)
+    expect printed.size == expected.size
+    for at, row in printed { expect row.starts_with(expected[at]) }
+
+    expect lines_under("Undecided", report).filter(row => not row.starts_with("set "))
+      == printed.filter(row => row.contains(" undecided ") or row.contains(" failed "))
+  }
 }
