@@ -62,15 +62,37 @@ expect_exit 4 --build true --bench "$stubborn" --bench-timeout 2s -- -x
 expect_line '  set 1, test: failed, the benchmark timed out'
 expect_no_survivors
 
+# Takes a signal, how many commands to wait for before it's sent, the exit code, and then options.
+expect_clean_stop() {
+  signal=$1 running=$2 expected_code=$3
+  shift 3
+  touch pids
+  # A shell has its background commands ignore SIGINT.
+  env --default-signal=INT "$PROGRAM" --jobs 3 "$@" -- -x -y -z > out 2> err &
+  program=$!
+  for _ in $(seq 300); do [ "$(wc -l < pids)" = "$running" ] || sleep 0.1; done
+  kill -"$signal" $program
+  code=0
+  wait $program || code=$?
+  [ "$code" = "$expected_code" ] || fail "expected to end by SIG$signal, but got $code"
+  [ -z "$(ls -A tmp)" ] || fail "a build was left behind"
+  expect_line 'No culprit: the search was interrupted.'
+  expect_no_survivors
+}
+
 echo "A signal ends the commands and removes the builds."
-touch pids
-"$PROGRAM" --jobs 3 --build "$stubborn" --bench true -- -x -y -z > out 2> err &
-program=$!
-for _ in $(seq 300); do [ "$(wc -l < pids)" = 2 ] || sleep 0.1; done
-kill -TERM $program
-code=0
-wait $program || code=$?
-[ "$code" = 143 ] || fail "expected to end by SIGTERM, but got $code"
+expect_clean_stop TERM 2 143 --build "$stubborn" --bench true
+
+echo "So does one that comes while benchmarks and a filler are running."
+expect_clean_stop INT 3 130 --build true --bench "$stubborn"
+expect_clean_stop HUP 3 129 --build true --bench "$stubborn"
+
+echo "If nobody reads the output, the exit code is 4, and no build is left."
+{
+  code=0
+  "$PROGRAM" -n 2 --retests 0 --build 'until [ -e closed ]; do sleep 0.05; done' --bench true \
+    -- -x 2>&1 || code=$?
+  echo $code > code
+} | { exec <&-; touch closed; }
+[ "$(cat code)" = 4 ] || fail "expected exit code 4, but got $(cat code)"
 [ -z "$(ls -A tmp)" ] || fail "a build was left behind"
-expect_line 'No culprit: the search was interrupted.'
-expect_no_survivors
