@@ -108,13 +108,11 @@ pub fn measure_references(edit journal: Journal, plan: Plan, fillers: [Build]) f
     uses lab.Lab, Progress, FillerLog {
   proved require journal.latest.is_empty() and journal.references is none
   claim before Lab.run(stage, builds, beside) { is_allowed(stage, builds, beside, fillers, plan) }
-  claim gains_from(
-    Lab.run.calls,
-    journal,
-    old journal,
-    plan,
-    succeeds and (journal.references is not none or not has_failure(journal)),
-  )
+  claim every _, measurement in journal.latest { is_from(Lab.run.calls, measurement, plan, false) }
+  claim if succeeds and (journal.references is not none or not has_failure(journal)) {
+    gains_from(Lab.run.calls, journal, old journal, plan, true)
+  }
+
   claim if succeeds and journal.references is none and not has_failure(journal) {
     journal.shows_no_slowdown(plan.flags.size)
   }
@@ -210,32 +208,19 @@ pub fn measure(edit journal: Journal, plan: Plan, fillers: [Build], subsets: [Su
   var trials = start_trials(subsets, journal, plan)
   builds = trials.map(trial => trial.build)
   for retests in 0..=plan.retests {
-    invariant journal.keeps_verdicts_of(old journal)
-    invariant every trial in trials { not (old journal).latest.has(trial.subset) }
+    // The trials are of new sets, and are ready for this test.
     invariant every trial in trials {
-      subsets.has(trial.subset) and trial.build.number <= (old journal).latest.size + subsets.size
-    }
-
-    invariant have_their_flags(trials, plan)
-    invariant every trial in trials { trial.build.number > (old journal).latest.size }
-    invariant every subset, measurement in journal.latest {
-      (old journal).latest.has(subset) or measurement.number > (old journal).latest.size
-    }
-
-    invariant are_from(Lab.run.calls, trials)
-    invariant every subset, measurement in journal.latest {
-      (old journal).latest.has(subset) or is_from(Lab.run.calls, measurement, plan, true)
-    }
-
-    invariant every build: Build {
-      (old journal).latest.size < build.number <= (old journal).latest.size + subsets.size
-        or outcomes_of(build, Lab.run.calls) == []
+      is_new(trial.subset, trial.build.number, subsets, old journal)
     }
 
     invariant are_due(trials, journal, retests) and have_had_tests(trials, plan, retests)
+    invariant have_their_flags(trials, plan)
+
+    // The journal has gained the sets in their first test, and only the trials need another.
+    invariant journal.keeps_verdicts_of(old journal)
     invariant keeps_to(journal, plan) and journal.is_numbered()
-    invariant every subset, _ in journal.latest {
-      (old journal).latest.has(subset) or subsets.has(subset)
+    invariant every subset, measurement in journal.latest {
+      (old journal).latest.has(subset) or is_new(subset, measurement.number, subsets, old journal)
     }
 
     invariant journal.latest.size
@@ -251,7 +236,30 @@ pub fn measure(edit journal: Journal, plan: Plan, fillers: [Build], subsets: [Su
       is_finished(measurement, journal, plan) or any trial in trials { trial.subset == subset }
     }
 
+    // Both have all that the lab has said, which is only about the new sets.
+    invariant are_from(Lab.run.calls, trials)
+    invariant every subset, measurement in journal.latest {
+      (old journal).latest.has(subset) or is_from(Lab.run.calls, measurement, plan, true)
+    }
+
+    invariant every build: Build {
+      (old journal).latest.size < build.number <= (old journal).latest.size + subsets.size
+        or outcomes_of(build, Lab.run.calls) == []
+    }
+
+    spec tested = trials
     test_and_record(edit journal, edit trials, plan, fillers, retests)
+    prove every trial in tested {
+      journal.latest.get(trial.subset) is some(measurement)
+        and measurement.build(plan.flags) == trial.build
+        and measurement.outcomes() == outcomes_of(trial.build, Lab.run.calls)
+    }
+
+    prove every subset, measurement in journal.latest {
+      every trial in tested {
+        trial.subset == subset or trial.build.number != measurement.number
+      }
+    }
 
     // The loop may end here, where its invariants say nothing.
     prove every subset, measurement in journal.latest {

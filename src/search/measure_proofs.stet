@@ -22,6 +22,13 @@ spec fn have_had_tests(trials: [Trial], plan: Plan, tests: Int) -> Bool {
   }
 }
 
+// It's one of the sets that are being added to the earlier journal, with a number that was free.
+spec fn is_new(subset: Subset, number: Int, subsets: [Subset], earlier: Journal) -> Bool {
+  subsets.has(subset)
+    and not earlier.latest.has(subset)
+    and earlier.latest.size < number <= earlier.latest.size + subsets.size
+}
+
 spec fn have_their_flags(trials: [Trial], plan: Plan) -> Bool {
   every trial in trials {
     not trial.build.is_filler and trial.build.flags == trial.subset.picked_from(plan.flags)

@@ -16,6 +16,7 @@ pub type Ending = found(culprit: Subset) | no_slowdown | reference_failed | halt
 pub data Findings { journal: Journal, ending: Ending }
 
 pub fn search(plan: Plan) -> Findings uses Lab, Progress, FillerLog {
+  // The answer follows from the journal.
   claim if result.ending is :found(culprit) { is_culprit(culprit, result.journal) }
   claim if result.ending is :found(culprit) {
     is_plain_culprit(culprit, result.journal, plan.flags.size)
@@ -27,6 +28,8 @@ pub fn search(plan: Plan) -> Findings uses Lab, Progress, FillerLog {
 
   claim is_explained(result.ending, result.journal, plan.flags.size)
   claim if result.ending is :halted(_) { trial.run_round failed _ or FillerLog.failed called }
+
+  // The journal follows from what the lab said.
   claim result.journal.has_true_references(plan.flags.size)
   claim every _, measurement in result.journal.latest {
     is_from(Lab.run.calls, measurement, plan, is_whole: result.ending is :found(_) | :no_slowdown)
@@ -34,6 +37,8 @@ pub fn search(plan: Plan) -> Findings uses Lab, Progress, FillerLog {
 
   claim keeps_to(result.journal, plan)
   claim if result.ending is :found(_) | :no_slowdown { are_all_finished(result.journal, plan) }
+
+  // No round has too many commands, or two for one folder.
   claim before Lab.run(_, builds, fillers) { builds.size <= plan.jobs and fillers.size < plan.jobs }
   claim before Lab.run(_, builds, fillers) { are_different(builds + fillers) }
 
