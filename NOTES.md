@@ -25,11 +25,12 @@
 - If the baseline's and the slow build's intervals overlap, both are retested, from the same budget as any set. Until they're apart, both are undecided.
 - Trouble that says nothing about the flags, such as a shell that won't start, ends the search with code 4, and isn't recorded against a set.
 - Each set is built once, and a retest uses the same build. No build runs while a benchmark does.
-- Sets are measured in groups of `--jobs`, but the search goes on from the first slow one in its own order. The others are reported too, so the report can show a slow set that's smaller than the culprit.
+- Sets are measured in groups of `--jobs`, but the search goes on from the first slow one in its own order. The others are reported too, so the report can show a slow set that's smaller than the culprit. With `--jobs 1` it never does.
 - If a command fails, the times that were taken beside it are dropped, and those runs are made again. That isn't a retest, and the run log has only the times that count.
 - A filler's failure is logged on standard error, and isn't recorded against a set. One that doesn't build is left out, so fewer benchmarks run at once for the whole search. A round that a filler's benchmark spoils is run again up to `--retests` times, and then the search ends with code 4. If a reference has failed by then, the report gives that failure, and no time for the other.
 - A flag that's given twice counts as two flags.
 - The median of an even number of timings is the lower of the middle two.
+- Of n timings, an interval leaves out the same number at each end: as many as keeps its bounds at least 2√n ranks apart, or none if they can't be.
 - Whatever a command leaves running is killed when it ends. A command that's stopped gets SIGTERM, and SIGKILL a second later.
 - Commands get no input, and a benchmark's standard output is discarded. For a failure, the run log shows the last 8 lines of the last 2,000 bytes of the other output.
 - A progress line shows at most 1,000 bytes of flags. The report shows them all.
