@@ -82,7 +82,7 @@ Proved of the answer:
 - The culprit is the one that a plain search with no jobs finds from the same verdicts, for any number of flags. So `--jobs` can only change it by changing a verdict. That even load keeps the verdicts the same is only tested.
 - With `--jobs 1`, no smaller set was measured slow.
 - It only gives no culprit if the references show no slowdown, one of them failed, a filler failed, or the launcher broke or was interrupted.
-- The search ends, whatever times and failures it gets. That's proved with a stand-in for the launcher (src/termination.stet), so the timeouts that end a real command are only tested.
+- The search ends, as long as the launcher answers each request. The timeouts that see to that are only tested.
 
 Proved of the commands:
 - The search never asks for more than `--jobs` commands at once, counting fillers, or for one build twice in a round. It asks for every benchmark with the same fillers, and so for the same number at once.

@@ -198,6 +198,7 @@ fn time_each_once(edit trials: List<Trial>, fillers: [Build], retries: Retests) 
   positions = working(trials)
   var from = 0
   while from < positions.size {
+    decreases positions.size - from
     invariant continue_from(trials, old trials)
     invariant follow(trials, old trials, Lab.run.calls)
     invariant 0 <= from <= positions.size
