@@ -1,8 +1,11 @@
 // These tests run the real main on a simulated machine, whose shell plays scripts.
 import exec { Script }
+import file_details
+import io
 import sim
+import system
 import unix
-import server/scenarios { run_command, start_command, wait }
+import server/scenarios { main_host, run_command, start_command, wait, write_file }
 
 with scenarios
 
@@ -197,5 +200,29 @@ test "every set is timed under the same load from start to end, and no folder is
 
     expect loads.size == 1
     expect loads.has(1) == (jobs == 1)
+  })
+}
+
+// The BUILD_DIR of each command so far, unless it has been removed.
+fn build_folders() -> List<Text> {
+  folders = Set.of(Exec.start_settings.map(start => start.env[0].value)).keys()
+  main_host().edit_disk(disk => folders.filter(folder => disk.is_folder(folder)))
+}
+
+fn temporary_files() -> List<Text> { main_host().run_function(() => io.list_names("/tmp")) }
+
+test "a build with a read-only folder is removed, as Go's module cache would be" {
+  run_as_written()
+  with_tool(() => {
+    process = start_command(arguments)
+    wait(7s)  // The filler has been built, and the references are being built.
+    for folder in build_folders() {
+      write_file("{folder}/cache/module.go", "package module")
+      main_host().run_function(() => file_details.chmod(system.any_path("{folder}/cache"), 0o555))
+    }
+
+    expect process.wait_for_exit(5m) == 0
+    expect temporary_files() == []
+    expect not process.stderr().contains("couldn't remove")
   })
 }
