@@ -5,7 +5,7 @@ import io
 import sim
 import system
 import unix
-import server/scenarios { main_host, run_command, start_command, wait, write_file }
+import server/scenarios { main_host, read_file, run_command, start_command, wait, write_file }
 
 with scenarios
 
@@ -224,5 +224,45 @@ test "a build with a read-only folder is removed, as Go's module cache would be"
     expect process.wait_for_exit(5m) == 0
     expect temporary_files() == []
     expect not process.stderr().contains("couldn't remove")
+  })
+}
+
+// One level of the tree that a build leaves, whose folder has a file and a link.
+data Level { folder_mode: Mode, file_mode: Mode }
+type Mode = Int where 0 <= it <= 0o777
+type Levels = List<Level> where 1 <= it.size <= 3
+
+// The links lead to /here/source.
+fn plant(build_folder: Str, levels: [Level]) {
+  for depth, level in reverse levels {
+    folder = build_folder + "/below".repeat(depth)
+    write_file("{folder}/file", "object code")
+    main_host().run_function(() => {
+      file_details.make_symlink("/here/source", system.any_path("{folder}/link"))
+      file_details.chmod(system.any_path("{folder}/file"), level.file_mode)
+      file_details.chmod(system.any_path(folder), level.folder_mode)
+    })
+  }
+}
+
+test "whatever the builds hold, none is left, and nothing outside them is changed" (
+  levels: Levels,
+  is_interrupted: Bool,
+) {
+  set_time_limit(120s)
+  with_tool(() => {
+    write_file("/here/source/main.c", "int main;")
+    main_host().run_function(() => file_details.chmod("/here/source", 0o555))
+    process = start_command(arguments)
+    wait(7s)  // The filler has been built, and the references are being built.
+    for folder in build_folders() { plant(folder, levels) }
+
+    if is_interrupted { process.signal(:term) }
+    expect process.wait_for_exit(5m) == if is_interrupted { 143 } else { 0 }
+    expect temporary_files() == []
+    expect not process.stderr().contains("couldn't remove")
+    expect read_file("/here/source/main.c") == "int main;"
+    source = main_host().run_function(() => file_details.metadata("/here/source", follow: false))
+    expect source?.mode == 0o555
   })
 }
