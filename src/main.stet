@@ -79,7 +79,9 @@ fn search_in(folder: Path, options: Options, plan: Plan) -> Findings {
     builds_folder: "{folder}/builds",
   }
 
-  with Lab = shell, Progress, FillerLog = ProgressLog {} { shrink.search(plan) }
+  findings = with Lab = shell, Progress, FillerLog = ProgressLog {} { shrink.search(plan) }
+  as_cleanup(() => shell.remove_builds())
+  findings
 }
 
 fn run(options: Options) -> u8 {

@@ -3,6 +3,7 @@ pub module
 
 import children { Children }
 import exec
+import file_details
 import io
 import logging
 import tasks
@@ -32,15 +33,33 @@ pub ShellLab is Lab {
     :ended(round)
   }
 
-  // A build that can't be removed only costs disk space, so the search goes on.
   fn discard(self, builds: [Build]) -> Lab.discard {
-    for build in builds {
-      io.remove_tree(@folder_of(build)) catch e {
-        if e.reason != :canceled { logging.warn("couldn't remove a build", [("reason", "{e}")]) }
-      }
-    }
-
+    for build in builds { remove_or_warn(@folder_of(build)) }
     :done
+  }
+}
+
+// Removes the builds that weren't discarded: the fillers, and any that a search was halted on.
+pub fn ShellLab.remove_builds(self) { remove_or_warn(@builds_folder) }
+
+// A build that can't be removed only costs disk space, so the search goes on.
+fn remove_or_warn(folder: Path) {
+  remove_whatever_its_modes(folder) catch e {
+    if e.reason != :canceled { logging.warn("couldn't remove a build", [("reason", "{e}")]) }
+  }
+}
+
+// Some builds make read-only folders, which can't be emptied as they are. No link is followed.
+fn remove_whatever_its_modes(folder: Path) {
+  io.remove_tree(folder) catch io.Error { reason: :denied, .. } {
+    file_details.chmod(folder, 0o700)
+    top = io.Folder.open_to_edit(folder)
+    _ = top.walk(enter: below => {
+      file_details.set_metadata(top, below, mode: 0o700)
+      true
+    })
+
+    io.remove_tree(folder)
   }
 }
 
