@@ -5,7 +5,9 @@ import io
 import sim
 import system
 import unix
-import server/scenarios { main_host, read_file, run_command, start_command, wait, write_file }
+import server/scenarios {
+  main_host, read_file, run_command, set_disk_fault, start_command, wait, write_file,
+}
 
 with scenarios
 
@@ -264,5 +266,25 @@ test "whatever the builds hold, none is left, and nothing outside them is change
     expect read_file("/here/source/main.c") == "int main;"
     source = main_host().run_function(() => file_details.metadata("/here/source", follow: false))
     expect source?.mode == 0o555
+  })
+}
+
+// Has every call on the builds wait, as if they were so large that removing them took this long.
+fn stall_builds(time: Duration) {
+  set_disk_fault(:stalled("/tmp"), optional: true)
+  wait(time)
+  set_disk_fault(:ok)
+}
+
+test "Ctrl-C gives the report and leaves no build, even if they take 30 s to remove" {
+  run_as_written()
+  with_tool(() => {
+    process = start_command(arguments)
+    wait(18s)  // The references have been measured.
+    process.signal(:int)
+    stall_builds(30s)
+    expect process.wait_for_exit(1s) == 130
+    expect process.stdout().starts_with("No culprit: the search was interrupted.")
+    expect temporary_files() == []
   })
 }
