@@ -288,3 +288,33 @@ test "Ctrl-C gives the report and leaves no build, even if they take 30 s to rem
     expect temporary_files() == []
   })
 }
+
+type SecondOfSearch = Int where 0 <= it <= 25
+type StallSeconds = Int where 0 <= it <= 240
+
+// The disk stalls from `stalled_before` seconds before the signal until `stalled_after` after it.
+test "whenever a signal comes, and however slow the disk is, there's a report and no build" (
+  second: SecondOfSearch,
+  stalled_before: StallSeconds?,
+  stalled_after: StallSeconds,
+) {
+  set_time_limit(120s)
+  (signal, code) = each((unix.SignalKind.int, 130), (:term, 143), (:hup, 129))
+  with_tool(() => {
+    process = start_command(arguments)
+    wait(Duration.from_seconds(second) + 0.5s)
+    set_disk_fault(:stalled("/tmp"), optional: true)
+    wait(Duration.from_seconds(stalled_before else 0))
+    process.signal(signal)
+
+    // The report doesn't wait for the builds to go, since a second Ctrl-C would then lose it.
+    wait(2s)
+    if stalled_before is none { expect process.stdout().contains("\nRun log:") }
+
+    stall_builds(Duration.from_seconds(stalled_after))
+    expect process.wait_for_exit(2s) == code
+    expect process.stdout().starts_with("No culprit: the search was interrupted.")
+    expect process.stdout().count("\nRun log:") == 1
+    expect temporary_files() == []
+  })
+}
