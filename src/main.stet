@@ -2,6 +2,7 @@
 import cli
 import io
 import sockets
+import tasks
 import launch/shell_lab { ShellCommand, ShellLab }
 import search/lab { Lab }
 import search/measure { Flags, Plan, Progress, keeps_to }
@@ -9,6 +10,10 @@ import search/shrink { Findings }
 import search/trial { FillerLog, Jobs, Repeat, Retests }
 import ./progress_log { ProgressLog }
 import ./report
+
+// After a signal, the tool is killed if it's still running this much later, or at a second Ctrl-C.
+// Nearly all of it is for removing large builds.
+const time_to_stop = 10m
 
 // Finds a smallest set of compiler flags that makes a benchmark slow. Put -- before the flags.
 data Options {
@@ -70,18 +75,31 @@ fn exit_for(findings: Findings) -> Exit {
   }
 }
 
-fn search_in(folder: Path, options: Options, plan: Plan) -> Findings {
-  claim keeps_to(result.journal, plan)
-
-  shell = ShellLab {
+fn lab_in(folder: Path, options: Options) -> ShellLab {
+  ShellLab {
     build: ShellCommand { line: options.build, timeout: options.build_timeout },
     benchmark: ShellCommand { line: options.bench, timeout: options.bench_timeout },
-    builds_folder: "{folder}/builds",
+    builds_folder: folder,
+  }
+}
+
+// After a signal, this still shows what was measured until then. A reader gets 5 s to take it,
+// counted from here, since stopping the commands may have used up the time for cleaning up.
+fn print_report(findings: Findings, plan: Plan) -> u8 {
+  proved require keeps_to(findings.journal, plan)
+
+  text = report.write(findings, plan)
+  {
+    if tasks.is_canceled() {
+      tasks.uncanceled(5s, () => io.write_stdout(text))
+    } else {
+      as_cleanup(() => io.write_stdout(text))
+    }
+  } catch e {
+    return io.report(Exit.could_not_finish.code, "slowflags: the report was lost: {e}")
   }
 
-  findings = with Lab = shell, Progress, FillerLog = ProgressLog {} { shrink.search(plan) }
-  as_cleanup(() => shell.remove_builds())
-  findings
+  exit_for(findings).code
 }
 
 fn run(options: Options) -> u8 {
@@ -102,6 +120,9 @@ fn run(options: Options) -> u8 {
     any report.write returned text { bytes == text.bytes }
   }
 
+  // Large builds take long to remove, and whoever gives up on that still has the report.
+  claim before ShellLab.remove_builds(_) { io.write_stdout called }
+
   claim io.write_stdout returned _ or result == 4
   claim io.write_stdout failed _
     or io.with_temp_folder failed _
@@ -114,21 +135,21 @@ fn run(options: Options) -> u8 {
     jobs: options.jobs,
   }
 
-  findings = io.with_temp_folder(folder => search_in(folder, options, plan)) catch e {
-    return io.report(Exit.could_not_finish.code, "slowflags: couldn't make a temporary folder: {e}")
+  io.with_temp_folder(folder => {
+    shell = lab_in(folder, options)
+    findings = with Lab = shell, Progress, FillerLog = ProgressLog {} { shrink.search(plan) }
+    exit_code = print_report(findings, plan)
+    tasks.uncanceled(forever, () => shell.remove_builds())
+    exit_code
+  }) catch e {
+    io.report(Exit.could_not_finish.code, "slowflags: couldn't make a temporary folder: {e}")
   }
-
-  // After a signal, this still shows what was measured until then.
-  as_cleanup(() => io.write_stdout(report.write(findings, plan))) catch e {
-    return io.report(Exit.could_not_finish.code, "slowflags: the report was lost: {e}")
-  }
-
-  exit_for(findings).code
 }
 
 fn main() -> u8 {
   options = cli.read<Options>("slowflags") catch e { return cli.report(e) }
-  (exit_code, received) = sockets.until_signal([:int, :term, :hup], 10s, () => run(options))
+  (exit_code, received) =
+    sockets.until_signal([:int, :term, :hup], time_to_stop, () => run(options))
 
   // Shells expect a program to end by the signal that it received.
   if received is some(signal) { Signals.exit_with_signal(signal) }

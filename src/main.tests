@@ -316,5 +316,6 @@ test "whenever a signal comes, and however slow the disk is, there's a report an
     expect process.stdout().starts_with("No culprit: the search was interrupted.")
     expect process.stdout().count("\nRun log:") == 1
     expect temporary_files() == []
+    expect not process.stderr().contains("couldn't remove")
   })
 }

@@ -16,7 +16,7 @@ const kept_output_bytes = 2000
 // `line` is a line for sh.
 pub data ShellCommand { line: Text, timeout: Duration }
 
-// Each build gets a folder of its own inside `builds_folder`, which this creates.
+// Each build gets a folder of its own inside `builds_folder`, which this creates if it has to.
 pub data ShellLab { build: ShellCommand, benchmark: ShellCommand, builds_folder: Path }
 
 type Trouble = canceled | broken(Text)
@@ -39,7 +39,7 @@ pub ShellLab is Lab {
   }
 }
 
-// Removes the builds that weren't discarded: the fillers, and any that a search was halted on.
+// Removes `builds_folder`, with the fillers and any builds that the search was halted on.
 pub fn ShellLab.remove_builds(self) { remove_or_warn(@builds_folder) }
 
 // A build that can't be removed only costs disk space, so the search goes on.
