@@ -319,3 +319,30 @@ test "whenever a signal comes, and however slow the disk is, there's a report an
     expect not process.stderr().contains("couldn't remove")
   })
 }
+
+type FlagSize = Int where 1 <= it <= 40
+type FlagSizes = List<FlagSize> where 1 <= it.size <= 9
+
+// Starting a process takes longer with more arguments or variables, and with longer ones.
+test "every set's benchmark is started with as many arguments and variables, of the same size" (
+  sizes: FlagSizes,
+  jobs: FewJobs,
+) {
+  set_time_limit(120s)
+  with_tool(() => {
+    flags = sizes.map(size => "-" + "f".repeat(size)).join(" ")
+    result = run_command("--build make --bench ./bench -n 2 -j {jobs} -- -x {flags} -z")
+    expect result.stdout.starts_with("Culprit: -x -z\n")
+
+    var costs = Set<(Int, Int)>()
+    for at, words in Exec.calls {
+      variables = Exec.start_settings[at].env.map(variable => variable.value)
+      is_filler = variables[0].cut_last('/').1?.starts_with("f") == true
+      if is_filler or not words.has("benchmark") { continue }
+      passed = words + variables
+      _ = costs.add((passed.size, passed.sum(word => word.size)))
+    }
+
+    expect costs.size == 1
+  })
+}
