@@ -33,5 +33,6 @@
 - Of n timings, an interval leaves out the same number at each end: as many as keeps its bounds at least 2√n ranks apart, or none if they can't be.
 - Whatever a command leaves running is killed when it ends. A command that's stopped gets SIGTERM, and SIGKILL a second later.
 - The report is printed before the last builds are removed. After a signal, its reader gets 5 seconds to take it, and the tool 10 minutes to end. A second Ctrl-C ends it at once, and can leave builds behind.
+- Every set's benchmark takes as long to start, however many flags it has: its shell gets a row of underscores for each flag that the set lacks, and shifts them out of `"$@"` first. `ps` shows them.
 - Commands get no input, and a benchmark's standard output is discarded. For a failure, the run log shows the last 8 lines of the last 2,000 bytes of the other output.
 - A progress line shows at most 1,000 bytes of flags. The report shows them all.

@@ -80,6 +80,7 @@ fn lab_in(folder: Path, options: Options) -> ShellLab {
     build: ShellCommand { line: options.build, timeout: options.build_timeout },
     benchmark: ShellCommand { line: options.bench, timeout: options.bench_timeout },
     builds_folder: folder,
+    all_flags: options.flags,
   }
 }
 

@@ -17,7 +17,13 @@ const kept_output_bytes = 2000
 pub data ShellCommand { line: Text, timeout: Duration }
 
 // Each build gets a folder of its own inside `builds_folder`, which this creates if it has to.
-pub data ShellLab { build: ShellCommand, benchmark: ShellCommand, builds_folder: Path }
+// Its flags are some of `all_flags`, in the same order.
+pub data ShellLab {
+  build: ShellCommand,
+  benchmark: ShellCommand,
+  builds_folder: Path,
+  all_flags: List<Text>,
+}
 
 type Trouble = canceled | broken(Text)
 
@@ -125,10 +131,36 @@ fn ShellLab.make_folder(self, build: Build) -> Text fails Trouble {
   }
 }
 
+// A shell takes longer to start with more arguments, which would look like an effect of the flags.
+// So a timed one also gets a stand-in for each flag that it lacks, and begins by dropping those.
+fn ShellLab.arguments(self, stage: Stage, build: Build) -> List<Text> {
+  line = @command(stage).line
+  if stage == :build or build.is_filler { return ["-c", "--", line, stage.name] + build.flags }
+
+  var stand_ins = List<Text>(), matched = 0
+  for flag in @all_flags {
+    if build.flags.get(matched) == flag {
+      matched += 1
+    } else {
+      stand_ins.push("_".repeat(flag.size))
+    }
+  }
+
+  count = "{stand_ins.size}".pad_start("{@all_flags.size}".size)
+  ["-c", "--", "shift {count}; {line}", stage.name] + stand_ins + build.flags
+}
+
+// Also returns when it began, once the command was ready.
+//
 // The flags go in as arguments and in a variable, so that the shell never reads them as code. The
 // benchmark doesn't get the variable: the size of a program's environment moves its stack, which
 // can change its speed, and that would look like an effect of the flags.
-fn ShellLab.start(self, stage: Stage, build: Build, folder: Str) -> exec.StartResult {
+fn ShellLab.start(
+  self,
+  stage: Stage,
+  build: Build,
+  folder: Str,
+) -> (MonotonicTime, exec.StartResult) {
   claim before exec.start(_, options) {
     options.env.first() is some(variable)
       and variable.name == "BUILD_DIR"
@@ -149,8 +181,9 @@ fn ShellLab.start(self, stage: Stage, build: Build, folder: Str) -> exec.StartRe
     env,
   }
 
-  words: List<Text> = ["-c", "--", @command(stage).line, stage.name]
-  exec.start(exec.any_program("sh", words + build.flags), options)
+  command = exec.any_program("sh", @arguments(stage, build))
+  started_at = Clock.monotonic()
+  (started_at, exec.start(command, options))
 }
 
 // The turn is passed with `edit`, so that nothing else can use it until this returns.
@@ -178,8 +211,8 @@ fn ShellLab.run_one(
 
   // The grace period lets a compiler remove its temporary files.
   stop = exec.StopOptions { grace: 1s }
-  started_at = Clock.monotonic()
-  _ = child.add(0, @start(stage, build, folder), timeout: @command(stage).timeout, stop: stop)
+  (started_at, started) = @start(stage, build, folder)
+  _ = child.add(0, started, timeout: @command(stage).timeout, stop: stop)
   loop {
     child.wait()
     elapsed = Clock.monotonic() - started_at

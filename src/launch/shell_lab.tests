@@ -10,6 +10,7 @@ fn shell() -> ShellLab {
     build: ShellCommand { line: "make", timeout: 1m },
     benchmark: ShellCommand { line: "./bench", timeout: 10s },
     builds_folder: "builds",
+    all_flags: ["-a", "-b", "-z"],
   }
 }
 
@@ -41,7 +42,7 @@ test "each stage has its own command, and only a build has the flags in a variab
   _ = run(:build, ["-a"])
   _ = run(:benchmark, ["-a"])
   expect Exec.calls.map(words => words.join(" "))
-    == ["sh -c -- make build -a", "sh -c -- ./bench benchmark -a"]
+    == ["sh -c -- make build -a", "sh -c -- shift 2; ./bench benchmark __ __ -a"]
   folder = io.real_path("builds/000001")
   expect Exec.start_settings.map(start => start.env.map(each => each.value).join(" "))
     == ["{folder} -a", folder]
