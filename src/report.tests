@@ -82,6 +82,13 @@ test "a set that failed is listed as undecided, with its output and with no time
   expect not report.contains("77")
 }
 
+test "a tab in a failure's output is shown as space, and not as a bad character" {
+  failure = Failure { stage: :build, cause: :exited(1), output: "Exception\n\tat Main.main\n" }
+  report =
+    found([Measurement { ..timed(4, second_alone(), [77ms, 77ms]), reading: :failed(failure) }])
+  expect report.ends_with("    | Exception\n    |     at Main.main\n")
+}
+
 test "a culprit is only called minimal if every smaller set was fast" {
   report = found([timed(4, second_alone(), [10ms, 11ms])])
   expect report.contains("\nEvery set with one flag fewer was measured fast.\n")
