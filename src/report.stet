@@ -112,7 +112,8 @@ fn log_entry(attempt: Attempt) -> Text {
     :timed(_) =>
       "{heading}, new runs: {attempt.new_runs.map(time => milliseconds(time)).join(" ")}\n"
     :failed(failure) => {
-      lines = failure.output.lines()
+      output = failure.output.replace("\t", "    ")
+      lines = output.lines()
       shown = lines.last_items(shown_output_lines)
       "{heading}\n" + shown.map(line => "  | {printf.replace_control_chars(line)}\n").join("")
     }
