@@ -1,7 +1,9 @@
 # Notes
 
 ## Open questions about the spec
-- **Is the load "the same" if the other benchmarks have other flags?** Here it is: the same number of benchmarks is running, whatever they were built with. To give every set the very same neighbors, only one could be timed at once, which would be slower than `--jobs 1`. README.md gives the risk.
+- **Is the load "the same" if the other benchmarks have other flags?** Here it is: the same number of benchmarks is running, whatever they were built with. To give every set the very same neighbors, only one could be timed at once, which would be slower than `--jobs 1`. So rules 8 and 9 can be broken by flags that make a benchmark harder on its neighbors: `--jobs 2`, the default, can then blame innocent flags with code 0, or see no slowdown, where `--jobs 1` is right. The alternative is to run only builds side by side, or to make `--jobs 1` the default.
+- **Should the references be measured again during a search?** Here they're only measured at the start. If the slowdown is 20%, and the machine then gets 15% slower, the first flag is blamed with code 0, whichever is guilty. The alternative is to time the culprit, its smaller sets and both references together at the end, and give code 3 if a verdict changes. That costs more builds, and a set could then have two verdicts.
+- **Should a benchmark that fails once be tried again?** Here it isn't, so one that fails at random in 2% of its runs ends a fifth or more of searches at the references, with code 4. The alternative is to spend a retest on it, which could hide a flag that makes it crash now and then.
 
 ## Rules that must always hold
 1. A set is called slow only if its interval is wholly above the baseline's, and fast only if it's wholly below the slow build's. Anything else is undecided, and is never treated as either.
@@ -34,5 +36,7 @@
 - Whatever a command leaves running is killed when it ends. A command that's stopped gets SIGTERM, and SIGKILL a second later.
 - The report is printed before the last builds are removed. After a signal, its reader gets 5 seconds to take it, and the tool 10 minutes to end. A second Ctrl-C ends it at once, and can leave builds behind.
 - Every set's benchmark takes as long to start, however many flags it has: its shell gets a row of underscores for each flag that the set lacks, and shifts them out of `"$@"` first. `ps` shows them.
+- Ctrl-Z stops neither the commands nor the clocks. The run that it interrupts gets the whole pause in its time, as a stall, and a command that's waiting to print can time out.
+- Linux allows `$FLAGS` 128 KB. With more flags than that, the search ends with code 4.
 - Commands get no input, and a benchmark's standard output is discarded. For a failure, the run log shows the last 8 lines of the last 2,000 bytes of the other output.
 - A progress line shows at most 1,000 bytes of flags. The report shows them all.

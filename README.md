@@ -49,7 +49,7 @@ An interval is a 95% confidence interval for the median time, taken from the ran
 
 A set is **slow** only if its interval is wholly above the baseline's, and **fast** only if it's wholly below the all-flags build's. Its median also has to be nearer that end: the all-flags build's for slow, and the baseline's for fast. Anything else is **undecided**. NOTES.md has the details.
 
-The baseline and the all-flags build are only measured at the start. If the machine later slows down for a whole test, by over half of the slowdown that you're looking for, an innocent set can be called slow.
+The baseline and the all-flags build are only measured at the start. If the machine later slows down for a whole test, by over half of the slowdown that you're looking for, an innocent set can be called slow. If it speeds up by as much, a guilty one can be called fast. Neither gets a warning, so on such a machine, check the culprit by a search of just its flags.
 
 ## Running side by side
 
@@ -61,7 +61,7 @@ What it costs:
 - The reported times are those under that load, and `--bench-timeout` has to allow for it.
 
 What it risks:
-- The number of neighbors is fixed, but not their flags. If some flags make a benchmark much harder on the others, as by using far more memory, an innocent set beside it can be called slow.
+- The number of neighbors is fixed, but not their flags. If some flags make a benchmark much harder on the others, as by using far more memory, an innocent set beside it can be called slow, or the baseline can be slowed enough to hide the slowdown.
 - Load can hide a slowdown, or show one that a lone run doesn't have. A loop that's slow only for its arithmetic may look no slower while every copy waits for memory.
 - Times are noisier. Starting and replacing processes isn't instant, which can shift a set's times by a millisecond or so.
 
@@ -85,7 +85,7 @@ Proved of the answer:
 - The search ends, as long as the launcher answers each request. The timeouts that see to that are only tested.
 
 Proved of the commands:
-- The search never asks for more than `--jobs` commands at once, counting fillers, or for one build twice in a round. It asks for every benchmark with the same fillers, and so for the same number at once.
+- The search never asks for more than `--jobs` commands at once, counting fillers, or for one build twice in a round. It asks for every benchmark with the same fillers, and so for the same number at once. That it makes full use of `--jobs` is only tested.
 - The launcher only starts a command on a *turn*, which it can't give back until it has seen that command end. No more turns are out than the search asked for, and a build has one at a time. Different builds have different folder names. Making those folders, and pairing each with its build, are only tested.
 - While a set's command has yet to end and no filler has failed, a turn is only refused if the load is full. That a free place is taken promptly is only tested.
 - Only a command that exits with 0 has a time. Passing each outcome and a filler's failure back to the search is only tested.
@@ -93,8 +93,8 @@ Proved of the commands:
 Proved of the report, before it's put into words:
 - It lists every measured set with its verdict, exactly the undecided ones again, and each set with one flag fewer than the culprit. Flags are in their command-line order.
 - A set's interval, verdict and retest count follow from its entries in the run log.
-- The search gets your flags, `--repeat`, `--retests` and `--jobs`, and the report is of that search. The exit code is 0, 1, 3 or 4 as in the table above, and 4 if the report is lost.
+- The search gets your flags, `--repeat`, `--retests` and `--jobs`, and the report is of that search. The exit code is 0, 1, 3 or 4 as in the table above, and 4 if the report is lost. The last builds are only removed once it has tried to print the report.
 
-Only tested: that the search finds the true culprit, the report's words and numbers as they're printed, the progress log, and reading the command line. One test works out every printed row again from the printed run log. Also only tested is the rest of what concerns processes: passing the flags, timing, timeouts, killing what a command leaves running, and cleaning up after a signal.
+Only tested: that the search finds the true culprit, the report's words and numbers as they're printed, the progress log, and reading the command line. One test works out every printed row again from the printed run log. Also only tested is the rest of what concerns processes: passing on your commands and flags, timing, timeouts, killing what a command leaves running, and removing the builds, also after a signal.
 
 Checked at run time: that the launcher gives one outcome for each build. It isn't proved that the tool never panics.
