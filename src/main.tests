@@ -329,6 +329,7 @@ test "every set's benchmark is started with as many arguments and variables, of 
   jobs: FewJobs,
 ) {
   set_time_limit(120s)
+  run_as_written()
   with_tool(() => {
     flags = sizes.map(size => "-" + "f".repeat(size)).join(" ")
     result = run_command("--build make --bench ./bench -n 2 -j {jobs} -- -x {flags} -z")
