@@ -151,57 +151,84 @@ type Behavior = runs(Seconds) | crashes(Seconds) | does_not_build
 type Seconds = Int where 1 <= it <= 4
 type FewJobs = Int where 1 <= it <= 4
 
-// A benchmark's process, which runs until the second `end`.
-data Process { has_flags: Bool, folder: Text, end: Int }
+// A command's process, which runs until the second `end`.
+data Process { is_benchmark: Bool, has_flags: Bool, folder: Text, end: Int }
 
-// This watches the processes from outside, once a second. `drawn` has the sets between the
-// baseline and the one with all flags, in the order of their bit masks.
+// Watches a search from outside, and returns the processes that were running in each second.
+// `drawn` has the sets between the baseline and the one with all flags, in the order of their bit
+// masks.
+fn watch(drawn: [Behavior; 6], options: Str) -> List<List<Process>> {
+  var seconds = Map<List<Text>, Int>()
+  for mask in 0..8 {
+    flags = List.filled_by(3, at => at).filter(at => ((mask >> at) & 1) == 1).map(at => "-f{at}")
+    behavior: Behavior = match mask {
+      0 => :runs(1)
+      7 => :runs(4)
+      else => drawn[mask - 1]
+    }
+
+    play(flags + ["build"], 1s, if behavior == :does_not_build { 1 } else { 0 })
+    if behavior is :runs(time) | :crashes(time) {
+      seconds[flags] = time
+      code = if behavior is :crashes(_) { 1 } else { 0 }
+      play(flags + ["benchmark"], Duration.from_seconds(time), code)
+    }
+  }
+
+  tool = start_command("--build make --bench ./bench -n 2 {options} -- -f0 -f1 -f2")
+  wait(0.5s)
+  var seen = 0, running = List<Process>(), history = List<List<Process>>()
+  while tool.stdout().is_empty() {
+    now = history.size
+    for at in seen..Exec.calls.size {
+      is_benchmark = Exec.calls[at].has("benchmark")
+      flags = Exec.calls[at].filter(word => word.starts_with("-f"))
+      folder = Exec.start_settings[at].env[0].value
+      end = now + if is_benchmark { seconds[flags] } else { 1 }
+      running.push(Process { is_benchmark, has_flags: not flags.is_empty(), folder, end })
+    }
+
+    seen = Exec.calls.size
+    running.retain(process => process.end > now)
+    history.push(running)
+    wait(1s)
+  }
+
+  history
+}
+
 test "every set is timed under the same load from start to end, and no folder is shared" (
   drawn: [Behavior; 6],
   jobs: FewJobs,
 ) {
   set_time_limit(120s)
   with_tool(() => {
-    var seconds = Map<List<Text>, Int>()
-    for mask in 0..8 {
-      flags = List.filled_by(3, at => at).filter(at => ((mask >> at) & 1) == 1).map(at => "-f{at}")
-      behavior: Behavior = match mask {
-        0 => :runs(1)
-        7 => :runs(4)
-        else => drawn[mask - 1]
-      }
-
-      play(flags + ["build"], 1s, if behavior == :does_not_build { 1 } else { 0 })
-      if behavior is :runs(time) | :crashes(time) {
-        seconds[flags] = time
-        code = if behavior is :crashes(_) { 1 } else { 0 }
-        play(flags + ["benchmark"], Duration.from_seconds(time), code)
-      }
-    }
-
-    tool = start_command("--build make --bench ./bench -n 2 -j {jobs} -- -f0 -f1 -f2")
-    wait(0.5s)
-    var now = 0, seen = 0, running = List<Process>(), loads = Set<Int>()
-    while tool.stdout().is_empty() {
-      for at in seen..Exec.calls.size {
-        if not Exec.calls[at].has("benchmark") { continue }
-        flags = Exec.calls[at].filter(word => word.starts_with("-f"))
-        folder = Exec.start_settings[at].env[0].value
-        running.push(Process { has_flags: not flags.is_empty(), folder, end: now + seconds[flags] })
-      }
-
-      seen = Exec.calls.size
-      running.retain(process => process.end > now)
+    var loads = Set<Int>()
+    for running in watch(drawn, "-j {jobs}") {
       expect running.size <= jobs
       expect Set.of(running.map(process => process.folder)).size == running.size
-      if running.any(process => process.has_flags) { _ = loads.add(running.size) }
-
-      wait(1s)
-      now += 1
+      if running.any(process => process.is_benchmark and process.has_flags) {
+        _ = loads.add(running.size)
+      }
     }
 
     expect loads.size == 1
     expect loads.has(1) == (jobs == 1)
+  })
+}
+
+test "by default, nothing runs beside a benchmark, though builds run beside each other" (
+  drawn: [Behavior; 6],
+  jobs: FewJobs,
+) {
+  set_time_limit(120s)
+  with_tool(() => {
+    history = watch(drawn, "-j {jobs}")
+    for running in history {
+      expect running.size <= if running.any(process => process.is_benchmark) { 1 } else { jobs }
+    }
+
+    expect history[0].size == min(jobs, 2)  // These are the references' builds.
   })
 }
 

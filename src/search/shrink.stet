@@ -42,6 +42,11 @@ pub fn search(plan: Plan) -> Findings uses Lab, Progress, FillerLog {
   claim before Lab.run(_, builds, fillers) { builds.size <= plan.jobs and fillers.size < plan.jobs }
   claim before Lab.run(_, builds, fillers) { are_different(builds + fillers) }
 
+  // Benchmarks run alone.
+  claim before Lab.run(stage, builds, fillers) {
+    if stage == :benchmark { builds.size <= 1 and fillers.is_empty() }
+  }
+
   // Every benchmark is run under one load: with the same fillers, and no more sets than they cover.
   claim build_fillers.calls.size <= 1
   claim before Lab.run(stage, builds, fillers) {
