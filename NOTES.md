@@ -1,9 +1,7 @@
 # Notes
 
 ## Open questions about the spec
-- **Is the load "the same" if the other benchmarks have other flags?** Here it is: the same number of benchmarks is running, whatever they were built with. To give every set the very same neighbors, only one could be timed at once, which would be slower than `--jobs 1`. So rules 8 and 9 can be broken by flags that make a benchmark harder on its neighbors: `--jobs 2`, the default, can then blame innocent flags with code 0, or see no slowdown, where `--jobs 1` is right. The alternative is to run only builds side by side, or to make `--jobs 1` the default.
 - **Should the references be measured again during a search?** Here they're only measured at the start. If the slowdown is 20%, and the machine then gets 15% slower, the first flag is blamed with code 0, whichever is guilty. The alternative is to time the culprit, its smaller sets and both references together at the end, and give code 3 if a verdict changes. That costs more builds, and a set could then have two verdicts.
-- **Should a benchmark that fails once be tried again?** Here it isn't, so one that fails at random in 2% of its runs ends a fifth or more of searches at the references, with code 4. The alternative is to spend a retest on it, which could hide a flag that makes it crash now and then.
 
 ## Rules that must always hold
 1. A set is called slow only if its interval is wholly above the baseline's, and fast only if it's wholly below the slow build's. Anything else is undecided, and is never treated as either.
@@ -13,22 +11,23 @@
 5. A build or a benchmark that fails or times out is recorded as a failure, and never as a timing.
 6. No more commands run at once than I allowed, and no set is retested more often than I allowed.
 7. When the tool ends, by itself or at Ctrl-C, SIGTERM or SIGHUP, it leaves no process running and no build behind.
-8. The load that the tool itself puts on the machine never gets a set called slow or fast: times that are compared were taken under the same load from it.
-9. A benchmark that shares memory, caches or cores gets the culprit that `--jobs 1` gives it, at any `--jobs`, also where sets are retested or fail.
+8. The load that the tool itself puts on the machine never gets a set called slow or fast: times that are compared were taken under the same load from it. With `--side-by-side`, the same number of neighbors counts as the same load, whatever their flags.
+9. A benchmark that shares memory, caches or cores gets the culprit that `--jobs 1` gives it, at any `--jobs`, also where sets are retested or fail. With `--side-by-side`, that only holds as far as the same number of neighbors is the same load, whatever their flags.
 10. Two commands never use one `$BUILD_DIR` at the same time.
 11. A set's interval, verdict and retest count can be worked out from the run log.
+12. Without `--side-by-side`, none of my other commands runs while a benchmark does.
 
 ## Other rules
 - Excluding a reference isn't enough for a verdict. A slow set's median also has to be above the halfway time, which is midway between the baseline's median and the slow build's, and a fast set's median can't be. Otherwise the set is undecided, and is retested. A culprit therefore explains over half of the slowdown, and maybe not all.
 - A set whose interval is both above the baseline's and below the slow build's is slow if its whole interval is above the halfway time, fast if none of it is, and otherwise undecided.
 - A one-flag-smaller set whose build fails is recorded as a failure, and listed with the undecided sets.
 - "Smallest" means that no one flag can be dropped. If separate groups of flags each cause the slowdown, one group is reported.
-- A failure is never retested. One failed run of the benchmark makes its set a failure, and the set's earlier runs then give no interval.
+- A failure is never retested, so that a crash is seen. One failed run of the benchmark makes its set a failure, and the set's earlier runs then give no interval.
 - If the baseline's and the slow build's intervals overlap, both are retested, from the same budget as any set. Until they're apart, both are undecided.
 - Trouble that says nothing about the flags, such as a shell that won't start, ends the search with code 4, and isn't recorded against a set.
 - Each set is built once, and a retest uses the same build. No build runs while a benchmark does.
 - Sets are measured in groups of `--jobs`, but the search goes on from the first slow one in its own order. The others are reported too, so the report can show a slow set that's smaller than the culprit. With `--jobs 1` it never does.
-- If a command fails, the times that were taken beside it are dropped, and those runs are made again. That isn't a retest, and the run log has only the times that count.
+- With `--side-by-side`, if a command fails, the times that were taken beside it are dropped, and those runs are made again. That isn't a retest, and the run log has only the times that count.
 - A filler's failure is logged on standard error, and isn't recorded against a set. One that doesn't build is left out, so fewer benchmarks run at once for the whole search. A round that a filler's benchmark spoils is run again up to `--retests` times, and then the search ends with code 4. If a reference has failed by then, the report gives that failure, and no time for the other.
 - A flag that's given twice counts as two flags.
 - The median of an even number of timings is the lower of the middle two.

@@ -1,6 +1,6 @@
 # slowflags
 
-Finds the few compiler flags that make a benchmark slow. It builds and times subsets of your flags, several at once, and narrows them by delta debugging to a slow set from which no one flag can be dropped. It retests what noise leaves undecided, and lists whatever stays undecided.
+Finds the few compiler flags that make a benchmark slow. It builds subsets of your flags, several at once, times them, and narrows them by delta debugging to a slow set from which no one flag can be dropped. It retests what noise leaves undecided, and lists whatever stays undecided.
 
 ## Running it
 
@@ -31,7 +31,8 @@ Both commands are lines for `sh`, and run in the current folder.
 |-|-|-|
 | `-n`, `--repeat` | 6 | Runs of the benchmark in each test, at least 2 |
 | `--retests` | 3 | More tests that each undecided set may get |
-| `-j`, `--jobs` | 2 | Commands at once. Benchmarks run [side by side](#running-side-by-side) too, so stay within your idle cores |
+| `-j`, `--jobs` | 2 | Builds at once. Benchmarks run alone, and sets that are measured together take turns, one run each |
+| `--side-by-side` | off | Also run up to `--jobs` benchmarks at once, which [has risks](#running-side-by-side). Stay within your idle cores |
 | `--build-timeout` | 30m | Time limit of a build |
 | `--bench-timeout` | 10m | Time limit of one run of the benchmark |
 
@@ -53,11 +54,11 @@ The baseline and the all-flags build are only measured at the start. If the mach
 
 ## Running side by side
 
-Benchmarks slow each other, so a search keeps the same number of them running from the start of every timed run to its end. That number is `--jobs`, or the number of flags if that's less, though one flag still gets two jobs. Where there are too few sets to time, or one finishes early, *fillers* take the free places. These are further builds of the baseline, each with its own `$BUILD_DIR`, whose times aren't used. The search takes the same path at any `--jobs`, so the same verdicts give the same culprit.
+Benchmarks slow each other, so with `--side-by-side` a search keeps the same number of them running from the start of every timed run to its end. That number is `--jobs`, or the number of flags if that's less, though one flag still gets two jobs. Where there are too few sets to time, or one finishes early, *fillers* take the free places. These are further builds of the baseline, each with its own `$BUILD_DIR`, whose times aren't used. The search takes the same path at any `--jobs`, so the same verdicts give the same culprit.
 
 What it costs:
 - There's one more build of the baseline for each job after the first, and it's kept until the end.
-- `--bench` runs more often than the run log shows, and a round of runs waits for its last filler, which can double its time. So more jobs mostly save time on builds. If builds are quick, `--jobs 2` may be no faster than `--jobs 1`.
+- `--bench` runs more often than the run log shows, and a round of runs waits for its last filler, which can double its time. So it may be no faster than running them alone.
 - The reported times are those under that load, and `--bench-timeout` has to allow for it.
 
 What it risks:
@@ -65,7 +66,7 @@ What it risks:
 - Load can hide a slowdown, or show one that a lone run doesn't have. A loop that's slow only for its arithmetic may look no slower while every copy waits for memory.
 - Times are noisier. Starting and replacing processes isn't instant, which can shift a set's times by a millisecond or so.
 
-If any of those could matter, use `--jobs 1`, which has no fillers, or check the culprit by giving just its flags to `--jobs 1`.
+If any of those could matter, or the benchmark needs something to itself, such as a port, leave the switch off.
 
 ## What's proved, and what's tested
 
@@ -85,6 +86,7 @@ Proved of the answer:
 - The search ends, as long as the launcher answers each request. The timeouts that see to that are only tested.
 
 Proved of the commands:
+- Without `--side-by-side`, the search asks for each benchmark alone, with no fillers.
 - The search never asks for more than `--jobs` commands at once, counting fillers, or for one build twice in a round. It asks for every benchmark with the same fillers, and so for the same number at once. That it makes full use of `--jobs` is only tested.
 - The launcher only starts a command on a *turn*, which it can't give back until it has seen that command end. No more turns are out than the search asked for, and a build has one at a time. Different builds have different folder names. Making those folders, and pairing each with its build, are only tested.
 - While a set's command has yet to end and no filler has failed, a turn is only refused if the load is full. That a free place is taken promptly is only tested.
@@ -93,7 +95,7 @@ Proved of the commands:
 Proved of the report, before it's put into words:
 - It lists every measured set with its verdict, exactly the undecided ones again, and each set with one flag fewer than the culprit. Flags are in their command-line order.
 - A set's interval, verdict and retest count follow from its entries in the run log.
-- The search gets your flags, `--repeat`, `--retests` and `--jobs`, and the report is of that search. The exit code is 0, 1, 3 or 4 as in the table above, and 4 if the report is lost. The last builds are only removed once it has tried to print the report.
+- The search gets your flags, `--repeat`, `--retests`, `--jobs` and `--side-by-side`, and the report is of that search. The exit code is 0, 1, 3 or 4 as in the table above, and 4 if the report is lost. The last builds are only removed once it has tried to print the report.
 
 Only tested: that the search finds the true culprit, the report's words and numbers as they're printed, the progress log, and reading the command line. One test works out every printed row again from the printed run log. Also only tested is the rest of what concerns processes: passing on your commands and flags, timing, timeouts, killing what a command leaves running, and removing the builds, also after a signal.
 

@@ -22,6 +22,7 @@ data Options {
   repeat: Repeat = 6,            // how many times each test runs the benchmark
   retests: Retests = 3,          // how many more tests an undecided set may get
   jobs: Jobs = 2,                // how many commands may run at once
+  side_by_side: Bool,            // run benchmarks at once too, and not just builds
   build_timeout: Timeout = 30m,  // the time limit of one build
   bench_timeout: Timeout = 10m,  // the time limit of one run of the benchmark
   flags: Flags,                  // the flags of the slow build
@@ -109,6 +110,7 @@ fn run(options: Options) -> u8 {
       and plan.repeat == options.repeat
       and plan.retests == options.retests
       and plan.jobs == options.jobs
+      and plan.side_by_side == options.side_by_side
   }
 
   // The report and the exit code are those of the one search, unless the report is lost.
@@ -134,6 +136,7 @@ fn run(options: Options) -> u8 {
     repeat: options.repeat,
     retests: options.retests,
     jobs: options.jobs,
+    side_by_side: options.side_by_side,
   }
 
   io.with_temp_folder(folder => {

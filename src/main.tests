@@ -12,6 +12,7 @@ import server/scenarios {
 with scenarios
 
 const arguments = "--build make --bench ./bench -n 2 -- -x -y -z"
+const side_by_side = "--side-by-side {arguments}"
 
 // On this machine, the benchmark takes 2 s if it was built with both -x and -z, and otherwise 1 s.
 fn with_tool(scene: fn()) {
@@ -31,7 +32,7 @@ fn play(words: [Text], time: Duration, code: Int = 0) {
 test "it finds the culprit, and logs each set as it goes" {
   set_time_limit(120s)
   with_tool(() => {
-    result = run_command(arguments)
+    result = run_command(each(arguments, side_by_side))
     expect result.exit_code == 0
     expect result.stdout.starts_with("Culprit: -x -z\n")
     expect result.stderr == """
@@ -50,7 +51,8 @@ test "it finds the culprit, and logs each set as it goes" {
 
 test "without a slowdown, it uses up the retests and exits with 1" {
   with_tool(() => {
-    result = run_command("--build make --bench ./bench --retests 2 -- -x -y")
+    mode = each("", "--side-by-side")
+    result = run_command("--build make --bench ./bench --retests 2 {mode} -- -x -y")
     expect result.exit_code == 1
     expect result.stdout.starts_with(
       "No culprit: the build with all flags wasn't measurably slower"
@@ -90,7 +92,7 @@ test "if the baseline's benchmark fails, that's what is reported, though the fil
   with_tool(() => {
     play(["benchmark"], 1s, code: 5)
     play(["benchmark", "-x"], 2s)
-    result = run_command(arguments)
+    result = run_command(side_by_side)
     expect result.exit_code == 4
     expect result.stdout.starts_with("No culprit: the baseline or the build with all flags failed.")
     expect result.stdout.contains("set 1, test: failed, the benchmark exited with code 5\n")
@@ -100,7 +102,7 @@ test "if the baseline's benchmark fails, that's what is reported, though the fil
 
 test "if the fillers keep failing, it blames no set and exits with 4" {
   with_tool(() => {
-    process = start_command(arguments)
+    process = start_command(side_by_side)
     wait(18s)  // The references have been measured.
     play(["benchmark"], 0.1s, code: 5)
     play(["benchmark", "-x"], 2s)
@@ -135,10 +137,12 @@ test "a wrong command line exits with 2, and runs nothing" {
 test "a signal ends it with a report of what was measured, and the cut-off run is no timing" {
   (signal, code) = each((unix.SignalKind.int, 130), (:term, 143), (:hup, 129))
   with_tool(() => {
-    // The filler and the references take 14 to 16 s. The next sets are then built for 5 s, and
-    // timed for at least 2 s.
-    process = start_command(arguments)
-    wait(each(18s, 21.5s))
+    // The references take 11 s, or 14 to 16 s with a filler. The next sets are then built for 5 s,
+    // and timed for at least 2 s.
+    (line, time) =
+      each((arguments, 13s), (arguments, 18.5s), (side_by_side, 18s), (side_by_side, 21.5s))
+    process = start_command(line)
+    wait(time)
     process.signal(signal)
     expect process.wait_for_exit(2s) == code
     expect process.stdout().starts_with("No culprit: the search was interrupted.")
@@ -204,7 +208,7 @@ test "every set is timed under the same load from start to end, and no folder is
   set_time_limit(120s)
   with_tool(() => {
     var loads = Set<Int>()
-    for running in watch(drawn, "-j {jobs}") {
+    for running in watch(drawn, "--side-by-side -j {jobs}") {
       expect running.size <= jobs
       expect Set.of(running.map(process => process.folder)).size == running.size
       if running.any(process => process.is_benchmark and process.has_flags) {
@@ -243,7 +247,7 @@ fn temporary_files() -> List<Text> { main_host().run_function(() => io.list_name
 test "a build with a read-only folder is removed, as Go's module cache would be" {
   run_as_written()
   with_tool(() => {
-    process = start_command(arguments)
+    process = start_command(side_by_side)
     wait(7s)  // The filler has been built, and the references are being built.
     for folder in build_folders() {
       write_file("{folder}/cache/module.go", "package module")
@@ -282,7 +286,7 @@ test "whatever the builds hold, none is left, and nothing outside them is change
   with_tool(() => {
     write_file("/here/source/main.c", "int main;")
     main_host().run_function(() => file_details.chmod("/here/source", 0o555))
-    process = start_command(arguments)
+    process = start_command(side_by_side)
     wait(7s)  // The filler has been built, and the references are being built.
     for folder in build_folders() { plant(folder, levels) }
 
@@ -324,11 +328,12 @@ test "whenever a signal comes, and however slow the disk is, there's a report an
   second: SecondOfSearch,
   stalled_before: StallSeconds?,
   stalled_after: StallSeconds,
+  is_side_by_side: Bool,
 ) {
   set_time_limit(120s)
   (signal, code) = each((unix.SignalKind.int, 130), (:term, 143), (:hup, 129))
   with_tool(() => {
-    process = start_command(arguments)
+    process = start_command(if is_side_by_side { side_by_side } else { arguments })
     wait(Duration.from_seconds(second) + 0.5s)
     set_disk_fault(:stalled("/tmp"), optional: true)
     wait(Duration.from_seconds(stalled_before else 0))
@@ -354,12 +359,14 @@ type FlagSizes = List<FlagSize> where 1 <= it.size <= 9
 test "every set's benchmark is started with as many arguments and variables, of the same size" (
   sizes: FlagSizes,
   jobs: FewJobs,
+  is_side_by_side: Bool,
 ) {
   set_time_limit(120s)
   run_as_written()
   with_tool(() => {
     flags = sizes.map(size => "-" + "f".repeat(size)).join(" ")
-    result = run_command("--build make --bench ./bench -n 2 -j {jobs} -- -x {flags} -z")
+    mode = if is_side_by_side { "--side-by-side" } else { "" }
+    result = run_command("--build make --bench ./bench -n 2 -j {jobs} {mode} -- -x {flags} -z")
     expect result.stdout.starts_with("Culprit: -x -z\n")
 
     var costs = Set<(Int, Int)>()

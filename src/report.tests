@@ -203,8 +203,9 @@ test "each printed interval, verdict and retest count can be worked out from the
   retests: Few,
   more_jobs: Few,
 ) {
+  side_by_side = each(false, true)
   flags = List.filled_by(8, at => "-f{at}")
-  noisy = Plan { flags, repeat: 2 + more_runs, retests, jobs: 1 + more_jobs }
+  noisy = Plan { flags, repeat: 2 + more_runs, retests, jobs: 1 + more_jobs, side_by_side }
   with Lab = NoisyLab { rng: random.new(seed), noise_us: 1 + 5000 * noise } {
     findings = shrink.search(noisy)
     report = write(findings, noisy)

@@ -17,15 +17,17 @@ done
 sleep $((ms + extra))e-3
 END
 
-# Searches with the arguments after the first, which has the guilty flags.
+# Searches with the arguments after the first, which has the guilty flags, in each mode.
 expect_culprit() {
   export BAD="$1"
   shift
-  code=0
-  "$PROGRAM" --repeat 3 "$@" > out 2> err || code=$?
-  [ "$(head -n 1 out)" = "Culprit: $BAD" ] || fail "expected the culprit $BAD"
-  [ "$code" = 0 ] || fail "expected exit code 0, but got $code"
-  grep -qF "flags=\"$BAD\"" err || fail "expected the culprit in the progress log"
+  for mode in --side-by-side ''; do
+    code=0
+    "$PROGRAM" --repeat 3 $mode "$@" > out 2> err || code=$?
+    [ "$(head -n 1 out)" = "Culprit: $BAD" ] || fail "expected the culprit $BAD $mode"
+    [ "$code" = 0 ] || fail "expected exit code 0 $mode, but got $code"
+    grep -qF "flags=\"$BAD\"" err || fail "expected the culprit in the progress log $mode"
+  done
 }
 
 fail() {

@@ -83,9 +83,10 @@ expect_clean_stop() {
 echo "A signal ends the commands and removes the builds."
 expect_clean_stop TERM 2 143 --build "$stubborn" --bench true
 
-echo "So does one that comes while benchmarks and a filler are running."
-expect_clean_stop INT 3 130 --build true --bench "$stubborn"
-expect_clean_stop HUP 3 129 --build true --bench "$stubborn"
+echo "So does one that comes while a benchmark is running, alone or with another and a filler."
+expect_clean_stop INT 1 130 --build true --bench "$stubborn"
+expect_clean_stop INT 3 130 --side-by-side --build true --bench "$stubborn"
+expect_clean_stop HUP 3 129 --side-by-side --build true --bench "$stubborn"
 
 echo "If nobody reads the output, the exit code is 4, and no build is left."
 {

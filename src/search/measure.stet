@@ -15,11 +15,19 @@ import ./verdict { References }
 pub type Flags = List<Text> where it.size > 0
 
 // `retests` is the budget of each subset. A retest adds `repeat` runs of the same build.
-pub data Plan { flags: Flags, repeat: Repeat, retests: Retests, jobs: Jobs }
+pub data Plan {
+  flags: Flags,
+  repeat: Repeat,
+  retests: Retests,
+  jobs: Jobs,
+  side_by_side: Bool = false,
+}
 
 // How many benchmarks run at once. The search seldom has more sets to time than there are flags, so
 // any more would mostly be fillers. The two references can always run side by side.
-pub fn Plan.load(self) -> Jobs { min(@jobs, max(@flags.size, 2)) }
+pub fn Plan.load(self) -> Jobs {
+  if @side_by_side { min(@jobs, max(@flags.size, 2)) } else { 1 }
+}
 
 // No set has had more retests than its budget, each test gave `repeat` timings, and each set's
 // verdict is the one that was last logged for it.

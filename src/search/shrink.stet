@@ -42,9 +42,9 @@ pub fn search(plan: Plan) -> Findings uses Lab, Progress, FillerLog {
   claim before Lab.run(_, builds, fillers) { builds.size <= plan.jobs and fillers.size < plan.jobs }
   claim before Lab.run(_, builds, fillers) { are_different(builds + fillers) }
 
-  // Benchmarks run alone.
+  // Benchmarks run alone, unless the plan says otherwise.
   claim before Lab.run(stage, builds, fillers) {
-    if stage == :benchmark { builds.size <= 1 and fillers.is_empty() }
+    if stage == :benchmark and not plan.side_by_side { builds.size <= 1 and fillers.is_empty() }
   }
 
   // Every benchmark is run under one load: with the same fillers, and no more sets than they cover.

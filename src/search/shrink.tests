@@ -2,8 +2,8 @@ import ./fake_lab { Effect, FakeLab, Quirk, words }
 
 with Lab = FakeLab { quirks: [] }
 
-fn plan(flags: Str, jobs: Int = 2) -> Plan {
-  Plan { flags: words(flags), repeat: 6, retests: 2, jobs }
+fn plan(flags: Str, jobs: Int = 2, side_by_side: Bool = true) -> Plan {
+  Plan { flags: words(flags), repeat: 6, retests: 2, jobs, side_by_side }
 }
 
 fn slow(given: Str, by_time: Duration = 100ms) -> Quirk { Quirk { given, effect: :adds(by_time) } }
@@ -125,6 +125,13 @@ test "the rules hold however the subsets behave" (
     expect (findings.journal.verdict(subset) == :fast) == (nature == :quick)
     expect (measurement.reading is :failed(_)) == (nature is :broken | :hanging)
     expect measurement.retests == if nature == :unsettled { 2 } else { 0 }
+  }
+
+  // Benchmarks that run alone get the same verdicts, and so the same culprit.
+  in_turn = search(plan(all_flags.join(" "), jobs, side_by_side: false))
+  expect in_turn.ending == findings.ending
+  for subset, _ in findings.journal.latest {
+    expect in_turn.journal.verdict(subset) == findings.journal.verdict(subset)
   }
 
   // A single job finds the same culprit, and measures no smaller set that's slow.
