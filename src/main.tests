@@ -236,6 +236,47 @@ test "by default, nothing runs beside a benchmark, though builds run beside each
   })
 }
 
+type Delay = Int where 0 <= it <= 15
+type SecondOfDrift = Int where 0 <= it <= 120
+type Guilt = Int where 1 <= it <= 7
+
+// The guilty flags are those in a bit mask, and cost a second together. The machine adds some
+// tenths of a second to every run, and changes that number once.
+test "whenever the machine's speed changes, and by however much, no wrong culprit is given" (
+  mask: Guilt,
+  earlier: Delay,
+  later: Delay,
+  second: SecondOfDrift,
+  jobs: FewJobs,
+) {
+  set_time_limit(120s)
+  guilty = List.filled_by(3, at => at).filter(at => ((mask >> at) & 1) == 1).map(at => "-f{at}")
+  with_tool(() => {
+    play(["build"], 1s)
+    play_guilty(guilty, 1s + earlier * 0.1s)
+    tool = start_command("--build make --bench ./bench -n 2 -j {jobs} -- -f0 -f1 -f2")
+    wait(Duration.from_seconds(second))
+    has_drifted = tool.stdout().is_empty() and earlier != later
+    play_guilty(guilty, 1s + later * 0.1s)
+
+    code = tool.wait_for_exit(1h)
+    report = tool.stdout()
+    if code == 0 or not has_drifted {
+      expect code == 0 and report.starts_with("Culprit: {guilty.join(" ")}\n")
+    }
+
+    // One that may not need all of its flags still has to be slow.
+    if report.lines()[0].strip_prefix("Culprit: ") is some(blamed) {
+      expect guilty.all(flag => blamed.contains(flag))
+    }
+  })
+}
+
+fn play_guilty(guilty: [Text], usual: Duration) {
+  play(["benchmark"], usual)
+  play(["benchmark"] + guilty, usual + 1s)
+}
+
 // The BUILD_DIR of each command so far, unless it has been removed.
 fn build_folders() -> List<Text> {
   folders = Set.of(Exec.start_settings.map(start => start.env[0].value)).keys()
