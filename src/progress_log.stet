@@ -17,7 +17,10 @@ pub ProgressLog is Progress {
 
     logging.log(
       if attempt.verdict == :undecided { :warn } else { :info },
-      "set {measurement.number}",
+      match measurement.phase {
+        :search => "set {measurement.number}"
+        :check => "check of set {measurement.number}"
+      },
       [
         ("verdict", "{measurement.label(attempt.verdict)}"),
         evidence,

@@ -107,7 +107,7 @@ fn log_entry(attempt: Attempt) -> Text {
   measurement = attempt.measurement
   kind = if measurement.retests == 0 { "test" } else { "retest {measurement.retests}" }
   label = measurement.label(attempt.verdict)
-  heading = "set {measurement.number}, {kind}: {label}, {evidence(measurement)}"
+  heading = "{set_name(measurement)}, {kind}: {label}, {evidence(measurement)}"
   match measurement.reading {
     :timed(_) =>
       "{heading}, new runs: {attempt.new_runs.map(time => milliseconds(time)).join(" ")}\n"
@@ -117,6 +117,14 @@ fn log_entry(attempt: Attempt) -> Text {
       shown = lines.last_items(shown_output_lines)
       "{heading}\n" + shown.map(line => "  | {printf.replace_control_chars(line)}\n").join("")
     }
+  }
+}
+
+// A set keeps its number in the check.
+fn set_name(measurement: Measurement) -> Text {
+  match measurement.phase {
+    :search => "set {measurement.number}"
+    :check => "check of set {measurement.number}"
   }
 }
 

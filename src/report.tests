@@ -89,6 +89,12 @@ test "a tab in a failure's output is shown as space, and not as a bad character"
   expect report.ends_with("    | Exception\n    |     at Main.main\n")
 }
 
+test "the run log marks a test of the check" {
+  measurement = Measurement { ..timed(4, second_alone(), [9ms, 12ms]), phase: :check }
+  expect log_entry(Attempt { measurement, verdict: :fast, new_runs: [9ms, 12ms] })
+    == "check of set 4, test: fast, 9.000..12.000 ms, new runs: 9.000 12.000\n"
+}
+
 test "a culprit is only called minimal if every smaller set was fast" {
   report = found([timed(4, second_alone(), [10ms, 11ms])])
   expect report.contains("\nEvery set with one flag fewer was measured fast.\n")

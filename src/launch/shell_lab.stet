@@ -110,11 +110,17 @@ fn ShellLab.folder_of(self, build: Build) -> Path { "{@builds_folder}/{folder_na
 
 // The names are equally long, for the reason that `start` gives.
 fn folder_name(build: Build) -> Text {
-  if build.is_filler { "f{build.number.zero_pad(5)}" } else { build.number.zero_pad(6) }
+  if build.is_filler { return "f{build.number.zero_pad(5)}" }
+  match build.phase {
+    :search => build.number.zero_pad(6)
+    :check => "c{build.number.zero_pad(5)}"
+  }
 }
 
 pub proof fn builds_have_own_folders(one: Build, other: Build) {
-  require one.number != other.number or one.is_filler != other.is_filler
+  require one.number != other.number
+    or one.is_filler != other.is_filler
+    or (not one.is_filler and one.phase != other.phase)
   claim folder_name(one) != folder_name(other)
 }
 

@@ -106,3 +106,13 @@ test "a discarded build's folder is removed, and the filler's with the same numb
   with Lab = shell() { _ = Lab.discard([Build { number: 1, flags: ["-a"] }]) }
   expect io.list_names("builds") == ["f00001"]
 }
+
+test "a set's build for the check has a new folder" {
+  script("-a", [])
+  _ = run(:build, ["-a"])
+  with Lab = shell() {
+    _ = Lab.run(:build, [Build { number: 1, flags: ["-a"], phase: :check }], [])
+  }
+
+  expect io.list_names("builds") == ["000001", "c00001"]
+}

@@ -2,7 +2,7 @@
 pub module
 
 import ./interval { Interval }
-import ./lab { Build, Outcome }
+import ./lab { Build, Outcome, Phase }
 import ./subset { Subset }
 import ./trial { Reading }
 import ./verdict { References, Verdict }
@@ -14,11 +14,12 @@ pub data Measurement {
   reading: Reading,
   timings: List<Duration>,
   retests: Size,
+  phase: Phase = :search,
 }
 
 // The build that was made for it.
 pub spec fn Measurement.build(self, all_flags: [Text]) -> Build {
-  Build { number: @number, flags: @subset.picked_from(all_flags) }
+  Build { number: @number, flags: @subset.picked_from(all_flags), phase: @phase }
 }
 
 // Its timings, and then the failure that ended it, if one did.

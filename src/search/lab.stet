@@ -3,9 +3,12 @@ pub module
 
 pub type Stage = build | benchmark
 
+// The search finds a culprit, and the check then builds and times a few of its sets again.
+pub type Phase = search | check
+
 // One subset's build, or a filler: a further build of the baseline, whose benchmark is run only for
 // the load that it puts on the machine. No two builds of the same kind have the same number.
-pub data Build { number: Size, flags: List<Text>, is_filler: Bool = false }
+pub data Build { number: Size, flags: List<Text>, is_filler: Bool = false, phase: Phase = :search }
 
 // No two of them would get the same folder.
 pub spec fn are_different(builds: [Build]) -> Bool {

@@ -331,6 +331,7 @@ fn test_and_record(
     every earlier in old trials {
       journal.latest.get(earlier.subset) is some(measurement)
         and measurement.number == earlier.build.number
+        and measurement.phase == earlier.build.phase
         and (is_finished(measurement, journal, plan)
           or (retests < plan.retests and any trial in trials { trial.subset == earlier.subset }))
     }
@@ -425,6 +426,7 @@ fn record_all(edit journal: Journal, trials: [Trial], plan: Plan, retests: Size)
       reading: trial.reading(),
       timings: trial.timings,
       retests,
+      phase: trial.build.phase,
     }
 
     Progress.measured(journal.record(measurement), trial.build.flags)

@@ -42,6 +42,7 @@ spec fn are_from(calls: [CallOf<Lab.run>], trials: [Trial]) -> Bool {
 spec fn is_recorded(trial: Trial, journal: Journal, retests: Int) -> Bool {
   journal.latest.get(trial.subset) is some(measurement)
     and measurement.number == trial.build.number
+    and measurement.phase == trial.build.phase
     and measurement.reading == trial.reading()
     and measurement.timings == trial.timings
     and measurement.outcomes() == trial.outcomes()

@@ -3,7 +3,7 @@ pub module
 
 import ./interval { Interval }
 import ./lab {
-  Build, Failure, Lab, Outcome, Round, Stage, are_different, are_different_sets, load_of,
+  Build, Failure, Lab, Outcome, Phase, Round, Stage, are_different, are_different_sets, load_of,
   outcome_in, outcomes_of,
 }
 import ./subset { Subset }
@@ -68,12 +68,12 @@ spec fn is_group(group: [Int], trials: [Trial]) -> Bool {
     }
 }
 
-pub fn Trial.new(subset: Subset, number: Size, all_flags: [Text]) -> Trial {
+pub fn Trial.new(subset: Subset, number: Size, all_flags: [Text], phase: Phase = :search) -> Trial {
   claim result.subset == subset and result.build.flags == subset.picked_from(all_flags)
-  claim result.build.number == number and not result.build.is_filler
+  claim result.build.number == number and result.build.phase == phase and not result.build.is_filler
   claim result.timings.is_empty() and result.failure is none
 
-  Trial { subset, build: Build { number, flags: subset.flags(all_flags) } }
+  Trial { subset, build: Build { number, flags: subset.flags(all_flags), phase } }
 }
 
 fn Trial.record(edit self, stage: Stage, outcome: Outcome) {
