@@ -141,6 +141,12 @@ pub spec fn Journal.shows_no_slowdown(self, flag_count: Int) -> Bool {
   }
 }
 
+pub fn Journal.has_failed_reference(self, flag_count: Size) -> Bool {
+  [Subset.first(0), Subset.first(flag_count)].any(subset => {
+    @latest.get(subset)?.reading is some(:failed(_))
+  })
+}
+
 // The numbers above the count of sets are free.
 pub spec fn Journal.is_numbered(self) -> Bool {
   every _, measurement in @latest { measurement.number <= @latest.size }

@@ -1,8 +1,9 @@
 // Measures subsets, and retests those that stay undecided until their budget is spent.
 pub module
 
-part measure_proofs
+part measure_again, measure_proofs
 
+import ./interval { Interval }
 import ./journal { Attempt, Journal, Measurement, attempts_of }
 import ./lab { Build, Lab, Stage, are_different_sets, outcomes_of }
 import ./subset { Subset }

@@ -15,6 +15,10 @@ fn history(retests: Retests) -> Text {
     measure(edit journal, plan(retests), fillers, Subset.first(2).parts_and_complements(2))
   }
 
+  story_of(journal)
+}
+
+fn story_of(journal: Journal) -> Text {
   journal.attempts
     .map(attempt => {
       "{attempt.measurement.number} {attempt.measurement.label(attempt.verdict)}"
@@ -63,4 +67,56 @@ test "each attempt is announced, with its retest count" {
   _ = history(3)
   expect Progress.measured.calls.map(call => call.args.attempt.measurement.retests)
     == [0, 0, 0, 0, 1]
+}
+
+// Measures the same four sets, and then measures them again with one more quirk.
+fn history_again(quirk: Quirk, retests: Retests) -> Text {
+  var searched = Journal.new(), journal = Journal.new()
+  measure_references(edit searched, plan(retests), [])
+  measure(edit searched, plan(retests), [], Subset.first(2).parts_and_complements(2))
+  Lab.quirks.push(quirk)
+  measure_again(edit journal, searched, plan(retests), searched.latest.keys())
+  story_of(journal)
+}
+
+// The numbers of the sets in each of the check's rounds.
+fn rounds_again(stage: Stage) -> List<List<Size>> {
+  Lab.run.calls
+    .filter(call => call.args.stage == stage and call.args.builds[0].phase == :check)
+    .map(call => (call.args.builds + call.args.fillers).map(build => build.number))
+}
+
+test "sets that are measured again are built side by side, and then timed alone and in turn" {
+  quirk = Quirk { given: "", effect: :adds(1s) }  // That would make them all slow in the search.
+  expect history_again(quirk, 3) == "1 fast, 2 slow, 3 slow, 4 fast"
+  expect rounds_again(:build) == [[1, 2], [3, 4]]
+  expect rounds_again(:benchmark).join([]) == List.filled_by(4 * 6, run => 1 + run % 4)
+  expect rounds_again(:benchmark).size == 4 * 6
+}
+
+test "while one of them is undecided, all are retested, as often as the budget allows" {
+  retests = each(0, 1, 3)
+  expect history_again(Quirk { given: "b", unless: "a", effect: :erratic }, retests)
+    == List.filled(1 + retests, "1 fast, 2 slow, 3 slow, 4 undecided").join(", ")
+}
+
+test "their references are worked out again after each test" {
+  expect history_again(Quirk { given: "", unless: "a b", effect: :stalls([1]) }, 3)
+    == "1 undecided, 2 undecided, 3 undecided, 4 undecided, 1 fast, 2 slow, 3 slow, 4 fast"
+}
+
+test "references that were apart can stop being so" {
+  Lab.quirks.push(Quirk { given: "", unless: "a b", effect: :stalls([7, 8, 9, 10, 11, 12]) })
+  expect history_again(Quirk { given: "b", unless: "a", effect: :erratic }, 1)
+    == "1 fast, 2 slow, 3 slow, 4 undecided, 1 undecided, 2 undecided, 3 undecided, 4 undecided"
+}
+
+test "one that fails gets no retest, and causes none" {
+  quirk = Quirk { given: "b", unless: "a", effect: each(:breaks_build, :hangs(2)) }
+  expect history_again(quirk, 3) == "1 fast, 2 slow, 3 slow, 4 failed"
+}
+
+test "a reference that fails ends the retests of them all" {
+  expect history_again(Quirk { given: "a b", effect: :hangs(2) }, 3)
+    == "1 undecided, 2 failed, 3 undecided, 4 undecided"
 }
