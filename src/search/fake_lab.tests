@@ -1,5 +1,5 @@
 // A lab for tests, in which a benchmark takes 100 ms unless a quirk of its flags says otherwise.
-import ./lab { Build, Failure, Lab, Outcome, Round, Stage, load_of }
+import ./lab { Build, Failure, Lab, Outcome, Phase, Round, Stage, load_of }
 
 pub type Effect =
   | adds(Duration)
@@ -10,11 +10,13 @@ pub type Effect =
   | breaks_lab
 
 // It applies to a build that has all of the flags in `given`, and none of those in `unless`.
-pub data Quirk { given: Text, effect: Effect, unless: Text = "" }
+pub data Quirk { given: Text, effect: Effect, unless: Text = "", only_in: Phase? = none }
 
 pub fn words(text: Str) -> List<Text> { text.words().map(word => copy word) }
 
-pub fn Quirk.applies_to(self, flags: [Text]) -> Bool {
+pub fn Quirk.applies_to(self, build: Build) -> Bool {
+  if @only_in is some(phase) and phase != build.phase { return false }
+  flags = build.flags
   words(@given).all(flag => flags.has(flag)) and not words(@unless).any(flag => flags.has(flag))
 }
 
@@ -35,7 +37,7 @@ pub FakeLab is Lab {
     @most_at_once = max(@most_at_once, running.size)
     var outcomes = List<Outcome>()
     for build in running {
-      effects = @quirks.filter(quirk => quirk.applies_to(build.flags)).map(quirk => quirk.effect)
+      effects = @quirks.filter(quirk => quirk.applies_to(build)).map(quirk => quirk.effect)
       if effects.has(:breaks_lab) { return :broken("the disk is full") }
       outcomes.push(match stage {
         :build => @compile(build, effects)

@@ -40,6 +40,10 @@ pub fn Subset.without(self, index: Size) -> Subset {
   @outside(index, index + 1)
 }
 
+pub fn Subset.with_one_flag_fewer(self) -> List<Subset> {
+  List.filled_by(@size(), index => @without(index))
+}
+
 fn Subset.inside(self, from: Size, to: Size) -> Subset {
   Subset { positions: copy @positions[from..to] }
 }
