@@ -1,21 +1,22 @@
 # Notes
 
 ## Open questions about the spec
-- **Should the references be measured again during a search?** Here they're only measured at the start. If the slowdown is 20%, and the machine then gets 15% slower, the first flag is blamed with code 0, whichever is guilty. The alternative is to time the culprit, its smaller sets and both references together at the end, and give code 3 if a verdict changes. That costs more builds, and a set could then have two verdicts.
+- **What if the culprit is all of the flags, and fails in the check?** A culprit that fails gives code 5, and a reference that fails gives code 4. Here it's 4, since the slow build itself is broken, and searching again wouldn't help. The baseline is likewise a reference first, when it's also the set with one flag fewer.
+- **Does a set that fails in the check count as undecided, and get the others retested?** Here it doesn't, since no retest could settle it. It's still listed with the undecided sets.
 
 ## Rules that must always hold
 1. A set is called slow only if its interval is wholly above the baseline's, and fast only if it's wholly below the slow build's. Anything else is undecided, and is never treated as either.
-2. The culprit that I'm given was itself measured slow.
-3. Every set with one flag fewer than the culprit was measured fast, or is listed as undecided.
+2. I'm only given a culprit that was slow in the search, and slow again in the check, against references timed in turn with it.
+3. Every set with one flag fewer than the culprit was measured fast in both the search and the check, or is listed as undecided.
 4. Flags stay in my command-line order, in every build and every reported set.
 5. A build or a benchmark that fails or times out is recorded as a failure, and never as a timing.
-6. No more commands run at once than I allowed, and no set is retested more often than I allowed.
+6. No more commands run at once than I allowed, and no set is retested more often than I allowed, in the search or in the check.
 7. When the tool ends, by itself or at Ctrl-C, SIGTERM or SIGHUP, it leaves no process running and no build behind.
 8. The load that the tool itself puts on the machine never gets a set called slow or fast: times that are compared were taken under the same load from it. With `--side-by-side`, the same number of neighbors counts as the same load, whatever their flags.
 9. A benchmark that shares memory, caches or cores gets the culprit that `--jobs 1` gives it, at any `--jobs`, also where sets are retested or fail. With `--side-by-side`, that only holds as far as the same number of neighbors is the same load, whatever their flags.
 10. Two commands never use one `$BUILD_DIR` at the same time.
-11. A set's interval, verdict and retest count can be worked out from the run log.
-12. Without `--side-by-side`, none of my other commands runs while a benchmark does.
+11. A set's interval, verdict and retest count can be worked out from the run log, and so can those of the check.
+12. Without `--side-by-side`, and in every check, none of my other commands runs while a benchmark does.
 
 ## Other rules
 - Excluding a reference isn't enough for a verdict. A slow set's median also has to be above the halfway time, which is midway between the baseline's median and the slow build's, and a fast set's median can't be. Otherwise the set is undecided, and is retested. A culprit therefore explains over half of the slowdown, and maybe not all.
@@ -25,7 +26,10 @@
 - A failure is never retested, so that a crash is seen. One failed run of the benchmark makes its set a failure, and the set's earlier runs then give no interval.
 - If the baseline's and the slow build's intervals overlap, both are retested, from the same budget as any set. Until they're apart, both are undecided.
 - Trouble that says nothing about the flags, such as a shell that won't start, ends the search with code 4, and isn't recorded against a set.
-- Each set is built once, and a retest uses the same build. No build runs while a benchmark does.
+- Each set is built once for the search, and a retest uses the same build. No build runs while a benchmark does.
+- The check builds its sets again, in new folders, and keeps them all until the end: as many as three more than the culprit has flags. Each turn goes to the baseline, all flags, the culprit, and then the smaller sets.
+- A retest in the check adds to the check's earlier runs, the references' too, so it can change a verdict that was settled.
+- The intervals at the top of the report are the search's. A smaller set that was fast there, but not in the check, is shown with the check's interval. One that's undecided in both is listed twice.
 - Sets are measured in groups of `--jobs`, but the search goes on from the first slow one in its own order. The others are reported too, so the report can show a slow set that's smaller than the culprit. With `--jobs 1` it never does.
 - With `--side-by-side`, if a command fails, the times that were taken beside it are dropped, and those runs are made again. That isn't a retest, and the run log has only the times that count.
 - A filler's failure is logged on standard error, and isn't recorded against a set. One that doesn't build is left out, so fewer benchmarks run at once for the whole search. A round that a filler's benchmark spoils is run again up to `--retests` times, and then the search ends with code 4. If a reference has failed by then, the report gives that failure, and no time for the other.

@@ -1,6 +1,6 @@
 # slowflags
 
-Finds the few compiler flags that make a benchmark slow. It builds subsets of your flags, several at once, times them, and narrows them by delta debugging to a slow set from which no one flag can be dropped. It retests what noise leaves undecided, and lists whatever stays undecided.
+Finds the few compiler flags that make a benchmark slow. It builds subsets of your flags, several at once, times them, and narrows them by delta debugging to a slow set from which no one flag can be dropped. It retests what noise leaves undecided, and lists whatever stays undecided. It [checks](#the-check) a culprit before giving it.
 
 ## Running it
 
@@ -20,7 +20,7 @@ The report goes to standard output, and begins like this:
       all flags  46.081..49.675 ms
       culprit    50.201..51.808 ms
 
-Then come the sets with one flag fewer, the undecided sets, every set's interval, and the run log, which has each test's timings or the end of a failed command's output. Progress is logged on standard error. After Ctrl-C, the report shows what was measured until then.
+Then come the sets with one flag fewer, the undecided sets, every set's interval in the search and in the check, and the run log, which has each test's timings or the end of a failed command's output. Progress is logged on standard error. After Ctrl-C, the report shows what was measured until then.
 
 Both commands are lines for `sh`, and run in the current folder.
 - `--build` gets a subset's flags as `"$@"`, and joined by spaces as `$FLAGS`. It has to write only into `$BUILD_DIR`, a temporary folder for that subset, since other builds run beside it. The baseline is the build with no flags.
@@ -30,7 +30,7 @@ Both commands are lines for `sh`, and run in the current folder.
 | Option | Default | Meaning |
 |-|-|-|
 | `-n`, `--repeat` | 6 | Runs of the benchmark in each test, at least 2 |
-| `--retests` | 3 | More tests that each undecided set may get |
+| `--retests` | 3 | More tests that each undecided set may get in the search, and again in the check |
 | `-j`, `--jobs` | 2 | Builds at once. Benchmarks run alone, and sets that are measured together take turns, one run each |
 | `--side-by-side` | off | Also run up to `--jobs` benchmarks at once, which [has risks](#running-side-by-side). Stay within your idle cores |
 | `--build-timeout` | 30m | Time limit of a build |
@@ -38,11 +38,12 @@ Both commands are lines for `sh`, and run in the current folder.
 
 | Exit code | Meaning |
 |-|-|
-| 0 | It found a culprit, and every set with one flag fewer was fast |
+| 0 | It found a culprit, and every set with one flag fewer was fast, in both the search and the check |
 | 1 | The build with all flags wasn't measurably slower than the baseline |
 | 2 | The command line is wrong |
-| 3 | It found a culprit, but a set with one flag fewer is undecided or failed |
+| 3 | It found a culprit, but a set with one flag fewer is undecided or failed, in either |
 | 4 | It couldn't finish, as when the baseline or the build with all flags fails |
+| 5 | The check didn't confirm what the search found, so there's no culprit. Search again |
 
 ## How it decides
 
@@ -50,7 +51,15 @@ An interval is a 95% confidence interval for the median time, taken from the ran
 
 A set is **slow** only if its interval is wholly above the baseline's, and **fast** only if it's wholly below the all-flags build's. Its median also has to be nearer that end: the all-flags build's for slow, and the baseline's for fast. Anything else is **undecided**. NOTES.md has the details.
 
-The baseline and the all-flags build are only measured at the start. If the machine later slows down for a whole test, by over half of the slowdown that you're looking for, an innocent set can be called slow. If it speeds up by as much, a guilty one can be called fast. Neither gets a warning, so on such a machine, check the culprit by a search of just its flags.
+## The check
+
+The search only times the baseline and the all-flags build, its *references*, at the start. If the machine's speed then changes, it can blame the wrong flags. So the tool builds and times afresh both references, the culprit, and each set with one flag fewer that hasn't failed. They run one at a time, even with `--side-by-side`, and take turns until each has `--repeat` runs. They're judged as above, from these times alone. While any is undecided, all that haven't failed get another such test, up to `--retests` times.
+
+The culprit is given if it's slow again, and none of its smaller sets is. Otherwise the report begins `Unconfirmed:` and the flags, and lists the sets whose verdicts changed. The tool doesn't search again by itself. If a reference fails or the check is cut short, it ends as the search would.
+
+A set keeps its number, and both logs call it `check of set 4` here.
+
+The check catches a wrong culprit, but **doesn't find the right one, or a slowdown that drift hid.** A search that finds no culprit has no check.
 
 ## Running side by side
 
@@ -59,10 +68,10 @@ Benchmarks slow each other, so with `--side-by-side` a search keeps the same num
 What it costs:
 - There's one more build of the baseline for each job after the first, and it's kept until the end.
 - `--bench` runs more often than the run log shows, and a round of runs waits for its last filler, which can double its time. So it may be no faster than running them alone.
-- The reported times are those under that load, and `--bench-timeout` has to allow for it.
+- The search's times are those under that load, and `--bench-timeout` has to allow for it.
 
 What it risks:
-- The number of neighbors is fixed, but not their flags. If some flags make a benchmark much harder on the others, as by using far more memory, an innocent set beside it can be called slow, or the baseline can be slowed enough to hide the slowdown.
+- The number of neighbors is fixed, but not their flags. If some flags make a benchmark much harder on the others, as by using far more memory, an innocent set beside it can be called slow, or the baseline can be slowed enough to hide the slowdown. The check catches a wrong culprit, but not a hidden slowdown.
 - Load can hide a slowdown, or show one that a lone run doesn't have. A loop that's slow only for its arithmetic may look no slower while every copy waits for memory.
 - Times are noisier. Starting and replacing processes isn't instant, which can shift a set's times by a millisecond or so.
 

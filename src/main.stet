@@ -4,9 +4,9 @@ import io
 import sockets
 import tasks
 import launch/shell_lab { ShellCommand, ShellLab }
+import search/check { CheckedFindings }
 import search/lab { Lab }
 import search/measure { Flags, Plan, Progress, keeps_to }
-import search/shrink { Findings }
 import search/trial { FillerLog, Jobs, Repeat, Retests }
 import ./progress_log { ProgressLog }
 import ./report
@@ -45,32 +45,36 @@ table Exit         | code: u8 {
   no_slowdown      | 1
   unsure_culprit   | 3
   could_not_finish | 4
+  unconfirmed      | 5
 }
 
 // These are the codes that README.md gives.
-spec fn is_code_for(code: u8, findings: Findings) -> Bool {
-  match findings.ending {
-    :found(culprit) => {
+spec fn is_code_for(code: u8, findings: CheckedFindings) -> Bool {
+  match findings.conclusion {
+    :confirmed(culprit) => {
       is_minimal = every index in 0..culprit.size() {
-        any subset, _ in findings.journal.latest {
+        any subset, _ in findings.searched.latest {
           subset.positions == culprit.positions.without(index)
-            and findings.journal.verdict(subset) == :fast
+            and findings.searched.verdict(subset) == :fast
+            and findings.checked.verdict(subset) == :fast
         }
       }
 
       code == if is_minimal { 0 } else { 3 }
     }
+    :unconfirmed(_) => code == 5
     :no_slowdown => code == 1
     :reference_failed | :halted(_) => code == 4
   }
 }
 
-fn exit_for(findings: Findings) -> Exit {
+fn exit_for(findings: CheckedFindings) -> Exit {
   claim is_code_for(result.code, findings)
 
-  match findings.ending {
-    :found(culprit) if findings.journal.is_known_minimal(culprit) => :minimal_culprit
-    :found(_) => :unsure_culprit
+  match findings.conclusion {
+    :confirmed(culprit) if findings.is_known_minimal(culprit) => :minimal_culprit
+    :confirmed(_) => :unsure_culprit
+    :unconfirmed(_) => :unconfirmed
     :no_slowdown => :no_slowdown
     :reference_failed | :halted(_) => :could_not_finish
   }
@@ -87,8 +91,8 @@ fn lab_in(folder: Path, options: Options) -> ShellLab {
 
 // After a signal, this still shows what was measured until then. A reader gets 5 s to take it,
 // counted from here, since stopping the commands may have used up the time for cleaning up.
-fn print_report(findings: Findings, plan: Plan) -> u8 {
-  proved require keeps_to(findings.journal, plan)
+fn print_report(findings: CheckedFindings, plan: Plan) -> u8 {
+  proved require keeps_to(findings.searched, plan) and keeps_to(findings.checked, plan)
 
   text = report.write(findings, plan)
   {
@@ -105,7 +109,7 @@ fn print_report(findings: Findings, plan: Plan) -> u8 {
 }
 
 fn run(options: Options) -> u8 {
-  claim before shrink.search(plan) {
+  claim before check.search_and_check(plan) {
     plan.flags == options.flags
       and plan.repeat == options.repeat
       and plan.retests == options.retests
@@ -114,9 +118,11 @@ fn run(options: Options) -> u8 {
   }
 
   // The report and the exit code are those of the one search, unless the report is lost.
-  claim shrink.search.calls.size <= 1
+  claim check.search_and_check.calls.size <= 1
   claim before report.write(findings, plan) {
-    any shrink.search(searched) returned found { searched == plan and identical(found, findings) }
+    any check.search_and_check(searched) returned found {
+      searched == plan and identical(found, findings)
+    }
   }
 
   claim before io.write_stdout(bytes) {
@@ -129,7 +135,7 @@ fn run(options: Options) -> u8 {
   claim io.write_stdout returned _ or result == 4
   claim io.write_stdout failed _
     or io.with_temp_folder failed _
-    or any shrink.search returned findings { is_code_for(result, findings) }
+    or any check.search_and_check returned findings { is_code_for(result, findings) }
 
   plan = Plan {
     flags: options.flags,
@@ -141,7 +147,10 @@ fn run(options: Options) -> u8 {
 
   io.with_temp_folder(folder => {
     shell = lab_in(folder, options)
-    findings = with Lab = shell, Progress, FillerLog = ProgressLog {} { shrink.search(plan) }
+    findings = with Lab = shell, Progress, FillerLog = ProgressLog {} {
+      check.search_and_check(plan)
+    }
+
     exit_code = print_report(findings, plan)
     tasks.uncanceled(forever, () => shell.remove_builds())
     exit_code

@@ -44,6 +44,11 @@ test "it finds the culprit, and logs each set as it goes" {
       info: set 6 verdict="fast" interval="1000.000..1000.000 ms" retests=0 flags="-y"
       info: set 7 verdict="fast" interval="1000.000..1000.000 ms" retests=0 flags="-y -z"
       info: set 8 verdict="slow" interval="2000.000..2000.000 ms" retests=0 flags="-x -z"
+      info: check of set 1 verdict="fast" interval="1000.000..1000.000 ms" retests=0 flags=""
+      info: check of set 2 verdict="slow" interval="2000.000..2000.000 ms" retests=0 flags="-x -y -z"
+      info: check of set 8 verdict="slow" interval="2000.000..2000.000 ms" retests=0 flags="-x -z"
+      info: check of set 4 verdict="fast" interval="1000.000..1000.000 ms" retests=0 flags="-z"
+      info: check of set 5 verdict="fast" interval="1000.000..1000.000 ms" retests=0 flags="-x"
 
       """
   })
@@ -150,6 +155,53 @@ test "a signal ends it with a report of what was measured, and the cut-off run i
   })
 }
 
+// Waits until the check's first builds have started.
+fn wait_for_check() {
+  while not Exec.start_settings.any(start => is_for_check(start.env[0].value)) { wait(1s) }
+}
+
+test "if the check doesn't confirm the culprit, it exits with 5, and doesn't search again" {
+  run_as_written()
+  with_tool(() => {
+    process = start_command(arguments)
+    wait_for_check()
+    play(["benchmark", "-z"], 2s)
+    expect process.wait_for_exit(5m) == 5
+    expect process.stdout().starts_with("Unconfirmed: -x -z\n")
+    expect process.stdout().contains("  4    fast    slow   -z\n\nUndecided: none\n")
+    expect Exec.calls.count(words => words.has("build")) == 8 + 5
+    expect temporary_files() == []
+  })
+}
+
+test "if a reference fails in the check, there's no culprit, and it exits with 4" {
+  run_as_written()
+  with_tool(() => {
+    process = start_command(arguments)
+    wait_for_check()
+    play(["benchmark", "-x", "-y", "-z"], 2s, code: 7)
+    expect process.wait_for_exit(5m) == 4
+    expect process.stdout()
+      .starts_with("No culprit: the baseline or the build with all flags failed.")
+    expect process.stdout()
+      .contains("check of set 2, test: failed, the benchmark exited with code 7\n")
+  })
+}
+
+test "a signal during the check's builds or its runs gives no culprit, and leaves no build" {
+  run_as_written()
+  with_tool(() => {
+    process = start_command(arguments)
+    wait_for_check()
+    wait(each(2s, 20s))
+    process.signal(:int)
+    expect process.wait_for_exit(2s) == 130
+    expect process.stdout().starts_with("No culprit: the search was interrupted.")
+    expect process.stdout().contains("\n  set 8, test: slow")
+    expect temporary_files() == []
+  })
+}
+
 // What a set's build does, and for how many seconds its benchmark runs.
 type Behavior = runs(Seconds) | crashes(Seconds) | does_not_build
 type Seconds = Int where 1 <= it <= 4
@@ -201,23 +253,30 @@ fn watch(drawn: [Behavior; 6], options: Str) -> List<List<Process>> {
   history
 }
 
+fn is_for_check(folder: Str) -> Bool { folder.cut_last('/').1?.starts_with("c") == true }
+
 test "every set is timed under the same load from start to end, and no folder is shared" (
   drawn: [Behavior; 6],
   jobs: FewJobs,
 ) {
   set_time_limit(120s)
   with_tool(() => {
-    var loads = Set<Int>()
+    var loads = Set<Int>(), check_loads = Set<Int>()
     for running in watch(drawn, "--side-by-side -j {jobs}") {
       expect running.size <= jobs
       expect Set.of(running.map(process => process.folder)).size == running.size
-      if running.any(process => process.is_benchmark and process.has_flags) {
-        _ = loads.add(running.size)
+      for process in running.filter(each => each.is_benchmark) {
+        if is_for_check(process.folder) {
+          _ = check_loads.add(running.size)
+        } else if process.has_flags {
+          _ = loads.add(running.size)
+        }
       }
     }
 
     expect loads.size == 1
     expect loads.has(1) == (jobs == 1)
+    expect check_loads.keys() == [1]
   })
 }
 

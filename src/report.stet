@@ -2,30 +2,39 @@
 import printf
 import shlex
 import unicode
+import search/check { CheckedFindings, Conclusion }
 import search/interval { milliseconds }
 import search/journal { Attempt, Measurement }
 import search/measure { Plan, keeps_to }
-import search/shrink { Ending, Findings }
-import ./listing { Answer, Listing, Row }
+import ./listing { Answer, Change, Dispute, Listing, Row }
 
 // How many of a failed command's last lines the run log shows.
 const shown_output_lines = 8
 
-pub fn write(findings: Findings, plan: Plan) -> Text {
-  proved require keeps_to(findings.journal, plan)
+pub fn write(findings: CheckedFindings, plan: Plan) -> Text {
+  proved require keeps_to(findings.searched, plan) and keeps_to(findings.checked, plan)
 
-  put_into_words(findings.ending, Listing.of(findings, plan))
+  put_into_words(findings.conclusion, Listing.of(findings, plan))
 }
 
-fn put_into_words(ending: Ending, listed: Listing) -> Text {
-  var report = "{headline(ending, listed.answer)}\n"
+fn put_into_words(conclusion: Conclusion, listed: Listing) -> Text {
+  var report = "{headline(conclusion, listed)}\n"
   if listed.answer is some(answer) {
     report.add(section("With one flag fewer", one_flag_fewer(answer)))
   }
 
+  if listed.dispute is some(dispute) {
+    report.add(section("Disagreed", change_table(dispute.changes)))
+  }
+
   report.add(section("Undecided", measurement_table(listed.undecided)))
   report.add(section("Measurements", measurement_table(listed.measured)))
-  report.add(section("Run log", listed.log.map(attempt => log_entry(attempt)).join("")))
+  if not listed.checked.is_empty() {
+    report.add(section("Check", measurement_table(listed.checked)))
+  }
+
+  entries = (listed.log + listed.check_log).map(attempt => log_entry(attempt))
+  report.add(section("Run log", entries.join("")))
   report
 }
 
@@ -34,9 +43,10 @@ fn section(title: Str, body: Str) -> Text {
   "\n{title}:\n" + body.lines().map(line => "  {line}\n").join("")
 }
 
-fn headline(ending: Ending, answer: Answer?) -> Text {
-  match ending {
-    :found(_) => describe_culprit(answer else panic("a culprit is listed"))
+fn headline(conclusion: Conclusion, listed: Listing) -> Text {
+  match conclusion {
+    :confirmed(_) => describe_culprit(listed.answer else panic("a culprit is listed"))
+    :unconfirmed(_) => describe_dispute(listed.dispute else panic("a dispute is listed"))
     :no_slowdown =>
       "No culprit: the build with all flags wasn't measurably slower than the baseline."
     :reference_failed => "No culprit: the baseline or the build with all flags failed."
@@ -65,13 +75,41 @@ fn describe_culprit(answer: Answer) -> Text {
     """
 }
 
+fn describe_dispute(dispute: Dispute) -> Text {
+  reason = if dispute.are_references_apart {
+    "the check disagreed"
+  } else {
+    "in the check, the baseline and the build with all flags were no longer apart"
+  }
+
+  """
+    Unconfirmed: {flag_list(dispute.flags)}
+    The search blamed these flags, but {reason}.
+    The machine's speed may have changed, or runs may have disturbed each other. Search again.
+    """
+}
+
+fn change_table(changes: [Change]) -> Text {
+  var rows: List<List<Text>> = [["set", "search", "check", "flags"]]
+  for change in changes {
+    rows.push([
+      "{change.searched.measurement.number}",
+      change.searched.measurement.label(change.searched.verdict),
+      change.checked.measurement.label(change.checked.verdict),
+      flag_list(change.searched.flags),
+    ])
+  }
+
+  unicode.format_table(rows, [])
+}
+
 fn one_flag_fewer(answer: Answer) -> Text {
   var rows = List<List<Text>>()
   for index, flag in answer.culprit.flags {
     measurement = answer.one_fewer[index].measurement
     rows.push([
       "without {quoted(flag)}",
-      "set {measurement.number}",
+      set_name(measurement),
       answer.one_fewer[index].verdict.name,
       evidence(measurement),
     ])
@@ -87,7 +125,10 @@ fn measurement_table(listed: [Row]) -> Text {
   for row in listed {
     measurement = row.measurement
     rows.push([
-      "{measurement.number}",
+      match measurement.phase {
+        :search => "{measurement.number}"
+        :check => "{measurement.number} (check)"
+      },
       measurement.label(row.verdict),
       evidence(measurement),
       if measurement.reading is :timed(interval) {

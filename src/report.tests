@@ -1,7 +1,7 @@
 import random
 import search/interval { Interval }
 import search/journal { Journal }
-import search/lab { Build, Failure, Lab, Round, Stage }
+import search/lab { Build, Failure, Lab, Phase, Round, Stage }
 import search/subset { Subset }
 import search/verdict { References }
 
@@ -9,9 +9,14 @@ fn plan() -> Plan {
   Plan { flags: ["-march=x", "-D A\tB"], repeat: 2, retests: 1, jobs: 2 }
 }
 
-fn timed(number: Size, subset: Subset, timings: List<Duration>) -> Measurement {
+fn timed(
+  number: Size,
+  subset: Subset,
+  timings: List<Duration>,
+  phase: Phase = :search,
+) -> Measurement {
   retests = timings.size / 2 - 1
-  Measurement { number, subset, reading: :timed(Interval.of(timings)), timings, retests }
+  Measurement { number, subset, reading: :timed(Interval.of(timings)), timings, retests, phase }
 }
 
 // Both flags together are slow, and the first alone is fast. `second` is the second alone.
@@ -27,16 +32,37 @@ fn journal_with(second: [Measurement]) -> Journal {
   journal
 }
 
+// The machine is 20 ms slower in the check. `second` has the timings of the second flag alone.
+fn check_with(second: List<Duration>, slow: List<Duration> = [40ms, 41ms]) -> Journal {
+  baseline: List<Duration> = [31ms, 30ms]
+  var journal = Journal.new()
+  journal.references = References.of(Interval.of(baseline), Interval.of(slow))
+  _ = journal.record(timed(1, Subset.first(0), baseline, :check))
+  _ = journal.record(timed(2, Subset.first(2), slow, :check))
+  if not second.is_empty() { _ = journal.record(timed(4, second_alone(), second, :check)) }
+  _ = journal.record(timed(3, Subset.first(1), [30ms, 32ms], :check))
+  journal
+}
+
 fn second_alone() -> Subset { Subset.first(2).without(0) }
 
-fn found(second: [Measurement]) -> Text {
-  write(Findings { journal: journal_with(second), ending: :found(Subset.first(2)) }, plan())
+fn found(second: [Measurement], again: List<Duration> = []) -> Text {
+  conclusion = Conclusion.confirmed(Subset.first(2))
+  write(
+    CheckedFindings { searched: journal_with(second), checked: check_with(again), conclusion },
+    plan(),
+  )
+}
+
+fn unconfirmed(checked: Journal) -> Text {
+  searched = journal_with([timed(4, second_alone(), [10ms, 11ms])])
+  write(CheckedFindings { searched, checked, conclusion: :unconfirmed(Subset.first(2)) }, plan())
 }
 
 test "a set that stayed undecided is listed, and each of its attempts is in the run log" {
   first_test = timed(4, second_alone(), [9ms, 30ms])
   retest = timed(4, second_alone(), [9ms, 30ms, 15ms, 16ms])
-  expect found([first_test, retest]) == """
+  expect found([first_test, retest], again: [30ms, 31ms]) == """
     Culprit: -march=x '-D A�B'
     It may not need all of these flags: a set with one flag fewer is undecided.
 
@@ -59,12 +85,23 @@ test "a set that stayed undecided is listed, and each of its attempts is in the 
       3    fast       10.000..12.000 ms  10.000 ms  0        -march=x
       4    undecided  9.000..30.000 ms   15.000 ms  1        '-D A�B'
 
+    Check:
+      set        verdict  interval           median     retests  flags
+      1 (check)  fast     30.000..31.000 ms  30.000 ms  0        (none)
+      2 (check)  slow     40.000..41.000 ms  40.000 ms  0        -march=x '-D A�B'
+      4 (check)  fast     30.000..31.000 ms  30.000 ms  0        '-D A�B'
+      3 (check)  fast     30.000..32.000 ms  30.000 ms  0        -march=x
+
     Run log:
       set 1, test: fast, 10.000..11.000 ms, new runs: 11.000 10.000
       set 2, test: slow, 20.000..21.000 ms, new runs: 20.000 21.000
       set 3, test: fast, 10.000..12.000 ms, new runs: 10.000 12.000
       set 4, test: undecided, 9.000..30.000 ms, new runs: 9.000 30.000
       set 4, retest 1: undecided, 9.000..30.000 ms, new runs: 15.000 16.000
+      check of set 1, test: fast, 30.000..31.000 ms, new runs: 31.000 30.000
+      check of set 2, test: slow, 40.000..41.000 ms, new runs: 40.000 41.000
+      check of set 4, test: fast, 30.000..31.000 ms, new runs: 30.000 31.000
+      check of set 3, test: fast, 30.000..32.000 ms, new runs: 30.000 32.000
 
     """
 }
@@ -78,7 +115,7 @@ test "a set that failed is listed as undecided, with its output and with no time
   )
   expect report.contains("Undecided:\n  set  verdict  interval ")
   expect report.count("\n  4    failed   the benchmark was killed by signal 11  - ") == 2
-  expect report.ends_with("killed by signal 11\n    | one\n    | �[2Jtwo\n")
+  expect report.contains("killed by signal 11\n    | one\n    | �[2Jtwo\n  check of set 1,")
   expect not report.contains("77")
 }
 
@@ -86,7 +123,7 @@ test "a tab in a failure's output is shown as space, and not as a bad character"
   failure = Failure { stage: :build, cause: :exited(1), output: "Exception\n\tat Main.main\n" }
   report =
     found([Measurement { ..timed(4, second_alone(), [77ms, 77ms]), reading: :failed(failure) }])
-  expect report.ends_with("    | Exception\n    |     at Main.main\n")
+  expect report.contains("    | Exception\n    |     at Main.main\n  check of set 1,")
 }
 
 test "the run log marks a test of the check" {
@@ -96,23 +133,59 @@ test "the run log marks a test of the check" {
 }
 
 test "a culprit is only called minimal if every smaller set was fast" {
-  report = found([timed(4, second_alone(), [10ms, 11ms])])
+  report = found([timed(4, second_alone(), [10ms, 11ms])], again: [30ms, 31ms])
   expect report.contains("\nEvery set with one flag fewer was measured fast.\n")
   expect report.contains("\nUndecided: none\n")
 }
 
+test "a set that was fast in the search, but undecided in the check, is listed as undecided" {
+  report = found([timed(4, second_alone(), [10ms, 11ms])], again: [30ms, 50ms])
+  expect report.contains("\nIt may not need all of these flags")
+  expect report.contains("without -march=x  check of set 4  undecided  30.000..50.000 ms\n")
+  expect lines_under("Undecided", report)[1..]
+    == ["4 (check) undecided 30.000..50.000 ms 30.000 ms 0 '-D A�B'"]
+}
+
+test "an unconfirmed culprit comes with the sets that disagreed, and with both measurements" {
+  report = unconfirmed(check_with([40ms, 42ms]))
+  expect report.starts_with("""
+    Unconfirmed: -march=x '-D A�B'
+    The search blamed these flags, but the check disagreed.
+    The machine's speed may have changed, or runs may have disturbed each other. Search again.
+
+    Disagreed:
+      set  search  check  flags
+      4    fast    slow   '-D A�B'
+
+    Undecided: none
+    """)
+  expect lines_under("Measurements", report).size == 5 and lines_under("Check", report).size == 5
+  expect not report.contains("Culprit")
+}
+
+test "it says so if the references are no longer apart" {
+  report = unconfirmed(check_with([30ms, 31ms], slow: [31ms, 41ms]))
+  expect report.contains("the baseline and the build with all flags were no longer apart.\n")
+  expect lines_under("Disagreed", report)[1..3]
+    == ["1 fast undecided (none)", "2 slow undecided -march=x '-D A�B'"]
+}
+
 test "a search that didn't finish names no culprit, but shows what it measured" {
-  report = write(Findings { journal: journal_with([]), ending: :halted(:interrupted) }, plan())
+  conclusion = Conclusion.halted(:interrupted)
+  report = write(
+    CheckedFindings { searched: journal_with([]), checked: Journal.new(), conclusion },
+    plan(),
+  )
   expect report.starts_with("No culprit: the search was interrupted.\n\nUndecided: none\n")
-  expect report.contains("set 3, test: fast")
+  expect report.contains("set 3, test: fast") and not report.contains("Check")
 }
 
 // Times are noisy, a few commands fail, and a build with -f1 and -f4 is slower.
 shared type NoisyLab {
   rng: random.Rng,
   noise_us: Int,
-  // The times that it gave for each set in rounds without a failure, by the set's number.
-  fair_times: Map<Int, List<Int>> = Map(),
+  // The times that it gave for each set in rounds without a failure, by phase and number.
+  fair_times: Map<(Phase, Int), List<Int>> = Map(),
 }
 
 NoisyLab is Lab {
@@ -129,7 +202,7 @@ NoisyLab is Lab {
     is_fair = round.filler_failure is none and not round.outcomes.has(:failed(failure))
     for at, outcome in round.outcomes {
       if stage == :benchmark and is_fair and outcome is :took(time) {
-        @fair_times.get_or_insert(builds[at].number, []).push(time.micros())
+        @fair_times.get_or_insert((builds[at].phase, builds[at].number), []).push(time.micros())
       }
     }
 
@@ -151,10 +224,10 @@ fn lines_under(title: Str, report: Str) -> List<Text> {
 fn micros(printed: Str) -> Int { printed.replace(".", "").to_int() else panic("it's a time") }
 fn in_ms(time: Int) -> Text { "{time / 1000}.{(time % 1000).zero_pad(3)}" }
 
-fn read_run_log(report: Str) -> Map<Int, Story> {
+fn read_run_log(report: Str, prefix: Str) -> Map<Int, Story> {
   var stories = Map<Int, Story>()
   for line in lines_under("Run log", report) {
-    entry = line.strip_prefix("set ") else continue
+    entry = line.strip_prefix(prefix) else continue
     edit story = stories.get_or_insert(entry.cut(',').0.to_int() else panic("a number"), Story {})
     story.tests += 1
     story.has_failed = entry.contains(": failed, ")
@@ -184,10 +257,10 @@ fn verdict_by_hand(set: Bounds, baseline: Bounds, slow: Bounds) -> Text {
 }
 
 // Returns the start of each set's row, up to its flags.
-fn rows_by_hand(stories: Map<Int, Story>) -> List<Text> {
+fn rows_by_hand(stories: Map<Int, Story>, mark: Str) -> List<Text> {
   has_references = [1, 2].all(number => stories.get(number)?.has_failed == false)
   stories.map((number, story) => {
-    if story.has_failed { return "{number} failed " }
+    if story.has_failed { return "{number}{mark} failed " }
     set = bounds_by_hand(story.times)
     verdict = if has_references {
       verdict_by_hand(set, bounds_by_hand(stories[1].times), bounds_by_hand(stories[2].times))
@@ -196,8 +269,35 @@ fn rows_by_hand(stories: Map<Int, Story>) -> List<Text> {
     }
 
     interval = "{in_ms(set.low)}..{in_ms(set.high)} ms"
-    "{number} {verdict} {interval} {in_ms(set.median)} ms {story.tests - 1} "
+    "{number}{mark} {verdict} {interval} {in_ms(set.median)} ms {story.tests - 1} "
   })
+}
+
+// Returns the phase's printed rows, once it has worked them out from that phase's entries alone.
+fn rows_that_follow(
+  report: Str,
+  phase: Phase,
+  noisy: Plan,
+  fair_times: Map<(Phase, Int), List<Int>>,
+) -> List<Text> {
+  (title, prefix, mark) = match phase {
+    :search => ("Measurements", "set ", "")
+    :check => ("Check", "check of set ", " (check)")
+  }
+
+  stories = read_run_log(report, prefix)
+  for number, story in stories {
+    expect story.tests <= 1 + noisy.retests
+    if story.has_failed { continue }
+    expect story.times.size == story.tests * noisy.repeat
+    expect fair_times[(phase, number)].first_items(story.times.size) == story.times
+  }
+
+  printed = lines_under(title, report).filter(row => not row.starts_with("set "))
+  expected = rows_by_hand(stories, mark)
+  expect printed.size == expected.size
+  for at, row in printed { expect row.starts_with(expected[at]) }
+  printed
 }
 
 type Few = Int where 0 <= it <= 4
@@ -213,21 +313,8 @@ test "each printed interval, verdict and retest count can be worked out from the
   flags = List.filled_by(8, at => "-f{at}")
   noisy = Plan { flags, repeat: 2 + more_runs, retests, jobs: 1 + more_jobs, side_by_side }
   with Lab = NoisyLab { rng: random.new(seed), noise_us: 1 + 5000 * noise } {
-    findings = shrink.search(noisy)
-    report = write(findings, noisy)
-    stories = read_run_log(report)
-    for number, story in stories {
-      expect story.tests <= 1 + retests
-      if story.has_failed { continue }
-      expect story.times.size == story.tests * noisy.repeat
-      expect Lab.fair_times[number].first_items(story.times.size) == story.times
-    }
-
-    printed = lines_under("Measurements", report).filter(row => not row.starts_with("set "))
-    expected = rows_by_hand(stories)
-    expect printed.size == expected.size
-    for at, row in printed { expect row.starts_with(expected[at]) }
-
+    report = write(check.search_and_check(noisy), noisy)
+    printed = Phase.all.flat_map(phase => rows_that_follow(report, phase, noisy, Lab.fair_times))
     expect lines_under("Undecided", report).filter(row => not row.starts_with("set "))
       == printed.filter(row => row.contains(" undecided ") or row.contains(" failed "))
   }

@@ -45,7 +45,8 @@ pub ShellLab is Lab {
   }
 }
 
-// Removes `builds_folder`, with the fillers and any builds that the search was halted on.
+// Removes `builds_folder`, with the fillers, the check's builds and any that the search was halted
+// on.
 pub fn ShellLab.remove_builds(self) { remove_or_warn(@builds_folder) }
 
 // A build that can't be removed only costs disk space, so the search goes on.
