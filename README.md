@@ -79,33 +79,34 @@ If any of those could matter, or the benchmark needs something to itself, such a
 
 ## What's proved, and what's tested
 
-src/search decides what to measure and can reach no file or program. src/launch runs the commands. The search's proofs hold whatever the launcher answers. That its answers are true of the real processes is only tested.
+src/search decides what to measure and can reach no file or program. src/launch runs the commands. The proofs of the search and the check hold whatever the launcher answers. That its answers are true of the real processes is only tested.
 
-Proved of the measurements:
-- A set's timings and its failure are what the launcher gave for that set's own build, in order. A build's time is never a timing, and nor is a time from a round in which another command or a filler failed. No other timing or failure is left out, unless the search was cut short or a reference failed.
+Proved of the measurements, for the search and the check separately:
+- A set's timings and its failure are what the launcher gave for that set's own build, in order. A build's time is never a timing, and nor is a time from a round in which another command or a filler failed. No other timing or failure is left out, unless it was cut short or a reference failed.
 - A set that failed has no interval. Any other's is made from all of its timings: the median is the middle one, and the bounds have the ranks that NOTES.md gives. That those ranks give 95% confidence is only tested, for up to 600 timings.
 - The references are the intervals of the build with no flags and the one with all. A set is judged slow or fast only under the conditions above, and a failure is judged neither.
-- Each test gives `--repeat` timings, and no set gets more than `--retests` retests. If the search ends with code 0, 1 or 3, every undecided set has failed or had them all. That a settled set isn't retested is only tested.
+- Each test gives `--repeat` timings, and no set gets more than `--retests` retests. If the tool ends with code 0, 1, 3 or 5, every undecided set has failed or had them all. That there's no needless retest is only tested.
 
 Proved of the answer:
-- If the search gives a culprit, it was judged slow. Every set with one flag fewer was tried, and is either fast or among the undecided.
-- The culprit is the one that a plain search with no jobs finds from the same verdicts, for any number of flags. So `--jobs` can only change it by changing a verdict. That even load keeps the verdicts the same is only tested.
-- With `--jobs 1`, no smaller set was measured slow.
-- It only gives no culprit if the references show no slowdown, one of them failed, a filler failed, or the launcher broke or was interrupted.
-- The search ends, as long as the launcher answers each request. The timeouts that see to that are only tested.
+- A culprit is only given if it was judged slow in the search, and slow again from the check's own timings and references. Every set with one flag fewer was tried, and was slow in neither.
+- A check that isn't cut short has exactly the sets that are named [above](#the-check), and all that haven't failed get the same number of runs. That they take turns is only tested.
+- The set that's checked is the one that a plain search with no jobs finds from the same verdicts, for any number of flags. So `--jobs` can only change it by changing a verdict. That even load keeps the verdicts the same is only tested.
+- With `--jobs 1`, no smaller set was measured slow in the search.
+- It only gives no culprit if the references show no slowdown, one of them failed, a filler failed, the launcher broke or was interrupted, or in the check the culprit wasn't slow or one of its smaller sets was.
+- The search and the check end, as long as the launcher answers each request. The timeouts that see to that are only tested.
 
 Proved of the commands:
-- Without `--side-by-side`, the search asks for each benchmark alone, with no fillers.
-- The search never asks for more than `--jobs` commands at once, counting fillers, or for one build twice in a round. It asks for every benchmark with the same fillers, and so for the same number at once. That it makes full use of `--jobs` is only tested.
+- Without `--side-by-side`, and in every check, each benchmark is asked for alone, with no fillers. That one round's processes are gone before the next starts is only tested.
+- The launcher is never asked for more than `--jobs` commands at once, counting fillers, or for one build twice in a round. The search asks for every benchmark with the same fillers, and so for the same number at once. That it makes full use of `--jobs` is only tested.
 - The launcher only starts a command on a *turn*, which it can't give back until it has seen that command end. No more turns are out than the search asked for, and a build has one at a time. Different builds have different folder names. Making those folders, and pairing each with its build, are only tested.
 - While a set's command has yet to end and no filler has failed, a turn is only refused if the load is full. That a free place is taken promptly is only tested.
 - Only a command that exits with 0 has a time. Passing each outcome and a filler's failure back to the search is only tested.
 
 Proved of the report, before it's put into words:
-- It lists every measured set with its verdict, exactly the undecided ones again, and each set with one flag fewer than the culprit. Flags are in their command-line order.
-- A set's interval, verdict and retest count follow from its entries in the run log.
-- The search gets your flags, `--repeat`, `--retests`, `--jobs` and `--side-by-side`, and the report is of that search. The exit code is 0, 1, 3 or 4 as in the table above, and 4 if the report is lost. The last builds are only removed once it has tried to print the report.
+- It lists every set of the search and of the check with its verdict, exactly the undecided ones again, and each set with one flag fewer than the culprit, which is only called fast if it was in both. Flags are in their command-line order.
+- A set's interval, verdict and retest count follow from its entries in the run log, and the check's from the check's entries. Which sets are listed as having disagreed is only tested.
+- The search gets your flags, `--repeat`, `--retests`, `--jobs` and `--side-by-side`, and the report is of that search and its check. The exit code is 0, 1, 3, 4 or 5 as in the table above, and 4 if the report is lost. The last builds are only removed once it has tried to print the report.
 
-Only tested: that the search finds the true culprit, the report's words and numbers as they're printed, the progress log, and reading the command line. One test works out every printed row again from the printed run log. Also only tested is the rest of what concerns processes: passing on your commands and flags, timing, timeouts, killing what a command leaves running, and removing the builds, also after a signal.
+Only tested: that the search finds the true culprit, that one change in the machine's speed never gets a wrong one through the check, the report's words and numbers as they're printed, the progress log, and reading the command line. One test works out every printed row again from the printed run log. Also only tested is the rest of what concerns processes: passing on your commands and flags, timing, timeouts, killing what a command leaves running, and removing the builds, also after a signal.
 
 Checked at run time: that the launcher gives one outcome for each build. It isn't proved that the tool never panics.

@@ -141,7 +141,15 @@ pub spec fn Journal.shows_no_slowdown(self, flag_count: Int) -> Bool {
   }
 }
 
+pub spec fn Journal.lacks_a_reference(self, flag_count: Int) -> Bool {
+  any subset, measurement in @latest {
+    (subset.is_first(0) or subset.is_first(flag_count)) and measurement.reading is :failed(_)
+  }
+}
+
 pub fn Journal.has_failed_reference(self, flag_count: Size) -> Bool {
+  claim result == @lacks_a_reference(flag_count)
+
   [Subset.first(0), Subset.first(flag_count)].any(subset => {
     @latest.get(subset)?.reading is some(:failed(_))
   })

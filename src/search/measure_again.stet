@@ -8,21 +8,204 @@ pub fn measure_again(edit journal: Journal, searched: Journal, plan: Plan, subse
     fails Halt uses lab.Lab, Progress, FillerLog {
   proved require journal.latest.is_empty() and journal.references is none
   proved require are_distinct(subsets)
+  claim before Lab.run(stage, builds, beside) { is_allowed(stage, builds, beside, [], plan) }
+  claim keeps_to(journal, plan) and journal.has_true_references(plan.flags.size)
+  claim every subset, measurement in journal.latest {
+    subsets.has(subset) and is_again(measurement.build(plan.flags), subset, searched, plan)
+  }
 
-  var trials = subsets.map(subset => {
-    Trial.new(subset, searched.latest[subset].number, plan.flags, :check)
+  claim every _, measurement in journal.latest {
+    is_from(Lab.run.calls, measurement, plan, succeeds)
+  }
+
+  claim if succeeds {
+    (every subset in subsets { journal.latest.has(subset) }) and are_level(journal)
+  }
+
+  claim if succeeds and not journal.lacks_a_reference(plan.flags.size) {
+    are_all_finished(journal, plan)
+      and (journal.references is not none or journal.shows_no_slowdown(plan.flags.size))
+  }
+
+  var trials = start_again(subsets, searched, plan)
+  for retests in 0..=plan.retests {
+    // The trials are ready for this test, and every other set has failed.
+    invariant are_due(trials, journal, retests) and have_had_tests(trials, plan, retests)
+    invariant has_only_failures_besides(trials, journal)
+    invariant every trial in trials {
+      subsets.has(trial.subset) and is_again(trial.build, trial.subset, searched, plan)
+    }
+
+    invariant every subset in subsets {
+      journal.latest.has(subset) or any trial in trials { trial.subset == subset }
+    }
+
+    invariant keeps_to(journal, plan) and journal.has_true_references(plan.flags.size)
+    invariant every subset, measurement in journal.latest {
+      subsets.has(subset) and is_again(measurement.build(plan.flags), subset, searched, plan)
+    }
+
+    // Both have all that the lab has said.
+    invariant are_from(Lab.run.calls, trials)
+    invariant every _, measurement in journal.latest {
+      is_from(Lab.run.calls, measurement, plan, true)
+    }
+
+    spec tested = trials
+    spec earlier = journal
+    spec earlier_calls = Lab.run.calls
+    test_together(edit journal, edit trials, plan, retests)
+    prove every trial in tested {
+      journal.latest.get(trial.subset) is some(measurement)
+        and measurement.build(plan.flags) == trial.build
+        and measurement.outcomes() == outcomes_of(trial.build, Lab.run.calls)
+    }
+
+    prove every subset, measurement in journal.latest {
+      every trial in tested {
+        trial.subset == subset or trial.build.number != measurement.number
+      }
+    }
+
+    prove every subset, measurement in journal.latest {
+      (any trial in tested { trial.subset == subset }) or earlier.latest.get(subset) == measurement
+    }
+
+    prove every subset, measurement in journal.latest {
+      (any trial in tested { trial.subset == subset })
+        or is_from(earlier_calls, measurement, plan, true)
+    }
+
+    prove every subset, measurement in journal.latest {
+      (any trial in tested { trial.subset == subset })
+        or outcomes_of(measurement.build(plan.flags), Lab.run.calls)
+          == outcomes_of(measurement.build(plan.flags), earlier_calls)
+    }
+
+    // The loop may end here, where its invariants say nothing.
+    prove every _, measurement in journal.latest { is_from(Lab.run.calls, measurement, plan, true) }
+    prove every subset, measurement in journal.latest {
+      subsets.has(subset) and is_again(measurement.build(plan.flags), subset, searched, plan)
+    }
+
+    if journal.has_failed_reference(plan.flags.size) { break }
+    if not trials.any(trial => journal.verdict(trial.subset) == :undecided) { break }
+  }
+}
+
+spec fn has_only_failures_besides(trials: [Trial], journal: Journal) -> Bool {
+  every subset, measurement in journal.latest {
+    measurement.reading is :failed(_) or any trial in trials { trial.subset == subset }
+  }
+}
+
+// All that haven't failed have had as many tests as each other.
+pub spec fn are_level(journal: Journal) -> Bool {
+  every _, one in journal.latest {
+    every _, other in journal.latest {
+      one.reading is :failed(_) or other.reading is :failed(_) or one.retests == other.retests
+    }
+  }
+}
+
+// It's the check's build of this set, with the number that the search gave it.
+spec fn is_again(build: Build, subset: Subset, searched: Journal, plan: Plan) -> Bool {
+  searched.latest.get(subset) is some(earlier)
+    and build.number == earlier.number
+    and build.flags == subset.picked_from(plan.flags)
+    and build.phase == :check
+    and not build.is_filler
+}
+
+fn start_again(subsets: [Subset], searched: Journal, plan: Plan) -> List<Trial> {
+  proved require are_distinct(subsets)
+  claim if succeeds {
+    result.size == subsets.size and every at in 0..result.size {
+      result[at].subset == subsets[at]
+        and is_again(result[at].build, subsets[at], searched, plan)
+        and result[at].timings.is_empty()
+    }
+  }
+
+  claim if succeeds { are_apart(result) and are_from(Lab.run.calls, result) }
+
+  var trials = List.filled_by(subsets.size, at => {
+    Trial.new(subsets[at], searched.latest[subsets[at]].number, plan.flags, :check)
   })
 
   build_all(edit trials, plan.jobs)
-  for retests in 0..=plan.retests {
-    test_all(edit trials, [], plan)
-    journal.references = references_among(trials, plan.flags.size)
-    record_all(edit journal, trials, plan, retests)
-    if journal.has_failed_reference(plan.flags.size) { break }
+  trials
+}
 
-    trials.retain(trial => trial.failure is none)
-    if not trials.any(trial => journal.verdict(trial.subset) == :undecided) { break }
+// Gives each trial one more test, and judges them all by the references as they then are. Leaves
+// the trials that haven't failed.
+fn test_together(edit journal: Journal, edit trials: List<Trial>, plan: Plan, retests: Size)
+    fails Halt {
+  proved require are_due(trials, journal, retests) and have_had_tests(trials, plan, retests)
+  proved require retests <= plan.retests and keeps_to(journal, plan)
+  proved require has_only_failures_besides(trials, journal)
+  claim before Lab.run(stage, builds, beside) { is_allowed(stage, builds, beside, [], plan) }
+  claim every build: Build {
+    outcomes_of(build, Lab.run.calls) == [] or any trial in old trials { trial.build == build }
   }
+
+  claim if succeeds {
+    every earlier in old trials {
+      journal.latest.get(earlier.subset) is some(measurement)
+        and measurement.number == earlier.build.number
+        and measurement.phase == earlier.build.phase
+        and measurement.outcomes() == earlier.outcomes() + outcomes_of(earlier.build, Lab.run.calls)
+    }
+  }
+
+  claim if succeeds {
+    every trial in trials {
+      journal.latest.get(trial.subset) is some(measurement)
+        and measurement.outcomes() == trial.outcomes()
+        and measurement.retests == retests
+        and any earlier in old trials {
+          earlier.subset == trial.subset and earlier.build == trial.build
+        }
+    }
+  }
+
+  claim if fails { identical(journal, old journal) }
+  claim every subset: Subset {
+    journal.latest.get(subset) == (old journal).latest.get(subset)
+      or any trial in old trials { trial.subset == subset }
+  }
+
+  claim if succeeds {
+    are_due(trials, journal, retests + 1)
+      and have_had_tests(trials, plan, retests + 1)
+      and has_only_failures_besides(trials, journal)
+      and keeps_to(journal, plan)
+  }
+
+  claim if succeeds { journal.has_true_references(plan.flags.size) }
+  claim if succeeds and journal.references is none {
+    journal.lacks_a_reference(plan.flags.size) or journal.shows_no_slowdown(plan.flags.size)
+  }
+
+  test_all(edit trials, [], plan)
+  proof stay_due(trials, old trials, journal, retests)
+  journal.references = references_among(trials, plan.flags.size)
+  record_all(edit journal, trials, plan, retests)
+  prove has_only_failures_besides(trials, journal)
+  prove every subset, measurement in journal.latest {
+    measurement.reading is :failed(_)
+      or any trial in trials { trial.subset == subset and trial.failure is none }
+  }
+
+  keep_working(edit trials)
+}
+
+fn keep_working(edit trials: List<Trial>) {
+  claim every trial in trials { (old trials).has(trial) and trial.failure is none }
+  claim every trial in old trials { trials.has(trial) or trial.failure is not none }
+  claim if are_apart(old trials) { are_apart(trials) }
+
+  trials.retain(trial => trial.failure is none)
 }
 
 fn references_among(trials: [Trial], flag_count: Size) -> References? {

@@ -1,4 +1,4 @@
-// Terms and lemmas that only the proofs in measure.stet use.
+// Terms and lemmas that only the proofs of measuring use.
 part of measure
 
 // They're trials of different sets, and the journal expects this retest of each.

@@ -89,9 +89,7 @@ spec fn is_explained(ending: Ending, journal: Journal, flag_count: Int) -> Bool 
   match ending {
     :found(_) => journal.references is not none
     :no_slowdown => journal.references is none and journal.shows_no_slowdown(flag_count)
-    :reference_failed => any subset, measurement in journal.latest {
-      (subset.is_first(0) or subset.is_first(flag_count)) and measurement.reading is :failed(_)
-    }
+    :reference_failed => journal.lacks_a_reference(flag_count)
     :halted(_) => true
   }
 }

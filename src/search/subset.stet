@@ -41,6 +41,9 @@ pub fn Subset.without(self, index: Size) -> Subset {
 }
 
 pub fn Subset.with_one_flag_fewer(self) -> List<Subset> {
+  claim result.size == @size()
+  claim every index, subset in result { subset.positions == @positions.without(index) }
+
   List.filled_by(@size(), index => @without(index))
 }
 
