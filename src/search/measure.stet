@@ -257,6 +257,7 @@ pub fn measure(edit journal: Journal, plan: Plan, fillers: [Build], subsets: [Su
     }
 
     spec tested = trials
+    spec earlier = journal
     test_and_record(edit journal, edit trials, plan, fillers, retests)
     prove every trial in tested {
       journal.latest.get(trial.subset) is some(measurement)
@@ -268,6 +269,16 @@ pub fn measure(edit journal: Journal, plan: Plan, fillers: [Build], subsets: [Su
       every trial in tested {
         trial.subset == subset or trial.build.number != measurement.number
       }
+    }
+
+    prove every subset, measurement in journal.latest {
+      (any trial in tested { trial.subset == subset })
+        or (earlier.latest.get(subset) == measurement and is_finished(measurement, earlier, plan))
+    }
+
+    prove every subset, measurement in journal.latest {
+      is_finished(measurement, journal, plan)
+        or (retests < plan.retests and any trial in trials { trial.subset == subset })
     }
 
     // The loop may end here, where its invariants say nothing.
