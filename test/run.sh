@@ -62,6 +62,15 @@ expect_exit 4 --build true --bench "$stubborn" --bench-timeout 2s -- -x
 expect_line '  set 1, test: failed, the benchmark timed out'
 expect_no_survivors
 
+echo "Whatever a command leaves running is gone before the next benchmark starts, in the check too."
+litter='trap "" TERM; setsid sleep 60 > /dev/null 2>&1 & echo $! >> pids'
+alone='for pid in $(cat pids); do if kill -0 $pid 2> /dev/null; then exit 9; fi; done'
+expect_exit 0 -j 3 -n 3 --retests 8 --build "$litter" \
+  --bench "$alone; $litter; case \"\$*\" in *-y*) sleep 0.2 ;; esac" -- -x -y -z
+expect_line 'Culprit: -y'
+if grep -q failed out; then fail "a benchmark ran beside what an earlier command left"; fi
+expect_no_survivors
+
 # Takes a signal, how many commands to wait for before it's sent, the exit code, and then options.
 expect_clean_stop() {
   signal=$1 running=$2 expected_code=$3
