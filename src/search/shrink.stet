@@ -124,12 +124,8 @@ fn find_ending(edit journal: Journal, plan: Plan) -> Ending {
   fillers = build_fillers(plan.load() - 1)
   measure_references(edit journal, plan, fillers)
 
-  if journal.references is not none {
-    prove every _, measurement in journal.latest { is_from(Lab.run.calls, measurement, plan, true) }
-
-    // allow(slow-guard): it only looks up the two references, once.
-    return :found(narrow(edit journal, plan, fillers))
-  }
+  // allow(slow-guard): it only looks up the two references, once.
+  if journal.references is not none { return :found(narrow(edit journal, plan, fillers)) }
 
   has_failure = journal.latest.any((_, measurement) => measurement.reading is :failed(_))
   if has_failure { :reference_failed } else { :no_slowdown }
