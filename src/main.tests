@@ -83,7 +83,7 @@ test "if a set with one flag fewer times out, it's undecided and the exit code i
 }
 
 test "if the slow build's benchmark times out, that's no slowdown, and it exits with 4" {
-  set_time_limit(120s)
+  run_as_written()
   with_tool(() => {
     result = run_command("--bench-timeout 1.5s {arguments}")
     expect result.exit_code == 4
