@@ -1,8 +1,7 @@
 # Notes
 
 ## Open questions about the spec
-- **What if the culprit is all of the flags, and fails in the check?** A culprit that fails gives code 5, and a reference that fails gives code 4. Here it's 4, since the slow build itself is broken, and searching again wouldn't help. The baseline is likewise a reference first, when it's also the set with one flag fewer.
-- **Does a set that fails in the check count as undecided, and get the others retested?** Here it doesn't, since no retest could settle it. It's still listed with the undecided sets.
+- **With `--all`, how does the report begin if it stops with code 4, or at a signal, before there's a culprit?** The ticket excepts that case from its rule for the first line, and promises `Not cleared:` after the culprits. Here the first line is the `No culprit:` of the round that stopped, and `Not cleared:` follows it.
 
 ## Rules that must always hold
 1. A set is called slow only if its interval is wholly above the baseline's, and fast only if it's wholly below the slow build's. Anything else is undecided, and is never treated as either.
@@ -17,6 +16,9 @@
 10. Two commands never use one `$BUILD_DIR` at the same time.
 11. A set's interval, verdict and retest count can be worked out from the run log, and so can those of the check.
 12. Without `--side-by-side`, and in every check, none of my other commands runs while a benchmark does.
+13. I'm only told to keep flags that were built together and, timed in turn with the baseline and all my flags, were fast and not measurably slower than the baseline.
+14. Once `--all` has a culprit, each of my flags is in exactly one culprit or in the rest, in my order.
+15. Rules 1 to 12 hold in each round, whose own flags are its slow build, and no more rounds run than I allowed.
 
 ## Other rules
 - Excluding a reference isn't enough for a verdict. A slow set's median also has to be above the halfway time, which is midway between the baseline's median and the slow build's, and a fast set's median can't be. Otherwise the set is undecided, and is retested. A culprit therefore explains over half of the slowdown, and maybe not all.
@@ -29,10 +31,16 @@
 - Each set is built once for the search, and a retest uses the same build. No build runs while a benchmark does.
 - The check builds its sets again, in new folders, and keeps them all until the end: as many as three more than the culprit has flags. Each turn goes to the baseline, all flags, the culprit, and then the smaller sets.
 - A retest in the check adds to the check's earlier runs, the references' too, so it can change a verdict that was settled.
+- A culprit that's all of the flags and fails in the check counts as a failed reference, and so does the baseline when it's also the set with one flag fewer.
+- A set that fails in the check is listed with the undecided sets, but doesn't get the others retested.
+- With `--all`, a round on just the blamed flags doesn't end the rounds by finding no slowdown, or because those flags fail. The next searches the rest.
+- If the fillers keep failing in a round, `--all` stops with code 4, even if that round's flags have failed too.
+- In the last check, the baseline is set 1, all my flags are set 2, and the rest is set 3 unless it's empty. A rest that's fast but wholly above the baseline isn't retested, and one that fails there gives code 6.
+- Each round and the last check build in new folders, so a build that couldn't be removed is never used again.
 - The intervals at the top of the report are the search's. A smaller set that was fast there, but not in the check, is shown with the check's interval. One that's undecided in both is listed twice.
 - Sets are measured in groups of `--jobs`, but the search goes on from the first slow one in its own order. The others are reported too, so the report can show a slow set that's smaller than the culprit. With `--jobs 1` it never does.
 - With `--side-by-side`, if a command fails, the times that were taken beside it are dropped, and those runs are made again. That isn't a retest, and the run log has only the times that count.
-- A filler's failure is logged on standard error, and isn't recorded against a set. One that doesn't build is left out, so fewer benchmarks run at once for the whole search. A round that a filler's benchmark spoils is run again up to `--retests` times, and then the search ends with code 4. If a reference has failed by then, the report gives that failure, and no time for the other.
+- A filler's failure is logged on standard error, and isn't recorded against a set. One that doesn't build is left out, so fewer benchmarks run at once for the whole search. Runs that a filler's benchmark spoils are made again up to `--retests` times, and then the search ends with code 4. If a reference has failed by then, the report gives that failure, and no time for the other.
 - A flag that's given twice counts as two flags.
 - The median of an even number of timings is the lower of the middle two.
 - Of n timings, an interval leaves out the same number at each end: as many as keeps its bounds at least 2√n ranks apart, or none if they can't be.
