@@ -67,7 +67,7 @@ Benchmarks slow each other, so with `--side-by-side` a search keeps the same num
 
 What it costs:
 - There's one more build of the baseline for each job after the first, and it's kept until the end.
-- `--bench` runs more often than the run log shows, and a round of runs waits for its last filler, which can double its time. So it may be no faster than running them alone.
+- `--bench` runs more often than the run log shows, and a batch of runs waits for its last filler, which can double its time. So it may be no faster than running them alone.
 - The search's times are those under that load, and `--bench-timeout` has to allow for it.
 
 What it risks:
@@ -82,7 +82,7 @@ If any of those could matter, or the benchmark needs something to itself, such a
 src/search decides what to measure and can reach no file or program. src/launch runs the commands. The proofs of the search and the check hold whatever the launcher answers. That its answers are true of the real processes is only tested.
 
 Proved of the measurements, for the search and the check separately:
-- A set's timings and its failure are what the launcher gave for that set's own build, in order. A build's time is never a timing, and nor is a time from a round in which another command or a filler failed. No other timing or failure is left out, unless it was cut short or a reference failed.
+- A set's timings and its failure are what the launcher gave for that set's own build, in order. A build's time is never a timing, and nor is a time from a batch in which another command or a filler failed. No other timing or failure is left out, unless it was cut short or a reference failed.
 - A set that failed has no interval. Any other's is made from all of its timings: the median is the middle one, and the bounds have the ranks that NOTES.md gives. That those ranks give 95% confidence is only tested, for up to 600 timings.
 - The references are the intervals of the build with no flags and the one with all. A set is judged slow or fast only under the conditions above, and a failure is judged neither.
 - Each test gives `--repeat` timings, and no set gets more than `--retests` retests. If the tool ends with code 0, 1, 3 or 5, every undecided set has failed or had them all. That there's no needless retest is only tested.
@@ -96,8 +96,8 @@ Proved of the answer:
 - The search and the check end, as long as the launcher answers each request. The timeouts that see to that are only tested.
 
 Proved of the commands:
-- Without `--side-by-side`, and in every check, each benchmark is asked for alone, with no fillers. That one round's processes are gone before the next starts is only tested.
-- The launcher is never asked for more than `--jobs` commands at once, counting fillers, or for one build twice in a round. The search asks for every benchmark with the same fillers, and so for the same number at once. That it makes full use of `--jobs` is only tested.
+- Without `--side-by-side`, and in every check, each benchmark is asked for alone, with no fillers. That one batch's processes are gone before the next starts is only tested.
+- The launcher is never asked for more than `--jobs` commands at once, counting fillers, or for one build twice in a batch. The search asks for every benchmark with the same fillers, and so for the same number at once. That it makes full use of `--jobs` is only tested.
 - The launcher only starts a command on a *turn*, which it can't give back until it has seen that command end. No more turns are out than the search asked for, and a build has one at a time. Different builds have different folder names. Making those folders, and pairing each with its build, are only tested.
 - While a set's command has yet to end and no filler has failed, a turn is only refused if the load is full. That a free place is taken promptly is only tested.
 - Only a command that exits with 0 has a time. Passing each outcome and a filler's failure back to the search is only tested.

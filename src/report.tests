@@ -1,7 +1,7 @@
 import random
 import search/interval { Interval }
 import search/journal { Journal }
-import search/lab { Build, Failure, Lab, Phase, Round, Stage }
+import search/lab { Build, Failure, Lab, Phase, Batch, Stage }
 import search/subset { Subset }
 import search/verdict { References }
 
@@ -184,29 +184,29 @@ test "a search that didn't finish names no culprit, but shows what it measured" 
 shared type NoisyLab {
   rng: random.Rng,
   noise_us: Int,
-  // The times that it gave for each set in rounds without a failure, by phase and number.
+  // The times that it gave for each set in batches without a failure, by phase and number.
   fair_times: Map<(Phase, Int), List<Int>> = Map(),
 }
 
 NoisyLab is Lab {
   fn run(edit self, stage: Stage, builds: [Build], fillers: [Build]) -> Lab.run {
     failure = Failure { stage, cause: :exited(1), output: "set 1, test: slow, new runs: 1.000" }
-    var round = Round { outcomes: [] }
+    var batch = Batch { outcomes: [] }
     for build in builds {
       usual = if build.flags.has("-f1") and build.flags.has("-f4") { 20_000 } else { 10_000 }
       time = (usual + @rng.below(@noise_us)) * 1us
-      round.outcomes.push(if @rng.below(150) == 0 { :failed(failure) } else { :took(time) })
+      batch.outcomes.push(if @rng.below(150) == 0 { :failed(failure) } else { :took(time) })
     }
 
-    if not fillers.is_empty() and @rng.below(100) == 0 { round.filler_failure = failure }
-    is_fair = round.filler_failure is none and not round.outcomes.has(:failed(failure))
-    for at, outcome in round.outcomes {
+    if not fillers.is_empty() and @rng.below(100) == 0 { batch.filler_failure = failure }
+    is_fair = batch.filler_failure is none and not batch.outcomes.has(:failed(failure))
+    for at, outcome in batch.outcomes {
       if stage == :benchmark and is_fair and outcome is :took(time) {
         @fair_times.get_or_insert((builds[at].phase, builds[at].number), []).push(time.micros())
       }
     }
 
-    :ended(round)
+    :ended(batch)
   }
 
   fn discard(self, _builds: [Build]) -> Lab.discard { :done }

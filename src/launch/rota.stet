@@ -1,4 +1,4 @@
-// Decides which of a round's commands may start. The sets' builds are numbered first, and then the
+// Decides which of a batch's commands may start. The sets' builds are numbered first, and then the
 // fillers.
 import search/lab { Failure, Outcome }
 
@@ -23,7 +23,7 @@ pub fn Rota.new(build_count: Size, filler_count: Size) -> Rota {
   Rota { build_count, states: List.filled(build_count + filler_count, State.waiting) }
 }
 
-// After a filler fails, the round's times are of no use, so no more fillers are started.
+// After a filler fails, the batch's times are of no use, so no more fillers are started.
 pub fn Rota.next_turn(edit self) -> Turn? {
   claim @build_count == old @build_count and @filler_failure == old @filler_failure
 

@@ -7,7 +7,7 @@ import file_details
 import io
 import logging
 import tasks
-import search/lab { Build, Cause, Failure, Lab, Outcome, Round, Stage, load_of }
+import search/lab { Build, Cause, Failure, Lab, Outcome, Batch, Stage, load_of }
 import ./rota { Rota, Turn }
 
 // How much of the end of a command's output is kept, to explain a failure.
@@ -29,14 +29,14 @@ type Trouble = canceled | broken(Text)
 
 pub ShellLab is Lab {
   fn run(self, stage: Stage, builds: [Build], fillers: [Build]) -> Lab.run {
-    round = @run_all(stage, builds, fillers) catch trouble {
+    batch = @run_all(stage, builds, fillers) catch trouble {
       return match trouble {
         :canceled => :canceled
         :broken(problem) => :broken(problem)
       }
     }
 
-    :ended(round)
+    :ended(batch)
   }
 
   fn discard(self, builds: [Build]) -> Lab.discard {
@@ -81,7 +81,7 @@ shared port Turns = Rota { next_turn, end_turn, outcome_of, first_filler_failure
 
 // Each lane runs one command at a time, in its own task, so that a child's end is seen even while
 // another is starting. A filler is left to finish, since killing it could leave a lock behind.
-fn ShellLab.run_all(self, stage: Stage, builds: [Build], fillers: [Build]) -> Round fails Trouble {
+fn ShellLab.run_all(self, stage: Stage, builds: [Build], fillers: [Build]) -> Batch fails Trouble {
   claim if succeeds { result.outcomes.size == builds.size }
 
   // A command needs a turn, and they all come from one rota.
@@ -103,7 +103,7 @@ fn ShellLab.run_all(self, stage: Stage, builds: [Build], fillers: [Build]) -> Ro
     })
 
     outcomes = List.filled_by(builds.size, at => Turns.outcome_of(at))
-    Round { outcomes, filler_failure: Turns.first_filler_failure() }
+    Batch { outcomes, filler_failure: Turns.first_filler_failure() }
   }
 }
 

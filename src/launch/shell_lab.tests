@@ -22,7 +22,7 @@ fn run(stage: Stage, flags: [Text], filler_count: Size = 0) -> Lab.run {
   with Lab = shell() { Lab.run(stage, builds, fillers) }
 }
 
-fn ended(outcomes: List<Outcome>) -> Lab.run { :ended(Round { outcomes }) }
+fn ended(outcomes: List<Outcome>) -> Lab.run { :ended(Batch { outcomes }) }
 
 fn script(flag: Text, steps: List<exec.ScriptStep>, code: Int = 0) {
   Exec.register("sh", Script { steps, code }, [flag])
@@ -96,7 +96,7 @@ test "a filler's failure is reported, and it isn't started again" {
   script("-a", [:sleep(7s)])
   filler_failure = Failure { stage: :benchmark, cause: :exited(3) }
   expect run(:benchmark, ["-a"], filler_count: 1)
-    == :ended(Round { outcomes: [:took(7s)], filler_failure })
+    == :ended(Batch { outcomes: [:took(7s)], filler_failure })
   expect Exec.calls.size == 2
 }
 

@@ -46,11 +46,11 @@ pub fn search_and_check(plan: Plan) -> CheckedFindings uses Lab, Progress, Fille
       }
   }
 
-  claim if result.conclusion is :halted(_) { trial.run_round failed _ or FillerLog.failed called }
+  claim if result.conclusion is :halted(_) { trial.run_batch failed _ or FillerLog.failed called }
   claim keeps_to(result.searched, plan) and keeps_to(result.checked, plan)
   claim result.checked.has_true_references(plan.flags.size)
 
-  // No round has too many commands, or two for one folder. Benchmarks run alone by default.
+  // No batch has too many commands, or two for one folder. Benchmarks run alone by default.
   claim before Lab.run(_, builds, fillers) { builds.size <= plan.jobs and fillers.size < plan.jobs }
   claim before Lab.run(_, builds, fillers) { are_different(builds + fillers) }
   claim before Lab.run(stage, builds, fillers) {

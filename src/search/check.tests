@@ -116,7 +116,7 @@ test "whatever the sets do, those in the check take turns alone, and none runs a
   findings = search_and_check(Plan { ..plan("a b c"), side_by_side })
   var waiting = findings.checked.latest.map((_, measurement) => measurement.number)
   for call in Lab.run.calls.filter(call => call.args.builds.any(build => build.phase == :check)) {
-    some(:ended(round)) = call.result else panic("the lab works")
+    some(:ended(batch)) = call.result else panic("the lab works")
     if call.args.stage == :benchmark {
       expect call.args.builds.map(build => build.number) == [waiting[0]]
       expect call.args.fillers.is_empty()
@@ -124,7 +124,7 @@ test "whatever the sets do, those in the check take turns alone, and none runs a
     }
 
     for at, build in call.args.builds {
-      if round.outcomes[at] is :failed(_) { waiting.retain(number => number != build.number) }
+      if batch.outcomes[at] is :failed(_) { waiting.retain(number => number != build.number) }
     }
   }
 

@@ -1,5 +1,5 @@
 // A lab for tests, in which a benchmark takes 100 ms unless a quirk of its flags says otherwise.
-import ./lab { Build, Failure, Lab, Outcome, Phase, Round, Stage, load_of }
+import ./lab { Build, Failure, Lab, Outcome, Phase, Batch, Stage, load_of }
 
 pub type Effect =
   | adds(Duration)
@@ -50,12 +50,12 @@ pub FakeLab is Lab {
       if outcome is :took(time) { outcome = :took(time + delay) }
     }
 
-    var round = Round { outcomes: copy outcomes[..builds.size] }
+    var batch = Batch { outcomes: copy outcomes[..builds.size] }
     for outcome in outcomes[builds.size..] {
-      if outcome is :failed(failure) { round.filler_failure = failure }
+      if outcome is :failed(failure) { batch.filler_failure = failure }
     }
 
-    :ended(round)
+    :ended(batch)
   }
 
   fn discard(edit self, builds: [Build]) -> Lab.discard {

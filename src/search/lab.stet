@@ -31,15 +31,15 @@ pub data Failure { stage: Stage, cause: Cause, output: Text = "" }
 pub type Outcome = took(Duration) | failed(Failure)
 
 // If a filler failed, the load may have dropped while the other commands ran.
-pub data Round { outcomes: List<Outcome>, filler_failure: Failure? = none }
+pub data Batch { outcomes: List<Outcome>, filler_failure: Failure? = none }
 
 pub port Lab {
   // Runs the stage's command once for each build, all at the same time, and returns the outcomes in
   // the same order. Until the last of them ends, it runs the command for idle fillers too, whenever
   // fewer than `load_of(fillers)` are running. `broken` is for trouble that says nothing about the
   // flags, such as a shell that won't start.
-  run(stage: Stage, builds: [Build], fillers: [Build]) within forever -> ended(Round) | broken(Text)
-    guarded claim if result is :ended(round) { round.outcomes.size == builds.size }
+  run(stage: Stage, builds: [Build], fillers: [Build]) within forever -> ended(Batch) | broken(Text)
+    guarded claim if result is :ended(batch) { batch.outcomes.size == builds.size }
 
   // Removes builds that won't be benchmarked again.
   discard(builds: [Build]) within forever -> done
@@ -51,8 +51,8 @@ pub fn load_of(fillers: [Build]) -> Int { fillers.size + 1 }
 // What counts of all that the lab has said of one build, in order.
 pub spec fn outcomes_of(build: Build, calls: [CallOf<Lab.run>]) -> [Outcome] {
   calls.flat_map(call => {
-    if call.result is some(:ended(round)) {
-      outcome_in(build, call.args.stage, call.args.builds, round)
+    if call.result is some(:ended(batch)) {
+      outcome_in(build, call.args.stage, call.args.builds, batch)
     } else {
       []
     }
@@ -60,10 +60,10 @@ pub spec fn outcomes_of(build: Build, calls: [CallOf<Lab.run>]) -> [Outcome] {
 }
 
 // A failure always counts. A time counts if it's a benchmark's, and no command failed beside it.
-pub spec fn outcome_in(build: Build, stage: Stage, builds: [Build], round: Round) -> [Outcome] {
+pub spec fn outcome_in(build: Build, stage: Stage, builds: [Build], batch: Batch) -> [Outcome] {
   at = builds.find_where(each => each == build) else return []
-  outcome = round.outcomes.get(at) else return []
-  is_fair = round.filler_failure is none and every each in round.outcomes { each is :took(_) }
+  outcome = batch.outcomes.get(at) else return []
+  is_fair = batch.filler_failure is none and every each in batch.outcomes { each is :took(_) }
   if outcome is :failed(_) or (stage == :benchmark and is_fair) { [outcome] } else { [] }
 }
 

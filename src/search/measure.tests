@@ -79,8 +79,8 @@ fn history_again(quirk: Quirk, retests: Retests) -> Text {
   story_of(journal)
 }
 
-// The numbers of the sets in each of the check's rounds.
-fn rounds_again(stage: Stage) -> List<List<Size>> {
+// The numbers of the sets in each of the check's batches.
+fn batches_again(stage: Stage) -> List<List<Size>> {
   Lab.run.calls
     .filter(call => call.args.stage == stage and call.args.builds[0].phase == :check)
     .map(call => (call.args.builds + call.args.fillers).map(build => build.number))
@@ -89,9 +89,9 @@ fn rounds_again(stage: Stage) -> List<List<Size>> {
 test "sets that are measured again are built side by side, and then timed alone and in turn" {
   quirk = Quirk { given: "", effect: :adds(1s) }  // That would make them all slow in the search.
   expect history_again(quirk, 3) == "1 fast, 2 slow, 3 slow, 4 fast"
-  expect rounds_again(:build) == [[1, 2], [3, 4]]
-  expect rounds_again(:benchmark).join([]) == List.filled_by(4 * 6, run => 1 + run % 4)
-  expect rounds_again(:benchmark).size == 4 * 6
+  expect batches_again(:build) == [[1, 2], [3, 4]]
+  expect batches_again(:benchmark).join([]) == List.filled_by(4 * 6, run => 1 + run % 4)
+  expect batches_again(:benchmark).size == 4 * 6
 }
 
 test "while one of them is undecided, all are retested, as often as the budget allows" {

@@ -27,7 +27,7 @@ pub fn search(plan: Plan) -> Findings uses Lab, Progress, FillerLog {
   }
 
   claim is_explained(result.ending, result.journal, plan.flags.size)
-  claim if result.ending is :halted(_) { trial.run_round failed _ or FillerLog.failed called }
+  claim if result.ending is :halted(_) { trial.run_batch failed _ or FillerLog.failed called }
 
   // The journal follows from what the lab said.
   claim result.journal.has_true_references(plan.flags.size)
@@ -38,7 +38,7 @@ pub fn search(plan: Plan) -> Findings uses Lab, Progress, FillerLog {
   claim keeps_to(result.journal, plan)
   claim if result.ending is :found(_) | :no_slowdown { are_all_finished(result.journal, plan) }
 
-  // No round has too many commands, or two for one folder.
+  // No batch has too many commands, or two for one folder.
   claim before Lab.run(_, builds, fillers) { builds.size <= plan.jobs and fillers.size < plan.jobs }
   claim before Lab.run(_, builds, fillers) { are_different(builds + fillers) }
 

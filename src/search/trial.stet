@@ -3,7 +3,7 @@ pub module
 
 import ./interval { Interval }
 import ./lab {
-  Build, Failure, Lab, Outcome, Phase, Round, Stage, are_different, are_different_sets, load_of,
+  Build, Failure, Lab, Outcome, Phase, Batch, Stage, are_different, are_different_sets, load_of,
   outcome_in, outcomes_of,
 }
 import ./subset { Subset }
@@ -124,7 +124,7 @@ pub fn build_fillers(count: Size) -> List<Build> fails Halt uses lab.Lab, Filler
   if count == 0 { return [] }
   builds = List.filled_by(count, at => Build { number: at + 1, flags: [], is_filler: true })
   var fillers = List<Build>()
-  for at, outcome in run_round(:build, builds, []).outcomes {
+  for at, outcome in run_batch(:build, builds, []).outcomes {
     invariant are_different(fillers) and fillers.size <= at
     invariant every filler in fillers {
       filler.number <= at and filler.is_filler and filler.flags.is_empty()
@@ -239,10 +239,10 @@ fn time_once(edit trials: List<Trial>, group: [Int], fillers: [Build], retries: 
     invariant every at in 0..trials.size { group.has(at) or trials[at] == (old trials)[at] }
     invariant every at in 0..trials.size { trials[at].timings == (old trials)[at].timings }
 
-    round = run_group(edit trials, :benchmark, left, fillers)
-    if had_full_load(round) { return }
+    batch = run_group(edit trials, :benchmark, left, fillers)
+    if had_full_load(batch) { return }
     left.retain(at => trials[at].failure is none)
-    if round.filler_failure is some(failure) {
+    if batch.filler_failure is some(failure) {
       FillerLog.failed(failure)
       if retries_left == 0 and not left.is_empty() { fail Halt.fillers_failed(failure) }
       retries_left -= 1
@@ -250,8 +250,8 @@ fn time_once(edit trials: List<Trial>, group: [Int], fillers: [Build], retries: 
   }
 }
 
-// Runs one round for the group, and records each failure, and each time that counts.
-fn run_group(edit trials: List<Trial>, stage: Stage, group: [Int], fillers: [Build]) -> Round {
+// Runs one batch for the group, and records each failure, and each time that counts.
+fn run_group(edit trials: List<Trial>, stage: Stage, group: [Int], fillers: [Build]) -> Batch {
   proved require have_own_builds(trials), is_group(group, trials)
   claim continue_from(trials, old trials)
   claim follow(trials, old trials, Lab.run.calls)
@@ -265,8 +265,8 @@ fn run_group(edit trials: List<Trial>, stage: Stage, group: [Int], fillers: [Bui
   }
 
   builds = group.map(at => trials[at].build)
-  round = run_round(stage, builds, fillers)
-  times_count = had_full_load(round)
+  batch = run_batch(stage, builds, fillers)
+  times_count = had_full_load(batch)
   for index, at in group {
     invariant trials.size == (old trials).size
     invariant every other in 0..trials.size {
@@ -277,16 +277,16 @@ fn run_group(edit trials: List<Trial>, stage: Stage, group: [Int], fillers: [Bui
       is_recorded(
         trials[group[i]],
         (old trials)[group[i]],
-        round.outcomes[i],
+        batch.outcomes[i],
         stage == :benchmark and times_count,
       )
     }
 
-    outcome = round.outcomes[index]
+    outcome = batch.outcomes[index]
     if times_count or outcome is :failed(_) { trials[at].record(stage, outcome) }
   }
 
-  round
+  batch
 }
 
 spec fn is_recorded(trial: Trial, earlier: Trial, outcome: Outcome, times_count: Bool) -> Bool {
@@ -297,8 +297,8 @@ spec fn is_recorded(trial: Trial, earlier: Trial, outcome: Outcome, times_count:
   }
 }
 
-fn had_full_load(round: Round) -> Bool {
-  round.filler_failure is none and round.outcomes.all(each => each is :took(_))
+fn had_full_load(batch: Batch) -> Bool {
+  batch.filler_failure is none and batch.outcomes.all(each => each is :took(_))
 }
 
 // The positions of the trials that haven't failed.
@@ -309,7 +309,7 @@ fn working(trials: [Trial]) -> List<Int> {
   List.filled_by(trials.size, at => at).filter(at => trials[at].failure is none)
 }
 
-fn run_round(stage: Stage, builds: [Build], fillers: [Build]) -> Round {
+fn run_batch(stage: Stage, builds: [Build], fillers: [Build]) -> Batch {
   claim if succeeds { result.outcomes.size == builds.size }
   claim succeeds == (Lab.run returned :ended(_))
   claim every build: Build {
@@ -318,7 +318,7 @@ fn run_round(stage: Stage, builds: [Build], fillers: [Build]) -> Round {
   }
 
   match Lab.run(stage, builds, fillers) {
-    :ended(round) => round
+    :ended(batch) => batch
     :broken(problem) => fail Halt.lab_broke(problem)
     :canceled | :timed_out => fail Halt.interrupted
     :malformed => panic("the lab gives one outcome for each build")

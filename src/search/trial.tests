@@ -49,13 +49,13 @@ test "a time that was taken beside a failure is dropped, and taken again"
   expect measure_four(4)[1..].all(trial => trial.timings == [130ms, 130ms, 130ms])
 }
 
-test "a round whose filler fails is run again, as often as the budget allows"
+test "a batch whose filler fails is run again, as often as the budget allows"
     with Lab = FakeLab { quirks: [] } {
   var trials: List<Trial> = [Trial.new(Subset.first(1), 1, words("a"))]
   build_all(edit trials, 2)
   fillers = build_fillers(1)
   filler_failure = Failure { stage: :benchmark, cause: :timed_out }
-  spoiled = Round { outcomes: [:took(1ms)], filler_failure }
+  spoiled = Batch { outcomes: [:took(1ms)], filler_failure }
 
   for _ in 0..2 { Lab.run.answer_next(:ended(spoiled)) }
   time_all(edit trials, fillers, 2, retries: 2)
@@ -69,7 +69,7 @@ test "a round whose filler fails is run again, as often as the budget allows"
 
 test "a filler that doesn't build is logged and left out" with Lab = FakeLab { quirks: [] } {
   failure = Failure { stage: :build, cause: :exited(1) }
-  Lab.run.answer_next(:ended(Round { outcomes: [:took(1s), :failed(failure), :took(1s)] }))
+  Lab.run.answer_next(:ended(Batch { outcomes: [:took(1s), :failed(failure), :took(1s)] }))
   expect build_fillers(3).map(filler => filler.number) == [1, 3]
   expect FillerLog.failed.calls.map(call => call.args.failure) == [failure]
 }
