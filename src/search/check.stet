@@ -139,7 +139,14 @@ fn check(edit checked: Journal, searched: Journal, plan: Plan, suspect: Subset) 
 
   claim before Lab.run(stage, builds, beside) { is_allowed(stage, builds, beside, [], plan) }
 
-  measure_again(edit checked, searched, plan, sets_to_check(suspect, searched, plan.flags.size))
+  // A set keeps the number that the search gave it.
+  claim every subset, measurement in checked.latest {
+    searched.latest.get(subset)?.number == measurement.number
+  }
+
+  subsets = sets_to_check(suspect, searched, plan.flags.size)
+  numbers = Map.of(subsets, subset => (subset, searched.latest[subset].number))
+  measure_again(edit checked, plan, numbers)
   if checked.has_failed_reference(plan.flags.size) { return :reference_failed }
   if confirms(checked, suspect) { :confirmed(suspect) } else { :unconfirmed(suspect) }
 }

@@ -99,6 +99,18 @@ pub fn Journal.verdict_of(self, measurement: Measurement) -> Verdict {
 // Returns none if the subset hasn't been measured.
 pub fn Journal.verdict(self, subset: Subset) -> Verdict? { @verdict_of(try @latest.get(subset)) }
 
+// Returns none if the subset has failed, or hasn't been measured.
+pub fn Journal.interval(self, subset: Subset) -> Interval? {
+  :timed(interval) = (try @latest.get(subset)).reading else return none
+  interval
+}
+
+// Both were timed, and the subset's interval is wholly above the baseline's.
+pub fn Journal.is_above_baseline(self, subset: Subset) -> Bool {
+  baseline = @interval(Subset.first(0)) else return false
+  @interval(subset) is some(interval) and interval.low > baseline.high
+}
+
 pub fn Journal.is_known_minimal(self, culprit: Subset) -> Bool {
   claim result == every index in 0..culprit.size() { @verdict(culprit.without(index)) == :fast }
 

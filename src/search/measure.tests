@@ -75,7 +75,8 @@ fn history_again(quirk: Quirk, retests: Retests) -> Text {
   measure_references(edit searched, plan(retests), [])
   measure(edit searched, plan(retests), [], Subset.first(2).parts_and_complements(2))
   Lab.quirks.push(quirk)
-  measure_again(edit journal, searched, plan(retests), searched.latest.keys())
+  numbers = Map.of(searched.latest.values(), each => (each.subset, each.number))
+  measure_again(edit journal, plan(retests), numbers)
   story_of(journal)
 }
 

@@ -1,17 +1,17 @@
-// Measures sets afresh for the check. Unlike the search's, they all get each test together, so that
+// Measures sets afresh for a check. Unlike the search's, they all get each test together, so that
 // every set is compared with references that were timed in turn with it.
 part of measure
 
-// The subsets include both references. Their builds aren't discarded, so that the report doesn't
-// wait for that.
-pub fn measure_again(edit journal: Journal, searched: Journal, plan: Plan, subsets: [Subset])
-    fails Halt uses lab.Lab, Progress, FillerLog {
+// `numbers` has each set's number, in the order of their turns, and includes both references. Their
+// builds aren't discarded, so that the report doesn't wait for that.
+pub fn measure_again(edit journal: Journal, plan: Plan, numbers: Map<Subset, Size>) fails Halt
+    uses lab.Lab, Progress, FillerLog {
   proved require journal.latest.is_empty() and journal.references is none
-  proved require are_distinct(subsets)
+  proved require has_no_number_twice(numbers)
   claim before Lab.run(stage, builds, beside) { is_allowed(stage, builds, beside, [], plan) }
   claim keeps_to(journal, plan) and journal.has_true_references(plan.flags.size)
   claim every subset, measurement in journal.latest {
-    subsets.has(subset) and is_again(measurement.build(plan.flags), subset, searched, plan)
+    is_again(measurement.build(plan.flags), subset, numbers, plan)
   }
 
   claim every _, measurement in journal.latest {
@@ -19,7 +19,7 @@ pub fn measure_again(edit journal: Journal, searched: Journal, plan: Plan, subse
   }
 
   claim if succeeds {
-    (every subset in subsets { journal.latest.has(subset) }) and are_level(journal)
+    (every subset, _ in numbers { journal.latest.has(subset) }) and are_level(journal)
   }
 
   claim if succeeds and not journal.lacks_a_reference(plan.flags.size) {
@@ -27,22 +27,20 @@ pub fn measure_again(edit journal: Journal, searched: Journal, plan: Plan, subse
       and (journal.references is not none or journal.shows_no_slowdown(plan.flags.size))
   }
 
-  var trials = start_again(subsets, searched, plan)
+  var trials = start_again(numbers, plan)
   for retests in 0..=plan.retests {
     // The trials are ready for this test, and every other set has failed.
     invariant are_due(trials, journal, retests) and have_had_tests(trials, plan, retests)
     invariant has_only_failures_besides(trials, journal)
-    invariant every trial in trials {
-      subsets.has(trial.subset) and is_again(trial.build, trial.subset, searched, plan)
-    }
+    invariant every trial in trials { is_again(trial.build, trial.subset, numbers, plan) }
 
-    invariant every subset in subsets {
+    invariant every subset, _ in numbers {
       journal.latest.has(subset) or any trial in trials { trial.subset == subset }
     }
 
     invariant keeps_to(journal, plan) and journal.has_true_references(plan.flags.size)
     invariant every subset, measurement in journal.latest {
-      subsets.has(subset) and is_again(measurement.build(plan.flags), subset, searched, plan)
+      is_again(measurement.build(plan.flags), subset, numbers, plan)
     }
 
     // Both have all that the lab has said.
@@ -85,7 +83,7 @@ pub fn measure_again(edit journal: Journal, searched: Journal, plan: Plan, subse
     // The loop may end here, where its invariants say nothing.
     prove every _, measurement in journal.latest { is_from(Lab.run.calls, measurement, plan, true) }
     prove every subset, measurement in journal.latest {
-      subsets.has(subset) and is_again(measurement.build(plan.flags), subset, searched, plan)
+      is_again(measurement.build(plan.flags), subset, numbers, plan)
     }
 
     if journal.has_failed_reference(plan.flags.size) { break }
@@ -108,29 +106,35 @@ pub spec fn are_level(journal: Journal) -> Bool {
   }
 }
 
-// It's the check's build of this set, with the number that the search gave it.
-spec fn is_again(build: Build, subset: Subset, searched: Journal, plan: Plan) -> Bool {
-  searched.latest.get(subset) is some(earlier)
-    and build.number == earlier.number
+pub spec fn has_no_number_twice(numbers: Map<Subset, Size>) -> Bool {
+  every subset, number in numbers {
+    every other, its in numbers { other == subset or its != number }
+  }
+}
+
+// It's the check's build of this set, with the set's number.
+spec fn is_again(build: Build, subset: Subset, numbers: Map<Subset, Size>, plan: Plan) -> Bool {
+  numbers.get(subset) == build.number
     and build.flags == subset.picked_from(plan.flags)
     and build.phase == :check
     and not build.is_filler
 }
 
-fn start_again(subsets: [Subset], searched: Journal, plan: Plan) -> List<Trial> {
-  proved require are_distinct(subsets)
+fn start_again(numbers: Map<Subset, Size>, plan: Plan) -> List<Trial> {
+  proved require has_no_number_twice(numbers)
   claim if succeeds {
-    result.size == subsets.size and every at in 0..result.size {
-      result[at].subset == subsets[at]
-        and is_again(result[at].build, subsets[at], searched, plan)
+    result.size == numbers.size and every at in 0..result.size {
+      result[at].subset == numbers.keys()[at]
+        and is_again(result[at].build, result[at].subset, numbers, plan)
         and result[at].timings.is_empty()
     }
   }
 
   claim if succeeds { are_apart(result) and are_from(Lab.run.calls, result) }
 
+  subsets = numbers.keys()
   var trials = List.filled_by(subsets.size, at => {
-    Trial.new(subsets[at], searched.latest[subsets[at]].number, plan.flags, :check)
+    Trial.new(subsets[at], numbers[subsets[at]], plan.flags, :check)
   })
 
   build_all(edit trials, plan.jobs)

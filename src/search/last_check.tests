@@ -1,0 +1,62 @@
+import ./fake_lab { Effect, FakeLab, Quirk, words }
+
+with Lab = FakeLab { quirks: [Quirk { given: "b", effect: :adds(100ms) }] }
+
+// The flags are "a" and "b", and the rest is the first few of them.
+fn checked(rest_size: Size = 1) -> LastCheck {
+  plan = Plan { flags: words("a b"), repeat: 6, retests: 2, jobs: 2, side_by_side: true }
+  check_rest(plan, Subset.first(rest_size))
+}
+
+fn for_rest(effect: Effect) -> Quirk { Quirk { given: "a", unless: "b", effect } }
+
+// The numbers of the sets in each batch of benchmarks.
+fn turns() -> List<List<Size>> {
+  Lab.run.calls
+    .filter(call => call.args.stage == :benchmark)
+    .map(call => (call.args.builds + call.args.fillers).map(build => build.number))
+}
+
+test "the baseline, all flags and the rest are built, and then timed alone and in turn" {
+  expect checked().ruling == :cleared
+  expect Lab.built.map(flags => flags.join(" ")) == ["", "a b", "a"]
+  expect turns() == List.filled_by(3 * 6, run => List.filled(1, Size(1 + run % 3)))
+}
+
+test "an empty rest is the baseline" {
+  expect checked(rest_size: 0).ruling == :cleared
+  expect Lab.built.size == 2
+}
+
+test "the rest is only cleared if it's fast, and not wholly above the baseline" {
+  (effect, ruling, tests) = each(
+    (Effect.adds(-10ms), Ruling.cleared, 1),
+    (:adds(0ms), :cleared, 1),
+    (:stalls([2]), :cleared, 2),
+    (:adds(1us), :doubted(:above_baseline), 1),
+    (:adds(60ms), :doubted(:slow), 1),
+    (:erratic, :doubted(:undecided), 3),
+    (:breaks_build, :doubted(:failed), 1),
+    (:hangs(6), :doubted(:failed), 1),
+  )
+  Lab.quirks.push(for_rest(effect))
+  last = checked()
+  expect last.ruling == ruling
+  expect last.journal.attempts.size == 3 * tests
+}
+
+test "no rest is cleared once the slowdown is gone, not even an empty one" {
+  Lab.quirks = []
+  expect checked(rest_size: each(0, 1)).ruling == :doubted(:references_overlap)
+}
+
+test "a reference that fails comes before a rest that does" {
+  (given, unless) = each(("", "b"), ("a", ""))
+  Lab.quirks.push(Quirk { given, unless, effect: :breaks_build })
+  expect checked(rest_size: each(0, 1)).ruling == :reference_failed
+}
+
+test "a last check that's halted clears nothing" {
+  Lab.quirks.push(for_rest(:breaks_lab))
+  expect checked().ruling == :halted(:lab_broke("the disk is full"))
+}
