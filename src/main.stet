@@ -146,8 +146,8 @@ fn run(options: Options) -> u8 {
   }
 
   io.with_temp_folder(folder => {
-    shell = lab_in(folder, options)
-    findings = with Lab = shell, Progress, FillerLog = ProgressLog {} {
+    var shell = lab_in(folder, options)
+    findings = with Lab = edit shell, Progress, FillerLog = ProgressLog {} {
       check.search_and_check(plan)
     }
 

@@ -1,7 +1,7 @@
 import random
 import search/interval { Interval }
 import search/journal { Journal }
-import search/lab { Build, Failure, Lab, Phase, Batch, Stage }
+import search/lab { Build, Failure, Lab, Phase, Batch, Stage, Step }
 import search/subset { Subset }
 import search/verdict { References }
 
@@ -210,6 +210,7 @@ NoisyLab is Lab {
   }
 
   fn discard(self, _builds: [Build]) -> Lab.discard { :done }
+  fn begin(self, _step: Step) -> Lab.begin { :done }
 }
 
 // What a reader works out for one set from the run log. Times are in microseconds.

@@ -7,7 +7,7 @@ import file_details
 import io
 import logging
 import tasks
-import search/lab { Build, Cause, Failure, Lab, Outcome, Batch, Stage, load_of }
+import search/lab { Build, Cause, Failure, Lab, Outcome, Batch, Stage, Step, load_of }
 import ./rota { Rota, Turn }
 
 // How much of the end of a command's output is kept, to explain a failure.
@@ -23,6 +23,7 @@ pub data ShellLab {
   benchmark: ShellCommand,
   builds_folder: Path,
   all_flags: List<Text>,
+  step: Step? = none,
 }
 
 type Trouble = canceled | broken(Text)
@@ -41,6 +42,12 @@ pub ShellLab is Lab {
 
   fn discard(self, builds: [Build]) -> Lab.discard {
     for build in builds { remove_or_warn(@folder_of(build)) }
+    :done
+  }
+
+  fn begin(edit self, step: Step) -> Lab.begin {
+    if @step is not none { remove_or_warn(@step_folder()) }
+    @step = step
     :done
   }
 }
@@ -107,7 +114,16 @@ fn ShellLab.run_all(self, stage: Stage, builds: [Build], fillers: [Build]) -> Ba
   }
 }
 
-fn ShellLab.folder_of(self, build: Build) -> Path { "{@builds_folder}/{folder_name(build)}" }
+// Each step has its own, so that a build that couldn't be removed isn't taken for a later one.
+fn ShellLab.step_folder(self) -> Path {
+  match @step {
+    none => @builds_folder
+    some(:round(number)) => "{@builds_folder}/round-{number}"
+    some(:last_check) => "{@builds_folder}/last-check"
+  }
+}
+
+fn ShellLab.folder_of(self, build: Build) -> Path { "{@step_folder()}/{folder_name(build)}" }
 
 // The names are equally long, for the reason that `start` gives.
 fn folder_name(build: Build) -> Text {

@@ -116,3 +116,19 @@ test "a set's build for the check has a new folder" {
 
   expect io.list_names("builds") == ["000001", "c00001"]
 }
+
+test "each step has new folders, and begins by removing the builds of the one before" {
+  script("-a", [])
+  with Lab = shell() {
+    for (step, name) in [
+      (Step.round(1), "round-1"),
+      (:round(2), "round-2"),
+      (:last_check, "last-check"),
+    ] {
+      _ = Lab.begin(step)
+      _ = Lab.run(:build, [Build { number: 1, flags: ["-a"] }], [])
+      expect io.list_names("builds") == [name]
+      expect Exec.start_settings.last()?.env[0].value == io.real_path("builds/{name}/000001")
+    }
+  }
+}

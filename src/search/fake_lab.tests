@@ -1,5 +1,5 @@
 // A lab for tests, in which a benchmark takes 100 ms unless a quirk of its flags says otherwise.
-import ./lab { Build, Failure, Lab, Outcome, Phase, Batch, Stage, load_of }
+import ./lab { Build, Failure, Lab, Outcome, Phase, Batch, Stage, Step, load_of }
 
 pub type Effect =
   | adds(Duration)
@@ -10,11 +10,18 @@ pub type Effect =
   | breaks_lab
 
 // It applies to a build that has all of the flags in `given`, and none of those in `unless`.
-pub data Quirk { given: Text, effect: Effect, unless: Text = "", only_in: Phase? = none }
+pub data Quirk {
+  given: Text,
+  effect: Effect,
+  unless: Text = "",
+  only_in: Phase? = none,
+  only_during: Step? = none,
+}
 
 pub fn words(text: Str) -> List<Text> { text.words().map(word => copy word) }
 
-pub fn Quirk.applies_to(self, build: Build) -> Bool {
+pub fn Quirk.applies_to(self, build: Build, step: Step?) -> Bool {
+  if @only_during is not none and @only_during != step { return false }
   if @only_in is some(phase) and phase != build.phase { return false }
   flags = build.flags
   words(@given).all(flag => flags.has(flag)) and not words(@unless).any(flag => flags.has(flag))
@@ -29,6 +36,7 @@ pub shared type FakeLab {
   // How often each build that hasn't been discarded has been benchmarked.
   pub runs: Map<Build, Int> = Map(),
   pub most_at_once: Int = 0,
+  pub step: Step? = none,
 }
 
 pub FakeLab is Lab {
@@ -37,7 +45,7 @@ pub FakeLab is Lab {
     @most_at_once = max(@most_at_once, running.size)
     var outcomes = List<Outcome>()
     for build in running {
-      effects = @quirks.filter(quirk => quirk.applies_to(build)).map(quirk => quirk.effect)
+      effects = @quirks.filter(quirk => quirk.applies_to(build, @step)).map(quirk => quirk.effect)
       if effects.has(:breaks_lab) { return :broken("the disk is full") }
       outcomes.push(match stage {
         :build => @compile(build, effects)
@@ -60,6 +68,12 @@ pub FakeLab is Lab {
 
   fn discard(edit self, builds: [Build]) -> Lab.discard {
     @runs.retain((build, _) => not builds.has(build))
+    :done
+  }
+
+  fn begin(edit self, step: Step) -> Lab.begin {
+    @runs.clear()
+    @step = step
     :done
   }
 }

@@ -6,6 +6,9 @@ pub type Stage = build | benchmark
 // The search finds a culprit, and the check then builds and times a few of its sets again.
 pub type Phase = search | check
 
+// One of the parts of a run with --all, each of which numbers its builds afresh.
+pub type Step = round(number: Size) | last_check
+
 // One subset's build, or a filler: a further build of the baseline, whose benchmark is run only for
 // the load that it puts on the machine. No two builds of the same kind have the same number.
 pub data Build { number: Size, flags: List<Text>, is_filler: Bool = false, phase: Phase = :search }
@@ -43,6 +46,9 @@ pub port Lab {
 
   // Removes builds that won't be benchmarked again.
   discard(builds: [Build]) within forever -> done
+
+  // Removes all of the previous step's builds. Those that follow are new, whatever their numbers.
+  begin(step: Step) within forever -> done
 }
 
 // How many commands the fillers can keep running, even when only one other is left.
