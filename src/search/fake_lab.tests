@@ -8,6 +8,7 @@ pub type Effect =
   | breaks_build
   | hangs(run: Int)
   | breaks_lab
+  | crashes_fillers
 
 // It applies to a build that has all of the flags in `given`, and none of those in `unless`.
 pub data Quirk {
@@ -90,6 +91,10 @@ fn FakeLab.benchmark(edit self, build: Build, effects: [Effect]) -> Outcome {
   @runs[build] = run
   if effects.has(:hangs(run)) {
     return :failed(Failure { stage: :benchmark, cause: :timed_out })
+  }
+
+  if build.is_filler and effects.has(:crashes_fillers) {
+    return :failed(Failure { stage: :benchmark, cause: :exited(1) })
   }
 
   if effects.has(:erratic) {

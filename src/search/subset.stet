@@ -47,6 +47,17 @@ pub fn Subset.with_one_flag_fewer(self) -> List<Subset> {
   List.filled_by(@size(), index => @without(index))
 }
 
+// `inner` counts positions within this set. Returns the same flags, by their places on the command
+// line.
+pub fn Subset.select(self, inner: Subset) -> Subset {
+  Subset { positions: inner.positions.map(index => @positions[index]) }
+}
+
+pub fn Subset.minus(self, other: Subset) -> Subset {
+  dropped = Set.of(other.positions)
+  Subset { positions: @positions.filter(position => not dropped.has(position)) }
+}
+
 fn Subset.inside(self, from: Size, to: Size) -> Subset {
   Subset { positions: copy @positions[from..to] }
 }

@@ -32,3 +32,10 @@ test "the parts cover the set, and stay the same when one of them is dropped" {
     }
   }
 }
+
+test "a part of a set is told apart from other copies of its flags" {
+  last_three = Subset.first(4).without(0)
+  part = last_three.select(Subset.first(3).without(1))
+  expect part.positions == [1, 3]
+  expect Subset.first(4).minus(part).positions == [0, 2]
+}
