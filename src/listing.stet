@@ -67,7 +67,7 @@ pub fn Listing.of(findings: CheckedFindings, plan: Plan) -> Listing {
   }
 }
 
-spec fn lists(rows: [Row], log: [Attempt], journal: Journal, plan: Plan) -> Bool {
+pub spec fn lists(rows: [Row], log: [Attempt], journal: Journal, plan: Plan) -> Bool {
   rows.size == journal.latest.size
     and (every at, measurement in journal.latest.values() {
       shows(rows[at], measurement.subset, journal, plan)
@@ -151,7 +151,7 @@ fn dispute_over(suspect: Subset, findings: CheckedFindings, plan: Plan) -> Dispu
   }
 }
 
-fn rows_of(journal: Journal, plan: Plan) -> List<Row> {
+pub fn rows_of(journal: Journal, plan: Plan) -> List<Row> {
   proved require keeps_to(journal, plan)
   claim lists(result, journal.attempts, journal, plan)
 

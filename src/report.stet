@@ -6,10 +6,13 @@ import search/check { CheckedFindings, Conclusion }
 import search/interval { milliseconds }
 import search/journal { Attempt, Measurement }
 import search/measure { Plan, keeps_to }
+import search/trial { Halt }
 import ./listing { Answer, Change, Dispute, Listing, Row }
 
 // How many of a failed command's last lines the run log shows.
 const shown_output_lines = 8
+
+pub const reference_failure = "the baseline or the build with all flags failed"
 
 pub fn write(findings: CheckedFindings, plan: Plan) -> Text {
   proved require keeps_to(findings.searched, plan) and keeps_to(findings.checked, plan)
@@ -38,7 +41,7 @@ fn put_into_words(conclusion: Conclusion, listed: Listing) -> Text {
   report
 }
 
-fn section(title: Str, body: Str) -> Text {
+pub fn section(title: Str, body: Str) -> Text {
   if body.is_empty() { return "\n{title}: none\n" }
   "\n{title}:\n" + body.lines().map(line => "  {line}\n").join("")
 }
@@ -49,11 +52,16 @@ fn headline(conclusion: Conclusion, listed: Listing) -> Text {
     :unconfirmed(_) => describe_dispute(listed.dispute else panic("a dispute is listed"))
     :no_slowdown =>
       "No culprit: the build with all flags wasn't measurably slower than the baseline."
-    :reference_failed => "No culprit: the baseline or the build with all flags failed."
-    :halted(:interrupted) => "No culprit: the search was interrupted."
-    :halted(:lab_broke(problem)) => "No culprit: {printf.replace_control_chars(problem)}."
-    :halted(:fillers_failed(failure)) =>
-      "No culprit: the baseline's fillers kept failing: {failure.describe()}."
+    :reference_failed => "No culprit: {reference_failure}."
+    :halted(halt) => "No culprit: {describe_halt(halt)}."
+  }
+}
+
+pub fn describe_halt(halt: Halt) -> Text {
+  match halt {
+    :interrupted => "the search was interrupted"
+    :lab_broke(problem) => printf.replace_control_chars(problem)
+    :fillers_failed(failure) => "the baseline's fillers kept failing: {failure.describe()}"
   }
 }
 
@@ -118,7 +126,7 @@ fn one_flag_fewer(answer: Answer) -> Text {
   unicode.format_table(rows, [])
 }
 
-fn measurement_table(listed: [Row]) -> Text {
+pub fn measurement_table(listed: [Row]) -> Text {
   if listed.is_empty() { return "" }
 
   var rows: List<List<Text>> = [["set", "verdict", "interval", "median", "retests", "flags"]]
@@ -144,7 +152,7 @@ fn measurement_table(listed: [Row]) -> Text {
   unicode.format_table(rows, [])
 }
 
-fn log_entry(attempt: Attempt) -> Text {
+pub fn log_entry(attempt: Attempt) -> Text {
   measurement = attempt.measurement
   kind = if measurement.retests == 0 { "test" } else { "retest {measurement.retests}" }
   label = measurement.label(attempt.verdict)
@@ -176,7 +184,7 @@ fn evidence(measurement: Measurement) -> Text {
   }
 }
 
-fn flag_list(flags: [Text]) -> Text {
+pub fn flag_list(flags: [Text]) -> Text {
   if flags.is_empty() { return "(none)" }
   printf.replace_control_chars(flags.map(flag => quoted(flag)).join(" "))
 }

@@ -17,6 +17,17 @@ pub type Ending = checked(LastCheck) | no_culprit | rest_failed | stopped
 // `culprits` are in the order found, and `rest` has the flags that are in none of them.
 pub data Survey { rounds: List<Round>, culprits: List<Subset>, rest: Subset, ending: Ending }
 
+// Without a culprit, this is the index of the round that gives the first line and the exit code.
+pub fn Survey.deciding_round(self) -> Size {
+  last = if @ending is :stopped {
+    Size.of(@rounds.size - 1)
+  } else {
+    @rounds.find_last_where(round => round.is_on_rest())
+  }
+
+  last else panic("the first round is on the rest")
+}
+
 // Hears how a survey is going, for whoever is watching.
 pub port SurveyLog {
   began(step: Step)
