@@ -7,13 +7,17 @@ import launch/shell_lab { ShellCommand, ShellLab }
 import search/check { CheckedFindings }
 import search/lab { Lab }
 import search/measure { Flags, Plan, Progress, keeps_to }
+import search/survey { MaxRounds, Survey, SurveyLog, find_all }
 import search/trial { FillerLog, Jobs, Repeat, Retests }
 import ./progress_log { ProgressLog }
 import ./report
+import ./survey_report
 
 // After a signal, the tool is killed if it's still running this much later, or at a second Ctrl-C.
 // Nearly all of it is for removing large builds.
 const time_to_stop = 10m
+
+const default_rounds = 10
 
 // Finds a smallest set of compiler flags that makes a benchmark slow. Put -- before the flags.
 data Options {
@@ -23,10 +27,12 @@ data Options {
   retests: Retests = 3,          // how many more tests an undecided set may get
   jobs: Jobs = 2,                // how many commands may run at once
   side_by_side: Bool,            // run benchmarks at once too, and not just builds
+  all: Bool,                     // find every cause, in rounds, and say which flags can be kept
+  rounds: MaxRounds?,            // the most rounds that --all may use (default: 10)
   build_timeout: Timeout = 30m,  // the time limit of one build
   bench_timeout: Timeout = 10m,  // the time limit of one run of the benchmark
   flags: Flags,                  // the flags of the slow build
-}
+} where all or rounds is none, "--rounds needs --all"
 
 Options is cli.Cli {
   build as "--build COMMAND"
@@ -46,6 +52,7 @@ table Exit         | code: u8 {
   unsure_culprit   | 3
   could_not_finish | 4
   unconfirmed      | 5
+  not_cleared      | 6
 }
 
 // These are the codes that README.md gives.
@@ -80,6 +87,22 @@ fn exit_for(findings: CheckedFindings) -> Exit {
   }
 }
 
+fn exit_for_all(survey: Survey) -> Exit {
+  match survey.ending {
+    :checked(last) => match last.ruling {
+      :cleared => {
+        is_unsure = survey.rounds.any(round => exit_for(round.findings) == :unsure_culprit)
+        if is_unsure { :unsure_culprit } else { :minimal_culprit }
+      }
+      :doubted(_) => :not_cleared
+      :reference_failed | :halted(_) => :could_not_finish
+    }
+    :no_culprit => exit_for(survey.rounds[survey.deciding_round()].findings)
+    :rest_failed => :not_cleared
+    :stopped => :could_not_finish
+  }
+}
+
 fn lab_in(folder: Path, options: Options) -> ShellLab {
   ShellLab {
     build: ShellCommand { line: options.build, timeout: options.build_timeout },
@@ -91,10 +114,7 @@ fn lab_in(folder: Path, options: Options) -> ShellLab {
 
 // After a signal, this still shows what was measured until then. A reader gets 5 s to take it,
 // counted from here, since stopping the commands may have used up the time for cleaning up.
-fn print_report(findings: CheckedFindings, plan: Plan) -> u8 {
-  proved require keeps_to(findings.searched, plan) and keeps_to(findings.checked, plan)
-
-  text = report.write(findings, plan)
+fn print_report(text: Str, exit: Exit) -> u8 {
   {
     if tasks.is_canceled() {
       tasks.uncanceled(5s, () => io.write_stdout(text))
@@ -105,7 +125,7 @@ fn print_report(findings: CheckedFindings, plan: Plan) -> u8 {
     return io.report(Exit.could_not_finish.code, "slowflags: the report was lost: {e}")
   }
 
-  exit_for(findings).code
+  exit.code
 }
 
 fn run(options: Options) -> u8 {
@@ -147,11 +167,17 @@ fn run(options: Options) -> u8 {
 
   io.with_temp_folder(folder => {
     var shell = lab_in(folder, options)
-    findings = with Lab = edit shell, Progress, FillerLog = ProgressLog {} {
-      check.search_and_check(plan)
+    (text, exit) = with Lab = edit shell, Progress, FillerLog, SurveyLog = ProgressLog {} {
+      if options.all {
+        survey = find_all(plan, options.rounds else default_rounds)
+        (survey_report.write(survey, plan), exit_for_all(survey))
+      } else {
+        findings = check.search_and_check(plan)
+        (report.write(findings, plan), exit_for(findings))
+      }
     }
 
-    exit_code = print_report(findings, plan)
+    exit_code = print_report(text, exit)
     tasks.uncanceled(forever, () => shell.remove_builds())
     exit_code
   }) catch e {

@@ -1,11 +1,22 @@
-// Logs each test and retest on standard error, as it ends, and each filler that fails.
+// Logs each test and retest on standard error, as it ends, and each filler that fails. With --all,
+// it also logs each culprit and the flags to keep.
 import logging
 import search/journal { Attempt }
-import search/lab { Failure }
+import search/lab { Failure, Step }
 import search/measure { Progress }
+import search/survey { SurveyLog }
 import search/trial { FillerLog }
 
-pub data ProgressLog {}
+pub data ProgressLog { step: Step? = none }
+
+// With --all, each line begins with the step that it belongs to.
+fn ProgressLog.in_step(self, message: LogLine) -> LogLine {
+  match @step {
+    none => message
+    some(:round(number)) => "round {number}: {message}"
+    some(:last_check) => "last check: {message}"
+  }
+}
 
 pub ProgressLog is Progress {
   fn measured(self, attempt: Attempt, flags: [Text]) {
@@ -17,10 +28,10 @@ pub ProgressLog is Progress {
 
     logging.log(
       if attempt.verdict == :undecided { :warn } else { :info },
-      match measurement.phase {
+      @in_step(match measurement.phase {
         :search => "set {measurement.number}"
         :check => "check of set {measurement.number}"
-      },
+      }),
       [
         ("verdict", "{measurement.label(attempt.verdict)}"),
         evidence,
@@ -33,6 +44,18 @@ pub ProgressLog is Progress {
 
 pub ProgressLog is FillerLog {
   fn failed(self, failure: Failure) {
-    logging.warn("a filler failed", [("failure", "{failure.describe()}")])
+    logging.warn(@in_step("a filler failed"), [("failure", "{failure.describe()}")])
+  }
+}
+
+pub ProgressLog is SurveyLog {
+  fn began(edit self, step: Step) { @step = step }
+
+  fn confirmed(self, flags: [Text]) {
+    logging.info(@in_step("culprit"), [("flags", "{flags.join(" ")}")])
+  }
+
+  fn cleared(self, flags: [Text]) {
+    logging.info(@in_step("keep"), [("flags", "{flags.join(" ")}")])
   }
 }
