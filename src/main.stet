@@ -28,7 +28,7 @@ data Options {
   jobs: Jobs = 2,                // how many commands may run at once
   side_by_side: Bool,            // run benchmarks at once too, and not just builds
   all: Bool,                     // find every cause, in rounds, and say which flags can be kept
-  rounds: MaxRounds?,            // the most rounds that --all may use (default: 10)
+  rounds: MaxRounds?,            // the most rounds that --all may use (10 by default)
   build_timeout: Timeout = 30m,  // the time limit of one build
   bench_timeout: Timeout = 10m,  // the time limit of one run of the benchmark
   flags: Flags,                  // the flags of the slow build
