@@ -87,7 +87,28 @@ fn exit_for(findings: CheckedFindings) -> Exit {
   }
 }
 
+// These are the codes that README.md gives for --all.
+spec fn is_code_for_all(code: u8, survey: Survey) -> Bool {
+  match survey.ending {
+    :checked(last) if last.ruling == :cleared => {
+      is_minimal = every round in survey.rounds {
+        round.findings.conclusion is not :confirmed(_) or is_code_for(0, round.findings)
+      }
+
+      code == if is_minimal { 0 } else { 3 }
+    }
+    :checked(last) => code == if last.ruling is :doubted(_) { 6 } else { 4 }
+    :rest_failed => code == 6
+    :stopped => code == 4
+    :no_culprit => any at, round in survey.rounds {
+      survey.is_last_on_rest(at) and is_code_for(code, round.findings)
+    }
+  }
+}
+
 fn exit_for_all(survey: Survey) -> Exit {
+  claim is_code_for_all(result.code, survey)
+
   match survey.ending {
     :checked(last) => match last.ruling {
       :cleared => {
@@ -128,25 +149,40 @@ fn print_report(text: Str, exit: Exit) -> u8 {
   exit.code
 }
 
+spec fn is_plan_for(plan: Plan, options: Options) -> Bool {
+  plan.flags == options.flags
+    and plan.repeat == options.repeat
+    and plan.retests == options.retests
+    and plan.jobs == options.jobs
+    and plan.side_by_side == options.side_by_side
+}
+
 fn run(options: Options) -> u8 {
-  claim before check.search_and_check(plan) {
-    plan.flags == options.flags
-      and plan.repeat == options.repeat
-      and plan.retests == options.retests
-      and plan.jobs == options.jobs
-      and plan.side_by_side == options.side_by_side
+  claim before check.search_and_check(plan) { options.all or is_plan_for(plan, options) }
+  claim before find_all(plan, max_rounds) {
+    options.all and is_plan_for(plan, options) and max_rounds == (options.rounds else 10)
   }
 
-  // The report and the exit code are those of the one search, unless the report is lost.
-  claim check.search_and_check.calls.size <= 1
+  // The report and the exit code are those of the one search, or of the one survey with --all,
+  // unless the report is lost.
+  claim if not options.all { check.search_and_check.calls.size <= 1 }
   claim before report.write(findings, plan) {
-    any check.search_and_check(searched) returned found {
+    options.all or any check.search_and_check(searched) returned found {
       searched == plan and identical(found, findings)
     }
   }
 
+  claim find_all.calls.size <= 1
+  claim before survey_report.write(survey, plan) {
+    any find_all(searched, _) returned found { searched == plan and identical(found, survey) }
+  }
+
   claim before io.write_stdout(bytes) {
-    any report.write returned text { bytes == text.bytes }
+    if options.all {
+      any survey_report.write returned text { bytes == text.bytes }
+    } else {
+      any report.write returned text { bytes == text.bytes }
+    }
   }
 
   // Large builds take long to remove, and whoever gives up on that still has the report.
@@ -155,7 +191,11 @@ fn run(options: Options) -> u8 {
   claim io.write_stdout returned _ or result == 4
   claim io.write_stdout failed _
     or io.with_temp_folder failed _
-    or any check.search_and_check returned findings { is_code_for(result, findings) }
+    or if options.all {
+      any find_all returned survey { is_code_for_all(result, survey) }
+    } else {
+      any check.search_and_check returned findings { is_code_for(result, findings) }
+    }
 
   plan = Plan {
     flags: options.flags,

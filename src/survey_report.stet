@@ -8,6 +8,8 @@ import ./report {
 }
 
 pub fn write(survey: Survey, plan: Plan) -> Text {
+  proved require survey.keeps_to(plan)
+
   reports = survey.rounds.map(round => report.write(round.findings, round.plan))
   var text = if survey.culprits.is_empty() {
     "{reports[survey.deciding_round()].cut('\n').0}\n"

@@ -116,7 +116,7 @@ spec fn is_one_fewer(subset: Subset, suspect: Subset) -> Bool {
 }
 
 // Both references were timed, and only count as not apart if they aren't. No retest is owed.
-spec fn is_conclusive(checked: Journal, plan: Plan) -> Bool {
+pub spec fn is_conclusive(checked: Journal, plan: Plan) -> Bool {
   (checked.references is not none or checked.shows_no_slowdown(plan.flags.size))
     and are_all_finished(checked, plan)
 }
@@ -144,8 +144,7 @@ fn check(edit checked: Journal, searched: Journal, plan: Plan, suspect: Subset) 
     searched.latest.get(subset)?.number == measurement.number
   }
 
-  subsets = sets_to_check(suspect, searched, plan.flags.size)
-  numbers = Map.of(subsets, subset => (subset, searched.latest[subset].number))
+  numbers = numbers_of(sets_to_check(suspect, searched, plan.flags.size), searched)
   measure_again(edit checked, plan, numbers)
   if checked.has_failed_reference(plan.flags.size) { return :reference_failed }
   if confirms(checked, suspect) { :confirmed(suspect) } else { :unconfirmed(suspect) }
@@ -161,6 +160,15 @@ fn sets_to_check(suspect: Subset, searched: Journal, flag_count: Size) -> List<S
   one_fewer = suspect.with_one_flag_fewer()
   working = one_fewer.filter(subset => searched.latest[subset].reading is :timed(_))
   Set.of([Subset.first(0), Subset.first(flag_count), suspect] + working).keys()
+}
+
+fn numbers_of(subsets: [Subset], searched: Journal) -> Map<Subset, Size> {
+  claim every subset: Subset { result.has(subset) == subsets.has(subset) }
+  claim every subset, number in result { searched.latest.get(subset)?.number == number }
+
+  var numbers = Map<Subset, Size>()
+  for subset in subsets { numbers[subset] = searched.latest[subset].number }
+  numbers
 }
 
 fn confirms(checked: Journal, suspect: Subset) -> Bool {

@@ -106,7 +106,15 @@ pub fn Journal.interval(self, subset: Subset) -> Interval? {
 }
 
 // Both were timed, and the subset's interval is wholly above the baseline's.
+pub spec fn Journal.shows_above_baseline(self, subset: Subset) -> Bool {
+  @latest.get(subset)?.reading is some(:timed(interval)) and any no_flags, first in @latest {
+    no_flags.is_first(0) and first.reading is :timed(baseline) and interval.low > baseline.high
+  }
+}
+
 pub fn Journal.is_above_baseline(self, subset: Subset) -> Bool {
+  claim result == @shows_above_baseline(subset)
+
   baseline = @interval(Subset.first(0)) else return false
   @interval(subset) is some(interval) and interval.low > baseline.high
 }

@@ -2,9 +2,12 @@
 // them isn't enough, since noise alone can hide one.
 pub module
 
+import ./check { is_conclusive }
 import ./journal { Journal }
 import ./lab { Lab }
-import ./measure { Plan, Progress, measure_again }
+import ./measure {
+  Plan, Progress, are_level, has_no_number_twice, is_allowed, is_from, keeps_to, measure_again,
+}
 import ./subset { Subset }
 import ./trial { FillerLog, Halt }
 
@@ -16,6 +19,25 @@ pub type Ruling = cleared | doubted(Doubt) | reference_failed | halted(Halt)
 pub data LastCheck { journal: Journal, ruling: Ruling }
 
 pub fn check_rest(plan: Plan, rest: Subset) -> LastCheck uses Lab, Progress, FillerLog {
+  claim is_ruled_by(result.journal, result.ruling, rest, plan)
+  claim if result.ruling is :halted(_) { trial.run_batch failed _ or FillerLog.failed called }
+  claim keeps_to(result.journal, plan) and result.journal.has_true_references(plan.flags.size)
+
+  // Its timings are those of its own builds, whose benchmarks run alone.
+  claim every _, measurement in result.journal.latest {
+    is_from(Lab.run.calls, measurement, plan, is_whole: result.ruling is not :halted(_))
+  }
+
+  claim before Lab.run(stage, builds, beside) { is_allowed(stage, builds, beside, [], plan) }
+
+  // Flags that are kept were quicker than the slow build, and no slower than the baseline.
+  claim if result.ruling == :cleared {
+    result.journal.references is some(both)
+      and result.journal.latest.get(rest)?.reading is some(:timed(kept))
+      and kept.high < both.slow_build.low
+      and kept.low <= both.baseline.high
+  }
+
   var journal = Journal.new()
   measure_again(edit journal, plan, numbered_sets(rest, plan.flags.size)) catch halt {
     return LastCheck { journal, ruling: :halted(halt) }
@@ -25,8 +47,33 @@ pub fn check_rest(plan: Plan, rest: Subset) -> LastCheck uses Lab, Progress, Fil
   LastCheck { journal, ruling }
 }
 
+// The check had the right sets and all of their tests, and the ruling is the one that it shows.
+pub spec fn is_ruled_by(journal: Journal, ruling: Ruling, rest: Subset, plan: Plan) -> Bool {
+  spec is_whole = are_level(journal) and every subset: Subset {
+    journal.latest.has(subset) == has_role(subset, rest, plan.flags.size)
+  }
+
+  match ruling {
+    :cleared => is_whole and is_conclusive(journal, plan) and clears(journal, rest)
+    :doubted(_) => is_whole and is_conclusive(journal, plan) and not clears(journal, rest)
+    :reference_failed => is_whole and journal.lacks_a_reference(plan.flags.size)
+    :halted(_) => true
+  }
+}
+
+spec fn has_role(subset: Subset, rest: Subset, flag_count: Int) -> Bool {
+  subset.is_first(0) or subset.is_first(flag_count) or subset == rest
+}
+
+spec fn clears(journal: Journal, rest: Subset) -> Bool {
+  journal.verdict(rest) == :fast and not journal.shows_above_baseline(rest)
+}
+
 // An empty rest is the baseline.
 fn numbered_sets(rest: Subset, flag_count: Size) -> Map<Subset, Size> {
+  claim has_no_number_twice(result)
+  claim every subset: Subset { result.has(subset) == has_role(subset, rest, flag_count) }
+
   var numbers = Map<Subset, Size>()
   numbers[Subset.first(0)] = 1
   numbers[Subset.first(flag_count)] = 2

@@ -30,6 +30,14 @@ pub fn Plan.load(self) -> Jobs {
   if @side_by_side { min(@jobs, max(@flags.size, 2)) } else { 1 }
 }
 
+// They can only differ in their flags.
+pub spec fn Plan.has_options_of(self, other: Plan) -> Bool {
+  @repeat == other.repeat
+    and @retests == other.retests
+    and @jobs == other.jobs
+    and @side_by_side == other.side_by_side
+}
+
 // No set has had more retests than its budget, each test gave `repeat` timings, and each set's
 // verdict is the one that was last logged for it.
 pub spec fn keeps_to(journal: Journal, plan: Plan) -> Bool {

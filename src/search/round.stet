@@ -3,7 +3,7 @@ pub module
 
 import ./check { CheckedFindings }
 import ./journal { Journal }
-import ./measure { Plan }
+import ./measure { Plan, keeps_to }
 import ./subset { Subset }
 
 // `flags` are those that it searched, and `rest` those that were in no culprit when it began. Both
@@ -15,17 +15,71 @@ pub type Sequel = search(flags: Subset) | nothing_to_search | rest_failed | stop
 
 pub fn Round.is_on_rest(self) -> Bool { @flags == @rest }
 
+// It had the options of the whole plan, and kept to them.
+pub spec fn Round.is_part_of(self, whole: Plan) -> Bool {
+  @plan.flags == @flags.picked_from(whole.flags)
+    and @plan.has_options_of(whole)
+    and keeps_to(@findings.searched, @plan)
+    and keeps_to(@findings.checked, @plan)
+}
+
+// The positions of its confirmed culprit's flags, and then of the rest without those.
+pub spec fn Round.dropped(self) -> [Int] {
+  if @findings.conclusion is :confirmed(culprit) { @flags.selected(culprit) } else { [] }
+}
+
+pub spec fn Round.left(self) -> [Int] {
+  @rest.positions.filter(position => not @dropped().has(position))
+}
+
 pub fn Round.culprit(self) -> Subset? {
+  claim (result is not none) == (@findings.conclusion is :confirmed(_))
+  claim if result is some(culprit) {
+    culprit.positions == @dropped() and culprit.is_within(@flags)
+  }
+
   :confirmed(culprit) = @findings.conclusion else return none
   @flags.select(culprit)
 }
 
 pub fn Round.rest_after(self) -> Subset {
+  claim result.positions == @left()
+
   if @culprit() is some(culprit) { @rest.minus(culprit) } else { @rest }
+}
+
+// These are the rules that README.md gives for the next round.
+pub spec fn Round.leads_to(self, sequel: Sequel, flag_count: Int) -> Bool {
+  conclusion = @findings.conclusion
+  has_failed = conclusion == :reference_failed
+  must_stop = conclusion is :halted(_)
+    or (has_failed and (@flags.size() == flag_count or not @has_working_baseline()))
+  is_done = (conclusion == :no_slowdown and @flags == @rest)
+    or (conclusion is :confirmed(_) and @left().is_empty())
+  match sequel {
+    :stop => must_stop
+    :rest_failed => not must_stop and has_failed and @flags == @rest
+    :nothing_to_search => is_done
+    :search(next) => not (must_stop or (has_failed and @flags == @rest) or is_done)
+      and next.positions == @next_positions()
+  }
+}
+
+spec fn Round.next_positions(self) -> [Int] {
+  :unconfirmed(suspect) = @findings.conclusion else return @left()
+  is_lead = suspect.size() < @flags.size() and @findings.checked.shows_above_baseline(suspect)
+  if is_lead { @flags.selected(suspect) } else { @left() }
 }
 
 // `flag_count` counts the whole command line's.
 pub fn Round.sequel(self, flag_count: Size) -> Sequel {
+  claim @leads_to(result, flag_count)
+
+  // No flag of a culprit is searched again.
+  claim if result is :search(next) and @flags.is_within(@rest) {
+    every position in next.positions { @left().has(position) }
+  }
+
   match @findings.conclusion {
     :confirmed(_) => {
       rest = @rest_after()

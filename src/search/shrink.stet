@@ -2,7 +2,7 @@
 pub module
 
 import ./journal { Journal }
-import ./lab { Build, Lab, are_different }
+import ./lab { Build, Lab, are_different, outcomes_of }
 import ./measure {
   Plan, Progress, are_all_finished, are_distinct, gains_from, is_allowed, is_from, keeps_to,
   measure, measure_references,
@@ -125,10 +125,48 @@ fn find_ending(edit journal: Journal, plan: Plan) -> Ending {
   measure_references(edit journal, plan, fillers)
 
   // allow(slow-guard): it only looks up the two references, once.
-  if journal.references is not none { return :found(narrow(edit journal, plan, fillers)) }
+  if journal.references is not none {
+    spec earlier = journal
+    spec earlier_calls = Lab.run.calls
+    culprit = narrow(edit journal, plan, fillers) catch halt {
+      proof stays_from(earlier_calls, Lab.run.calls, earlier, journal, plan, false)
+      fail halt
+    }
+
+    proof stays_from(earlier_calls, Lab.run.calls, earlier, journal, plan, true)
+    return :found(culprit)
+  }
 
   has_failure = journal.latest.any((_, measurement) => measurement.reading is :failed(_))
   if has_failure { :reference_failed } else { :no_slowdown }
+}
+
+// The references and the later sets were measured by different calls, which don't mix.
+proof fn stays_from(
+  earlier_calls: [CallOf<Lab.run>],
+  calls: [CallOf<Lab.run>],
+  earlier: Journal,
+  journal: Journal,
+  plan: Plan,
+  is_whole: Bool,
+) {
+  require earlier_calls.size <= calls.size and calls[..earlier_calls.size] == earlier_calls
+  require earlier.is_numbered() and journal.keeps_verdicts_of(earlier)
+  require every _, measurement in earlier.latest { is_from(earlier_calls, measurement, plan, true) }
+  require every build: Build {
+    build.is_filler
+      or build.number <= earlier.latest.size
+      or outcomes_of(build, earlier_calls) == []
+  }
+
+  require gains_from(calls[earlier_calls.size..], journal, earlier, plan, is_whole)
+  claim every _, measurement in journal.latest { is_from(calls, measurement, plan, is_whole) }
+
+  prove calls == earlier_calls + calls[earlier_calls.size..]
+  prove every build: Build {
+    outcomes_of(build, calls)
+      == outcomes_of(build, earlier_calls) + outcomes_of(build, calls[earlier_calls.size..])
+  }
 }
 
 // Cuts the suspect into parts, and goes on from the first slow part or complement. If there's none,

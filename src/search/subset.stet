@@ -20,6 +20,10 @@ pub fn Subset.first(count: Size) -> Subset {
 
 pub fn Subset.size(self) -> Size { @positions.size }
 
+pub spec fn Subset.is_within(self, other: Subset) -> Bool {
+  every position in @positions { other.positions.has(position) }
+}
+
 pub spec fn Subset.picked_from(self, all_flags: [Text]) -> [Text] {
   @positions.map(position => all_flags.get(position) else "")
 }
@@ -47,13 +51,21 @@ pub fn Subset.with_one_flag_fewer(self) -> List<Subset> {
   List.filled_by(@size(), index => @without(index))
 }
 
+pub spec fn Subset.selected(self, inner: Subset) -> [Int] {
+  inner.positions.map(index => @positions.get(index) else 0)
+}
+
 // `inner` counts positions within this set. Returns the same flags, by their places on the command
 // line.
 pub fn Subset.select(self, inner: Subset) -> Subset {
+  claim result.positions == @selected(inner) and result.is_within(self)
+
   Subset { positions: inner.positions.map(index => @positions[index]) }
 }
 
 pub fn Subset.minus(self, other: Subset) -> Subset {
+  claim result.positions == @positions.filter(position => not other.positions.has(position))
+
   dropped = Set.of(other.positions)
   Subset { positions: @positions.filter(position => not dropped.has(position)) }
 }
