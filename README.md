@@ -1,6 +1,6 @@
 # slowflags
 
-Finds the few compiler flags that make a benchmark slow. It builds subsets of your flags, several at once, times them, and narrows them by delta debugging to a slow set from which no one flag can be dropped. It retests what noise leaves undecided, and lists whatever stays undecided. It [checks](#the-check) a culprit before giving it.
+Finds the few compiler flags that make a benchmark slow. It builds subsets of your flags, several at once, times them, and narrows them by delta debugging to a slow set from which no one flag can be dropped. It retests what noise leaves undecided, and lists whatever stays undecided. It [checks](#the-check) a culprit before giving it. With `--all`, it [goes on to the other causes](#finding-every-cause), and says which flags you can keep.
 
 ## Running it
 
@@ -33,10 +33,12 @@ Both commands are lines for `sh`, and run in the current folder.
 | `--retests` | 3 | More tests that each undecided set may get in the search, and again in the check |
 | `-j`, `--jobs` | 2 | Builds at once. Benchmarks run alone, and sets that are measured together take turns, one run each |
 | `--side-by-side` | off | Also run up to `--jobs` benchmarks at once, which [has risks](#running-side-by-side). Stay within your idle cores |
+| `--all` | off | Search in rounds for [every cause](#finding-every-cause), and check the flags that are left |
+| `--rounds` | 10 | The most rounds that `--all` may use, at least 1. It's an error without `--all` |
 | `--build-timeout` | 30m | Time limit of a build |
 | `--bench-timeout` | 10m | Time limit of one run of the benchmark |
 
-| Exit code | Meaning |
+| Exit code | Meaning, without `--all` |
 |-|-|
 | 0 | It found a culprit, and every set with one flag fewer was fast, in both the search and the check |
 | 1 | The build with all flags wasn't measurably slower than the baseline |
@@ -55,11 +57,41 @@ A set is **slow** only if its interval is wholly above the baseline's, and **fas
 
 The search only times the baseline and the all-flags build, its *references*, at the start. If the machine's speed then changes, it can blame the wrong flags. So the tool builds and times afresh both references, the culprit, and each set with one flag fewer that hasn't failed. They run one at a time, even with `--side-by-side`, and take turns until each has `--repeat` runs. They're judged as above, from these times alone. While any is undecided, all that haven't failed get another such test, up to `--retests` times.
 
-The culprit is given if it's slow again, and none of its smaller sets is. Otherwise the report begins `Unconfirmed:` and the flags, and lists the sets whose verdicts changed. The tool doesn't search again by itself. If a reference fails or the check is cut short, it ends as the search would.
+The culprit is given if it's slow again, and none of its smaller sets is. Otherwise the report begins `Unconfirmed:` and the flags, and lists the sets whose verdicts changed. Without `--all`, the tool doesn't search again by itself. If a reference fails or the check is cut short, it ends as the search would.
 
 A set keeps its number, and both logs call it `check of set 4` here.
 
 The check catches a wrong culprit, but **doesn't find the right one, or a slowdown that drift hid.** A search that finds no culprit has no check.
+
+## Finding every cause
+
+`--all` works in *rounds*. A round is a search and its check, with your options, on some of your flags, which are its "all flags". It has its own references, set numbers and retests, and may try a set that failed in an earlier round. Its builds are removed before the next starts.
+
+*The rest* are your flags that are in no confirmed culprit so far, counting each copy of a repeated flag separately. Each round searches the rest, with one exception. If a round is unconfirmed, blames fewer flags than it searched, and in its check their interval was wholly above the baseline's, the next searches just those flags. Rounds end when one on the rest finds no slowdown, the rest fails as a reference, no flags are left, or `--rounds` are used.
+
+Then, if there's a culprit and the rest didn't fail as a reference, comes *the last check*. The baseline, all your flags and the rest are built and timed afresh, and retested and judged as in any check. The rest is **cleared** if it's fast and its interval isn't wholly above the baseline's. An empty rest is the baseline, and is shown as `(none)`.
+
+The report begins with each confirmed culprit, in the order found, and then the rest:
+
+    Culprit: -b
+    Culprit: -d -e
+    Keep: -a -c
+
+If the rest isn't cleared, its line begins `Not cleared:`, and the next says why. Then come the last check's intervals, verdicts and run log, and each round's usual report, under `Round 2: ` and its flags. With code 4, or after a signal, you still get the culprits that were confirmed until then, and `Not cleared:`.
+
+| Exit code | Meaning, with `--all` |
+|-|-|
+| 0 | The rest is cleared, and every culprit would get 0 by itself |
+| 3 | It's cleared, but some culprit would get 3 |
+| 4 | The baseline, or the set of all your flags, failed in any round or check, or it couldn't finish for another reason. It stops there |
+| 6 | There's a culprit, but the rest isn't cleared |
+| 1 or 5 | There's no confirmed culprit. The code and the report's first line are those of the last round on the rest |
+
+Each progress line says `round 2` or `last check`. The log also gets `culprit flags="-d -e"` as each is confirmed, and `keep flags="-a -c"` if the rest is cleared.
+
+It has two limits:
+- **A whole culprit is dropped, though dropping one of its flags might do.** If `-d` and `-e` are only slow together, you could keep either.
+- **Kept flags can hide a slowdown smaller than the noise.** A higher `--repeat` narrows the intervals.
 
 ## Running side by side
 
@@ -105,7 +137,16 @@ Proved of the commands:
 Proved of the report, before it's put into words:
 - It lists every set of the search and of the check with its verdict, exactly the undecided ones again, and each set with one flag fewer than the culprit, which is only called fast if it was in both. Flags are in their command-line order.
 - A set's interval, verdict and retest count follow from its entries in the run log, and the check's from the check's entries. Which sets are listed as having disagreed is only tested.
-- The search gets your flags, `--repeat`, `--retests`, `--jobs` and `--side-by-side`, and the report is of that search and its check. The exit code is 0, 1, 3, 4 or 5 as in the table above, and 4 if the report is lost. The last builds are only removed once it has tried to print the report.
+- Without `--all`, the search gets your flags, `--repeat`, `--retests`, `--jobs` and `--side-by-side`, and the report is of that search and its check. The exit code is 0, 1, 3, 4 or 5 as in the table above, and in either mode 4 if the report is lost. The last builds are only removed once it has tried to print the report.
+
+Proved of `--all`:
+- Each round is one search and check of its own flags, with your options, so what's proved of those holds in it. No more rounds run than `--rounds`, and they end as long as the launcher answers.
+- Each round has the flags that [the rules above](#finding-every-cause) give it, and they only end for one of the reasons there. Telling a failed baseline from a failure of the round's own flags is only tested.
+- The culprits are those that the rounds confirmed, in that order. Each of your flags is in exactly one of them or in the rest, in your order.
+- The last check is of that rest, and is made just when the rules say. Unless it's cut short, it has exactly the baseline, all your flags and the rest, and all that haven't failed get the same number of runs. Its timings are those of its own builds, each asked for alone. That they take turns is only tested.
+- The rest is cleared just if that check ends with it fast, and not wholly above the baseline. Only then is it passed to the log as flags to keep.
+- The launcher is told of each round, and of the last check, before any of its commands. That it then removes the earlier builds, and uses new folders, is only tested.
+- The report is written from those rounds and that check, and the exit code is as in the table. Its words, including `Keep:` and the reason after `Not cleared:`, are only tested.
 
 Only tested: that the search finds the true culprit, that one change in the machine's speed never gets a wrong one through the check, the report's words and numbers as they're printed, the progress log, and reading the command line. One test works out every printed row again from the printed run log. Also only tested is the rest of what concerns processes: passing on your commands and flags, timing, timeouts, killing what a command leaves running, and removing the builds, also after a signal.
 
