@@ -123,6 +123,9 @@ pub fn find_all(plan: Plan, max_rounds: MaxRounds) -> Survey
     }
   }
 
+  // These two steps keep the proof of `keeps_to` short.
+  prove every round in rounds { round.is_part_of(plan) }
+  prove if ending is :checked(last) { keeps_to(last.journal, plan) }
   Survey { rounds, culprits, rest, ending }
 }
 
@@ -177,6 +180,7 @@ fn run_round(number: Size, flags: Subset, rest: Subset, whole: Plan) -> Round {
 }
 
 fn run_last_check(rest: Subset, plan: Plan) -> LastCheck {
+  claim keeps_to(result.journal, plan)
   claim before Lab.run(_, _, _) { Lab.begin(Step.last_check) returned _ }
 
   begin(:last_check)
