@@ -1,13 +1,13 @@
 # Notes
 
 ## Open questions about the spec
-- **With `--all`, how does the report begin if it stops with code 4, or at a signal, before there's a culprit?** The ticket excepts that case from its rule for the first line, and promises `Not cleared:` after the culprits. Here the first line is the `No culprit:` of the round that stopped, and `Not cleared:` follows it.
+None.
 
 ## Rules that must always hold
 1. A set is called slow only if its interval is wholly above the baseline's, and fast only if it's wholly below the slow build's. Anything else is undecided, and is never treated as either.
 2. I'm only given a culprit that was slow in the search, and slow again in the check, against references timed in turn with it.
 3. Every set with one flag fewer than the culprit was measured fast in both the search and the check, or is listed as undecided.
-4. Flags stay in my command-line order, in every build and every reported set.
+4. Flags stay in my command-line order, in every build and every reported set. That includes those that I name with `--always`.
 5. A build or a benchmark that fails or times out is recorded as a failure, and never as a timing.
 6. No more commands run at once than I allowed, and no set is retested more often than I allowed, in the search or in the check.
 7. When the tool ends, by itself or at Ctrl-C, SIGTERM or SIGHUP, it leaves no process running and no build behind.
@@ -19,6 +19,7 @@
 13. I'm only told to keep flags that were built together and, timed in turn with the baseline and all my flags, were fast and not measurably slower than the baseline.
 14. Once `--all` has a culprit, each of my flags is in exactly one culprit or in the rest, in my order.
 15. Rules 1 to 12 hold in each round, whose own flags are its slow build, and no more rounds run than I allowed.
+16. A flag that I name with `--always` is in every build, and never in a culprit.
 
 ## Other rules
 - Excluding a reference isn't enough for a verdict. A slow set's median also has to be above the halfway time, which is midway between the baseline's median and the slow build's, and a fast set's median can't be. Otherwise the set is undecided, and is retested. A culprit therefore explains over half of the slowdown, and maybe not all.
@@ -34,14 +35,17 @@
 - A culprit that's all of the flags and fails in the check counts as a failed reference, and so does the baseline when it's also the set with one flag fewer.
 - A set that fails in the check is listed with the undecided sets, but doesn't get the others retested.
 - With `--all`, a round on just the blamed flags doesn't end the rounds by finding no slowdown, or because those flags fail. The next searches the rest.
+- If `--all` stops with code 4, or at a signal, before there's a culprit, the report's first line is the `No culprit:` of the round that stopped, and `Not cleared:` follows it.
 - If the fillers keep failing in a round, `--all` stops with code 4, even if that round's flags have failed too.
-- In the last check, the baseline is set 1, all my flags are set 2, and the rest is set 3 unless it's empty. A rest that's fast but wholly above the baseline isn't retested, and one that fails there gives code 6.
+- In the last check, the baseline is set 1, all my flags are set 2, and the rest is set 3 unless it's empty or has only `--always` flags. A rest that's fast but wholly above the baseline isn't retested, and one that fails there gives code 6.
 - Each round and the last check build in new folders, so a build that couldn't be removed is never used again.
 - The intervals at the top of the report are the search's. A smaller set that was fast there, but not in the check, is shown with the check's interval. One that's undecided in both is listed twice.
 - Sets are measured in groups of `--jobs`, but the search goes on from the first slow one in its own order. The others are reported too, so the report can show a slow set that's smaller than the culprit. With `--jobs 1` it never does.
 - With `--side-by-side`, if a command fails, the times that were taken beside it are dropped, and those runs are made again. That isn't a retest, and the run log has only the times that count.
 - A filler's failure is logged on standard error, and isn't recorded against a set. One that doesn't build is left out, so fewer benchmarks run at once for the whole search. Runs that a filler's benchmark spoils are made again up to `--retests` times, and then the search ends with code 4. If a reference has failed by then, the report gives that failure, and no time for the other.
 - A flag that's given twice counts as two flags.
+- `In every build:` has each copy of the `--always` flags, in command-line order. With `--all` it's there once, and not again in each round's report.
+- If `--always` names several flags that aren't mine, the message gives each of them once.
 - The median of an even number of timings is the lower of the middle two.
 - Of n timings, an interval leaves out the same number at each end: as many as keeps its bounds at least 2√n ranks apart, or none if they can't be.
 - Whatever a command leaves running is killed when it ends. A command that's stopped gets SIGTERM, and SIGKILL a second later.
