@@ -1,18 +1,19 @@
 // What the report says, before it's put into words.
 import search/check { CheckedFindings }
+import search/flag { Flag }
 import search/journal { Attempt, Journal, Measurement, attempts_of }
 import search/measure { Plan, keeps_to }
 import search/subset { Subset }
 import search/verdict { References, Verdict }
 
-pub data Row { measurement: Measurement, verdict: Verdict, flags: List<Text> }
+pub data Row { measurement: Measurement, verdict: Verdict, flags: List<Flag> }
 
 // `one_fewer[i]` is the culprit without its flag i. These are the search's rows, except for a set
 // that was fast there and not in the check.
 pub data Answer { culprit: Row, references: References, one_fewer: List<Row>, is_minimal: Bool }
 
 // A culprit that the check didn't confirm, and the sets whose verdicts changed.
-pub data Dispute { flags: List<Text>, are_references_apart: Bool, changes: List<Change> }
+pub data Dispute { flags: List<Flag>, are_references_apart: Bool, changes: List<Change> }
 pub data Change { searched: Row, checked: Row }
 
 pub data Listing {

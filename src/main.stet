@@ -5,8 +5,9 @@ import sockets
 import tasks
 import launch/shell_lab { ShellCommand, ShellLab }
 import search/check { CheckedFindings }
+import search/flag { as_given, numbered }
 import search/lab { Lab }
-import search/measure { Flags, Plan, Progress, keeps_to }
+import search/measure { Plan, Progress, keeps_to }
 import search/survey { MaxRounds, Survey, SurveyLog, find_all }
 import search/trial { FillerLog, Jobs, Repeat, Retests }
 import ./progress_log { ProgressLog }
@@ -31,7 +32,7 @@ data Options {
   rounds: MaxRounds?,            // the most rounds that --all may use (10 by default)
   build_timeout: Timeout = 30m,  // the time limit of one build
   bench_timeout: Timeout = 10m,  // the time limit of one run of the benchmark
-  flags: Flags,                  // the flags of the slow build
+  flags: FlagTexts,              // the flags of the slow build
 } where all or rounds is none, "--rounds needs --all"
 
 Options is cli.Cli {
@@ -42,6 +43,7 @@ Options is cli.Cli {
   flags as "FLAG"
 }
 
+type FlagTexts = List<Text> where it.size > 0
 type ShellLine = Text where not it.is_blank(), "can't be blank"
 type Timeout = Duration where it > 0s, "has to be more than 0s"
 
@@ -150,7 +152,7 @@ fn print_report(text: Str, exit: Exit) -> u8 {
 }
 
 spec fn is_plan_for(plan: Plan, options: Options) -> Bool {
-  plan.flags == options.flags
+  plan.flags == as_given(options.flags)
     and plan.repeat == options.repeat
     and plan.retests == options.retests
     and plan.jobs == options.jobs
@@ -198,7 +200,7 @@ fn run(options: Options) -> u8 {
     }
 
   plan = Plan {
-    flags: options.flags,
+    flags: numbered(options.flags),
     repeat: options.repeat,
     retests: options.retests,
     jobs: options.jobs,

@@ -1,6 +1,7 @@
 // Logs each test and retest on standard error, as it ends, and each filler that fails. With --all,
 // it also logs each culprit and the flags to keep.
 import logging
+import search/flag { Flag, joined }
 import search/journal { Attempt }
 import search/lab { Failure, Step }
 import search/measure { Progress }
@@ -19,7 +20,7 @@ fn ProgressLog.in_step(self, message: LogLine) -> LogLine {
 }
 
 pub ProgressLog is Progress {
-  fn measured(self, attempt: Attempt, flags: [Text]) {
+  fn measured(self, attempt: Attempt, flags: [Flag]) {
     measurement = attempt.measurement
     evidence: (LogLine, LogLine) = match measurement.reading {
       :timed(interval) => ("interval", "{interval.describe()}")
@@ -36,7 +37,7 @@ pub ProgressLog is Progress {
         ("verdict", "{measurement.label(attempt.verdict)}"),
         evidence,
         ("retests", "{measurement.retests}"),
-        ("flags", "{flags.join(" ")}"),
+        ("flags", "{joined(flags)}"),
       ],
     )
   }
@@ -51,11 +52,11 @@ pub ProgressLog is FillerLog {
 pub ProgressLog is SurveyLog {
   fn began(edit self, step: Step) { @step = step }
 
-  fn confirmed(self, flags: [Text]) {
-    logging.info(@in_step("culprit"), [("flags", "{flags.join(" ")}")])
+  fn confirmed(self, flags: [Flag]) {
+    logging.info(@in_step("culprit"), [("flags", "{joined(flags)}")])
   }
 
-  fn cleared(self, flags: [Text]) {
-    logging.info(@in_step("keep"), [("flags", "{flags.join(" ")}")])
+  fn cleared(self, flags: [Flag]) {
+    logging.info(@in_step("keep"), [("flags", "{joined(flags)}")])
   }
 }

@@ -3,6 +3,7 @@ import printf
 import shlex
 import unicode
 import search/check { CheckedFindings, Conclusion }
+import search/flag { Flag }
 import search/interval { milliseconds }
 import search/journal { Attempt, Measurement }
 import search/measure { Plan, keeps_to }
@@ -116,7 +117,7 @@ fn one_flag_fewer(answer: Answer) -> Text {
   for index, flag in answer.culprit.flags {
     measurement = answer.one_fewer[index].measurement
     rows.push([
-      "without {quoted(flag)}",
+      "without {quoted(flag.text)}",
       set_name(measurement),
       answer.one_fewer[index].verdict.name,
       evidence(measurement),
@@ -184,9 +185,9 @@ fn evidence(measurement: Measurement) -> Text {
   }
 }
 
-pub fn flag_list(flags: [Text]) -> Text {
+pub fn flag_list(flags: [Flag]) -> Text {
   if flags.is_empty() { return "(none)" }
-  printf.replace_control_chars(flags.map(flag => quoted(flag)).join(" "))
+  printf.replace_control_chars(flags.map(flag => quoted(flag.text)).join(" "))
 }
 
 // Quotes a flag so that it can be pasted into a shell. shlex also quotes for an "=", which many

@@ -1,4 +1,5 @@
 import random
+import search/flag { numbered, texts_of }
 import search/interval { Interval }
 import search/journal { Journal }
 import search/lab { Build, Failure, Lab, Phase, Batch, Stage, Step }
@@ -6,7 +7,7 @@ import search/subset { Subset }
 import search/verdict { References }
 
 fn plan() -> Plan {
-  Plan { flags: ["-march=x", "-D A\tB"], repeat: 2, retests: 1, jobs: 2 }
+  Plan { flags: numbered(["-march=x", "-D A\tB"]), repeat: 2, retests: 1, jobs: 2 }
 }
 
 fn timed(
@@ -193,7 +194,8 @@ NoisyLab is Lab {
     failure = Failure { stage, cause: :exited(1), output: "set 1, test: slow, new runs: 1.000" }
     var batch = Batch { outcomes: [] }
     for build in builds {
-      usual = if build.flags.has("-f1") and build.flags.has("-f4") { 20_000 } else { 10_000 }
+      flags = texts_of(build.flags)
+      usual = if flags.has("-f1") and flags.has("-f4") { 20_000 } else { 10_000 }
       time = (usual + @rng.below(@noise_us)) * 1us
       batch.outcomes.push(if @rng.below(150) == 0 { :failed(failure) } else { :took(time) })
     }
@@ -311,7 +313,7 @@ test "each printed interval, verdict and retest count can be worked out from the
   more_jobs: Few,
 ) {
   side_by_side = each(false, true)
-  flags = List.filled_by(8, at => "-f{at}")
+  flags = numbered(List.filled_by(8, at => "-f{at}"))
   noisy = Plan { flags, repeat: 2 + more_runs, retests, jobs: 1 + more_jobs, side_by_side }
   with Lab = NoisyLab { rng: random.new(seed), noise_us: 1 + 5000 * noise } {
     report = write(check.search_and_check(noisy), noisy)

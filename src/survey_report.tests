@@ -1,11 +1,13 @@
 import search/check
-import search/fake_lab { Effect, FakeLab, Quirk, words }
+import search/fake_lab { Effect, FakeLab, Quirk, flags_in }
 import search/lab { Lab, Step }
 import search/survey { MaxRounds, find_all }
 
 with Lab = FakeLab { quirks: [] }
 
-fn plan(flags: Str) -> Plan { Plan { flags: words(flags), repeat: 2, retests: 1, jobs: 2 } }
+fn plan(flags: Str) -> Plan {
+  Plan { flags: flags_in(flags), repeat: 2, retests: 1, jobs: 2 }
+}
 
 fn slow(given: Str, by_time: Duration = 100ms) -> Quirk { Quirk { given, effect: :adds(by_time) } }
 

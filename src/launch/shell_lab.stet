@@ -7,6 +7,7 @@ import file_details
 import io
 import logging
 import tasks
+import search/flag { joined, texts_of }
 import search/lab { Build, Cause, Failure, Lab, Outcome, Batch, Stage, Step, load_of }
 import ./rota { Rota, Turn }
 
@@ -158,19 +159,16 @@ fn ShellLab.make_folder(self, build: Build) -> Text fails Trouble {
 // So a timed one also gets a stand-in for each flag that it lacks, and begins by dropping those.
 fn ShellLab.arguments(self, stage: Stage, build: Build) -> List<Text> {
   line = @command(stage).line
-  if stage == :build or build.is_filler { return ["-c", "--", line, stage.name] + build.flags }
+  flags = texts_of(build.flags)
+  if stage == :build or build.is_filler { return ["-c", "--", line, stage.name] + flags }
 
   var stand_ins = List<Text>(), matched = 0
   for flag in @all_flags {
-    if build.flags.get(matched) == flag {
-      matched += 1
-    } else {
-      stand_ins.push("_".repeat(flag.size))
-    }
+    if flags.get(matched) == flag { matched += 1 } else { stand_ins.push("_".repeat(flag.size)) }
   }
 
   count = "{stand_ins.size}".pad_start("{@all_flags.size}".size)
-  ["-c", "--", "shift {count}; {line}", stage.name] + stand_ins + build.flags
+  ["-c", "--", "shift {count}; {line}", stage.name] + stand_ins + flags
 }
 
 // Also returns when it began, once the command was ready.
@@ -192,7 +190,7 @@ fn ShellLab.start(
 
   var env: List<exec.Variable> = [exec.Variable { name: "BUILD_DIR", value: folder }]
   if stage == :build {
-    env.push(exec.Variable { name: "FLAGS", value: build.flags.join(" ") })
+    env.push(exec.Variable { name: "FLAGS", value: joined(build.flags) })
   }
 
   // Reading a benchmark's standard output would slow it down. With a tree, nothing that a command

@@ -1,6 +1,7 @@
 import exec { FakeExec, FakeStreams, Script, Scripts }
 import sim
 import system { FakeDisk }
+import search/flag { numbered }
 
 with Exec, Scripts = FakeExec.new(), Net = FakeStreams.new()
 with Fs, Disk, FileInfo, FileControl = FakeDisk.new()
@@ -18,7 +19,7 @@ fn shell() -> ShellLab {
 fn run(stage: Stage, flags: [Text], filler_count: Size = 0) -> Lab.run {
   sim.set_max_delay(0s)  // This makes the simulated times exact.
   fillers = List.filled_by(filler_count, at => Build { number: at + 1, flags: [], is_filler: true })
-  builds = List.filled_by(flags.size, at => Build { number: at + 1, flags: [flags[at]] })
+  builds = List.filled_by(flags.size, at => Build { number: at + 1, flags: numbered([flags[at]]) })
   with Lab = shell() { Lab.run(stage, builds, fillers) }
 }
 
@@ -103,7 +104,10 @@ test "a filler's failure is reported, and it isn't started again" {
 test "a discarded build's folder is removed, and the filler's with the same number stays" {
   Exec.register("sh", Script { steps: [:sleep(1s)] })
   _ = run(:benchmark, ["-a"], filler_count: 1)
-  with Lab = shell() { _ = Lab.discard([Build { number: 1, flags: ["-a"] }]) }
+  with Lab = shell() {
+    _ = Lab.discard([Build { number: 1, flags: numbered(["-a"]) }])
+  }
+
   expect io.list_names("builds") == ["f00001"]
 }
 
@@ -111,7 +115,7 @@ test "a set's build for the check has a new folder" {
   script("-a", [])
   _ = run(:build, ["-a"])
   with Lab = shell() {
-    _ = Lab.run(:build, [Build { number: 1, flags: ["-a"], phase: :check }], [])
+    _ = Lab.run(:build, [Build { number: 1, flags: numbered(["-a"]), phase: :check }], [])
   }
 
   expect io.list_names("builds") == ["000001", "c00001"]
@@ -126,7 +130,7 @@ test "each step has new folders, and begins by removing the builds of the one be
       (:last_check, "last-check"),
     ] {
       _ = Lab.begin(step)
-      _ = Lab.run(:build, [Build { number: 1, flags: ["-a"] }], [])
+      _ = Lab.run(:build, [Build { number: 1, flags: numbered(["-a"]) }], [])
       expect io.list_names("builds") == [name]
       expect Exec.start_settings.last()?.env[0].value == io.real_path("builds/{name}/000001")
     }

@@ -1,9 +1,12 @@
-import ./fake_lab { Effect, FakeLab, Quirk, words }
+import ./fake_lab { Effect, FakeLab, Quirk, flags_in }
+import ./flag { joined }
 import ./lab { Phase }
 
 with Lab = FakeLab { quirks: [] }
 
-fn plan(flags: Str) -> Plan { Plan { flags: words(flags), repeat: 6, retests: 2, jobs: 2 } }
+fn plan(flags: Str) -> Plan {
+  Plan { flags: flags_in(flags), repeat: 6, retests: 2, jobs: 2 }
+}
 
 fn slow(given: Str) -> Quirk { Quirk { given, effect: :adds(100ms) } }
 fn in_check(quirk: Quirk) -> Quirk { Quirk { ..quirk, only_in: :check } }
@@ -22,7 +25,7 @@ fn outcome(flags: Str, quirks: List<Quirk>) -> Text {
 
   sets = findings.checked.latest.map((subset, measurement) => {
     label = measurement.label(findings.checked.verdict_of(measurement))
-    " [{subset.flags(words(flags)).join(" ")}] {label}"
+    " [{joined(subset.flags(flags_in(flags)))}] {label}"
   })
 
   conclusion + ":" + sets.join(",")

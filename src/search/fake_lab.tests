@@ -1,4 +1,5 @@
 // A lab for tests, in which a benchmark takes 100 ms unless a quirk of its flags says otherwise.
+import ./flag { Flag, numbered, texts_of }
 import ./lab { Build, Failure, Lab, Outcome, Phase, Batch, Stage, Step, load_of }
 
 pub type Effect =
@@ -21,10 +22,12 @@ pub data Quirk {
 
 pub fn words(text: Str) -> List<Text> { text.words().map(word => copy word) }
 
+pub fn flags_in(text: Str) -> List<Flag> { numbered(words(text)) }
+
 pub fn Quirk.applies_to(self, build: Build, step: Step?) -> Bool {
   if @only_during is not none and @only_during != step { return false }
   if @only_in is some(phase) and phase != build.phase { return false }
-  flags = build.flags
+  flags = texts_of(build.flags)
   words(@given).all(flag => flags.has(flag)) and not words(@unless).any(flag => flags.has(flag))
 }
 
@@ -80,7 +83,7 @@ pub FakeLab is Lab {
 }
 
 fn FakeLab.compile(edit self, build: Build, effects: [Effect]) -> Outcome {
-  if not build.is_filler { @built.push(build.flags) }
+  if not build.is_filler { @built.push(texts_of(build.flags)) }
   if effects.has(:breaks_build) { return :failed(Failure { stage: :build, cause: :exited(1) }) }
   @runs[build] = 0
   :took(1m)

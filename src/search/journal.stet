@@ -1,6 +1,7 @@
 // The record of everything that a search has measured. Every verdict is worked out from it.
 pub module
 
+import ./flag { Flag }
 import ./interval { Interval }
 import ./lab { Build, Outcome, Phase }
 import ./subset { Subset }
@@ -18,7 +19,7 @@ pub data Measurement {
 }
 
 // The build that was made for it.
-pub spec fn Measurement.build(self, all_flags: [Text]) -> Build {
+pub spec fn Measurement.build(self, all_flags: [Flag]) -> Build {
   Build { number: @number, flags: @subset.picked_from(all_flags), phase: @phase }
 }
 

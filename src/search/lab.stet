@@ -1,6 +1,8 @@
 // What the search needs from the layer that launches commands.
 pub module
 
+import ./flag { Flag }
+
 pub type Stage = build | benchmark
 
 // The search finds a culprit, and the check then builds and times a few of its sets again.
@@ -11,7 +13,7 @@ pub type Step = round(number: Size) | last_check
 
 // One subset's build, or a filler: a further build of the baseline, whose benchmark is run only for
 // the load that it puts on the machine. No two builds of the same kind have the same number.
-pub data Build { number: Size, flags: List<Text>, is_filler: Bool = false, phase: Phase = :search }
+pub data Build { number: Size, flags: List<Flag>, is_filler: Bool = false, phase: Phase = :search }
 
 // No two of them would get the same folder.
 pub spec fn are_different(builds: [Build]) -> Bool {

@@ -1,10 +1,10 @@
-import ./fake_lab { Effect, FakeLab, Quirk, words }
+import ./fake_lab { Effect, FakeLab, Quirk, flags_in }
 
 with Lab = FakeLab { quirks: [Quirk { given: "b", effect: :adds(100ms) }] }
 
 // The flags are "a" and "b", and the rest is the first few of them.
 fn checked(rest_size: Size = 1) -> LastCheck {
-  plan = Plan { flags: words("a b"), repeat: 6, retests: 2, jobs: 2, side_by_side: true }
+  plan = Plan { flags: flags_in("a b"), repeat: 6, retests: 2, jobs: 2, side_by_side: true }
   check_rest(plan, Subset.first(rest_size))
 }
 

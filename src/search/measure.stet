@@ -3,6 +3,7 @@ pub module
 
 part measure_again, measure_proofs
 
+import ./flag { Flag }
 import ./interval { Interval }
 import ./journal { Attempt, Journal, Measurement, attempts_of }
 import ./lab { Build, Lab, Stage, are_different_sets, outcomes_of }
@@ -13,7 +14,7 @@ import ./trial {
 }
 import ./verdict { References }
 
-pub type Flags = List<Text> where it.size > 0
+pub type Flags = List<Flag> where it.size > 0
 
 // `retests` is the budget of each subset. A retest adds `repeat` runs of the same build.
 pub data Plan {
@@ -116,7 +117,7 @@ pub spec fn is_allowed(
 
 // Hears of each attempt as it ends, for whoever is watching a long search.
 pub port Progress {
-  measured(attempt: Attempt, flags: [Text])
+  measured(attempt: Attempt, flags: [Flag])
 }
 
 // Measures the build with no flags and the one with all of them. If they can be told apart, they

@@ -1,9 +1,9 @@
-import ./fake_lab { FakeLab, Quirk, words }
+import ./fake_lab { FakeLab, Quirk, flags_in }
 
 with Lab = FakeLab { quirks: [Quirk { given: "a", effect: :adds(100ms) }] }
 
 fn plan(retests: Retests) -> Plan {
-  Plan { flags: words("a b"), repeat: 6, retests, jobs: 2, side_by_side: true }
+  Plan { flags: flags_in("a b"), repeat: 6, retests, jobs: 2, side_by_side: true }
 }
 
 // Measures the references, which are sets 1 and 2, and then "a" and "b", which are sets 3 and 4.

@@ -1,9 +1,10 @@
-import ./fake_lab { Effect, FakeLab, Quirk, words }
+import ./fake_lab { Effect, FakeLab, Quirk, flags_in, words }
+import ./flag { joined, numbered, texts_of }
 
 with Lab = FakeLab { quirks: [] }
 
 fn plan(flags: Str, jobs: Int = 2, side_by_side: Bool = true) -> Plan {
-  Plan { flags: words(flags), repeat: 6, retests: 2, jobs, side_by_side }
+  Plan { flags: flags_in(flags), repeat: 6, retests: 2, jobs, side_by_side }
 }
 
 fn slow(given: Str, by_time: Duration = 100ms) -> Quirk { Quirk { given, effect: :adds(by_time) } }
@@ -11,7 +12,7 @@ fn slow(given: Str, by_time: Duration = 100ms) -> Quirk { Quirk { given, effect:
 fn culprit_of(flags: Str, quirks: List<Quirk>, jobs: Int = 2) -> Text? {
   Lab.quirks = quirks
   :found(culprit) = search(plan(flags, jobs)).ending else return none
-  culprit.flags(words(flags)).join(" ")
+  joined(culprit.flags(flags_in(flags)))
 }
 
 fn forty_flags() -> Text { List.filled_by(40, at => "f{at}").join(" ") }
@@ -109,7 +110,7 @@ test "the rules hold however the subsets behave" (
   jobs = 1 + Int(extra_jobs) % 5
   findings = search(plan(all_flags.join(" "), jobs))
   :found(culprit) = findings.ending else panic("the full set is slow")
-  blamed = culprit.flags(all_flags)
+  blamed = texts_of(culprit.flags(numbered(all_flags)))
   expect truth[blamed] == :sluggish
   for dropped in blamed {
     fewer = blamed.filter(flag => flag != dropped)
@@ -120,7 +121,7 @@ test "the rules hold however the subsets behave" (
   expect Lab.built.all(flags => truth.has(flags) and Lab.built.count(other => other == flags) == 1)
   expect Lab.most_at_once <= jobs
   for subset, measurement in findings.journal.latest {
-    nature = truth[subset.flags(all_flags)]
+    nature = truth[texts_of(subset.flags(numbered(all_flags)))]
     expect (findings.journal.verdict(subset) == :slow) == (nature == :sluggish)
     expect (findings.journal.verdict(subset) == :fast) == (nature == :quick)
     expect (measurement.reading is :failed(_)) == (nature is :broken | :hanging)

@@ -1,6 +1,8 @@
 // A set of flags, and the ways to cut one into smaller sets.
 pub module
 
+import ./flag { Flag }
+
 // It holds positions on the command line and not texts, since a flag may be given twice.
 pub type Subset { pub readonly positions: List<Size> }
   // The flags are in their command-line order, and none is repeated.
@@ -24,11 +26,11 @@ pub spec fn Subset.is_within(self, other: Subset) -> Bool {
   every position in @positions { other.positions.has(position) }
 }
 
-pub spec fn Subset.picked_from(self, all_flags: [Text]) -> [Text] {
-  @positions.map(position => all_flags.get(position) else "")
+pub spec fn Subset.picked_from(self, all_flags: [Flag]) -> [Flag] {
+  @positions.map(position => all_flags.get(position) else Flag { position, text: "" })
 }
 
-pub fn Subset.flags(self, all_flags: [Text]) -> List<Text> {
+pub fn Subset.flags(self, all_flags: [Flag]) -> List<Flag> {
   claim result == @picked_from(all_flags)
   claim result.size == @size()
   claim every i in 0..@size() { result[i] == all_flags[@positions[i]] }

@@ -1,7 +1,9 @@
+import ./flag { numbered, texts_of }
+
 fn cut(size: Size, part_count: Size) -> Text {
-  letters: List<Text> = ["a", "b", "c", "d", "e"]
+  letters = numbered(["a", "b", "c", "d", "e"])
   subsets = Subset.first(size).parts_and_complements(part_count)
-  subsets.map(subset => subset.flags(letters).join("")).join(" ")
+  subsets.map(subset => texts_of(subset.flags(letters)).join("")).join(" ")
 }
 
 test cut {
@@ -12,9 +14,10 @@ test cut {
 }
 
 test "a flag that's given twice is two flags" {
-  flags: List<Text> = ["-O2", "-g", "-O2"]
-  expect Subset.first(3).without(0).flags(flags) == ["-g", "-O2"]
-  expect Subset.first(3).without(2).flags(flags) == ["-O2", "-g"]
+  flags = numbered(["-O2", "-g", "-O2"])
+  expect texts_of(Subset.first(3).without(0).flags(flags)) == ["-g", "-O2"]
+  expect texts_of(Subset.first(3).without(2).flags(flags)) == ["-O2", "-g"]
+  expect Subset.first(1).flags(flags) != Subset.first(3).minus(Subset.first(2)).flags(flags)
 }
 
 test "the parts cover the set, and stay the same when one of them is dropped" {

@@ -2,6 +2,7 @@
 pub module
 
 import ./check { search_and_check }
+import ./flag { Flag }
 import ./lab { Lab, Step }
 import ./last_check { LastCheck, check_rest }
 import ./measure { Plan, Progress, keeps_to }
@@ -44,8 +45,8 @@ pub spec fn Survey.is_last_on_rest(self, index: Int) -> Bool {
 // Hears how a survey is going, for whoever is watching.
 pub port SurveyLog {
   began(step: Step)
-  confirmed(flags: [Text])
-  cleared(flags: [Text])
+  confirmed(flags: [Flag])
+  cleared(flags: [Flag])
 }
 
 pub fn find_all(plan: Plan, max_rounds: MaxRounds) -> Survey

@@ -1,9 +1,12 @@
-import ./fake_lab { FakeLab, Quirk, words }
+import ./fake_lab { FakeLab, Quirk, flags_in }
+import ./flag { joined }
 import ./lab { Phase }
 
 with Lab = FakeLab { quirks: [] }
 
-fn plan(flags: Str) -> Plan { Plan { flags: words(flags), repeat: 6, retests: 2, jobs: 2 } }
+fn plan(flags: Str) -> Plan {
+  Plan { flags: flags_in(flags), repeat: 6, retests: 2, jobs: 2 }
+}
 
 fn slow(given: Str, by_time: Duration = 100ms) -> Quirk { Quirk { given, effect: :adds(by_time) } }
 fn broken(given: Str, unless: Str = "") -> Quirk { Quirk { given, unless, effect: :breaks_build } }
@@ -15,9 +18,9 @@ fn story(flags: Str, quirks: List<Quirk>, max_rounds: MaxRounds = 10) -> Text {
   Lab.quirks = quirks
   survey = find_all(plan(flags), max_rounds)
   rounds = survey.rounds.map(round => {
-    "[{round.plan.flags.join(" ")}] " + match round.findings.conclusion {
-      :confirmed(culprit) => culprit.flags(round.plan.flags).join(" ")
-      :unconfirmed(suspect) => suspect.flags(round.plan.flags).join(" ") + "?"
+    "[{joined(round.plan.flags)}] " + match round.findings.conclusion {
+      :confirmed(culprit) => joined(culprit.flags(round.plan.flags))
+      :unconfirmed(suspect) => joined(suspect.flags(round.plan.flags)) + "?"
       :no_slowdown => "none"
       :reference_failed => "failed"
       :halted(_) => "halted"
@@ -31,14 +34,14 @@ fn story(flags: Str, quirks: List<Quirk>, max_rounds: MaxRounds = 10) -> Text {
     :stopped => "stopped"
   }
 
-  rounds.join(", ") + "; [{survey.rest.flags(words(flags)).join(" ")}] {ending}"
+  rounds.join(", ") + "; [{joined(survey.rest.flags(flags_in(flags)))}] {ending}"
 }
 
 test "each round searches the rest, until it finds no slowdown" {
   expect story("a b c d e", [slow("b"), slow("d e", 50ms)])
     == "[a b c d e] b, [a c d e] d e, [a c] none; [a c] cleared"
-  expect SurveyLog.confirmed.calls.map(call => call.args.flags.join(" ")) == ["b", "d e"]
-  expect SurveyLog.cleared.calls.map(call => call.args.flags.join(" ")) == ["a c"]
+  expect SurveyLog.confirmed.calls.map(call => joined(call.args.flags)) == ["b", "d e"]
+  expect SurveyLog.cleared.calls.map(call => joined(call.args.flags)) == ["a c"]
   expect Lab.begin.calls.map(call => call.args.step)
     == [:round(1), :round(2), :round(3), :last_check]
 }

@@ -1,6 +1,7 @@
 // Builds subsets and times them, several at once.
 pub module
 
+import ./flag { Flag }
 import ./interval { Interval }
 import ./lab {
   Build, Failure, Lab, Outcome, Phase, Batch, Stage, are_different, are_different_sets, load_of,
@@ -68,7 +69,7 @@ spec fn is_group(group: [Int], trials: [Trial]) -> Bool {
     }
 }
 
-pub fn Trial.new(subset: Subset, number: Size, all_flags: [Text], phase: Phase = :search) -> Trial {
+pub fn Trial.new(subset: Subset, number: Size, all_flags: [Flag], phase: Phase = :search) -> Trial {
   claim result.subset == subset and result.build.flags == subset.picked_from(all_flags)
   claim result.build.number == number and result.build.phase == phase and not result.build.is_filler
   claim result.timings.is_empty() and result.failure is none

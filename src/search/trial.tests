@@ -1,10 +1,10 @@
-import ./fake_lab { FakeLab, Quirk, words }
+import ./fake_lab { FakeLab, Quirk, flags_in }
 
 // Measures the sets "a b c", "b c", "a c" and "a b".
 fn measure_four(jobs: Jobs) -> List<Trial> {
   whole = Subset.first(3)
   subsets = [whole, whole.without(0), whole.without(1), whole.without(2)]
-  var trials = List.filled_by(4, at => Trial.new(subsets[at], at, words("a b c")))
+  var trials = List.filled_by(4, at => Trial.new(subsets[at], at, flags_in("a b c")))
   build_all(edit trials, jobs)
   time_all(edit trials, build_fillers(min(jobs, 4) - 1), 3, retries: 1)
   trials
@@ -51,7 +51,7 @@ test "a time that was taken beside a failure is dropped, and taken again"
 
 test "a batch whose filler fails is run again, as often as the budget allows"
     with Lab = FakeLab { quirks: [] } {
-  var trials: List<Trial> = [Trial.new(Subset.first(1), 1, words("a"))]
+  var trials: List<Trial> = [Trial.new(Subset.first(1), 1, flags_in("a"))]
   build_all(edit trials, 2)
   fillers = build_fillers(1)
   filler_failure = Failure { stage: :benchmark, cause: :timed_out }

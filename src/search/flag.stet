@@ -1,0 +1,19 @@
+// One of the user's flags.
+pub module
+
+// `position` is its place on the command line, which tells it from other copies of the same text.
+pub data Flag { position: Size, text: Text }
+
+pub spec fn as_given(texts: [Text]) -> [Flag] {
+  range_list(0, texts.size).map(position => Flag { position, text: texts[position] })
+}
+
+pub fn numbered(texts: [Text]) -> List<Flag> {
+  claim result == as_given(texts)
+
+  List.filled_by(texts.size, position => Flag { position, text: texts[position] })
+}
+
+pub fn texts_of(flags: [Flag]) -> List<Text> { flags.map(flag => flag.text) }
+
+pub fn joined(flags: [Flag]) -> Text { texts_of(flags).join(" ") }
