@@ -7,7 +7,7 @@ import file_details
 import io
 import logging
 import tasks
-import search/flag { joined, texts_of }
+import search/flag { Flag, joined, merged, texts_of }
 import search/lab { Build, Cause, Failure, Lab, Outcome, Batch, Stage, Step, load_of }
 import ./rota { Rota, Turn }
 
@@ -18,12 +18,13 @@ const kept_output_bytes = 2000
 pub data ShellCommand { line: Text, timeout: Duration }
 
 // Each build gets a folder of its own inside `builds_folder`, which this creates if it has to.
-// Its flags are some of `all_flags`, in the same order.
+// Its flags are some of `all_flags`, in the same order, and its commands also get `always`.
 pub data ShellLab {
   build: ShellCommand,
   benchmark: ShellCommand,
   builds_folder: Path,
   all_flags: List<Text>,
+  always: List<Flag> = [],
   step: Step? = none,
 }
 
@@ -157,10 +158,9 @@ fn ShellLab.make_folder(self, build: Build) -> Text fails Trouble {
 
 // A shell takes longer to start with more arguments, which would look like an effect of the flags.
 // So a timed one also gets a stand-in for each flag that it lacks, and begins by dropping those.
-fn ShellLab.arguments(self, stage: Stage, build: Build) -> List<Text> {
+fn ShellLab.arguments(self, stage: Stage, flags: [Text], is_filler: Bool) -> List<Text> {
   line = @command(stage).line
-  flags = texts_of(build.flags)
-  if stage == :build or build.is_filler { return ["-c", "--", line, stage.name] + flags }
+  if stage == :build or is_filler { return ["-c", "--", line, stage.name] + flags }
 
   var stand_ins = List<Text>(), matched = 0
   for flag in @all_flags {
@@ -188,9 +188,10 @@ fn ShellLab.start(
       and variable.value == folder
   }
 
+  flags = merged(@always, build.flags)
   var env: List<exec.Variable> = [exec.Variable { name: "BUILD_DIR", value: folder }]
   if stage == :build {
-    env.push(exec.Variable { name: "FLAGS", value: joined(build.flags) })
+    env.push(exec.Variable { name: "FLAGS", value: joined(flags) })
   }
 
   // Reading a benchmark's standard output would slow it down. With a tree, nothing that a command
@@ -202,7 +203,7 @@ fn ShellLab.start(
     env,
   }
 
-  command = exec.any_program("sh", @arguments(stage, build))
+  command = exec.any_program("sh", @arguments(stage, texts_of(flags), build.is_filler))
   started_at = Clock.monotonic()
   (started_at, exec.start(command, options))
 }

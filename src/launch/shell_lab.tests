@@ -50,6 +50,35 @@ test "each stage has its own command, and only a build has the flags in a variab
   expect io.list_names("builds") == ["000001"]
 }
 
+test "every command also gets the flags of --always, in their places among the set's" {
+  Exec.register("sh", Script { steps: [:sleep(1s)] })
+  all_flags: List<Text> = ["-a", "-I", "-a"]
+  flags = numbered(all_flags)
+  builds: List<Build> = [
+    Build { number: 1, flags: [] },
+    Build { number: 2, flags: [flags[0]] },
+    Build { number: 3, flags: [flags[2]] },
+    Build { number: 1, flags: [], is_filler: true },
+  ]
+  with Lab = ShellLab { ..shell(), all_flags, always: [flags[1]] } {
+    for stage in Stage.all {
+      for build in builds { _ = Lab.run(stage, [build], []) }
+    }
+  }
+
+  expect Exec.calls.map(words => words[3..].join(" ")) == [
+    "make build -I",
+    "make build -a -I",
+    "make build -I -a",
+    "make build -I",
+    "shift 2; ./bench benchmark __ __ -I",
+    "shift 1; ./bench benchmark __ -a -I",
+    "shift 1; ./bench benchmark __ -I -a",
+    "./bench benchmark -I",
+  ]
+  expect Exec.start_settings[..4].map(start => start.env[1].value) == ["-I", "-a -I", "-I -a", "-I"]
+}
+
 test "a failure and a timeout are no timings, and keep the end of their output" {
   script("-a", [:stdout("x".repeat(5000)), :stdout("error")], code: 2)
   script("-b", [:stdout("linking"), :sleep(2m)])

@@ -17,3 +17,10 @@ pub fn numbered(texts: [Text]) -> List<Flag> {
 pub fn texts_of(flags: [Flag]) -> List<Text> { flags.map(flag => flag.text) }
 
 pub fn joined(flags: [Flag]) -> Text { texts_of(flags).join(" ") }
+
+// Returns the flags of both lists, in their command-line order.
+pub fn merged(one: [Flag], other: [Flag]) -> List<Flag> {
+  var flags = one + other
+  flags.sort_by_int(flag => flag.position)
+  flags
+}
