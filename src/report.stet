@@ -18,7 +18,21 @@ pub const reference_failure = "the baseline or the build with all flags failed"
 pub fn write(findings: CheckedFindings, plan: Plan) -> Text {
   proved require keeps_to(findings.searched, plan) and keeps_to(findings.checked, plan)
 
+  note_always(write_search(findings, plan), plan.always)
+}
+
+// This is also the report of each round of --all.
+pub fn write_search(findings: CheckedFindings, plan: Plan) -> Text {
+  proved require keeps_to(findings.searched, plan) and keeps_to(findings.checked, plan)
+
   put_into_words(findings.conclusion, Listing.of(findings, plan))
+}
+
+// Adds a line for the flags of --always, just before the report's first blank line.
+pub fn note_always(take report: Text, always: [Flag]) -> Text {
+  if always.is_empty() { return report }
+  (opening, some(rest)) = report.cut_text("\n\n") else panic("every report has a section")
+  "{opening}\nIn every build: {flag_list(always)}\n\n{rest}"
 }
 
 fn put_into_words(conclusion: Conclusion, listed: Listing) -> Text {

@@ -181,6 +181,21 @@ test "a search that didn't finish names no culprit, but shows what it measured" 
   expect report.contains("set 3, test: fast") and not report.contains("Check")
 }
 
+test "the flags of --always get one more line, just before the first blank one" {
+  searched = journal_with([timed(4, second_alone(), [10ms, 11ms])])
+  (conclusion, lines_above) = each(
+    (Conclusion.confirmed(Subset.first(2)), 2),
+    (:unconfirmed(Subset.first(2)), 3),
+    (:no_slowdown, 1),
+    (:halted(:lab_broke("two\n\nparagraphs")), 1),
+  )
+  findings = CheckedFindings { searched, checked: check_with([30ms, 31ms]), conclusion }
+  always = copy numbered(["-march=x", "-D A\tB", "-v", "-I a\n\nb", "-v"])[2..]
+  var lines = write(findings, plan()).lines().map(line => copy line)
+  lines.insert(lines_above, "In every build: -v '-I a��b' -v")
+  expect write(findings, Plan { ..plan(), always }) == lines.join("\n") + "\n"
+}
+
 // Times are noisy, a few commands fail, and a build with -f1 and -f4 is slower.
 shared type NoisyLab {
   rng: random.Rng,

@@ -4,20 +4,20 @@ import search/measure { Plan }
 import search/survey { Survey }
 import ./listing { rows_of }
 import ./report {
-  describe_halt, flag_list, log_entry, measurement_table, reference_failure, section,
+  describe_halt, flag_list, log_entry, measurement_table, note_always, reference_failure, section,
 }
 
 pub fn write(survey: Survey, plan: Plan) -> Text {
   proved require survey.keeps_to(plan)
 
-  reports = survey.rounds.map(round => report.write(round.findings, round.plan))
+  reports = survey.rounds.map(round => report.write_search(round.findings, round.plan))
   var text = if survey.culprits.is_empty() {
     "{reports[survey.deciding_round()].cut('\n').0}\n"
   } else {
     survey.culprits.map(culprit => "Culprit: {flag_list(culprit.flags(plan.flags))}\n").join("")
   }
 
-  text.add(describe_rest(survey, flag_list(survey.rest.flags(plan.flags))))
+  text.add(describe_rest(survey, flag_list(plan.with_always(survey.rest))))
   if survey.ending is :checked(last) {
     text.add(section("Last check", measurement_table(rows_of(last.journal, plan))))
     text.add(section("Run log", last.journal.attempts.map(attempt => log_entry(attempt)).join("")))
@@ -27,7 +27,7 @@ pub fn write(survey: Survey, plan: Plan) -> Text {
     text.add("\nRound {at + 1}: {flag_list(round.plan.flags)}\n{reports[at]}")
   }
 
-  text
+  note_always(text, plan.always)
 }
 
 fn describe_rest(survey: Survey, flags: Str) -> Text {

@@ -109,3 +109,33 @@ test "with no culprit, it begins as the last round on the rest does, unless it s
     It stopped in round 2: the disk is full.
     """
 }
+
+// Every build gets the second and the last of five flags, and the others are "a", "b" and "c".
+fn plan_with_always() -> Plan {
+  flags = flags_in("a -I b c $x")
+  Plan { ..plan("a"), flags: [flags[0], flags[2], flags[3]], always: [flags[1], flags[4]] }
+}
+
+test "the flags of --always get one line, and are shown in the rest but in no set or round" {
+  broken = Quirk { given: "", effect: :breaks_lab, only_during: :round(1) }
+  always = "-I '$x'"
+  (quirks, opening): (List<Quirk>, Text) = each(
+    ([slow("b")], "Culprit: b\nKeep: a -I c '$x'"),
+    (
+      [slow("a"), slow("b", 40ms), slow("c", 10ms)],
+      "Culprit: a\nCulprit: b\nCulprit: c\nKeep: {always}",
+    ),
+    ([], "No culprit: the build with all flags wasn't measurably slower than the baseline."),
+    (
+      [broken],
+      """
+        No culprit: the disk is full.
+        Not cleared: a -I b c '$x'
+        It stopped in round 1: the disk is full.
+        """,
+    ),
+  )
+  (_, some(sections)) = report_of("a b c", quirks).cut_text("\n\n") else panic("it has rounds")
+  expect write(find_all(plan_with_always(), 10), plan_with_always())
+    == "{opening}\nIn every build: {always}\n\n{sections}"
+}

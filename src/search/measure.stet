@@ -3,7 +3,7 @@ pub module
 
 part measure_again, measure_proofs
 
-import ./flag { Flag }
+import ./flag { Flag, merged }
 import ./interval { Interval }
 import ./journal { Attempt, Journal, Measurement, attempts_of }
 import ./lab { Build, Lab, Stage, are_different_sets, outcomes_of }
@@ -16,6 +16,7 @@ import ./verdict { References }
 
 pub type Flags = List<Flag> where it.size > 0
 
+// `flags` are those to search. The lab adds `always` to every build, so no subset has them.
 // `retests` is the budget of each subset. A retest adds `repeat` runs of the same build.
 pub data Plan {
   flags: Flags,
@@ -23,6 +24,12 @@ pub data Plan {
   retests: Retests,
   jobs: Jobs,
   side_by_side: Bool = false,
+  always: List<Flag> = [],
+}
+
+// All of the flags that the subset's build gets.
+pub fn Plan.with_always(self, subset: Subset) -> List<Flag> {
+  merged(@always, subset.flags(@flags))
 }
 
 // How many benchmarks run at once. The search seldom has more sets to time than there are flags, so
@@ -31,12 +38,13 @@ pub fn Plan.load(self) -> Jobs {
   if @side_by_side { min(@jobs, max(@flags.size, 2)) } else { 1 }
 }
 
-// They can only differ in their flags.
+// They can only differ in the flags that they search.
 pub spec fn Plan.has_options_of(self, other: Plan) -> Bool {
   @repeat == other.repeat
     and @retests == other.retests
     and @jobs == other.jobs
     and @side_by_side == other.side_by_side
+    and @always == other.always
 }
 
 // No set has had more retests than its budget, each test gave `repeat` timings, and each set's

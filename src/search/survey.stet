@@ -15,7 +15,7 @@ pub type MaxRounds = Int where it >= 1, "has to be at least 1"
 // With `stopped`, the last round says why the tool couldn't finish.
 pub type Ending = checked(LastCheck) | no_culprit | rest_failed | stopped
 
-// `culprits` are in the order found, and `rest` has the flags that are in none of them.
+// `culprits` are in the order found, and `rest` has the searched flags that are in none of them.
 pub data Survey { rounds: List<Round>, culprits: List<Subset>, rest: Subset, ending: Ending }
 
 pub spec fn Survey.keeps_to(self, plan: Plan) -> Bool {
@@ -81,7 +81,7 @@ pub fn find_all(plan: Plan, max_rounds: MaxRounds) -> Survey
 
   claim before SurveyLog.cleared(flags) {
     any check_rest(_, rest) returned ruled {
-      ruled.ruling == :cleared and flags == rest.picked_from(plan.flags)
+      ruled.ruling == :cleared and flags == plan.with_always(rest)
     }
   }
 
@@ -186,7 +186,7 @@ fn run_last_check(rest: Subset, plan: Plan) -> LastCheck {
 
   begin(:last_check)
   last = check_rest(plan, rest)
-  if last.ruling == :cleared { SurveyLog.cleared(rest.flags(plan.flags)) }
+  if last.ruling == :cleared { SurveyLog.cleared(plan.with_always(rest)) }
   last
 }
 

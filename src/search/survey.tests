@@ -50,6 +50,16 @@ test "there's no round once no flags are left" {
   expect story("a b", [slow("a"), slow("b", 50ms)]) == "[a b] a, [b] b; [] cleared"
 }
 
+test "the flags of --always are logged with the rest, which is the baseline if it has no others" {
+  flags = flags_in("-I a -L")
+  Lab.quirks = [slow("a")]
+  survey = find_all(Plan { ..plan("a"), flags: [flags[1]], always: [flags[0], flags[2]] }, 10)
+  expect SurveyLog.confirmed.calls.map(call => joined(call.args.flags)) == ["a"]
+  expect SurveyLog.cleared.calls.map(call => joined(call.args.flags)) == ["-I -L"]
+  expect survey.rounds.size == 1
+  expect survey.ending is :checked(last) and last.journal.latest.size == 2
+}
+
 test "each copy of a flag counts separately" {
   expect story("a b a c", [slow("a")]) == "[a b a c] a, [b a c] a, [b c] none; [b c] cleared"
 }
