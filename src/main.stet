@@ -2,14 +2,16 @@
 import cli
 import io
 import sockets
+import system
 import tasks
 import launch/shell_lab { ShellCommand, ShellLab }
 import search/check { CheckedFindings }
-import search/flag { as_given, numbered }
+import search/flag { Flag, as_given }
 import search/lab { Lab }
 import search/measure { Plan, Progress, keeps_to }
 import search/survey { MaxRounds, Survey, SurveyLog, find_all }
 import search/trial { FillerLog, Jobs, Repeat, Retests }
+import ./always { Division, Mistake, divide }
 import ./progress_log { ProgressLog }
 import ./report
 import ./survey_report
@@ -24,6 +26,7 @@ const default_rounds = 10
 data Options {
   build: ShellLine,              // a shell line that builds into $BUILD_DIR with "$@" or $FLAGS
   bench: ShellLine,              // a shell line that runs the build in $BUILD_DIR, and is timed
+  always: List<Text>,            // a flag that every build needs, as in --always=-Iinclude
   repeat: Repeat = 6,            // how many times each test runs the benchmark
   retests: Retests = 3,          // how many more tests an undecided set may get
   jobs: Jobs = 2,                // how many commands may run at once
@@ -38,6 +41,7 @@ data Options {
 Options is cli.Cli {
   build as "--build COMMAND"
   bench as "--bench COMMAND"
+  always as "--always FLAG"
   repeat as "-n --repeat"
   jobs as "-j --jobs"
   flags as "FLAG"
@@ -126,12 +130,13 @@ fn exit_for_all(survey: Survey) -> Exit {
   }
 }
 
-fn lab_in(folder: Path, options: Options) -> ShellLab {
+fn lab_in(folder: Path, options: Options, always: [Flag]) -> ShellLab {
   ShellLab {
     build: ShellCommand { line: options.build, timeout: options.build_timeout },
     benchmark: ShellCommand { line: options.bench, timeout: options.bench_timeout },
     builds_folder: folder,
     all_flags: options.flags,
+    always,
   }
 }
 
@@ -152,14 +157,15 @@ fn print_report(text: Str, exit: Exit) -> u8 {
 }
 
 spec fn is_plan_for(plan: Plan, options: Options) -> Bool {
-  plan.flags == as_given(options.flags)
+  plan.flags == as_given(options.flags).filter(flag => not options.always.has(flag.text))
+    and plan.always == as_given(options.flags).filter(flag => options.always.has(flag.text))
     and plan.repeat == options.repeat
     and plan.retests == options.retests
     and plan.jobs == options.jobs
     and plan.side_by_side == options.side_by_side
 }
 
-fn run(options: Options) -> u8 {
+fn run(options: Options, flags: Division) -> u8 {
   claim before check.search_and_check(plan) { options.all or is_plan_for(plan, options) }
   claim before find_all(plan, max_rounds) {
     options.all and is_plan_for(plan, options) and max_rounds == (options.rounds else 10)
@@ -200,7 +206,8 @@ fn run(options: Options) -> u8 {
     }
 
   plan = Plan {
-    flags: numbered(options.flags),
+    flags: flags.searched,
+    always: flags.always,
     repeat: options.repeat,
     retests: options.retests,
     jobs: options.jobs,
@@ -208,7 +215,7 @@ fn run(options: Options) -> u8 {
   }
 
   io.with_temp_folder(folder => {
-    var shell = lab_in(folder, options)
+    var shell = lab_in(folder, options, plan.always)
     (text, exit) = with Lab = edit shell, Progress, FillerLog, SurveyLog = ProgressLog {} {
       if options.all {
         survey = find_all(plan, options.rounds else default_rounds)
@@ -227,10 +234,24 @@ fn run(options: Options) -> u8 {
   }
 }
 
+fn describe_mistake(mistake: Mistake) -> LogLine {
+  match mistake {
+    :not_given(names) => {
+      listed = system.unquoted_line(names.map(name => report.quoted(name)).join(" "))
+      "--always names what isn't among the flags: {listed}"
+    }
+    :nothing_to_search => "--always leaves no flags to search"
+  }
+}
+
 fn main() -> u8 {
   options = cli.read<Options>("slowflags") catch e { return cli.report(e) }
+  flags = divide(options.flags, options.always) catch mistake {
+    return cli.report(cli.invalid("slowflags", describe_mistake(mistake)))
+  }
+
   (exit_code, received) =
-    sockets.until_signal([:int, :term, :hup], time_to_stop, () => run(options))
+    sockets.until_signal([:int, :term, :hup], time_to_stop, () => run(options, flags))
 
   // Shells expect a program to end by the signal that it received.
   if received is some(signal) { Signals.exit_with_signal(signal) }

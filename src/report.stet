@@ -206,7 +206,7 @@ pub fn flag_list(flags: [Flag]) -> Text {
 
 // Quotes a flag so that it can be pasted into a shell. shlex also quotes for an "=", which many
 // flags have, but that's only special in a command's first word.
-fn quoted(flag: Str) -> Text {
+pub fn quoted(flag: Str) -> Text {
   plain = flag.replace("=", "-")
   if shlex.quote(plain) == plain { flag } else { shlex.quote(flag) }
 }
