@@ -6,7 +6,7 @@ import system
 import tasks
 import launch/shell_lab { ShellCommand, ShellLab }
 import search/check { CheckedFindings }
-import search/flag { Flag, as_given }
+import search/flag { Flag }
 import search/lab { Lab }
 import search/measure { Plan, Progress, keeps_to }
 import search/survey { MaxRounds, Survey, SurveyLog, find_all }
@@ -157,8 +157,7 @@ fn print_report(text: Str, exit: Exit) -> u8 {
 }
 
 spec fn is_plan_for(plan: Plan, options: Options) -> Bool {
-  plan.flags == as_given(options.flags).filter(flag => not options.always.has(flag.text))
-    and plan.always == as_given(options.flags).filter(flag => options.always.has(flag.text))
+  Division { always: plan.always, searched: plan.flags }.is_of(options.flags, options.always)
     and plan.repeat == options.repeat
     and plan.retests == options.retests
     and plan.jobs == options.jobs
@@ -166,9 +165,17 @@ spec fn is_plan_for(plan: Plan, options: Options) -> Bool {
 }
 
 fn run(options: Options, flags: Division) -> u8 {
+  proved require flags.is_of(options.flags, options.always)
   claim before check.search_and_check(plan) { options.all or is_plan_for(plan, options) }
   claim before find_all(plan, max_rounds) {
     options.all and is_plan_for(plan, options) and max_rounds == (options.rounds else 10)
+  }
+
+  // The lab has the flags that --always names, and no search has one of them to blame.
+  claim before check.search_and_check(plan) {
+    last lab_in returned shell
+      and shell.always == flags.always
+      and every flag in plan.flags { not options.always.has(flag.text) }
   }
 
   // The report and the exit code are those of the one search, or of the one survey with --all,
@@ -245,6 +252,8 @@ fn describe_mistake(mistake: Mistake) -> LogLine {
 }
 
 fn main() -> u8 {
+  claim if divide failed _ { run never called }
+
   options = cli.read<Options>("slowflags") catch e { return cli.report(e) }
   flags = divide(options.flags, options.always) catch mistake {
     return cli.report(cli.invalid("slowflags", describe_mistake(mistake)))

@@ -7,7 +7,7 @@ import file_details
 import io
 import logging
 import tasks
-import search/flag { Flag, joined, merged, texts_of }
+import search/flag { Flag, is_merged, joined, merged, texts_of }
 import search/lab { Build, Cause, Failure, Lab, Outcome, Batch, Stage, Step, load_of }
 import ./rota { Rota, Turn }
 
@@ -48,6 +48,8 @@ pub ShellLab is Lab {
   }
 
   fn begin(edit self, step: Step) -> Lab.begin {
+    claim @always == old @always
+
     if @step is not none { remove_or_warn(@step_folder()) }
     @step = step
     :done
@@ -159,6 +161,8 @@ fn ShellLab.make_folder(self, build: Build) -> Text fails Trouble {
 // A shell takes longer to start with more arguments, which would look like an effect of the flags.
 // So a timed one also gets a stand-in for each flag that it lacks, and begins by dropping those.
 fn ShellLab.arguments(self, stage: Stage, flags: [Text], is_filler: Bool) -> List<Text> {
+  claim result.ends_with(flags)
+
   line = @command(stage).line
   if stage == :build or is_filler { return ["-c", "--", line, stage.name] + flags }
 
@@ -186,6 +190,23 @@ fn ShellLab.start(
     options.env.first() is some(variable)
       and variable.name == "BUILD_DIR"
       and variable.value == folder
+  }
+
+  // Whatever the build, the command gets its flags and those of `always`, in command-line order.
+  claim before exec.start(_, options) {
+    any merged returned flags {
+      is_merged(flags, @always, build.flags)
+        and (any ShellLab.arguments returned words { words.ends_with(texts_of(flags)) })
+        and if stage == :build {
+          options.env.last() is some(variable)
+            and variable.name == "FLAGS"
+            and variable.value == joined(flags)
+        }
+    }
+  }
+
+  claim before exec.start(_, _) {
+    last ShellLab.arguments returned words and every flag in @always { words.has(flag.text) }
   }
 
   flags = merged(@always, build.flags)

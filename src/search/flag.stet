@@ -18,8 +18,15 @@ pub fn texts_of(flags: [Flag]) -> List<Text> { flags.map(flag => flag.text) }
 
 pub fn joined(flags: [Flag]) -> Text { texts_of(flags).join(" ") }
 
+pub spec fn is_merged(flags: [Flag], one: [Flag], other: [Flag]) -> Bool {
+  is_permutation(flags, one + other)
+    and every at in 1..flags.size { flags[at - 1].position <= flags[at].position }
+}
+
 // Returns the flags of both lists, in their command-line order.
 pub fn merged(one: [Flag], other: [Flag]) -> List<Flag> {
+  claim is_merged(result, one, other)
+
   var flags = one + other
   flags.sort_by_int(flag => flag.position)
   flags

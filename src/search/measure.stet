@@ -3,7 +3,7 @@ pub module
 
 part measure_again, measure_proofs
 
-import ./flag { Flag, merged }
+import ./flag { Flag, is_merged, merged }
 import ./interval { Interval }
 import ./journal { Attempt, Journal, Measurement, attempts_of }
 import ./lab { Build, Lab, Stage, are_different_sets, outcomes_of }
@@ -29,6 +29,8 @@ pub data Plan {
 
 // All of the flags that the subset's build gets.
 pub fn Plan.with_always(self, subset: Subset) -> List<Flag> {
+  claim is_merged(result, @always, subset.picked_from(@flags))
+
   merged(@always, subset.flags(@flags))
 }
 

@@ -34,6 +34,7 @@ pub fn Subset.flags(self, all_flags: [Flag]) -> List<Flag> {
   claim result == @picked_from(all_flags)
   claim result.size == @size()
   claim every i in 0..@size() { result[i] == all_flags[@positions[i]] }
+  claim every flag in result { all_flags.has(flag) }
 
   @positions.map(position => all_flags[position])
 }
