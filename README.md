@@ -23,12 +23,13 @@ The report goes to standard output, and begins like this:
 Then come the sets with one flag fewer, the undecided sets, every set's interval in the search and in the check, and the run log, which has each test's timings or the end of a failed command's output. Progress is logged on standard error. After Ctrl-C, the report shows what was measured until then.
 
 Both commands are lines for `sh`, and run in the current folder.
-- `--build` gets a subset's flags as `"$@"`, and joined by spaces as `$FLAGS`. It has to write only into `$BUILD_DIR`, a temporary folder for that subset, since other builds run beside it. The baseline is the build with no flags.
+- `--build` gets a subset's flags as `"$@"`, and joined by spaces as `$FLAGS`. It has to write only into `$BUILD_DIR`, a temporary folder for that subset, since other builds run beside it. The baseline is the build with no flags, or with just those that [every build needs](#flags-that-every-build-needs).
 - `--bench` gets the same `$BUILD_DIR` and `"$@"`. Its wall-clock time is what's measured.
 - To keep two words together, give them as one flag, as in `'--param max-unroll-times=1'`, and build with an unquoted `$FLAGS`.
 
 | Option | Default | Meaning |
 |-|-|-|
+| `--always=FLAG` | none | One of your flags that [every build needs](#flags-that-every-build-needs), and that isn't searched. It may be given many times |
 | `-n`, `--repeat` | 6 | Runs of the benchmark in each test, at least 2 |
 | `--retests` | 3 | More tests that each undecided set may get in the search, and again in the check |
 | `-j`, `--jobs` | 2 | Builds at once. Benchmarks run alone, and sets that are measured together take turns, one run each |
@@ -46,6 +47,18 @@ Both commands are lines for `sh`, and run in the current folder.
 | 3 | It found a culprit, but a set with one flag fewer is undecided or failed, in either |
 | 4 | It couldn't finish, as when the baseline or the build with all flags fails |
 | 5 | The check didn't confirm what the search found, so there's no culprit. Search again |
+
+## Flags that every build needs
+
+If your project doesn't compile without some of its flags, the baseline fails, with code 4. Leave them in your list, and name each with `--always`:
+
+    out/slowflags --always=-Iinclude --build ... --bench ... -- -O2 -Iinclude -fno-inline
+
+It names a flag by its exact text, and covers every copy of it. Every build and its benchmark get these flags as well as their set's, all in your order. The baseline and the fillers have just these, and only your other flags are searched. If it names a flag that isn't one of yours, or leaves none to search, nothing runs and the code is 2.
+
+The report gets the line `In every build: -Iinclude`, just before its first blank line. Culprits, sets and rounds are shown without these flags, there and in the progress log. With `--all` they're part of the rest, so `Keep:`, `Not cleared:` and `keep flags=` do show them. A rest with only these flags leaves none to search, and is the baseline in the last check.
+
+**A slowdown that these flags cause by themselves isn't found,** since the baseline has it too. If one is only slow together with another flag, the other is blamed.
 
 ## How it decides
 
@@ -95,7 +108,7 @@ It has two limits:
 
 ## Running side by side
 
-Benchmarks slow each other, so with `--side-by-side` a search keeps the same number of them running from the start of every timed run to its end. That number is `--jobs`, or the number of flags if that's less, though one flag still gets two jobs. Where there are too few sets to time, or one finishes early, *fillers* take the free places. These are further builds of the baseline, each with its own `$BUILD_DIR`, whose times aren't used. The search takes the same path at any `--jobs`, so the same verdicts give the same culprit.
+Benchmarks slow each other, so with `--side-by-side` a search keeps the same number of them running from the start of every timed run to its end. That number is `--jobs`, or the number of flags to search if that's less, though one flag still gets two jobs. Where there are too few sets to time, or one finishes early, *fillers* take the free places. These are further builds of the baseline, each with its own `$BUILD_DIR`, whose times aren't used. The search takes the same path at any `--jobs`, so the same verdicts give the same culprit.
 
 What it costs:
 - There's one more build of the baseline for each job after the first, and it's kept until the end.
@@ -116,7 +129,7 @@ src/search decides what to measure and can reach no file or program. src/launch 
 Proved of the measurements, for the search and the check separately:
 - A set's timings and its failure are what the launcher gave for that set's own build, in order. A build's time is never a timing, and nor is a time from a batch in which another command or a filler failed. No other timing or failure is left out, unless it was cut short or a reference failed.
 - A set that failed has no interval. Any other's is made from all of its timings: the median is the middle one, and the bounds have the ranks that NOTES.md gives. That those ranks give 95% confidence is only tested, for up to 600 timings.
-- The references are the intervals of the build with no flags and the one with all. A set is judged slow or fast only under the conditions above, and a failure is judged neither.
+- The references are the intervals of the build with none of the searched flags and the one with all. A set is judged slow or fast only under the conditions above, and a failure is judged neither.
 - Each test gives `--repeat` timings, and no set gets more than `--retests` retests. If the tool ends with code 0, 1, 3 or 5, every undecided set has failed or had them all. That there's no needless retest is only tested.
 
 Proved of the answer:
@@ -137,16 +150,22 @@ Proved of the commands:
 Proved of the report, before it's put into words:
 - It lists every set of the search and of the check with its verdict, exactly the undecided ones again, and each set with one flag fewer than the culprit, which is only called fast if it was in both. Flags are in their command-line order.
 - A set's interval, verdict and retest count follow from its entries in the run log, and the check's from the check's entries. Which sets are listed as having disagreed is only tested.
-- Without `--all`, the search gets your flags, `--repeat`, `--retests`, `--jobs` and `--side-by-side`, and the report is of that search and its check. The exit code is 0, 1, 3, 4 or 5 as in the table above, and in either mode 4 if the report is lost. The last builds are only removed once it has tried to print the report.
+- Without `--all`, the search gets your flags, except those of `--always`, and `--repeat`, `--retests`, `--jobs` and `--side-by-side`, and the report is of that search and its check. The exit code is 0, 1, 3, 4 or 5 as in the table above, and in either mode 4 if the report is lost. The last builds are only removed once it has tried to print the report.
 
 Proved of `--all`:
 - Each round is one search and check of its own flags, with your options, so what's proved of those holds in it. No more rounds run than `--rounds`, and they end as long as the launcher answers.
 - Each round has the flags that [the rules above](#finding-every-cause) give it, and they only end for one of the reasons there. Telling a failed baseline from a failure of the round's own flags is only tested.
-- The culprits are those that the rounds confirmed, in that order. Each of your flags is in exactly one of them or in the rest, in your order.
+- The culprits are those that the rounds confirmed, in that order. Each searched flag is in exactly one of them or in the rest, in your order.
 - The last check is of that rest, and is made just when the rules say. Unless it's cut short, it has exactly the baseline, all your flags and the rest, and all that haven't failed get the same number of runs. Its timings are those of its own builds, each asked for alone. That they take turns is only tested.
 - The rest is cleared just if that check ends with it fast, and not wholly above the baseline. Only then is it passed to the log as flags to keep.
 - The launcher is told of each round, and of the last check, before any of its commands. That it then removes the earlier builds, and uses new folders, is only tested.
 - The report is written from those rounds and that check, and the exit code is as in the table. Its words, including `Keep:` and the reason after `Not cleared:`, are only tested.
+
+Proved of `--always`:
+- It's accepted just if each name is one of your flags, and some flag isn't named. Otherwise nothing runs. The code 2 and its message are only tested.
+- No search, in any round, has a copy of a named flag, so no culprit has one. All of your other flags are searched.
+- The launcher is set up with every copy of the named flags and no others, and keeps them from round to round. The arguments that it makes for any command, a filler's too, end with those and the set's flags, in command-line order, and a build's `$FLAGS` has the same. That the shell then gets those as `"$@"` is only tested.
+- The flags that are passed to the log to keep are the named ones and those left over from the rounds, in command-line order. What the report and the log show of them is only tested.
 
 Only tested: that the search finds the true culprit, that one change in the machine's speed never gets a wrong one through the check, the report's words and numbers as they're printed, the progress log, and reading the command line. One test works out every printed row again from the printed run log. Also only tested is the rest of what concerns processes: passing on your commands and flags, timing, timeouts, killing what a command leaves running, and removing the builds, also after a signal.
 
