@@ -164,7 +164,7 @@ Proved of `--all`:
 Proved of `--always`:
 - It's accepted just if each name is one of your flags, and some flag isn't named. Otherwise nothing runs. The code 2 and its message are only tested.
 - No search, in any round, has a copy of a named flag, so no culprit has one. All of your other flags are searched.
-- The launcher is set up with every copy of the named flags and no others, and keeps them from round to round. The arguments that it makes for any command, a filler's too, end with those and the set's flags, in command-line order, and a build's `$FLAGS` has the same. That the shell then gets those as `"$@"` is only tested.
+- The launcher is set up with every copy of the named flags and no others, and keeps them from round to round. The arguments that it makes for any command, a filler's too, end with those and the set's flags, in command-line order, and a build's `$FLAGS` is made from the same flags. Joining them for that, and that the shell gets them as `"$@"`, are only tested.
 - The flags that are passed to the log to keep are the named ones and those left over from the rounds, in command-line order. What the report and the log show of them is only tested.
 
 Only tested: that the search finds the true culprit, that one change in the machine's speed never gets a wrong one through the check, the report's words and numbers as they're printed, the progress log, and reading the command line. One test works out every printed row again from the printed run log. Also only tested is the rest of what concerns processes: passing on your commands and flags, timing, timeouts, killing what a command leaves running, and removing the builds, also after a signal.

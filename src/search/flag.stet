@@ -14,7 +14,11 @@ pub fn numbered(texts: [Text]) -> List<Flag> {
   List.filled_by(texts.size, position => Flag { position, text: texts[position] })
 }
 
-pub fn texts_of(flags: [Flag]) -> List<Text> { flags.map(flag => flag.text) }
+pub fn texts_of(flags: [Flag]) -> List<Text> {
+  claim result.size == flags.size and every at, flag in flags { result[at] == flag.text }
+
+  flags.map(flag => flag.text)
+}
 
 pub fn joined(flags: [Flag]) -> Text { texts_of(flags).join(" ") }
 
