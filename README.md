@@ -124,49 +124,56 @@ If any of those could matter, or the benchmark needs something to itself, such a
 
 ## What's proved, and what's tested
 
-src/search decides what to measure and can reach no file or program. src/launch runs the commands. The proofs of the search and the check hold whatever the launcher answers. That its answers are true of the real processes is only tested.
+The search, in src/search, decides what to measure and can reach no file or program. It asks the *launcher*, in src/launch, to run each *batch* of commands that run at once. The proofs of the search and the check hold whatever the launcher answers. That its answers are true of the real processes is only tested.
 
 Proved of the measurements, for the search and the check separately:
-- A set's timings and its failure are what the launcher gave for that set's own build, in order. A build's time is never a timing, and nor is a time from a batch in which another command or a filler failed. No other timing or failure is left out, unless it was cut short or a reference failed.
+- A set's timings and its failure are what the launcher gave for that set's own build, in order. A build's time is never a timing, and nor is a time from a batch in which any command failed. Nothing else is left out, unless a reference failed or the measuring was cut short. A test that's cut short, as by Ctrl-C, can lose its timings and its failures.
 - A set that failed has no interval. Any other's is made from all of its timings: the median is the middle one, and the bounds have the ranks that NOTES.md gives. That those ranks give 95% confidence is only tested, for up to 600 timings.
 - The references are the intervals of the build with none of the searched flags and the one with all. A set is judged slow or fast only under the conditions above, and a failure is judged neither.
-- Each test gives `--repeat` timings, and no set gets more than `--retests` retests. If the tool ends with code 0, 1, 3 or 5, every undecided set has failed or had them all. That there's no needless retest is only tested.
+- Each test gives `--repeat` timings, and no set gets more than `--retests` retests. Unless a reference failed or the measuring was cut short, every undecided set has failed or had them all. That there's no needless retest is only tested.
 
 Proved of the answer:
 - A culprit is only given if it was judged slow in the search, and slow again from the check's own timings and references. Every set with one flag fewer was tried, and was slow in neither.
-- A check that isn't cut short has exactly the sets that are named [above](#the-check), and all that haven't failed get the same number of runs. That they take turns is only tested.
-- The set that's checked is the one that a plain search with no jobs finds from the same verdicts, for any number of flags. So `--jobs` can only change it by changing a verdict. That even load keeps the verdicts the same is only tested.
+- A check that isn't cut short has exactly the sets that are named [above](#the-check), and all that haven't failed get the same number of runs.
+- Given the same verdicts, the search blames the same flags at any `--jobs`. That an even load keeps the verdicts the same is only tested.
 - With `--jobs 1`, no smaller set was measured slow in the search.
-- It only gives no culprit if the references show no slowdown, one of them failed, a filler failed, the launcher broke or was interrupted, or in the check the culprit wasn't slow or one of its smaller sets was.
+- You get a culprit unless the references show no slowdown, a reference or a filler failed, the launcher broke or was interrupted, or the check didn't confirm it.
 - The search and the check end, as long as the launcher answers each request. The timeouts that see to that are only tested.
 
 Proved of the commands:
 - Without `--side-by-side`, and in every check, each benchmark is asked for alone, with no fillers. That one batch's processes are gone before the next starts is only tested.
 - The launcher is never asked for more than `--jobs` commands at once, counting fillers, or for one build twice in a batch. The search asks for every benchmark with the same fillers, and so for the same number at once. That it makes full use of `--jobs` is only tested.
-- The launcher only starts a command on a *turn*, which it can't give back until it has seen that command end. No more turns are out than the search asked for, and a build has one at a time. Different builds have different folder names. Making those folders, and pairing each with its build, are only tested.
-- While a set's command has yet to end and no filler has failed, a turn is only refused if the load is full. That a free place is taken promptly is only tested.
-- Only a command that exits with 0 has a time. Passing each outcome and a filler's failure back to the search is only tested.
+- Within a batch, the launcher runs no more commands at once than it was asked to, and never two for one build. Different builds have different folder names. Making those folders, and pairing each with its build, are only tested.
+- With `--side-by-side`, a filler is allowed to take any free place until the sets' commands have ended or a filler fails. That it does so promptly is only tested.
+- The rule that turns a command's ending into a time or a failure only gives a time for exit code 0. That it's given the command's real ending, and that the search gets each result and each filler's failure, are only tested.
 
 Proved of the report, before it's put into words:
 - It lists every set of the search and of the check with its verdict, exactly the undecided ones again, and each set with one flag fewer than the culprit, which is only called fast if it was in both. Flags are in their command-line order.
 - A set's interval, verdict and retest count follow from its entries in the run log, and the check's from the check's entries. Which sets are listed as having disagreed is only tested.
-- Without `--all`, the search gets your flags, except those of `--always`, and `--repeat`, `--retests`, `--jobs` and `--side-by-side`, and the report is of that search and its check. The exit code is 0, 1, 3, 4 or 5 as in the table above, and in either mode 4 if the report is lost. The last builds are only removed once it has tried to print the report.
+- Without `--all`, the search gets your flags, except those of `--always`, and `--repeat`, `--retests`, `--jobs` and `--side-by-side`, and the report is of that search and its check. The exit code is 0, 1, 3, 4 or 5 as in the table above.
+- In either mode, the code is 4 if the report can't be printed, and the last builds are only removed once it has tried to print it.
 
 Proved of `--all`:
 - Each round is one search and check of its own flags, with your options, so what's proved of those holds in it. No more rounds run than `--rounds`, and they end as long as the launcher answers.
-- Each round has the flags that [the rules above](#finding-every-cause) give it, and they only end for one of the reasons there. Telling a failed baseline from a failure of the round's own flags is only tested.
+- Each round has the flags that [the rules above](#finding-every-cause) give it, and the rounds only end for one of the reasons there. Telling a failed baseline from a failure of the round's own flags is only tested.
 - The culprits are those that the rounds confirmed, in that order. Each searched flag is in exactly one of them or in the rest, in your order.
-- The last check is of that rest, and is made just when the rules say. Unless it's cut short, it has exactly the baseline, all your flags and the rest, and all that haven't failed get the same number of runs. Its timings are those of its own builds, each asked for alone. That they take turns is only tested.
+- The last check is of that rest, and is made just when the rules say. Unless it's cut short, it has exactly the baseline, all your flags and the rest, and all that haven't failed get the same number of runs. Its timings are those of its own builds, each asked for alone.
 - The rest is cleared just if that check ends with it fast, and not wholly above the baseline. Only then is it passed to the log as flags to keep.
 - The launcher is told of each round, and of the last check, before any of its commands. That it then removes the earlier builds, and uses new folders, is only tested.
-- The report is written from those rounds and that check, and the exit code is as in the table. Its words, including `Keep:` and the reason after `Not cleared:`, are only tested.
+- The report is written from those rounds and that check, and the exit code is as in the table.
 
 Proved of `--always`:
 - It's accepted just if each name is one of your flags, and some flag isn't named. Otherwise nothing runs. The code 2 and its message are only tested.
 - No search, in any round, has a copy of a named flag, so no culprit has one. All of your other flags are searched.
-- The launcher is set up with every copy of the named flags and no others, and keeps them from round to round. The arguments that it makes for any command, a filler's too, end with those and the set's flags, in command-line order, and a build's `$FLAGS` is made from the same flags. Joining them for that, and that the shell gets them as `"$@"`, are only tested.
-- The flags that are passed to the log to keep are the named ones and those left over from the rounds, in command-line order. What the report and the log show of them is only tested.
+- For every command in every round, a filler's too, the launcher prepares every copy of the named flags along with the set's, in command-line order. That `"$@"` and `$FLAGS` then hold just those is only tested.
+- With `--all`, the flags that are passed to the log to keep are the named ones and those left over from the rounds, in command-line order.
 
-Only tested: that the search finds the true culprit, that one change in the machine's speed never gets a wrong one through the check, the report's words and numbers as they're printed, the progress log, and reading the command line. One test works out every printed row again from the printed run log. Also only tested is the rest of what concerns processes: passing on your commands and flags, timing, timeouts, killing what a command leaves running, and removing the builds, also after a signal.
+Only tested, besides what's named above:
+- That the search finds the true culprit, and that one change in the machine's speed never gets a wrong one through the check.
+- That sets take turns, in the search and in every check.
+- All that's printed, in the report and the progress log. That includes which flags appear after `Culprit:`, `Keep:`, `Not cleared:` and `In every build:`, and how they're spelled. One test works out every printed row again from the printed run log.
+- Reading the command line.
+- Passing on your commands and flags, timing, timeouts, killing what a command leaves running, and removing the builds.
+- Stopping at a signal. The tool then ends by that signal, and not with a code from the tables.
 
 Checked at run time: that the launcher gives one outcome for each build. It isn't proved that the tool never panics.
