@@ -221,7 +221,7 @@ data Process { is_benchmark: Bool, has_flags: Bool, folder: Text, end: Int }
 fn watch(drawn: [Behavior; 6], options: Str) -> List<List<Process>> {
   var seconds = Map<List<Text>, Int>()
   for mask in 0..8 {
-    flags = List.filled_by(3, at => at).filter(at => ((mask >> at) & 1) == 1).map(at => "-f{at}")
+    flags = flags_of(mask)
     behavior: Behavior = match mask {
       0 => :runs(1)
       7 => :runs(4)
@@ -314,7 +314,7 @@ test "whenever the machine's speed changes, and by however much, no wrong culpri
   jobs: FewJobs,
 ) {
   set_time_limit(120s)
-  guilty = List.filled_by(3, at => at).filter(at => ((mask >> at) & 1) == 1).map(at => "-f{at}")
+  guilty = flags_of(mask)
   with_tool(() => {
     play(["build"], 1s)
     play_guilty(guilty, 1s + earlier * 0.1s)
@@ -339,6 +339,57 @@ test "whenever the machine's speed changes, and by however much, no wrong culpri
 fn play_guilty(guilty: [Text], usual: Duration) {
   play(["benchmark"], usual)
   play(["benchmark"] + guilty, usual + 1s)
+}
+
+type FewRuns = Int where 2 <= it <= 5
+
+// No flag does anything, unless it's in the bit mask. Those cost 10 s together.
+test "if runs are quick and slow in turn, sets that do the same work get the same range of times" (
+  mask: Guilt?,
+  is_first_slow: Bool,
+  repeat: FewRuns,
+  jobs: FewJobs,
+) {
+  set_time_limit(120s)
+  run_as_written()
+  guilty = flags_of(mask else 0)
+  with_tool(() => {
+    result = run_prepared("-n {repeat} -j {jobs} --retests 0", earlier => {
+      usual = if (earlier.size % 2 == 0) == is_first_slow { 2s } else { 1s }
+      play(["benchmark"], usual)
+      if mask is not none { play(["benchmark"] + guilty, usual + 10s) }
+    })
+
+    expect result.exit_code == if mask is none { 1 } else { 0 }
+    for line in result.stderr.lines() {
+      expect line.contains(`"1000.000..2000.000 ms"`) or line.contains(`"11000.000..12000.000 ms"`)
+    }
+  })
+}
+
+fn flags_of(mask: Int) -> List<Text> {
+  List.filled_by(3, at => at).filter(at => ((mask >> at) & 1) == 1).map(at => "-f{at}")
+}
+
+// Searches three flags. Before each benchmark, which has to take whole seconds, `prepare` gets the
+// flags of all those that have started.
+fn run_prepared(options: Str, prepare: fn([List<Text>])) -> scenarios.CommandResult {
+  var earlier = List<List<Text>>(), seen = 0
+  prepare(earlier)
+  tool = start_command("--build make --bench ./bench {options} -- -f0 -f1 -f2")
+  wait(0.5s)
+  while tool.stdout().is_empty() {
+    for words in Exec.calls[seen..].filter(each => each.has("benchmark")) {
+      earlier.push(words.filter(word => word.starts_with("-f")))
+      prepare(earlier)
+    }
+
+    seen = Exec.calls.size
+    wait(1s)
+  }
+
+  exit_code = tool.wait_for_exit(1s) else panic("it ends once it has reported")
+  scenarios.CommandResult { exit_code, stdout: tool.stdout(), stderr: tool.stderr() }
 }
 
 // The BUILD_DIR of each command so far, unless it has been removed.
