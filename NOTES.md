@@ -30,7 +30,8 @@ None.
 - If the baseline's and the slow build's intervals overlap, both are retested, from the same budget as any set. Until they're apart, both are undecided.
 - Trouble that says nothing about the flags, such as a shell that won't start, ends the search with code 4, and isn't recorded against a set.
 - Each set is built once for the search, and a retest uses the same build. No build runs while a benchmark does.
-- The check builds its sets again, in new folders, and keeps them all until the end: as many as three more than the culprit has flags. Each turn goes to the baseline, all flags, the culprit, and then the smaller sets.
+- Benchmarks count as running alone wherever there are no fillers, so also with `--side-by-side --jobs 1`, or if no filler built.
+- The check builds its sets again, in new folders, and keeps them all until the end: as many as three more than the culprit has flags. A test's first turn goes to the baseline, all flags, the culprit, and then the smaller sets.
 - A retest in the check adds to the check's earlier runs, the references' too, so it can change a verdict that was settled.
 - A culprit that's all of the flags and fails in the check counts as a failed reference, and so does the baseline when it's also the set with one flag fewer.
 - A set that fails in the check is listed with the undecided sets, but doesn't get the others retested.

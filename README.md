@@ -32,7 +32,7 @@ Both commands are lines for `sh`, and run in the current folder.
 | `--always=FLAG` | none | One of your flags that [every build needs](#flags-that-every-build-needs), and that isn't searched. It may be given many times |
 | `-n`, `--repeat` | 6 | Runs of the benchmark in each test, at least 2 |
 | `--retests` | 3 | More tests that each undecided set may get in the search, and again in the check |
-| `-j`, `--jobs` | 2 | Builds at once. Benchmarks run alone, and sets that are measured together take turns, one run each |
+| `-j`, `--jobs` | 2 | Builds at once. Benchmarks run alone, and sets that are measured together [take turns](#the-order-of-the-runs) |
 | `--side-by-side` | off | Also run up to `--jobs` benchmarks at once, which [has risks](#running-side-by-side). Stay within your idle cores |
 | `--all` | off | Search in rounds for [every cause](#finding-every-cause), and check the flags that are left |
 | `--rounds` | 10 | The most rounds that `--all` may use, at least 1. It's an error without `--all` |
@@ -65,6 +65,10 @@ The report gets the line `In every build: -Iinclude`, just before its first blan
 An interval is a 95% confidence interval for the median time, taken from the ranks of the timings. With fewer than six timings it's their whole range, and is less sure than that. A retest adds runs, which lets the interval leave out stalls.
 
 A set is **slow** only if its interval is wholly above the baseline's, and **fast** only if it's wholly below the all-flags build's. Its median also has to be nearer that end: the all-flags build's for slow, and the baseline's for fast. Anything else is **undecided**. NOTES.md has the details.
+
+## The order of the runs
+
+Sets that are measured together take turns, with one timed run each. Wherever benchmarks run alone, every second turn of a test goes through the sets in reverse, so runs that are quick and slow in turn reach all sets alike. **Noise with another rhythm can still favor a set.**
 
 ## The check
 
@@ -170,7 +174,7 @@ Proved of `--always`:
 
 Only tested, besides what's named above:
 - That the search finds the true culprit, and that one change in the machine's speed never gets a wrong one through the check.
-- That sets take turns, in the search and in every check.
+- That sets take turns, and in which order, in the search and in every check.
 - All that's printed, in the report and the progress log. That includes which flags appear after `Culprit:`, `Keep:`, `Not cleared:` and `In every build:`, and how they're spelled. One test works out every printed row again from the printed run log.
 - Reading the command line.
 - Passing on your commands and flags, timing, timeouts, killing what a command leaves running, and removing the builds.

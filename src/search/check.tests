@@ -117,20 +117,26 @@ test "whatever the sets do, those in the check take turns alone, and none runs a
   }
 
   findings = search_and_check(Plan { ..plan("a b c"), side_by_side })
-  var waiting = findings.checked.latest.map((_, measurement) => measurement.number)
+  var working = findings.checked.latest.map((_, measurement) => measurement.number)
+  var waiting = List<Size>(), turns = 0
   for call in Lab.run.calls.filter(call => call.args.builds.any(build => build.phase == :check)) {
     some(:ended(batch)) = call.result else panic("the lab works")
     if call.args.stage == :benchmark {
-      expect call.args.builds.map(build => build.number) == [waiting[0]]
+      if waiting.is_empty() {
+        waiting = if turns % 2 == 0 { copy working } else { working.reversed() }
+        turns += 1
+      }
+
+      next = waiting.remove(0)
+      expect call.args.builds.map(build => build.number) == [next]
       expect call.args.fillers.is_empty()
-      waiting.push(waiting.remove(0))
     }
 
     for at, build in call.args.builds {
-      if batch.outcomes[at] is :failed(_) { waiting.retain(number => number != build.number) }
+      if batch.outcomes[at] is :failed(_) { working.retain(number => number != build.number) }
     }
   }
 
-  // The last turn was finished.
-  expect waiting[0] == 1
+  // The last turn was finished, and so was the last test.
+  expect waiting.is_empty() and turns > 0 and turns % 6 == 0
 }

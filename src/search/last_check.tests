@@ -20,7 +20,8 @@ fn turns() -> List<List<Size>> {
 test "the baseline, all flags and the rest are built, and then timed alone and in turn" {
   expect checked().ruling == :cleared
   expect Lab.built.map(flags => flags.join(" ")) == ["", "a b", "a"]
-  expect turns() == List.filled_by(3 * 6, run => List.filled(1, Size(1 + run % 3)))
+  there_and_back: List<List<Size>> = [[1], [2], [3], [3], [2], [1]]
+  expect turns() == there_and_back + there_and_back + there_and_back
 }
 
 test "an empty rest is the baseline" {

@@ -91,7 +91,8 @@ test "sets that are measured again are built side by side, and then timed alone 
   quirk = Quirk { given: "", effect: :adds(1s) }  // That would make them all slow in the search.
   expect history_again(quirk, 3) == "1 fast, 2 slow, 3 slow, 4 fast"
   expect batches_again(:build) == [[1, 2], [3, 4]]
-  expect batches_again(:benchmark).join([]) == List.filled_by(4 * 6, run => 1 + run % 4)
+  there_and_back: List<Size> = [1, 2, 3, 4, 4, 3, 2, 1]
+  expect batches_again(:benchmark).join([]) == List.filled(3, there_and_back).join([])
   expect batches_again(:benchmark).size == 4 * 6
 }
 

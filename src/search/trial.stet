@@ -65,7 +65,7 @@ pub spec fn have_own_builds(trials: [Trial]) -> Bool {
 spec fn is_group(group: [Int], trials: [Trial]) -> Bool {
   (every at in group { 0 <= at < trials.size and trials[at].failure is none })
     and every i in 0..group.size {
-      every j in 0..i { group[j] < group[i] }
+      every j in 0..i { group[j] != group[i] }
     }
 }
 
@@ -163,6 +163,7 @@ pub fn build_all(edit trials: List<Trial>, jobs: Jobs) fails Halt uses lab.Lab {
 }
 
 // The trials take turns, one run each, so that a change in the machine's speed reaches all of them.
+// If they run alone, every second turn is in reverse, so that none always has the same place in it.
 pub fn time_all(edit trials: List<Trial>, fillers: [Build], repeat: Repeat, retries: Retests)
     fails Halt uses lab.Lab, FillerLog {
   proved require have_own_builds(trials)
@@ -175,12 +176,12 @@ pub fn time_all(edit trials: List<Trial>, fillers: [Build], repeat: Repeat, retr
   claim follow(trials, old trials, Lab.run.calls)
   claim if succeeds { have_more_timings(trials, old trials, repeat) }
 
-  for run in 0..repeat {
+  for turn in 0..repeat {
     invariant continue_from(trials, old trials)
     invariant follow(trials, old trials, Lab.run.calls)
-    invariant have_more_timings(trials, old trials, run)
+    invariant have_more_timings(trials, old trials, turn)
 
-    time_each_once(edit trials, fillers, retries)
+    time_each_once(edit trials, fillers, retries, is_reversed: fillers.is_empty() and turn % 2 == 1)
   }
 }
 
@@ -190,13 +191,13 @@ pub spec fn have_more_timings(trials: [Trial], earlier: [Trial], more: Int) -> B
   }
 }
 
-fn time_each_once(edit trials: List<Trial>, fillers: [Build], retries: Retests) {
+fn time_each_once(edit trials: List<Trial>, fillers: [Build], retries: Retests, is_reversed: Bool) {
   proved require have_own_builds(trials)
   claim continue_from(trials, old trials)
   claim follow(trials, old trials, Lab.run.calls)
   claim if succeeds { have_more_timings(trials, old trials, 1) }
 
-  positions = working(trials)
+  positions = if is_reversed { working(trials).reversed() } else { working(trials) }
   var from = 0
   while from < positions.size {
     decreases positions.size - from

@@ -20,6 +20,17 @@ test "each subset is built once and timed repeatedly, within the limit on jobs"
   expect Lab.most_at_once == min(jobs, 4)
 }
 
+test "every second turn of a test is in reverse, unless the benchmarks run side by side"
+    with Lab = FakeLab { quirks: [] } {
+  (jobs, one_test) = each((1, "0 1 2 3 3 2 1 0 0 1 2 3"), (2, "0 1 2 3 0 1 2 3 0 1 2 3"))
+  var trials = measure_four(jobs)
+  time_all(edit trials, build_fillers(jobs - 1), 3, retries: 1)
+  timed = Lab.run.calls
+    .filter(call => call.args.stage == :benchmark)
+    .flat_map(call => call.args.builds.map(build => "{build.number}"))
+  expect timed.join(" ") == "{one_test} {one_test}"
+}
+
 test "a failed build isn't benchmarked, and doesn't disturb the others"
     with Lab = FakeLab { quirks: [Quirk { given: "", unless: "a", effect: :breaks_build }] } {
   trials = measure_four(2)
