@@ -80,3 +80,13 @@ echo "The machine speeds up, and the rest is searched again."
 write_bench "$count_runs" 'has -d && ms=$((ms + 60))' '[ $run -le 6 ] && ms=$((ms + 80))'
 expect_report 0 'Culprit: -d|Keep: -a -b -c' --build true -- -a -b -c -d
 expect_logged 'keep flags="-a -b -c"'
+
+echo "One round isn't enough, and the baseline's second run in the last check stalls."
+write_bench ms=5 'has -a && ms=$((ms + 80))' 'has -b && ms=$((ms + 25))' \
+  'if [ $# = 0 ]; then' \
+  '  [ -e "$BUILD_DIR/runs" ] || echo >> builds' \
+  '  echo >> "$BUILD_DIR/runs"' \
+  '  [ $(wc -l < builds) = 3 ] && [ $(wc -l < "$BUILD_DIR/runs") = 2 ] && ms=55' \
+  fi
+expect_report 6 'Culprit: -a|Not cleared: -b -c' --rounds 1 --build true -- -a -b -c
+expect_logged 'culprit flags="-a"'
