@@ -30,12 +30,13 @@ pub fn check_rest(plan: Plan, rest: Subset) -> LastCheck uses Lab, Progress, Fil
 
   claim before Lab.run(stage, builds, beside) { is_allowed(stage, builds, beside, [], plan) }
 
-  // Flags that are kept were quicker than the slow build, and no slower than the baseline.
+  // Flags that are kept were quicker than the slow build, and not wholly above the baseline's
+  // median, which a few stalls can't move.
   claim if result.ruling == :cleared {
     result.journal.references is some(both)
       and result.journal.latest.get(rest)?.reading is some(:timed(kept))
       and kept.high < both.slow_build.low
-      and kept.low <= both.baseline.high
+      and kept.low <= both.baseline.median
   }
 
   var journal = Journal.new()
