@@ -16,7 +16,7 @@ None.
 10. Two commands never use one `$BUILD_DIR` at the same time.
 11. A set's interval, verdict and retest count can be worked out from the run log, and so can those of the check.
 12. Without `--side-by-side`, and in every check, none of my other commands runs while a benchmark does.
-13. I'm only told to keep flags that were built together and, timed in turn with the baseline and all my flags, were fast and not measurably slower than the baseline.
+13. I'm only told to keep flags that were built together and, timed in turn with the baseline and all my flags, were fast, with an interval that isn't wholly above the baseline's median.
 14. Once `--all` has a culprit, each of my flags is in exactly one culprit or in the rest, in my order.
 15. Rules 1 to 12 hold in each round, whose own flags are its slow build, and no more rounds run than I allowed.
 16. A flag that I name with `--always` is in every build, and never in a culprit.
@@ -38,7 +38,7 @@ None.
 - With `--all`, a round on just the blamed flags doesn't end the rounds by finding no slowdown, or because those flags fail. The next searches the rest.
 - If `--all` stops with code 4, or at a signal, before there's a culprit, the report's first line is the `No culprit:` of the round that stopped, and `Not cleared:` follows it.
 - If the fillers keep failing in a round, `--all` stops with code 4, even if that round's flags have failed too.
-- In the last check, the baseline is set 1, all my flags are set 2, and the rest is set 3 unless it's empty or has only `--always` flags. A rest that's fast but wholly above the baseline isn't retested, and one that fails there gives code 6.
+- In the last check, the baseline is set 1, all my flags are set 2, and the rest is set 3 unless it's empty or has only `--always` flags. A rest that's fast but wholly above the baseline's interval isn't retested, and one that fails there gives code 6.
 - Each round and the last check build in new folders, so a build that couldn't be removed is never used again.
 - The intervals at the top of the report are the search's. A smaller set that was fast there, but not in the check, is shown with the check's interval. One that's undecided in both is listed twice.
 - Sets are measured in groups of `--jobs`, but the search goes on from the first slow one in its own order. The others are reported too, so the report can show a slow set that's smaller than the culprit. With `--jobs 1` it never does.

@@ -31,7 +31,7 @@ Both commands are lines for `sh`, and run in the current folder.
 |-|-|-|
 | `--always=FLAG` | none | One of your flags that [every build needs](#flags-that-every-build-needs), and that isn't searched. It may be given many times |
 | `-n`, `--repeat` | 6 | Runs of the benchmark in each test, at least 2 |
-| `--retests` | 3 | More tests that each undecided set may get in the search, and again in the check |
+| `--retests` | 3 | More tests that each undecided set may get in the search, and again in each check |
 | `-j`, `--jobs` | 2 | Builds at once. Benchmarks run alone, and sets that are measured together [take turns](#the-order-of-the-runs) |
 | `--side-by-side` | off | Also run up to `--jobs` benchmarks at once, which [has risks](#running-side-by-side). Stay within your idle cores |
 | `--all` | off | Search in rounds for [every cause](#finding-every-cause), and check the flags that are left |
@@ -86,7 +86,7 @@ The check catches a wrong culprit, but **doesn't find the right one, or a slowdo
 
 *The rest* are your flags that are in no confirmed culprit so far, counting each copy of a repeated flag separately. Each round searches the rest, with one exception. If a round is unconfirmed, blames fewer flags than it searched, and in its check their interval was wholly above the baseline's, the next searches just those flags. Rounds end when one on the rest finds no slowdown, the rest fails as a reference, no flags are left, or `--rounds` are used.
 
-Then, if there's a culprit and the rest didn't fail as a reference, comes *the last check*. The baseline, all your flags and the rest are built and timed afresh, and retested and judged as in any check. The rest is **cleared** if it's fast and its interval isn't wholly above the baseline's. An empty rest is the baseline, and is shown as `(none)`.
+Then, if there's a culprit and the rest didn't fail as a reference, comes *the last check*. The baseline, all your flags and the rest are built and timed afresh, and retested and judged as in any check. The rest is **cleared** if it's fast and its interval isn't wholly above the baseline's median. While it's fast and wholly above that median, but not wholly above the baseline's interval, the last check is also retested, within `--retests`. If that's still so at the end, the times were too noisy to clear it. An empty rest is the baseline, and is shown as `(none)`.
 
 The report begins with each confirmed culprit, in the order found, and then the rest:
 
@@ -162,7 +162,7 @@ Proved of `--all`:
 - Each round has the flags that [the rules above](#finding-every-cause) give it, and the rounds only end for one of the reasons there. Telling a failed baseline from a failure of the round's own flags is only tested.
 - The culprits are those that the rounds confirmed, in that order. Each searched flag is in exactly one of them or in the rest, in your order.
 - The last check is of that rest, and is made just when the rules say. Unless it's cut short, it has exactly the baseline, all your flags and the rest, and all that haven't failed get the same number of runs. Its timings are those of its own builds, each asked for alone.
-- The rest is cleared just if that check ends with it fast, and not wholly above the baseline. Only then is it passed to the log as flags to keep.
+- The rest is cleared just if that check ends with it fast, and not wholly above the baseline's median. Only then is it passed to the log as flags to keep. The times are only called too noisy once every retest is used.
 - The launcher is told of each round, and of the last check, before any of its commands. That it then removes the earlier builds, and uses new folders, is only tested.
 - The report is written from those rounds and that check, and the exit code is as in the table.
 

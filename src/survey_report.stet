@@ -62,4 +62,5 @@ table describe_doubt(doubt: Doubt) -> Str {
   :slow               => "these flags were slow"
   :undecided          => "these flags stayed undecided"
   :above_baseline     => "these flags were fast, but still measurably slower than the baseline"
+  :too_noisy          => "the times were too noisy to clear these flags"
 }

@@ -67,6 +67,12 @@ test "it says why the last check didn't clear the rest" {
     == "Culprit: a\nNot cleared: b\nIn the last check, {reason}."
 }
 
+test "it says so if the times were too noisy to clear the rest" {
+  noise = Quirk { given: "", unless: "b", effect: :stalls([1]), only_during: :last_check }
+  expect opening_of("a b", [slow("a", 100s), slow("b", 1ms), noise], 1)
+    == "Culprit: a\nNot cleared: b\nIn the last check, the times were too noisy to clear these flags."
+}
+
 test "it says so if the rest failed in its round, and then shows no last check" {
   text = report_of("a b", [slow("a"), Quirk { given: "b", unless: "a", effect: :breaks_build }])
   expect text.starts_with("""

@@ -120,6 +120,14 @@ pub fn Journal.is_above_baseline(self, subset: Subset) -> Bool {
   @interval(subset) is some(interval) and interval.low > baseline.high
 }
 
+// It's fast, and wholly above the baseline's median but not its interval. More runs may settle
+// that.
+pub fn Journal.is_too_noisy_to_clear(self, subset: Subset) -> Bool {
+  baseline = @references?.baseline else return false
+  interval = @interval(subset) else return false
+  @verdict(subset) == :fast and baseline.median < interval.low <= baseline.high
+}
+
 pub fn Journal.is_known_minimal(self, culprit: Subset) -> Bool {
   claim result == every index in 0..culprit.size() { @verdict(culprit.without(index)) == :fast }
 

@@ -12,7 +12,7 @@ import ./subset { Subset }
 import ./trial { FillerLog, Halt }
 
 // Why the rest isn't cleared, though both references were timed.
-pub type Doubt = failed | references_overlap | slow | undecided | above_baseline
+pub type Doubt = failed | references_overlap | slow | undecided | above_baseline | too_noisy
 
 pub type Ruling = cleared | doubted(Doubt) | reference_failed | halted(Halt)
 
@@ -39,8 +39,21 @@ pub fn check_rest(plan: Plan, rest: Subset) -> LastCheck uses Lab, Progress, Fil
       and kept.low <= both.baseline.median
   }
 
+  // Noise is only given as the reason if that's where the rest still lies after every retest.
+  claim (result.ruling == :doubted(:too_noisy))
+    == (result.journal.references is some(both)
+      and result.journal.latest.get(rest) is some(measurement)
+      and result.ruling is not :halted(_)
+      and result.journal.verdict(rest) == :fast
+      and measurement.reading is :timed(interval)
+      and both.baseline.median < interval.low <= both.baseline.high)
+
+  claim if result.ruling == :doubted(:too_noisy) {
+    result.journal.latest.get(rest)?.retests == plan.retests
+  }
+
   var journal = Journal.new()
-  measure_again(edit journal, plan, numbered_sets(rest, plan.flags.size)) catch halt {
+  measure_again(edit journal, plan, numbered_sets(rest, plan.flags.size), rest) catch halt {
     return LastCheck { journal, ruling: :halted(halt) }
   }
 
@@ -67,7 +80,10 @@ spec fn has_role(subset: Subset, rest: Subset, flag_count: Int) -> Bool {
 }
 
 spec fn clears(journal: Journal, rest: Subset) -> Bool {
-  journal.verdict(rest) == :fast and not journal.shows_above_baseline(rest)
+  journal.verdict(rest) == :fast
+    and journal.references is some(both)
+    and journal.latest.get(rest)?.reading is some(:timed(interval))
+    and interval.low <= both.baseline.median
 }
 
 // An empty rest is the baseline.
@@ -91,6 +107,8 @@ fn ruling_on(rest: Subset, journal: Journal, flag_count: Size) -> Ruling {
     :slow => :doubted(:slow)
     :undecided => :doubted(:undecided)
     // A fast set may still have up to half of the slowdown.
-    :fast => if journal.is_above_baseline(rest) { :doubted(:above_baseline) } else { :cleared }
+    :fast if journal.is_above_baseline(rest) => :doubted(:above_baseline)
+    :fast if journal.is_too_noisy_to_clear(rest) => :doubted(:too_noisy)
+    :fast => :cleared
   }
 }

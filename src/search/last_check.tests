@@ -46,6 +46,23 @@ test "the rest is only cleared if it's fast, and not wholly above the baseline" 
   expect last.journal.attempts.size == 3 * tests
 }
 
+test "a rest that only the baseline's stalls reach is retested, and isn't cleared while that's so" {
+  (added, stalls, ruling, tests): (Duration, List<Int>, Ruling, Int) = each(
+    (0ms, [2], :cleared, 1),
+    (1us, [2], :doubted(:above_baseline), 2),
+    (1us, [1, 2, 7, 8, 13, 14], :doubted(:too_noisy), 3),
+    (1us, [1, 7, 8, 9, 10, 11, 12], :cleared, 2),
+  )
+  Lab.quirks = [
+    Quirk { given: "b", effect: :adds(100s) },
+    Quirk { given: "", unless: "a", effect: :stalls(stalls) },
+    for_rest(:adds(added)),
+  ]
+  last = checked()
+  expect last.ruling == ruling
+  expect last.journal.attempts.size == 3 * tests
+}
+
 test "no rest is cleared once the slowdown is gone, not even an empty one" {
   Lab.quirks = []
   expect checked(rest_size: each(0, 1)).ruling == :doubted(:references_overlap)

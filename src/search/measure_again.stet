@@ -3,9 +3,14 @@
 part of measure
 
 // `numbers` has each set's number, in the order of their turns, and includes both references. Their
-// builds aren't discarded, so that the report doesn't wait for that.
-pub fn measure_again(edit journal: Journal, plan: Plan, numbers: Map<Subset, Size>) fails Halt
-    uses lab.Lab, Progress, FillerLog {
+// builds aren't discarded, so that the report doesn't wait for that. `rest` is the set that the
+// last check is to clear.
+pub fn measure_again(
+  edit journal: Journal,
+  plan: Plan,
+  numbers: Map<Subset, Size>,
+  rest: Subset? = none,
+) fails Halt uses lab.Lab, Progress, FillerLog {
   proved require journal.latest.is_empty() and journal.references is none
   proved require has_no_number_twice(numbers)
   claim before Lab.run(stage, builds, beside) { is_allowed(stage, builds, beside, [], plan) }
@@ -25,6 +30,10 @@ pub fn measure_again(edit journal: Journal, plan: Plan, numbers: Map<Subset, Siz
   claim if succeeds and not journal.lacks_a_reference(plan.flags.size) {
     are_all_finished(journal, plan)
       and (journal.references is not none or journal.shows_no_slowdown(plan.flags.size))
+  }
+
+  claim if succeeds and rest is some(subset) and journal.is_too_noisy_to_clear(subset) {
+    journal.lacks_a_reference(plan.flags.size) or journal.latest[subset].retests == plan.retests
   }
 
   var trials = start_again(numbers, plan)
@@ -87,7 +96,9 @@ pub fn measure_again(edit journal: Journal, plan: Plan, numbers: Map<Subset, Siz
     }
 
     if journal.has_failed_reference(plan.flags.size) { break }
-    if not trials.any(trial => journal.verdict(trial.subset) == :undecided) { break }
+    is_undecided = trials.any(trial => journal.verdict(trial.subset) == :undecided)
+    is_too_noisy = rest is some(subset) and journal.is_too_noisy_to_clear(subset)
+    if not is_undecided and not is_too_noisy { break }
   }
 }
 
