@@ -367,6 +367,44 @@ test "if runs are quick and slow in turn, sets that do the same work get the sam
   })
 }
 
+// The guilty flags cost a second together. `legacies` has what a run of each set costs the next, if
+// that's another set's, in the order of their bit masks. The very first run has a cost too.
+test "whatever a run costs the next one, each set gets just its own time" (
+  mask: Guilt,
+  legacies: [Seconds; 8],
+  repeat: FewRuns,
+  jobs: FewJobs,
+) {
+  set_time_limit(120s)
+  run_as_written()
+  guilty = flags_of(mask)
+  sets = List.filled_by(8, at => flags_of(at))
+  with_tool(() => {
+    mode = if jobs == 1 { each("", "--side-by-side") } else { "" }
+    result = run_prepared("--all {mode} -n {repeat} -j {jobs} --retests 1", earlier => {
+      previous = earlier.last()
+      legacy = if previous is some(flags) {
+        legacies[sets.find(flags) else panic("a set")]
+      } else {
+        1
+      }
+
+      for flags in sets {
+        own = if guilty.all(flag => flags.has(flag)) { 2 } else { 1 }
+        time = if previous == flags { own } else { own + legacy }
+        play(["benchmark"] + flags, Duration.from_seconds(time))
+      }
+    })
+
+    expect result.exit_code == 0
+      and result.stdout.starts_with("Culprit: {guilty.join(" ")}\nKeep: ")
+    for line in result.stderr.lines().filter(each => each.contains(" verdict=")) {
+      own = if guilty.all(flag => line.contains(flag)) { 2 } else { 1 }
+      expect line.contains(" interval=\"{own}000.000..{own}000.000 ms\"")
+    }
+  })
+}
+
 fn flags_of(mask: Int) -> List<Text> {
   List.filled_by(3, at => at).filter(at => ((mask >> at) & 1) == 1).map(at => "-f{at}")
 }
