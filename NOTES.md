@@ -20,6 +20,7 @@ None.
 14. Once `--all` has a culprit, each of my flags is in exactly one culprit or in the rest, in my order.
 15. Rules 1 to 12 hold in each round, whose own flags are its slow build, and no more rounds run than I allowed.
 16. A flag that I name with `--always` is in every build, and never in a culprit.
+17. Wherever benchmarks run alone, every time that counts was taken straight after a run of the same build.
 
 ## Other rules
 - Excluding a reference isn't enough for a verdict. A slow set's median also has to be above the halfway time, which is midway between the baseline's median and the slow build's, and a fast set's median can't be. Otherwise the set is undecided, and is retested. A culprit therefore explains over half of the slowdown, and maybe not all.

@@ -30,7 +30,7 @@ Both commands are lines for `sh`, and run in the current folder.
 | Option | Default | Meaning |
 |-|-|-|
 | `--always=FLAG` | none | One of your flags that [every build needs](#flags-that-every-build-needs), and that isn't searched. It may be given many times |
-| `-n`, `--repeat` | 6 | Runs of the benchmark in each test, at least 2 |
+| `-n`, `--repeat` | 6 | Timed runs of the benchmark in each test, at least 2 |
 | `--retests` | 3 | More tests that each undecided set may get in the search, and again in each check |
 | `-j`, `--jobs` | 2 | Builds at once. Benchmarks run alone, and sets that are measured together [take turns](#the-order-of-the-runs) |
 | `--side-by-side` | off | Also run up to `--jobs` benchmarks at once, which [has risks](#running-side-by-side). Stay within your idle cores |
@@ -70,9 +70,13 @@ A set is **slow** only if its interval is wholly above the baseline's, and **fas
 
 Sets that are measured together take turns, with one timed run each. Wherever benchmarks run alone, every second turn of a test goes through the sets in reverse, so runs that are quick and slow in turn reach all sets alike. **Noise with another rhythm can still favor a set.**
 
+A run can also slow the next one, as by leaving it a cold cache. So wherever benchmarks run alone, a timed run comes straight after a run of the same build. Where it otherwise wouldn't, that build first gets one *untimed run*. This isn't one of `--repeat`, and its time is never used or shown. If it fails or times out, that's the set's failure. **An effect that outlasts one run can still mislead.**
+
+That makes the benchmarks take up to twice as long. At the default `--repeat`, a test of one set has 7 runs, a test of two has 19 for its 12 timings, and a test of five has 55 for its 30. Benchmarks that run side by side get no untimed runs, and keep one order.
+
 ## The check
 
-The search only times the baseline and the all-flags build, its *references*, at the start. If the machine's speed then changes, it can blame the wrong flags. So the tool builds and times afresh both references, the culprit, and each set with one flag fewer that hasn't failed. They run one at a time, even with `--side-by-side`, and take turns until each has `--repeat` runs. They're judged as above, from these times alone. While any is undecided, all that haven't failed get another such test, up to `--retests` times.
+The search only times the baseline and the all-flags build, its *references*, at the start. If the machine's speed then changes, it can blame the wrong flags. So the tool builds and times afresh both references, the culprit, and each set with one flag fewer that hasn't failed. They run one at a time, even with `--side-by-side`, and take turns until each has `--repeat` timed runs. They're judged as above, from these times alone. While any is undecided, all that haven't failed get another such test, up to `--retests` times.
 
 The culprit is given if it's slow again, and none of its smaller sets is. Otherwise the report begins `Unconfirmed:` and the flags, and lists the sets whose verdicts changed. Without `--all`, the tool doesn't search again by itself. If a reference fails or the check is cut short, it ends as the search would.
 
@@ -148,6 +152,7 @@ Proved of the commands:
 - Without `--side-by-side`, and in every check, each benchmark is asked for alone, with no fillers. That one batch's processes are gone before the next starts is only tested.
 - The launcher is never asked for more than `--jobs` commands at once, counting fillers, or for one build twice in a batch. The search asks for every benchmark with the same fillers, and so for the same number at once. That it makes full use of `--jobs` is only tested.
 - Within a batch, the launcher runs no more commands at once than it was asked to, and never two for one build. Different builds have different folder names. Making those folders, and pairing each with its build, are only tested.
+- For a benchmark that runs alone, the launcher only gives a time from the second of two runs, or from a run of the build that it ran last. It adds no other run, and none after an untimed one that failed.
 - With `--side-by-side`, a filler is allowed to take any free place until the sets' commands have ended or a filler fails. That it does so promptly is only tested.
 - The rule that turns a command's ending into a time or a failure only gives a time for exit code 0. That it's given the command's real ending, and that the search gets each result and each filler's failure, are only tested.
 

@@ -62,8 +62,11 @@ test "without a slowdown, it uses up the retests and exits with 1" {
     expect result.stdout.starts_with(
       "No culprit: the build with all flags wasn't measurably slower"
     )
+
+    // Alone, the very first run is untimed, and so is one in each turn. A retest needs no more.
+    untimed = if mode.is_empty() { 1 + 3 * 6 } else { 0 }
     expect Exec.start_settings.count(start => not start.env[0].value.ends_with("/f00001"))
-      == 2 * (1 + 3 * 6)
+      == 2 * (1 + 3 * 6) + untimed
     expect result.stderr.lines().last()
       == `warn: set 2 verdict="undecided" interval="1000.000..1000.000 ms" retests=2 flags="-x -y"`
   })
@@ -147,10 +150,15 @@ test "a wrong command line exits with 2, and runs nothing" {
 test "a signal ends it with a report of what was measured, and the cut-off run is no timing" {
   (signal, code) = each((unix.SignalKind.int, 130), (:term, 143), (:hup, 129))
   with_tool(() => {
-    // The references take 11 s, or 14 to 16 s with a filler. The next sets are then built for 5 s,
-    // and timed for at least 2 s.
-    (line, time) =
-      each((arguments, 13s), (arguments, 18.5s), (side_by_side, 18s), (side_by_side, 21.5s))
+    // The references take 15 s, or 14 to 16 s with a filler. The next sets are then built for 5 s,
+    // and run for at least 2 s. Alone, their first run is untimed.
+    (line, time) = each(
+      (arguments, 17s),
+      (arguments, 20.5s),
+      (arguments, 24.5s),
+      (side_by_side, 18s),
+      (side_by_side, 21.5s),
+    )
     process = start_command(line)
     wait(time)
     process.signal(signal)
@@ -301,7 +309,7 @@ test "by default, nothing runs beside a benchmark, though builds run beside each
 }
 
 type Delay = Int where 0 <= it <= 15
-type SecondOfDrift = Int where 0 <= it <= 120
+type SecondOfDrift = Int where 0 <= it <= 200
 type Guilt = Int where 1 <= it <= 7
 
 // The guilty flags are those in a bit mask, and cost a second together. The machine adds some
@@ -706,7 +714,9 @@ test "a signal while a round's builds are being removed gives its culprit, and l
   with_tool(() => {
     process = start_command(find_all_arguments)
     wait_for_check()
-    while Exec.calls.count(words => words.has("benchmark")) < 2 * (8 + 5) { wait(0.25s) }
+
+    // Each set has two timed runs and two untimed, less one for each of the five groups.
+    while Exec.calls.count(words => words.has("benchmark")) < 4 * (8 + 5) - 5 { wait(0.25s) }
     set_disk_fault(:stalled("/tmp"), optional: true)  // The check's last run has begun.
     wait(10s)
     expect process.stderr().ends_with("culprit flags=\"-x -z\"\n")

@@ -29,14 +29,15 @@ has='all=" $* "; has() { case $all in *" $1 "*) ;; *) return 1 ;; esac; }'
 # Takes lines that add to $ms. The baseline is the slower for having no flags, so that noise can't
 # lift innocent ones above it.
 write_bench() {
-  rm -f runs
+  rm -f later
   printf '%s\n' "$has" ms=5 '[ $# = 0 ] && ms=20' "$@" 'sleep ${ms}e-3' > bench.sh
 }
 
 # Takes the condition under which the build fails.
 write_build() { printf '%s\n' "$has" "$1 && exit 1" 'exit 0' > build.sh; }
 
-count_runs='echo >> runs; run=$(wc -l < runs)'
+# The file "later" appears at the first run that is neither the baseline nor all four flags.
+mark_later='case $# in 0|4) ;; *) touch later ;; esac'
 
 echo "-b costs 100 ms, and -d and -e together 50 ms."
 write_bench 'has -b && ms=$((ms + 100))' 'has -d && has -e && ms=$((ms + 50))'
@@ -71,14 +72,15 @@ expect_report 3 'Culprit: -a -b|Keep: -c -d' --build 'sh build.sh "$@"' -- -a -b
 expect_logged 'keep flags="-c -d"'
 
 echo "The machine slows down, and the lesser of two causes is confirmed in a round of its own."
-write_bench "$count_runs" 'has -a && ms=$((ms + 55))' 'has -d && ms=$((ms + 85))' \
-  '[ $run -gt 6 ] && ms=$((ms + 45))'
+write_bench "$mark_later" 'has -a && ms=$((ms + 55))' 'has -d && ms=$((ms + 85))' \
+  '[ -e later ] && ms=$((ms + 45))'
 expect_report 6 'Culprit: -a|Not cleared: -b -c -d' --rounds 2 --build true -- -a -b -c -d
 expect_logged 'round 2: culprit flags="-a"'
 
 echo "The machine speeds up, and the rest is searched again."
-write_bench "$count_runs" 'has -d && ms=$((ms + 60))' '[ $run -le 6 ] && ms=$((ms + 80))'
+write_bench "$mark_later" 'has -d && ms=$((ms + 60))' '[ -e later ] || ms=$((ms + 80))'
 expect_report 0 'Culprit: -d|Keep: -a -b -c' --build true -- -a -b -c -d
+expect_logged 'round 2: culprit flags="-d"'
 expect_logged 'keep flags="-a -b -c"'
 
 echo "One round isn't enough, and the baseline's second run in the last check stalls."

@@ -88,13 +88,14 @@ write_drifting_bench 'has -d && ms=$((ms + 60))' \
   'if [ -e later ]; then echo >> later; ms=$((ms + 50 + 15 * $(wc -l < later))); fi'
 expect_report 5 'Unconfirmed: -a' --jobs 1 --retests 0 --build true -- -a -b -c -d
 
-echo "-a and -b together cost 80 ms. The fifth run of -a alone stalls."
+echo "-a and -b together cost 80 ms. In the check, the first timed run of -a alone stalls."
 write_bench <<'END'
 ms=10
 has -a && has -b && ms=$((ms + 80))
 if [ "$*" = -a ]; then
-  echo >> runs
-  [ $(wc -l < runs) = 5 ] && ms=200
+  [ -e "$BUILD_DIR/runs" ] || echo >> built
+  echo >> "$BUILD_DIR/runs"
+  [ $(wc -l < built) = 2 ] && [ $(wc -l < "$BUILD_DIR/runs") = 2 ] && ms=200
 fi
 sleep ${ms}e-3
 END

@@ -26,13 +26,18 @@ pub data ShellLab {
   all_flags: List<Text>,
   always: List<Flag> = [],
   step: Step? = none,
+  // This is none unless the latest command was a benchmark that ran alone.
+  last_run: Build? = none,
 }
 
 type Trouble = canceled | broken(Text)
 
 pub ShellLab is Lab {
-  fn run(self, stage: Stage, builds: [Build], fillers: [Build]) -> Lab.run {
-    batch = @run_all(stage, builds, fillers) catch trouble {
+  fn run(edit self, stage: Stage, builds: [Build], fillers: [Build]) -> Lab.run {
+    claim never uses programs except [ShellLab.run_warm]
+    claim if result is :ended(batch) { last ShellLab.run_warm returned ran and ran == batch }
+
+    batch = @run_warm(stage, builds, fillers) catch trouble {
       return match trouble {
         :canceled => :canceled
         :broken(problem) => :broken(problem)
@@ -48,10 +53,11 @@ pub ShellLab is Lab {
   }
 
   fn begin(edit self, step: Step) -> Lab.begin {
-    claim @always == old @always
+    claim @always == old @always and @last_run is none
 
     if @step is not none { remove_or_warn(@step_folder()) }
     @step = step
+    @last_run = none
     :done
   }
 }
@@ -86,6 +92,50 @@ fn ShellLab.command(self, stage: Stage) -> ShellCommand {
     :build => @build
     :benchmark => @benchmark
   }
+}
+
+// A run can cost the next one time, as by leaving it a cold cache. So a benchmark that runs alone
+// is only timed straight after a run of its own build, and gets an untimed one first if it needs
+// that.
+fn ShellLab.run_warm(edit self, stage: Stage, builds: [Build], fillers: [Build]) -> Batch
+    fails Trouble {
+  spec is_alone = stage == :benchmark and builds.size == 1 and fillers.is_empty()
+  claim @always == old @always
+  claim if succeeds { result.outcomes.size == builds.size }
+
+  // It only runs this batch, never after a failure, and gives the outcomes of its last run.
+  claim never uses programs except [ShellLab.run_all]
+  claim before ShellLab.run_all(_, its_stage, its_builds, its_fillers) {
+    its_stage == stage and its_builds == builds and its_fillers == fillers
+  }
+
+  claim before ShellLab.run_all(_, _, _, _) {
+    every ShellLab.run_all returned earlier { earlier.outcomes.first() is some(:took(_)) }
+  }
+
+  claim if succeeds { last ShellLab.run_all returned batch and batch == result }
+
+  // A lone time is a second run's, unless that build was the last to run. No other run is added.
+  claim if succeeds and result.outcomes.first() is some(:took(_)) {
+    ShellLab.run_all.calls.size == if is_alone and old @last_run != builds[0] { 2 } else { 1 }
+  }
+
+  claim if @last_run is some(build) { succeeds and is_alone and builds[0] == build }
+  claim if succeeds and is_alone and result.outcomes[0] is :took(_) { @last_run == builds[0] }
+
+  previous = @last_run.take()
+  if stage == :build or builds.size != 1 or not fillers.is_empty() {
+    return @run_all(stage, builds, fillers)
+  }
+
+  if previous != builds[0] {
+    untimed = @run_all(stage, builds, fillers)
+    if untimed.outcomes[0] is :failed(_) { return untimed }
+  }
+
+  timed = @run_all(stage, builds, fillers)
+  @last_run = builds[0]
+  timed
 }
 
 shared port Turns = Rota { next_turn, end_turn, outcome_of, first_filler_failure }

@@ -42,11 +42,12 @@ test "each stage has its own command, and only a build has the flags in a variab
   script("-a", [])
   _ = run(:build, ["-a"])
   _ = run(:benchmark, ["-a"])
+  benchmark = "sh -c -- shift 2; ./bench benchmark __ __ -a"
   expect Exec.calls.map(words => words.join(" "))
-    == ["sh -c -- make build -a", "sh -c -- shift 2; ./bench benchmark __ __ -a"]
+    == ["sh -c -- make build -a", benchmark, benchmark]
   folder = io.real_path("builds/000001")
   expect Exec.start_settings.map(start => start.env.map(each => each.value).join(" "))
-    == ["{folder} -a", folder]
+    == ["{folder} -a", folder, folder]
   expect io.list_names("builds") == ["000001"]
 }
 
@@ -72,11 +73,50 @@ test "every command also gets the flags of --always, in their places among the s
     "make build -I -a",
     "make build -I",
     "shift 2; ./bench benchmark __ __ -I",
+    "shift 2; ./bench benchmark __ __ -I",
+    "shift 1; ./bench benchmark __ -a -I",
     "shift 1; ./bench benchmark __ -a -I",
     "shift 1; ./bench benchmark __ -I -a",
+    "shift 1; ./bench benchmark __ -I -a",
+    "./bench benchmark -I",
     "./bench benchmark -I",
   ]
   expect Exec.start_settings[..4].map(start => start.env[1].value) == ["-I", "-a -I", "-I -a", "-I"]
+}
+
+test "a lone benchmark gets an untimed run first, unless the latest command was a lone run of it" {
+  sim.set_max_delay(0s)
+  build = Build { number: 1, flags: [] }
+  other = Build { number: 2, flags: [] }
+  Exec.register("sh", Script { steps: [:sleep(1s)] })
+  with Lab = shell() {
+    _ = Lab.run(:benchmark, [build], [])
+    between = each("nothing", "its build", "another", "its check", "a pair", "a filler", "a step")
+    match between {
+      "nothing" => {}
+      "its build" => _ = Lab.run(:build, [build], [])
+      "another" => _ = Lab.run(:benchmark, [other], [])
+      "its check" => _ = Lab.run(:benchmark, [Build { ..build, phase: :check }], [])
+      "a pair" => _ = Lab.run(:benchmark, [build, other], [])
+      "a filler" => _ = Lab.run(:benchmark, [build], [Build { ..other, is_filler: true }])
+      else => _ = Lab.begin(:last_check)
+    }
+
+    earlier = Exec.calls.size
+    Exec.register_once("sh", Script { steps: [:sleep(5s)] })
+    (time, runs) = if between == "nothing" { (5s, 1) } else { (1s, 2) }
+    expect Lab.run(:benchmark, [build], []) == ended([:took(time)])
+    expect Exec.calls.size - earlier == runs
+  }
+}
+
+test "if the untimed run fails or times out, that's the outcome, and there's no timed one" {
+  (first, cause): (Script, Cause) =
+    each((Script { code: 7 }, :exited(7)), (Script { steps: [:sleep(11s)] }, :timed_out))
+  script("-a", [])
+  Exec.register_once("sh", first)
+  expect run(:benchmark, ["-a"]) == ended([:failed(Failure { stage: :benchmark, cause })])
+  expect Exec.calls.size == 1
 }
 
 test "a failure and a timeout are no timings, and keep the end of their output" {

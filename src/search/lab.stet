@@ -41,7 +41,8 @@ pub data Batch { outcomes: List<Outcome>, filler_failure: Failure? = none }
 pub port Lab {
   // Runs the stage's command once for each build, all at the same time, and returns the outcomes in
   // the same order. Until the last of them ends, it runs the command for idle fillers too, whenever
-  // fewer than `load_of(fillers)` are running. `broken` is for trouble that says nothing about the
+  // fewer than `load_of(fillers)` are running. A benchmark that runs alone may get an untimed run
+  // first, whose failure is then its outcome. `broken` is for trouble that says nothing about the
   // flags, such as a shell that won't start.
   run(stage: Stage, builds: [Build], fillers: [Build]) within forever -> ended(Batch) | broken(Text)
     guarded claim if result is :ended(batch) { batch.outcomes.size == builds.size }
