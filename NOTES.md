@@ -21,6 +21,7 @@ None.
 15. Rules 1 to 12 hold in each round, whose own flags are its slow build, and no more rounds run than I allowed.
 16. A flag that I name with `--always` is in every build, and never in a culprit.
 17. Wherever benchmarks run alone, every time that counts was taken straight after a run of the same build.
+18. Read by bash, the flags after `Keep:` are the ones that were built, byte for byte.
 
 ## Other rules
 - Excluding a reference isn't enough for a verdict. A slow set's median also has to be above the halfway time, which is midway between the baseline's median and the slow build's, and a fast set's median can't be. Otherwise the set is undecided, and is retested. A culprit therefore explains over half of the slowdown, and maybe not all.
@@ -56,4 +57,5 @@ None.
 - Ctrl-Z stops neither the commands nor the clocks. The run that it interrupts gets the whole pause in its time, as a stall, and a command that's waiting to print can time out.
 - Linux allows `$FLAGS` 128 KB. With more flags than that, the search ends with code 4.
 - Commands get no input, and a benchmark's standard output is discarded. For a failure, the run log shows the last 8 lines of the last 2,000 bytes of the other output.
+- The report also writes a flag as `$'…'` if it has a line or paragraph separator, or a mark that changes the direction of text. A character of several bytes gets an escape for each.
 - A progress line shows at most 1,000 bytes of flags. The report shows them all.

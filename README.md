@@ -22,6 +22,8 @@ The report goes to standard output, and begins like this:
 
 Then come the sets with one flag fewer, the undecided sets, every set's interval in the search and in the check, and the run log, which has each test's timings or the end of a failed command's output. Progress is logged on standard error. After Ctrl-C, the report shows what was measured until then.
 
+The report spells flags so that you can paste them into bash. One with a control character, or a byte that isn't UTF-8, is written as `$'…'`, with each such byte in octal, as in `$'-Icaf\351'`. The progress log's spelling isn't for pasting.
+
 Both commands are lines for `sh`, and run in the current folder.
 - `--build` gets a subset's flags as `"$@"`, and joined by spaces as `$FLAGS`. It has to write only into `$BUILD_DIR`, a temporary folder for that subset, since other builds run beside it. The baseline is the build with no flags, or with just those that [every build needs](#flags-that-every-build-needs).
 - `--bench` gets the same `$BUILD_DIR` and `"$@"`. Its wall-clock time is what's measured.
@@ -180,7 +182,7 @@ Proved of `--always`:
 Only tested, besides what's named above:
 - That the search finds the true culprit, and that one change in the machine's speed never gets a wrong one through the check.
 - That sets take turns, and in which order, in the search and in every check.
-- All that's printed, in the report and the progress log. That includes which flags appear after `Culprit:`, `Keep:`, `Not cleared:` and `In every build:`, and how they're spelled. One test works out every printed row again from the printed run log.
+- All that's printed, in the report and the progress log. That includes which flags appear after `Culprit:`, `Keep:`, `Not cleared:` and `In every build:`, and how they're spelled. One test works out every printed row again from the printed run log, and another has bash read back flags with every byte.
 - Reading the command line.
 - Passing on your commands and flags, timing, timeouts, killing what a command leaves running, and removing the builds.
 - Stopping at a signal. The tool then ends by that signal, and not with a code from the tables.

@@ -1,6 +1,7 @@
 // Writes the final report: the answer, the evidence for it, every interval and the run log.
 import printf
 import shlex
+import system
 import unicode
 import search/check { CheckedFindings, Conclusion }
 import search/flag { Flag }
@@ -131,7 +132,7 @@ fn one_flag_fewer(answer: Answer) -> Text {
   for index, flag in answer.culprit.flags {
     measurement = answer.one_fewer[index].measurement
     rows.push([
-      "without {quoted(flag.text)}",
+      "without {spelled(flag.text)}",
       set_name(measurement),
       answer.one_fewer[index].verdict.name,
       evidence(measurement),
@@ -201,7 +202,25 @@ fn evidence(measurement: Measurement) -> Text {
 
 pub fn flag_list(flags: [Flag]) -> Text {
   if flags.is_empty() { return "(none)" }
-  printf.replace_control_chars(flags.map(flag => quoted(flag.text)).join(" "))
+  flags.map(flag => spelled(flag.text)).join(" ")
+}
+
+// The result is safe to print, and bash reads it as the flag, byte for byte. The unsafe characters
+// include those that stand for bytes which aren't UTF-8.
+fn spelled(flag: Str) -> Text {
+  if not flag.chars.any(char => char.is_unsafe_to_print()) { return quoted(flag) }
+
+  var escaped = ""
+  for char in flag.chars {
+    if char.is_unsafe_to_print() {
+      for byte in system.raw_name_bytes("{char}") { escaped.add("\\{Int(byte).to_radix(8, 3)}") }
+    } else {
+      if char is '\\' | '\'' { escaped.push('\\') }
+      escaped.push_char(char)
+    }
+  }
+
+  "$'{escaped}'"
 }
 
 // Quotes a flag so that it can be pasted into a shell. shlex also quotes for an "=", which many

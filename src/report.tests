@@ -64,7 +64,7 @@ test "a set that stayed undecided is listed, and each of its attempts is in the 
   first_test = timed(4, second_alone(), [9ms, 30ms])
   retest = timed(4, second_alone(), [9ms, 30ms, 15ms, 16ms])
   expect found([first_test, retest], again: [30ms, 31ms]) == """
-    Culprit: -march=x '-D A�B'
+    Culprit: -march=x $'-D A\\011B'
     It may not need all of these flags: a set with one flag fewer is undecided.
 
       baseline   10.000..11.000 ms
@@ -72,25 +72,25 @@ test "a set that stayed undecided is listed, and each of its attempts is in the 
       culprit    20.000..21.000 ms
 
     With one flag fewer:
-      without -march=x  set 4  undecided  9.000..30.000 ms
-      without '-D A�B'  set 3  fast       10.000..12.000 ms
+      without -march=x      set 4  undecided  9.000..30.000 ms
+      without $'-D A\\011B'  set 3  fast       10.000..12.000 ms
 
     Undecided:
       set  verdict    interval          median     retests  flags
-      4    undecided  9.000..30.000 ms  15.000 ms  1        '-D A�B'
+      4    undecided  9.000..30.000 ms  15.000 ms  1        $'-D A\\011B'
 
     Measurements:
       set  verdict    interval           median     retests  flags
       1    fast       10.000..11.000 ms  10.000 ms  0        (none)
-      2    slow       20.000..21.000 ms  20.000 ms  0        -march=x '-D A�B'
+      2    slow       20.000..21.000 ms  20.000 ms  0        -march=x $'-D A\\011B'
       3    fast       10.000..12.000 ms  10.000 ms  0        -march=x
-      4    undecided  9.000..30.000 ms   15.000 ms  1        '-D A�B'
+      4    undecided  9.000..30.000 ms   15.000 ms  1        $'-D A\\011B'
 
     Check:
       set        verdict  interval           median     retests  flags
       1 (check)  fast     30.000..31.000 ms  30.000 ms  0        (none)
-      2 (check)  slow     40.000..41.000 ms  40.000 ms  0        -march=x '-D A�B'
-      4 (check)  fast     30.000..31.000 ms  30.000 ms  0        '-D A�B'
+      2 (check)  slow     40.000..41.000 ms  40.000 ms  0        -march=x $'-D A\\011B'
+      4 (check)  fast     30.000..31.000 ms  30.000 ms  0        $'-D A\\011B'
       3 (check)  fast     30.000..32.000 ms  30.000 ms  0        -march=x
 
     Run log:
@@ -112,7 +112,7 @@ test "a set that failed is listed as undecided, with its output and with no time
   report =
     found([Measurement { ..timed(4, second_alone(), [77ms, 77ms]), reading: :failed(failure) }])
   expect report.contains(
-    "without -march=x  set 4  undecided  the benchmark was killed by signal 11"
+    "without -march=x      set 4  undecided  the benchmark was killed by signal 11"
   )
   expect report.contains("Undecided:\n  set  verdict  interval ")
   expect report.count("\n  4    failed   the benchmark was killed by signal 11  - ") == 2
@@ -142,21 +142,21 @@ test "a culprit is only called minimal if every smaller set was fast" {
 test "a set that was fast in the search, but undecided in the check, is listed as undecided" {
   report = found([timed(4, second_alone(), [10ms, 11ms])], again: [30ms, 50ms])
   expect report.contains("\nIt may not need all of these flags")
-  expect report.contains("without -march=x  check of set 4  undecided  30.000..50.000 ms\n")
+  expect report.contains("without -march=x      check of set 4  undecided  30.000..50.000 ms\n")
   expect lines_under("Undecided", report)[1..]
-    == ["4 (check) undecided 30.000..50.000 ms 30.000 ms 0 '-D A�B'"]
+    == ["4 (check) undecided 30.000..50.000 ms 30.000 ms 0 $'-D A\\011B'"]
 }
 
 test "an unconfirmed culprit comes with the sets that disagreed, and with both measurements" {
   report = unconfirmed(check_with([40ms, 42ms]))
   expect report.starts_with("""
-    Unconfirmed: -march=x '-D A�B'
+    Unconfirmed: -march=x $'-D A\\011B'
     The search blamed these flags, but the check disagreed.
     The machine's speed may have changed, or runs may have disturbed each other. Search again.
 
     Disagreed:
       set  search  check  flags
-      4    fast    slow   '-D A�B'
+      4    fast    slow   $'-D A\\011B'
 
     Undecided: none
     """)
@@ -168,7 +168,7 @@ test "it says so if the references are no longer apart" {
   report = unconfirmed(check_with([30ms, 31ms], slow: [31ms, 41ms]))
   expect report.contains("the baseline and the build with all flags were no longer apart.\n")
   expect lines_under("Disagreed", report)[1..3]
-    == ["1 fast undecided (none)", "2 slow undecided -march=x '-D A�B'"]
+    == ["1 fast undecided (none)", "2 slow undecided -march=x $'-D A\\011B'"]
 }
 
 test "a search that didn't finish names no culprit, but shows what it measured" {
@@ -192,8 +192,18 @@ test "the flags of --always get one more line, just before the first blank one" 
   findings = CheckedFindings { searched, checked: check_with([30ms, 31ms]), conclusion }
   always = copy numbered(["-march=x", "-D A\tB", "-v", "-I a\n\nb", "-v"])[2..]
   var lines = write(findings, plan()).lines().map(line => copy line)
-  lines.insert(lines_above, "In every build: -v '-I a��b' -v")
+  lines.insert(lines_above, "In every build: -v $'-I a\\012\\012b' -v")
   expect write(findings, Plan { ..plan(), always }) == lines.join("\n") + "\n"
+}
+
+test "only a flag that isn't safe to print is spelled with escapes" {
+  (bytes, expected): (List<u8>, Text) = each(
+    (concat(["-Icaf", [0xe9]]), `$'-Icaf\351'`),
+    (concat(["é\u{7f}1\u{85}"]), `$'é\1771\302\205'`),
+    (concat(["\u{202e}'\\"]), `$'\342\200\256\'\\'`),
+    (concat(["-Icafé \u{fffd}"]), "'-Icafé \u{fffd}'"),
+  )
+  expect flag_list(numbered([system.decode_file_name(bytes)])) == expected
 }
 
 // Times are noisy, a few commands fail, and a build with -f1 and -f4 is slower.
