@@ -5,6 +5,7 @@ import io
 import sim
 import system
 import unix
+import search/lab { Stage }
 import server/scenarios {
   main_host, read_file, run_command, set_disk_fault, start_command, wait, write_file,
 }
@@ -692,6 +693,61 @@ test "if the baseline fails later on, or a signal comes, the culprit is still gi
     expect process.stdout().starts_with("Culprit: -x -z\nNot cleared: -y\nIt stopped in ")
     expect temporary_files() == []
   })
+}
+
+type SecondOfSurvey = Int where 0 <= it <= 130
+
+// Commands start on whole seconds, and the one that fails takes less than a second.
+test "whenever a reference fails, no command starts after it, and it's logged and reported" (
+  second: SecondOfSurvey,
+  is_baseline: Bool,
+  stage: Stage,
+  jobs: FewJobs,
+  is_side_by_side: Bool,
+) {
+  set_time_limit(120s)
+  run_as_written()
+
+  // The baseline's benchmark is the only one that shifts out three stand-ins.
+  words: List<Text> = match (is_baseline, stage) {
+    (true, :build) => ["build"]
+    (true, :benchmark) => ["benchmark", "shift 3; ./bench"]
+    (false, _) => [stage.name, "-x", "-y", "-z"]
+  }
+
+  with_tool(() => {
+    play(["build"], 1s)
+    for flag in ["-x", "-y", "-z"] { play(["build", flag], 1s) }
+    mode = if is_side_by_side { "--side-by-side" } else { "" }
+    tool = start_command("{mode} -j {jobs} --retests 1 {find_all_arguments}")
+    wait(Duration.from_seconds(second) + 0.5s)
+    play(words, 0.7s, code: 9)
+
+    folder_end = if is_baseline { "00001" } else { "00002" }
+    from = Exec.calls.size
+    while not has_started(from, words, folder_end) {
+      if not tool.stdout().is_empty() { return }
+      wait(1s)
+    }
+
+    started = Exec.calls.size
+    expect tool.wait_for_exit(1h) == 4
+    expect Exec.calls.size == started
+    failure = "the {stage.name} exited with code 9"
+    expect tool.stderr().contains("verdict=\"failed\" failure=\"{failure}\"")
+    expect tool.stdout().contains(": failed, {failure}\n")
+  })
+}
+
+// Looks among the commands from number `from` on, and leaves out the fillers'.
+fn has_started(from: Size, words: [Text], folder_end: Str) -> Bool {
+  for at in from..Exec.calls.size {
+    folder = Exec.start_settings[at].env[0].value
+    is_its_folder = folder.ends_with(folder_end) and not folder.ends_with("f{folder_end}")
+    if is_its_folder and words.all(word => Exec.calls[at].has(word)) { return true }
+  }
+
+  false
 }
 
 test "a round's builds are gone before the next starts, and its fillers too" {
