@@ -1,7 +1,8 @@
 # Notes
 
 ## Open questions about the spec
-None.
+1. With `--all`, should the baseline still be run when a later round's own flags have failed? No more benchmarks may start then, so I took it to work unless it has been seen to fail, and the code is 6, or the rounds go on. If a filler failed beside the run in which those flags did, it can't be retried either, so I count that against the baseline, and the code is 4.
+2. When a reference fails, should the commands that are already running be stopped? They're left to finish, so the failure is only logged once the build beside it ends, or with `--side-by-side` the one run beside it. Ctrl-C in that time still loses it.
 
 ## Rules that must always hold
 1. A set is called slow only if its interval is wholly above the baseline's, and fast only if it's wholly below the slow build's. Anything else is undecided, and is never treated as either.
@@ -29,6 +30,7 @@ None.
 - A one-flag-smaller set whose build fails is recorded as a failure, and listed with the undecided sets.
 - "Smallest" means that no one flag can be dropped. If separate groups of flags each cause the slowdown, one group is reported.
 - A failure is never retested, so that a crash is seen. One failed run of the benchmark makes its set a failure, and the set's earlier runs then give no interval.
+- The test in which a reference fails gives its sets' failures, and none of its times. A set with no earlier test and no failure is left out of the report. In a check, every set is then undecided, whatever its earlier tests were logged as.
 - If the baseline's and the slow build's intervals overlap, both are retested, from the same budget as any set. Until they're apart, both are undecided.
 - Trouble that says nothing about the flags, such as a shell that won't start, ends the search with code 4, and isn't recorded against a set.
 - Each set is built once for the search, and a retest uses the same build. No build runs while a benchmark does.
@@ -39,13 +41,13 @@ None.
 - A set that fails in the check is listed with the undecided sets, but doesn't get the others retested.
 - With `--all`, a round on just the blamed flags doesn't end the rounds by finding no slowdown, or because those flags fail. The next searches the rest.
 - If `--all` stops with code 4, or at a signal, before there's a culprit, the report's first line is the `No culprit:` of the round that stopped, and `Not cleared:` follows it.
-- If the fillers keep failing in a round, `--all` stops with code 4, even if that round's flags have failed too.
+- If the fillers keep failing in a round, or one fails beside the run in which that round's flags do, `--all` stops with code 4.
 - In the last check, the baseline is set 1, all my flags are set 2, and the rest is set 3 unless it's empty or has only `--always` flags. A rest that's fast but wholly above the baseline's interval isn't retested, and one that fails there gives code 6.
 - Each round and the last check build in new folders, so a build that couldn't be removed is never used again.
 - The intervals at the top of the report are the search's. A smaller set that was fast there, but not in the check, is shown with the check's interval. One that's undecided in both is listed twice.
 - Sets are measured in groups of `--jobs`, but the search goes on from the first slow one in its own order. The others are reported too, so the report can show a slow set that's smaller than the culprit. With `--jobs 1` it never does.
-- With `--side-by-side`, if a command fails, the times that were taken beside it are dropped, and those runs are made again. That isn't a retest, and the run log has only the times that count.
-- A filler's failure is logged on standard error, and isn't recorded against a set. One that doesn't build is left out, so fewer benchmarks run at once for the whole search. Runs that a filler's benchmark spoils are made again up to `--retests` times, and then the search ends with code 4. If a reference has failed by then, the report gives that failure, and no time for the other.
+- With `--side-by-side`, if a command fails, the times that were taken beside it are dropped, and those runs are made again, unless it was a reference's. That isn't a retest, and the run log has only the times that count.
+- A filler's failure is logged on standard error, and isn't recorded against a set. One that doesn't build is left out, so fewer benchmarks run at once for the whole search. Runs that a filler's benchmark spoils are made again up to `--retests` times, and then the search ends with code 4. If a reference fails in the same batch, the report gives that failure.
 - A flag that's given twice counts as two flags.
 - `In every build:` has each copy of the `--always` flags, in command-line order. With `--all` it's there once, and not again in each round's report.
 - If `--always` names several flags that aren't mine, the message gives each of them once.

@@ -68,6 +68,8 @@ An interval is a 95% confidence interval for the median time, taken from the ran
 
 A set is **slow** only if its interval is wholly above the baseline's, and **fast** only if it's wholly below the all-flags build's. Its median also has to be nearer that end: the all-flags build's for slow, and the baseline's for fast. Anything else is **undecided**. NOTES.md has the details.
 
+Nothing can be judged without the baseline and the all-flags build. Once either has failed, in its build or a run, that search or check starts no more builds or benchmarks. The failure is logged as soon as any commands beside it have ended, and the other gets no time from that test.
+
 ## The order of the runs
 
 Sets that are measured together take turns, with one timed run each. Wherever benchmarks run alone, every second turn of a test goes through the sets in reverse, so runs that are quick and slow in turn reach all sets alike. **Noise with another rhythm can still favor a set.**
@@ -144,7 +146,7 @@ Proved of the measurements, for the search and the check separately:
 
 Proved of the answer:
 - A culprit is only given if it was judged slow in the search, and slow again from the check's own timings and references. Every set with one flag fewer was tried, and was slow in neither.
-- A check that isn't cut short has exactly the sets that are named [above](#the-check), and all that haven't failed get the same number of runs.
+- Unless a reference fails or it's cut short, a check has exactly the sets that are named [above](#the-check), and all that haven't failed get the same number of runs.
 - Given the same verdicts, the search blames the same flags at any `--jobs`. That an even load keeps the verdicts the same is only tested.
 - With `--jobs 1`, no smaller set was measured slow in the search.
 - You get a culprit unless the references show no slowdown, a reference or a filler failed, the launcher broke or was interrupted, or the check didn't confirm it.
@@ -155,12 +157,12 @@ Proved of the commands:
 - The launcher is never asked for more than `--jobs` commands at once, counting fillers, or for one build twice in a batch. The search asks for every benchmark with the same fillers, and so for the same number at once. That it makes full use of `--jobs` is only tested.
 - Within a batch, the launcher runs no more commands at once than it was asked to, and never two for one build. Different builds have different folder names. Making those folders, and pairing each with its build, are only tested.
 - For a benchmark that runs alone, the launcher only gives a time from the second of two runs, or from a run of the build that it ran last. It adds no other run, and none after an untimed one that failed.
-- With `--side-by-side`, a filler is allowed to take any free place until the sets' commands have ended or a filler fails. That it does so promptly is only tested.
+- With `--side-by-side`, a filler is allowed to take any free place until the sets' commands have ended, or a filler or a reference fails. That it does so promptly is only tested.
 - The rule that turns a command's ending into a time or a failure only gives a time for exit code 0. That it's given the command's real ending, and that the search gets each result and each filler's failure, are only tested.
 
 Proved of the report, before it's put into words:
 - It lists every set of the search and of the check with its verdict, exactly the undecided ones again, and each set with one flag fewer than the culprit, which is only called fast if it was in both. Flags are in their command-line order.
-- A set's interval, verdict and retest count follow from its entries in the run log, and the check's from the check's entries. Which sets are listed as having disagreed is only tested.
+- A set's interval, verdict and retest count follow from its entries in the run log, and the check's from the check's entries, except that a set may go back to undecided once a reference fails. Which sets are listed as having disagreed is only tested.
 - Without `--all`, the search gets your flags, except those of `--always`, and `--repeat`, `--retests`, `--jobs` and `--side-by-side`, and the report is of that search and its check. The exit code is 0, 1, 3, 4 or 5 as in the table above.
 - In either mode, the code is 4 if the report can't be printed, and the last builds are only removed once it has tried to print it.
 
@@ -168,7 +170,7 @@ Proved of `--all`:
 - Each round is one search and check of its own flags, with your options, so what's proved of those holds in it. No more rounds run than `--rounds`, and they end as long as the launcher answers.
 - Each round has the flags that [the rules above](#finding-every-cause) give it, and the rounds only end for one of the reasons there. Telling a failed baseline from a failure of the round's own flags is only tested.
 - The culprits are those that the rounds confirmed, in that order. Each searched flag is in exactly one of them or in the rest, in your order.
-- The last check is of that rest, and is made just when the rules say. Unless it's cut short, it has exactly the baseline, all your flags and the rest, and all that haven't failed get the same number of runs. Its timings are those of its own builds, each asked for alone.
+- The last check is of that rest, and is made just when the rules say. Unless a reference fails or it's cut short, it has exactly the baseline, all your flags and the rest, and all that haven't failed get the same number of runs. Its timings are those of its own builds, each asked for alone.
 - The rest is cleared just if that check ends with it fast, and not wholly above the baseline's median. Only then is it passed to the log as flags to keep. The times are only called too noisy once every retest is used.
 - The launcher is told of each round, and of the last check, before any of its commands. That it then removes the earlier builds, and uses new folders, is only tested.
 - The report is written from those rounds and that check, and the exit code is as in the table.

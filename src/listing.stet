@@ -74,7 +74,13 @@ pub spec fn lists(rows: [Row], log: [Attempt], journal: Journal, plan: Plan) -> 
       shows(rows[at], measurement.subset, journal, plan)
     })
     and log == journal.attempts
-    and every row in rows { follows_from(attempts_of(row.measurement.number, log), row) }
+    and every row in rows {
+      follows_from(
+        attempts_of(row.measurement.number, log),
+        row,
+        journal.lacks_a_reference(plan.flags.size),
+      )
+    }
 }
 
 spec fn shows(row: Row, subset: Subset, journal: Journal, plan: Plan) -> Bool {
@@ -84,10 +90,12 @@ spec fn shows(row: Row, subset: Subset, journal: Journal, plan: Plan) -> Bool {
 }
 
 // The set's entries in the run log give its retest count, its verdict, and its interval or failure.
-// The log only shows the runs of an entry that didn't fail.
-spec fn follows_from(entries: [Attempt], row: Row) -> Bool {
+// The log only shows the runs of an entry that didn't fail. If a reference fails later, a set goes
+// back to being undecided.
+spec fn follows_from(entries: [Attempt], row: Row, lacks_a_reference: Bool) -> Bool {
   entries.size == row.measurement.retests + 1
-    and entries[entries.size - 1].verdict == row.verdict
+    and (entries[entries.size - 1].verdict == row.verdict
+      or (lacks_a_reference and row.verdict == :undecided))
     and entries[entries.size - 1].measurement.reading == row.measurement.reading
     and if row.measurement.reading is :timed(interval) {
       interval.is_of(entries.flat_map(entry => entry.new_runs))

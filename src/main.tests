@@ -99,7 +99,7 @@ test "if the slow build's benchmark times out, that's no slowdown, and it exits 
 test "if the baseline's benchmark fails, that's what is reported, though the fillers fail too" {
   set_time_limit(120s)
   with_tool(() => {
-    play(["benchmark"], 1s, code: 5)
+    play(["benchmark"], 3s, code: 5)  // A filler has taken the slow build's place by then.
     play(["benchmark", "-x"], 2s)
     result = run_command(side_by_side)
     expect result.exit_code == 4
@@ -612,7 +612,7 @@ test "--all says which flags to keep, and each progress line says where it's fro
 test "a filler's failure says which round it's from" {
   run_as_written()
   with_tool(() => {
-    play(["benchmark"], 1s, code: 5)
+    play(["benchmark"], 3s, code: 5)
     play(["benchmark", "-x"], 2s)
     result = run_command("--all {side_by_side}")
     expect result.exit_code == 4

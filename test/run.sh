@@ -44,7 +44,7 @@ echo "BUILD_DIR works from any folder, even if TMPDIR is relative."
 (
   TMPDIR=tmp
   expect_exit 4 --build 'cd / && touch "$BUILD_DIR/out"' --bench 'exit 9' -- -x
-  expect_line '  set 2, test: failed, the benchmark exited with code 9'
+  expect_line '  set 1, test: failed, the benchmark exited with code 9'
 )
 
 # This command ignores SIGTERM, and so does a process that it starts in a session of its own.

@@ -8,7 +8,12 @@ pub unique type Turn { pub readonly at: Size }
 // A filler goes back to waiting when it ends.
 type State = waiting | running | ended(Outcome)
 
-pub type Rota { build_count: Size, states: List<State>, filler_failure: Failure? = none }
+pub type Rota {
+  build_count: Size,
+  states: List<State>,
+  filler_failure: Failure? = none,
+  has_failed_reference: Bool = false,
+}
   claim @build_count <= @states.size
   claim every at in @build_count..@states.size { @states[at] is not :ended(_) }
 
@@ -18,14 +23,18 @@ pub type Rota { build_count: Size, states: List<State>, filler_failure: Failure?
 
 pub fn Rota.new(build_count: Size, filler_count: Size) -> Rota {
   claim result.build_count == build_count and result.states.size == build_count + filler_count
+  claim not result.has_failed_reference
   claim result.filler_failure is none and every state in result.states { state == :waiting }
 
   Rota { build_count, states: List.filled(build_count + filler_count, State.waiting) }
 }
 
-// After a filler fails, the batch's times are of no use, so no more fillers are started.
+// After a filler or a reference fails, the batch's times are of no use, so no more fillers are
+// started.
 pub fn Rota.next_turn(edit self) -> Turn? {
   claim @build_count == old @build_count and @filler_failure == old @filler_failure
+  claim @has_failed_reference == old @has_failed_reference
+  claim if @has_failed_reference and result is some(turn) { turn.at < @build_count }
 
   // A build has one turn at a time.
   claim if result is some(turn) {
@@ -38,6 +47,7 @@ pub fn Rota.next_turn(edit self) -> Turn? {
   // While a set's command has yet to end, a turn is only refused if the load is full.
   claim if result is none
       and @filler_failure is none
+      and not @has_failed_reference
       and any at in 0..@build_count { @states[at] is not :ended(_) } {
     @states.count(state => state == :running) >= @states.size - @build_count + 1
   }
@@ -48,15 +58,18 @@ pub fn Rota.next_turn(edit self) -> Turn? {
   }
 
   at = try @states.find(:waiting)
-  needs_fillers = @filler_failure is none and @states[..@build_count].has(:running)
+  needs_fillers =
+    @filler_failure is none and not @has_failed_reference and @states[..@build_count].has(:running)
   if at >= @build_count and not needs_fillers { return none }
 
   @states[at] = :running
   Turn { at }
 }
 
-pub fn Rota.end_turn(edit self, take turn: Turn, take outcome: Outcome) {
+pub fn Rota.end_turn(edit self, take turn: Turn, take outcome: Outcome, is_reference: Bool) {
   claim @build_count == old @build_count
+  claim @has_failed_reference
+    == (old @has_failed_reference or (is_reference and outcome is :failed(_)))
   claim @states == (old @states).with_item_at(
     turn.at,
     if turn.at < @build_count { :ended(outcome) } else { :waiting },
@@ -66,6 +79,7 @@ pub fn Rota.end_turn(edit self, take turn: Turn, take outcome: Outcome) {
   claim (@filler_failure is not none)
     == (old @filler_failure is not none or (turn.at >= @build_count and outcome is :failed(_)))
 
+  if is_reference and outcome is :failed(_) { @has_failed_reference = true }
   if turn.at < @build_count {
     @states[turn.at] = :ended(outcome)
   } else {

@@ -6,15 +6,17 @@ type Step = ask | end(which: u8, has_failed: Bool)
 test "turns that overlap keep to the limit, and no build has two at once" (
   build_count: Count,
   filler_count: Count,
+  reference_count: Count,
   steps: List<Step>,
 ) {
   failure = Failure { stage: :benchmark, cause: :exited(1) }
   var rota = Rota.new(build_count, filler_count), out = List<Turn>()
-  var outcomes = Map<Int, Outcome>(), has_filler_failed = false
+  var outcomes = Map<Int, Outcome>(), has_filler_failed = false, has_reference_failed = false
   for number, step in steps {
     match step {
       :ask => {
-        is_needed = outcomes.size < build_count and not has_filler_failed
+        is_needed =
+          outcomes.size < build_count and not has_filler_failed and not has_reference_failed
         if rota.next_turn() is some(turn) {
           expect not out.any(other => other.at == turn.at) and not outcomes.has(turn.at)
           expect turn.at < build_count or is_needed
@@ -32,7 +34,9 @@ test "turns that overlap keep to the limit, and no build has two at once" (
           has_filler_failed = true
         }
 
-        rota.end_turn(turn, outcome)
+        is_reference = turn.at < min(reference_count, build_count)
+        if is_reference and has_failed { has_reference_failed = true }
+        rota.end_turn(turn, outcome, is_reference)
       }
     }
 

@@ -159,7 +159,8 @@ fn ShellLab.run_all(self, stage: Stage, builds: [Build], fillers: [Build]) -> Ba
       while Turns.next_turn() is some(turn) {
         var held = take turn
         outcome = @run_one(stage, edit held, all, folders)
-        Turns.end_turn(held, outcome)
+        is_reference = all[held.at].is_reference
+        Turns.end_turn(held, outcome, is_reference)
       }
     })
 

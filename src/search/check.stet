@@ -82,7 +82,8 @@ spec fn goes_on_from(ending: Ending, findings: CheckedFindings, plan: Plan) -> B
   }
 }
 
-// The check had the right sets and all of their tests, and the conclusion is the one that it shows.
+// The check had the right sets and, unless a reference failed, all of their tests. The conclusion
+// is the one that it shows.
 spec fn is_decided_by(
   checked: Journal,
   conclusion: Conclusion,
@@ -90,15 +91,14 @@ spec fn is_decided_by(
   searched: Journal,
   plan: Plan,
 ) -> Bool {
-  (every subset: Subset {
-    checked.latest.has(subset) == has_role(subset, suspect, searched, plan.flags.size)
-  })
-    and are_level(checked)
+  spec is_whole = are_level(checked) and is_conclusive(checked, plan) and every subset: Subset {
+    if has_role(subset, suspect, searched, plan.flags.size) { checked.latest.has(subset) }
+  }
+
+  (every subset, _ in checked.latest { has_role(subset, suspect, searched, plan.flags.size) })
     and match conclusion {
-      :confirmed(culprit) =>
-        culprit == suspect and is_conclusive(checked, plan) and stands(suspect, checked)
-      :unconfirmed(blamed) =>
-        blamed == suspect and is_conclusive(checked, plan) and not stands(suspect, checked)
+      :confirmed(culprit) => culprit == suspect and is_whole and stands(suspect, checked)
+      :unconfirmed(blamed) => blamed == suspect and is_whole and not stands(suspect, checked)
       :reference_failed => checked.lacks_a_reference(plan.flags.size)
       :no_slowdown | :halted(_) => false
     }
@@ -134,7 +134,13 @@ fn check(edit checked: Journal, searched: Journal, plan: Plan, suspect: Subset) 
 
   // Its timings are those of its own calls, in which every benchmark runs alone.
   claim every _, measurement in checked.latest {
-    measurement.phase == :check and is_from(Lab.run.calls, measurement, plan, succeeds)
+    measurement.phase == :check
+      and is_from(
+        Lab.run.calls,
+        measurement,
+        plan,
+        is_whole: succeeds and result != :reference_failed,
+      )
   }
 
   claim before Lab.run(stage, builds, beside) { is_allowed(stage, builds, beside, [], plan) }

@@ -83,9 +83,9 @@ test "so is one whose references are no longer apart" {
 
 test "a reference that fails in the check ends it as in the search, even if it's the culprit" {
   expect outcome("a", [slow("a"), in_check(Quirk { given: "", unless: "a", effect: :hangs(1) })])
-    == "reference failed: [] failed, [a] undecided"
+    == "reference failed: [] failed"
   expect outcome("a", [slow("a"), in_check(Quirk { given: "a", effect: :breaks_build })])
-    == "reference failed: [] undecided, [a] failed"
+    == "reference failed: [a] failed"
 }
 
 test "a check that's halted gives no culprit, and keeps the search's measurements" {

@@ -9,7 +9,7 @@ pub type Effect =
   | breaks_build
   | hangs(run: Int)
   | breaks_lab
-  | crashes_fillers
+  | crashes_fillers(run: Int)
 
 // It applies to a build that has all of the flags in `given`, and none of those in `unless`.
 pub data Quirk {
@@ -96,7 +96,7 @@ fn FakeLab.benchmark(edit self, build: Build, effects: [Effect]) -> Outcome {
     return :failed(Failure { stage: :benchmark, cause: :timed_out })
   }
 
-  if build.is_filler and effects.has(:crashes_fillers) {
+  if build.is_filler and effects.has(:crashes_fillers(run)) {
     return :failed(Failure { stage: :benchmark, cause: :exited(1) })
   }
 

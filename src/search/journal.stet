@@ -20,7 +20,12 @@ pub data Measurement {
 
 // The build that was made for it.
 pub spec fn Measurement.build(self, all_flags: [Flag]) -> Build {
-  Build { number: @number, flags: @subset.picked_from(all_flags), phase: @phase }
+  Build {
+    number: @number,
+    flags: @subset.picked_from(all_flags),
+    is_reference: @subset.is_none_or_all(all_flags.size),
+    phase: @phase,
+  }
 }
 
 // Its timings, and then the failure that ended it, if one did.
@@ -35,6 +40,8 @@ pub data Attempt { measurement: Measurement, verdict: Verdict, new_runs: List<Du
 pub type Journal {
   // This is none until the baseline and the slow build have been told apart.
   pub references: References? = none,
+  // A filler failed beside the run in which a reference did.
+  pub has_failed_filler: Bool = false,
   pub readonly latest: Map<Subset, Measurement> = Map(),
   pub readonly attempts: List<Attempt> = [],
 }
@@ -172,7 +179,7 @@ pub spec fn Journal.shows_no_slowdown(self, flag_count: Int) -> Bool {
 
 pub spec fn Journal.lacks_a_reference(self, flag_count: Int) -> Bool {
   any subset, measurement in @latest {
-    (subset.is_first(0) or subset.is_first(flag_count)) and measurement.reading is :failed(_)
+    subset.is_none_or_all(flag_count) and measurement.reading is :failed(_)
   }
 }
 

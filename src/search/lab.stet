@@ -13,7 +13,13 @@ pub type Step = round(number: Size) | last_check
 
 // One subset's build, or a filler: a further build of the baseline, whose benchmark is run only for
 // the load that it puts on the machine. No two builds of the same kind have the same number.
-pub data Build { number: Size, flags: List<Flag>, is_filler: Bool = false, phase: Phase = :search }
+pub data Build {
+  number: Size,
+  flags: List<Flag>,
+  is_filler: Bool = false,
+  is_reference: Bool = false,
+  phase: Phase = :search,
+}
 
 // No two of them would get the same folder.
 pub spec fn are_different(builds: [Build]) -> Bool {
@@ -40,10 +46,10 @@ pub data Batch { outcomes: List<Outcome>, filler_failure: Failure? = none }
 
 pub port Lab {
   // Runs the stage's command once for each build, all at the same time, and returns the outcomes in
-  // the same order. Until the last of them ends, it runs the command for idle fillers too, whenever
-  // fewer than `load_of(fillers)` are running. A benchmark that runs alone may get an untimed run
-  // first, whose failure is then its outcome. `broken` is for trouble that says nothing about the
-  // flags, such as a shell that won't start.
+  // the same order. Until the last of them ends, or a reference fails, it runs the command for idle
+  // fillers too, whenever fewer than `load_of(fillers)` are running. A benchmark that runs alone
+  // may get an untimed run first, whose failure is then its outcome. `broken` is for trouble that
+  // says nothing about the flags, such as a shell that won't start.
   run(stage: Stage, builds: [Build], fillers: [Build]) within forever -> ended(Batch) | broken(Text)
     guarded claim if result is :ended(batch) { batch.outcomes.size == builds.size }
 
@@ -74,6 +80,16 @@ pub spec fn outcome_in(build: Build, stage: Stage, builds: [Build], batch: Batch
   outcome = batch.outcomes.get(at) else return []
   is_fair = batch.filler_failure is none and every each in batch.outcomes { each is :took(_) }
   if outcome is :failed(_) or (stage == :benchmark and is_fair) { [outcome] } else { [] }
+}
+
+pub spec fn has_seen_a_reference_fail() -> Bool {
+  any Lab.run(_, builds, _) returned :ended(batch) { fails_a_reference(builds, batch) }
+}
+
+pub spec fn fails_a_reference(builds: [Build], batch: Batch) -> Bool {
+  any at, build in builds {
+    build.is_reference and batch.outcomes.get(at) is some(:failed(_))
+  }
 }
 
 pub fn Failure.describe(self) -> Text {

@@ -25,7 +25,7 @@ pub fn check_rest(plan: Plan, rest: Subset) -> LastCheck uses Lab, Progress, Fil
 
   // Its timings are those of its own builds, whose benchmarks run alone.
   claim every _, measurement in result.journal.latest {
-    is_from(Lab.run.calls, measurement, plan, is_whole: result.ruling is not :halted(_))
+    is_from(Lab.run.calls, measurement, plan, is_whole: result.ruling is :cleared | :doubted(_))
   }
 
   claim before Lab.run(stage, builds, beside) { is_allowed(stage, builds, beside, [], plan) }
@@ -61,7 +61,8 @@ pub fn check_rest(plan: Plan, rest: Subset) -> LastCheck uses Lab, Progress, Fil
   LastCheck { journal, ruling }
 }
 
-// The check had the right sets and all of their tests, and the ruling is the one that it shows.
+// The check had the right sets and, unless a reference failed, all of their tests. The ruling is
+// the one that it shows.
 pub spec fn is_ruled_by(journal: Journal, ruling: Ruling, rest: Subset, plan: Plan) -> Bool {
   spec is_whole = are_level(journal) and every subset: Subset {
     journal.latest.has(subset) == has_role(subset, rest, plan.flags.size)
@@ -70,7 +71,8 @@ pub spec fn is_ruled_by(journal: Journal, ruling: Ruling, rest: Subset, plan: Pl
   match ruling {
     :cleared => is_whole and is_conclusive(journal, plan) and clears(journal, rest)
     :doubted(_) => is_whole and is_conclusive(journal, plan) and not clears(journal, rest)
-    :reference_failed => is_whole and journal.lacks_a_reference(plan.flags.size)
+    :reference_failed => journal.lacks_a_reference(plan.flags.size)
+      and every subset, _ in journal.latest { has_role(subset, rest, plan.flags.size) }
     :halted(_) => true
   }
 }

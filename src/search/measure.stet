@@ -9,8 +9,8 @@ import ./journal { Attempt, Journal, Measurement, attempts_of }
 import ./lab { Build, Lab, Stage, are_different_sets, outcomes_of }
 import ./subset { Subset }
 import ./trial {
-  FillerLog, Halt, Jobs, Repeat, Retests, Trial, build_all, continue_from, follow, have_own_builds,
-  time_all,
+  FillerLog, Halt, Jobs, Repeat, Retests, Trial, build_all, continue_from, follow,
+  has_failed_reference, have_own_builds, lack_a_reference, time_all,
 }
 import ./verdict { References }
 
@@ -50,7 +50,7 @@ pub spec fn Plan.has_options_of(self, other: Plan) -> Bool {
 }
 
 // No set has had more retests than its budget, each test gave `repeat` timings, and each set's
-// verdict is the one that was last logged for it.
+// verdict is the one that was last logged for it, unless a reference has failed since.
 pub spec fn keeps_to(journal: Journal, plan: Plan) -> Bool {
   every _, measurement in journal.latest { is_within(measurement, journal, plan) }
 }
@@ -59,7 +59,8 @@ spec fn is_within(measurement: Measurement, journal: Journal, plan: Plan) -> Boo
   measurement.retests <= plan.retests
     and (measurement.reading is :failed(_)
       or measurement.timings.size == plan.runs_in(measurement.retests + 1))
-    and journal.has_logged(measurement)
+    and (journal.has_logged(measurement)
+      or (journal.references is none and journal.lacks_a_reference(plan.flags.size)))
 }
 
 spec fn Plan.runs_in(self, tests: Int) -> Int {
@@ -177,16 +178,24 @@ pub fn measure_references(edit journal: Journal, plan: Plan, fillers: [Build]) f
 
     spec untested = pair
     test_all(edit pair, fillers, plan) catch halt {
-      proof stay_due(pair, untested, journal, retests)
       prove are_from(Lab.run.calls, pair)
       prove every _, measurement in journal.latest {
         is_from(Lab.run.calls, measurement, plan, false)
       }
 
       // The fillers are builds of the baseline, so they fail if it does. Report the cause.
-      failed = pair.filter(trial => trial.failure is not none)
-      if halt is not :fillers_failed(_) or failed.is_empty() { fail halt }
-      record_all(edit journal, failed, plan, retests)
+      if halt is not :fillers_failed(_) or not has_failed_reference(pair) { fail halt }
+      journal.has_failed_filler = true
+    }
+
+    proof stay_due(pair, untested, journal, retests)
+    if has_failed_reference(pair) {
+      prove are_from(Lab.run.calls, pair)
+      prove every _, measurement in journal.latest {
+        is_from(Lab.run.calls, measurement, plan, false)
+      }
+
+      record_failures(edit journal, pair, plan, retests)
       prove has_failure(journal)
       prove every _, measurement in journal.latest {
         is_from(Lab.run.calls, measurement, plan, false)
@@ -195,7 +204,6 @@ pub fn measure_references(edit journal: Journal, plan: Plan, fillers: [Build]) f
       break
     }
 
-    proof stay_due(pair, untested, journal, retests)
     if pair[0].reading() is :timed(baseline) and pair[1].reading() is :timed(slow_build) {
       journal.references = References.of(baseline, slow_build)
     }
@@ -203,7 +211,7 @@ pub fn measure_references(edit journal: Journal, plan: Plan, fillers: [Build]) f
     record_all(edit journal, pair, plan, retests)
     prove are_from(Lab.run.calls, pair)
     prove every _, measurement in journal.latest { is_from(Lab.run.calls, measurement, plan, true) }
-    if journal.references is not none or pair.any(trial => trial.failure is not none) { break }
+    if journal.references is not none { break }
   }
 
   _ = Lab.discard(pair.map(trial => trial.build))
@@ -213,11 +221,17 @@ pub spec fn has_failure(journal: Journal) -> Bool {
   any _, measurement in journal.latest { measurement.reading is :failed(_) }
 }
 
+pub spec fn has_both_references(journal: Journal, plan: Plan) -> Bool {
+  journal.references is not none and every subset: Subset {
+    if subset.is_none_or_all(plan.flags.size) { journal.latest.has(subset) }
+  }
+}
+
 // Measures subsets that aren't in the journal yet.
 pub fn measure(edit journal: Journal, plan: Plan, fillers: [Build], subsets: [Subset]) fails Halt
     uses lab.Lab, Progress, FillerLog {
   proved require every subset in subsets { not journal.latest.has(subset) }
-  proved require are_distinct(subsets)
+  proved require are_distinct(subsets) and has_both_references(journal, plan)
   proved require keeps_to(journal, plan)
     and journal.is_numbered()
     and are_all_finished(journal, plan)
@@ -322,6 +336,7 @@ fn test_and_record(
 ) fails Halt {
   proved require are_due(trials, journal, retests) and have_had_tests(trials, plan, retests)
   proved require retests <= plan.retests and keeps_to(journal, plan)
+  proved require every trial in trials { not trial.build.is_reference }
   claim before Lab.run(stage, builds, beside) { is_allowed(stage, builds, beside, fillers, plan) }
   claim every build: Build {
     outcomes_of(build, Lab.run.calls) == [] or any trial in old trials { trial.build == build }
@@ -415,7 +430,7 @@ fn test_all(edit trials: List<Trial>, fillers: [Build], plan: Plan) fails Halt {
   claim continue_from(trials, old trials)
   claim follow(trials, old trials, Lab.run.calls)
   claim every tests: Size {
-    if succeeds and have_had_tests(old trials, plan, tests) {
+    if succeeds and not lack_a_reference(trials) and have_had_tests(old trials, plan, tests) {
       have_had_tests(trials, plan, tests + 1)
     }
   }
@@ -427,6 +442,30 @@ pub spec fn are_distinct(subsets: [Subset]) -> Bool {
   every i in 0..subsets.size {
     every j in 0..i { subsets[j] != subsets[i] }
   }
+}
+
+// Ends a test that a reference's failure has cut short. The times that it took until then are
+// dropped.
+fn record_failures(edit journal: Journal, trials: [Trial], plan: Plan, retests: Size) {
+  proved require are_due(trials, journal, retests) and have_their_flags(trials, plan)
+  proved require retests <= plan.retests and keeps_to(journal, plan) and lack_a_reference(trials)
+  claim keeps_to(journal, plan)
+  claim journal.references is none and journal.lacks_a_reference(plan.flags.size)
+  claim every subset, measurement in journal.latest {
+    (old journal).latest.get(subset) == measurement or any trial in trials {
+      trial.subset == subset
+        and trial.build == measurement.build(plan.flags)
+        and trial.outcomes() == measurement.outcomes()
+    }
+  }
+
+  record_all(edit journal, trials.filter(trial => trial.failure is not none), plan, retests)
+  prove every trial in trials {
+    trial.failure is none or is_recorded(trial, journal, retests)
+  }
+
+  journal.references = none
+  prove journal.lacks_a_reference(plan.flags.size)
 }
 
 fn record_all(edit journal: Journal, trials: [Trial], plan: Plan, retests: Size) {
@@ -461,5 +500,13 @@ fn record_all(edit journal: Journal, trials: [Trial], plan: Plan, retests: Size)
     }
 
     Progress.measured(journal.record(measurement), trial.build.flags)
+  }
+
+  prove every subset, measurement in (old journal).latest {
+    measurement.reading is :timed(_) or journal.latest.get(subset) == measurement
+  }
+
+  prove if (old journal).lacks_a_reference(plan.flags.size) {
+    journal.lacks_a_reference(plan.flags.size)
   }
 }

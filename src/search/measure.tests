@@ -59,7 +59,8 @@ test "references that overlap are both retested" {
 
 test "a reference that fails ends the retests of both" {
   Lab.quirks.push(Quirk { given: "a b", effect: :breaks_build })
-  expect history(3) == "1 undecided, 2 failed"
+  expect history(3) == "2 failed"
+  expect Lab.run.calls.all(call => call.args.stage == :build)
 }
 
 test "each attempt is announced, with its retest count" {
@@ -119,6 +120,12 @@ test "one that fails gets no retest, and causes none" {
 }
 
 test "a reference that fails ends the retests of them all" {
-  expect history_again(Quirk { given: "a b", effect: :hangs(2) }, 3)
-    == "1 undecided, 2 failed, 3 undecided, 4 undecided"
+  expect history_again(Quirk { given: "a b", effect: :hangs(2) }, 3) == "2 failed"
+}
+
+test "if a reference fails in a retest, that gives every failure, and no times" {
+  Lab.quirks.push(Quirk { given: "b", unless: "a", effect: :erratic })
+  Lab.quirks.push(Quirk { given: "a", unless: "b", effect: :hangs(7), only_in: :check })
+  expect history_again(Quirk { given: "a b", effect: :hangs(8) }, 3)
+    == "1 fast, 2 slow, 3 slow, 4 undecided, 2 failed, 3 failed"
 }

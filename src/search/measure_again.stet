@@ -20,10 +20,15 @@ pub fn measure_again(
   }
 
   claim every _, measurement in journal.latest {
-    is_from(Lab.run.calls, measurement, plan, succeeds)
+    is_from(
+      Lab.run.calls,
+      measurement,
+      plan,
+      succeeds and not journal.lacks_a_reference(plan.flags.size),
+    )
   }
 
-  claim if succeeds {
+  claim if succeeds and not journal.lacks_a_reference(plan.flags.size) {
     (every subset, _ in numbers { journal.latest.has(subset) }) and are_level(journal)
   }
 
@@ -33,7 +38,7 @@ pub fn measure_again(
   }
 
   claim if succeeds and rest is some(subset) and journal.is_too_noisy_to_clear(subset) {
-    journal.lacks_a_reference(plan.flags.size) or journal.latest[subset].retests == plan.retests
+    journal.latest[subset].retests == plan.retests
   }
 
   var trials = start_again(numbers, plan)
@@ -41,6 +46,7 @@ pub fn measure_again(
     // The trials are ready for this test, and every other set has failed.
     invariant are_due(trials, journal, retests) and have_had_tests(trials, plan, retests)
     invariant has_only_failures_besides(trials, journal)
+    invariant not journal.lacks_a_reference(plan.flags.size)
     invariant every trial in trials { is_again(trial.build, trial.subset, numbers, plan) }
 
     invariant every subset, _ in numbers {
@@ -62,6 +68,17 @@ pub fn measure_again(
     spec earlier = journal
     spec earlier_calls = Lab.run.calls
     test_together(edit journal, edit trials, plan, retests)
+    if has_failed_reference(trials) {
+      proof stay_due(trials, tested, journal, retests)
+      prove are_from(Lab.run.calls, trials)
+      prove every _, measurement in journal.latest {
+        is_from(Lab.run.calls, measurement, plan, false)
+      }
+
+      record_failures(edit journal, trials, plan, retests)
+      break
+    }
+
     prove every trial in tested {
       journal.latest.get(trial.subset) is some(measurement)
         and measurement.build(plan.flags) == trial.build
@@ -95,7 +112,6 @@ pub fn measure_again(
       is_again(measurement.build(plan.flags), subset, numbers, plan)
     }
 
-    if journal.has_failed_reference(plan.flags.size) { break }
     is_undecided = trials.any(trial => journal.verdict(trial.subset) == :undecided)
     is_too_noisy = rest is some(subset) and journal.is_too_noisy_to_clear(subset)
     if not is_undecided and not is_too_noisy { break }
@@ -127,6 +143,7 @@ pub spec fn has_no_number_twice(numbers: Map<Subset, Size>) -> Bool {
 spec fn is_again(build: Build, subset: Subset, numbers: Map<Subset, Size>, plan: Plan) -> Bool {
   numbers.get(subset) == build.number
     and build.flags == subset.picked_from(plan.flags)
+    and build.is_reference == subset.is_none_or_all(plan.flags.size)
     and build.phase == :check
     and not build.is_filler
 }
@@ -153,18 +170,25 @@ fn start_again(numbers: Map<Subset, Size>, plan: Plan) -> List<Trial> {
 }
 
 // Gives each trial one more test, and judges them all by the references as they then are. Leaves
-// the trials that haven't failed.
+// the trials that haven't failed. If a reference fails, it leaves them all, and records nothing.
 fn test_together(edit journal: Journal, edit trials: List<Trial>, plan: Plan, retests: Size)
     fails Halt {
   proved require are_due(trials, journal, retests) and have_had_tests(trials, plan, retests)
   proved require retests <= plan.retests and keeps_to(journal, plan)
-  proved require has_only_failures_besides(trials, journal)
+  proved require has_only_failures_besides(trials, journal) and have_their_flags(trials, plan)
+  proved require not journal.lacks_a_reference(plan.flags.size)
   claim before Lab.run(stage, builds, beside) { is_allowed(stage, builds, beside, [], plan) }
   claim every build: Build {
     outcomes_of(build, Lab.run.calls) == [] or any trial in old trials { trial.build == build }
   }
 
-  claim if succeeds {
+  claim if succeeds and lack_a_reference(trials) {
+    identical(journal, old journal)
+      and continue_from(trials, old trials)
+      and follow(trials, old trials, Lab.run.calls)
+  }
+
+  claim if succeeds and not lack_a_reference(trials) {
     every earlier in old trials {
       journal.latest.get(earlier.subset) is some(measurement)
         and measurement.number == earlier.build.number
@@ -173,7 +197,7 @@ fn test_together(edit journal: Journal, edit trials: List<Trial>, plan: Plan, re
     }
   }
 
-  claim if succeeds {
+  claim if succeeds and not lack_a_reference(trials) {
     every trial in trials {
       journal.latest.get(trial.subset) is some(measurement)
         and measurement.outcomes() == trial.outcomes()
@@ -190,19 +214,21 @@ fn test_together(edit journal: Journal, edit trials: List<Trial>, plan: Plan, re
       or any trial in old trials { trial.subset == subset }
   }
 
-  claim if succeeds {
+  claim if succeeds and not lack_a_reference(trials) {
     are_due(trials, journal, retests + 1)
       and have_had_tests(trials, plan, retests + 1)
       and has_only_failures_besides(trials, journal)
       and keeps_to(journal, plan)
   }
 
-  claim if succeeds { journal.has_true_references(plan.flags.size) }
-  claim if succeeds and journal.references is none {
-    journal.lacks_a_reference(plan.flags.size) or journal.shows_no_slowdown(plan.flags.size)
+  claim not journal.lacks_a_reference(plan.flags.size)
+  claim if succeeds and not lack_a_reference(trials) {
+    journal.has_true_references(plan.flags.size)
+      and (journal.references is not none or journal.shows_no_slowdown(plan.flags.size))
   }
 
   test_all(edit trials, [], plan)
+  if has_failed_reference(trials) { return }
   proof stay_due(trials, old trials, journal, retests)
   journal.references = references_among(trials, plan.flags.size)
   record_all(edit journal, trials, plan, retests)

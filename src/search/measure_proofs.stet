@@ -31,7 +31,9 @@ spec fn is_new(subset: Subset, number: Int, subsets: [Subset], earlier: Journal)
 
 spec fn have_their_flags(trials: [Trial], plan: Plan) -> Bool {
   every trial in trials {
-    not trial.build.is_filler and trial.build.flags == trial.subset.picked_from(plan.flags)
+    not trial.build.is_filler
+      and trial.build.flags == trial.subset.picked_from(plan.flags)
+      and trial.build.is_reference == trial.subset.is_none_or_all(plan.flags.size)
   }
 }
 

@@ -2,7 +2,6 @@
 pub module
 
 import ./check { CheckedFindings }
-import ./journal { Journal }
 import ./measure { Plan, keeps_to }
 import ./subset { Subset }
 
@@ -98,16 +97,10 @@ pub fn Round.sequel(self, flag_count: Size) -> Sequel {
   }
 }
 
-// It's asked of the search or the check that ended with a failed reference.
+// It's asked of the search or the check that ended with a failed reference. The baseline may never
+// have been timed then. The fillers are builds of it too.
 fn Round.has_working_baseline(self) -> Bool {
-  timed_baseline_to_the_end(
-    if @findings.checked.latest.is_empty() { @findings.searched } else { @findings.checked }
-  )
-}
-
-// If the fillers keep failing as the other reference fails, the baseline's last test is missing.
-fn timed_baseline_to_the_end(journal: Journal) -> Bool {
-  baseline = journal.latest.get(Subset.first(0)) else return false
-  baseline.reading is :timed(_)
-    and journal.latest.all((_, other) => other.retests <= baseline.retests)
+  journal = if @findings.checked.latest.is_empty() { @findings.searched } else { @findings.checked }
+  journal.latest.get(Subset.first(0))?.reading is not some(:failed(_))
+    and not journal.has_failed_filler
 }

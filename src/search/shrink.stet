@@ -4,8 +4,8 @@ pub module
 import ./journal { Journal }
 import ./lab { Build, Lab, are_different, outcomes_of }
 import ./measure {
-  Plan, Progress, are_all_finished, are_distinct, gains_from, is_allowed, is_from, keeps_to,
-  measure, measure_references,
+  Plan, Progress, are_all_finished, are_distinct, gains_from, has_both_references, is_allowed,
+  is_from, keeps_to, measure, measure_references,
 }
 import ./plain_search { agrees_with, has_each_smaller, is_on_path, plain_culprit, stays_on_path }
 import ./subset { Subset, pieces_of }
@@ -260,7 +260,7 @@ fn measure_until_slow(
   fillers: [Build],
   candidates: [Subset],
 ) -> Size {
-  proved require is_settled(journal, plan)
+  proved require is_settled(journal, plan) and has_both_references(journal, plan)
   claim before Lab.run(stage, builds, beside) { is_allowed(stage, builds, beside, fillers, plan) }
   claim journal.keeps_verdicts_of(old journal) and keeps_to(journal, plan)
   claim gains_from(Lab.run.calls, journal, old journal, plan, succeeds)

@@ -20,6 +20,11 @@ pub fn Subset.first(count: Size) -> Subset {
   Subset { positions: List.filled_by(count, i => i) }
 }
 
+// The references are the baseline, which has none of the flags, and the set with all of them.
+pub spec fn Subset.is_none_or_all(self, flag_count: Int) -> Bool {
+  @is_first(0) or @is_first(flag_count)
+}
+
 pub fn Subset.size(self) -> Size { @positions.size }
 
 pub spec fn Subset.is_within(self, other: Subset) -> Bool {

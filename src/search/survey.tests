@@ -132,15 +132,17 @@ test "it stops if all of the flags fail, or the lab breaks" {
     == "[a b] a, [b] halted; [b] stopped"
 }
 
-test "it stops if the fillers keep failing, though the rest has failed too, in a test or a retest" {
+test "it stops if a filler fails beside the run in which the rest does, in a test or a retest" {
+  run = each(1, 7)
+  (filler_run, ending) = each((run, Ending.stopped), (run + 1, Ending.rest_failed))
   Lab.quirks = [
     slow("a"),
-    during(2, Quirk { given: "b", effect: :hangs(each(1, 7)) }),
-    during(2, Quirk { given: "", effect: :crashes_fillers }),
+    during(2, Quirk { given: "b", effect: :hangs(run) }),
+    during(2, Quirk { given: "", effect: :crashes_fillers(filler_run) }),
   ]
-  survey = find_all(Plan { ..plan("a b"), side_by_side: true }, 10)
+  survey = find_all(Plan { ..plan("a b c d"), side_by_side: true, jobs: 3 }, 10)
   expect survey.rounds[1].findings.conclusion == :reference_failed
-  expect survey.ending == :stopped
+  expect survey.ending == ending
 }
 
 type Cost = Int where 0 <= it <= 3

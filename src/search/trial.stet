@@ -55,6 +55,17 @@ pub spec fn follow(trials: [Trial], earlier: [Trial], calls: [CallOf<Lab.run>]) 
     }
 }
 
+pub spec fn lack_a_reference(trials: [Trial]) -> Bool {
+  any trial in trials { trial.build.is_reference and trial.failure is not none }
+}
+
+// Nothing can be judged without both references, so no command is started once one has failed.
+pub fn has_failed_reference(trials: [Trial]) -> Bool {
+  claim result == lack_a_reference(trials)
+
+  trials.any(trial => trial.build.is_reference and trial.failure is not none)
+}
+
 pub spec fn have_own_builds(trials: [Trial]) -> Bool {
   every i in 0..trials.size {
     every j in 0..i { trials[j].build.number != trials[i].build.number }
@@ -72,9 +83,11 @@ spec fn is_group(group: [Int], trials: [Trial]) -> Bool {
 pub fn Trial.new(subset: Subset, number: Size, all_flags: [Flag], phase: Phase = :search) -> Trial {
   claim result.subset == subset and result.build.flags == subset.picked_from(all_flags)
   claim result.build.number == number and result.build.phase == phase and not result.build.is_filler
+  claim result.build.is_reference == subset.is_none_or_all(all_flags.size)
   claim result.timings.is_empty() and result.failure is none
 
-  Trial { subset, build: Build { number, flags: subset.flags(all_flags), phase } }
+  is_reference = subset == Subset.first(0) or subset == Subset.first(all_flags.size)
+  Trial { subset, build: Build { number, flags: subset.flags(all_flags), is_reference, phase } }
 }
 
 fn Trial.record(edit self, stage: Stage, outcome: Outcome) {
@@ -158,6 +171,7 @@ pub fn build_all(edit trials: List<Trial>, jobs: Jobs) fails Halt uses lab.Lab {
     invariant every at in 0..trials.size { trials[at].timings == (old trials)[at].timings }
     invariant every i in from..positions.size { trials[positions[i]].failure is none }
 
+    if has_failed_reference(trials) { return }
     _ = run_group(edit trials, :build, positions[from..].first_items(jobs), [])
   }
 }
@@ -174,13 +188,16 @@ pub fn time_all(edit trials: List<Trial>, fillers: [Build], repeat: Repeat, retr
 
   claim continue_from(trials, old trials)
   claim follow(trials, old trials, Lab.run.calls)
-  claim if succeeds { have_more_timings(trials, old trials, repeat) }
+  claim if succeeds {
+    lack_a_reference(trials) or have_more_timings(trials, old trials, repeat)
+  }
 
   for turn in 0..repeat {
     invariant continue_from(trials, old trials)
     invariant follow(trials, old trials, Lab.run.calls)
-    invariant have_more_timings(trials, old trials, turn)
+    invariant lack_a_reference(trials) or have_more_timings(trials, old trials, turn)
 
+    if has_failed_reference(trials) { return }
     time_each_once(edit trials, fillers, retries, is_reversed: fillers.is_empty() and turn % 2 == 1)
   }
 }
@@ -195,7 +212,9 @@ fn time_each_once(edit trials: List<Trial>, fillers: [Build], retries: Retests, 
   proved require have_own_builds(trials)
   claim continue_from(trials, old trials)
   claim follow(trials, old trials, Lab.run.calls)
-  claim if succeeds { have_more_timings(trials, old trials, 1) }
+  claim if succeeds {
+    lack_a_reference(trials) or have_more_timings(trials, old trials, 1)
+  }
 
   positions = if is_reversed { working(trials).reversed() } else { working(trials) }
   var from = 0
@@ -212,18 +231,20 @@ fn time_each_once(edit trials: List<Trial>, fillers: [Build], retries: Retests, 
 
     group = positions[from..].first_items(load_of(fillers))
     time_once(edit trials, group, fillers, retries)
+    if has_failed_reference(trials) { return }
     from += group.size
   }
 }
 
 // A command that fails may have hung or done no work, so the times beside it weren't taken under
-// the usual load. They're dropped, and the trials that still work are run again.
+// the usual load. They're dropped, and the trials that still work are run again, unless a reference
+// has failed.
 fn time_once(edit trials: List<Trial>, group: [Int], fillers: [Build], retries: Retests) {
   proved require have_own_builds(trials), is_group(group, trials)
   claim continue_from(trials, old trials)
   claim follow(trials, old trials, Lab.run.calls)
   claim every at in 0..trials.size { group.has(at) or trials[at] == (old trials)[at] }
-  claim if succeeds {
+  claim if succeeds and not lack_a_reference(trials) {
     every at in group {
       if trials[at].failure is none { trials[at].timings.size == (old trials)[at].timings.size + 1 }
     }
@@ -244,11 +265,17 @@ fn time_once(edit trials: List<Trial>, group: [Int], fillers: [Build], retries: 
     batch = run_group(edit trials, :benchmark, left, fillers)
     if had_full_load(batch) { return }
     left.retain(at => trials[at].failure is none)
+    is_over = has_failed_reference(trials)
     if batch.filler_failure is some(failure) {
       FillerLog.failed(failure)
-      if retries_left == 0 and not left.is_empty() { fail Halt.fillers_failed(failure) }
+      if is_over or (retries_left == 0 and not left.is_empty()) {
+        fail Halt.fillers_failed(failure)
+      }
+
       retries_left -= 1
     }
+
+    if is_over { return }
   }
 }
 

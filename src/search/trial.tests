@@ -1,10 +1,10 @@
 import ./fake_lab { FakeLab, Quirk, flags_in }
 
-// Measures the sets "a b c", "b c", "a c" and "a b".
+// Measures the sets "a b c", "b c", "a c" and "a b", none of which is a reference.
 fn measure_four(jobs: Jobs) -> List<Trial> {
   whole = Subset.first(3)
   subsets = [whole, whole.without(0), whole.without(1), whole.without(2)]
-  var trials = List.filled_by(4, at => Trial.new(subsets[at], at, flags_in("a b c")))
+  var trials = List.filled_by(4, at => Trial.new(subsets[at], at, flags_in("a b c d")))
   build_all(edit trials, jobs)
   time_all(edit trials, build_fillers(min(jobs, 4) - 1), 3, retries: 1)
   trials
