@@ -154,6 +154,7 @@ Proved of the answer:
 
 Proved of the commands:
 - Without `--side-by-side`, and in every check, each benchmark is asked for alone, with no fillers. That one batch's processes are gone before the next starts is only tested.
+- Once the launcher has answered that a reference failed, a search or a check asks it for no more commands, and ends with that failure among its measurements. That the launcher starts no more fillers in that same batch is only tested.
 - The launcher is never asked for more than `--jobs` commands at once, counting fillers, or for one build twice in a batch. The search asks for every benchmark with the same fillers, and so for the same number at once. That it makes full use of `--jobs` is only tested.
 - Within a batch, the launcher runs no more commands at once than it was asked to, and never two for one build. Different builds have different folder names. Making those folders, and pairing each with its build, are only tested.
 - For a benchmark that runs alone, the launcher only gives a time from the second of two runs, or from a run of the build that it ran last. It adds no other run, and none after an untimed one that failed.
@@ -189,4 +190,4 @@ Only tested, besides what's named above:
 - Passing on your commands and flags, timing, timeouts, killing what a command leaves running, and removing the builds.
 - Stopping at a signal. The tool then ends by that signal, and not with a code from the tables.
 
-Checked at run time: that the launcher gives one outcome for each build. It isn't proved that the tool never panics.
+Checked at run time: that the launcher gives one outcome for each build, and no filler's failure where there are no fillers. It isn't proved that the tool never panics.

@@ -3,7 +3,7 @@
 pub module
 
 import ./journal { Journal }
-import ./lab { Lab, are_different }
+import ./lab { Lab, are_different, has_seen_a_reference_fail }
 import ./measure {
   Plan, Progress, are_all_finished, are_distinct, are_level, is_allowed, is_from, keeps_to,
   measure_again,
@@ -49,6 +49,10 @@ pub fn search_and_check(plan: Plan) -> CheckedFindings uses Lab, Progress, Fille
   claim if result.conclusion is :halted(_) { trial.run_batch failed _ or FillerLog.failed called }
   claim keeps_to(result.searched, plan) and keeps_to(result.checked, plan)
   claim result.checked.has_true_references(plan.flags.size)
+
+  // No batch follows one in which a reference failed, and that failure is the conclusion.
+  claim before Lab.run(_, _, _) { not has_seen_a_reference_fail() }
+  claim has_seen_a_reference_fail() == (result.conclusion == :reference_failed)
 
   // No batch has too many commands, or two for one folder. Benchmarks run alone by default.
   claim before Lab.run(_, builds, fillers) { builds.size <= plan.jobs and fillers.size < plan.jobs }
@@ -129,6 +133,8 @@ spec fn stands(suspect: Subset, checked: Journal) -> Bool {
 
 fn check(edit checked: Journal, searched: Journal, plan: Plan, suspect: Subset) -> Conclusion {
   proved require checked.latest.is_empty() and checked.references is none
+  claim before Lab.run(_, _, _) { not has_seen_a_reference_fail() }
+  claim has_seen_a_reference_fail() == (succeeds and result == :reference_failed)
   claim if succeeds { is_decided_by(checked, result, suspect, searched, plan) }
   claim keeps_to(checked, plan) and checked.has_true_references(plan.flags.size)
 

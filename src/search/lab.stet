@@ -51,7 +51,10 @@ pub port Lab {
   // may get an untimed run first, whose failure is then its outcome. `broken` is for trouble that
   // says nothing about the flags, such as a shell that won't start.
   run(stage: Stage, builds: [Build], fillers: [Build]) within forever -> ended(Batch) | broken(Text)
-    guarded claim if result is :ended(batch) { batch.outcomes.size == builds.size }
+    guarded claim if result is :ended(batch) {
+      batch.outcomes.size == builds.size
+        and (batch.filler_failure is none or not fillers.is_empty())
+    }
 
   // Removes builds that won't be benchmarked again.
   discard(builds: [Build]) within forever -> done

@@ -4,7 +4,7 @@ pub module
 
 import ./check { is_conclusive }
 import ./journal { Journal }
-import ./lab { Lab }
+import ./lab { Lab, has_seen_a_reference_fail }
 import ./measure {
   Plan, Progress, are_level, has_no_number_twice, is_allowed, is_from, keeps_to, measure_again,
 }
@@ -29,6 +29,10 @@ pub fn check_rest(plan: Plan, rest: Subset) -> LastCheck uses Lab, Progress, Fil
   }
 
   claim before Lab.run(stage, builds, beside) { is_allowed(stage, builds, beside, [], plan) }
+
+  // No batch follows one in which a reference failed, and that failure is the ruling.
+  claim before Lab.run(_, _, _) { not has_seen_a_reference_fail() }
+  claim has_seen_a_reference_fail() == (result.ruling == :reference_failed)
 
   // Flags that are kept were quicker than the slow build, and not wholly above the baseline's
   // median, which a few stalls can't move.

@@ -6,11 +6,11 @@ part measure_again, measure_proofs
 import ./flag { Flag, is_merged, merged }
 import ./interval { Interval }
 import ./journal { Attempt, Journal, Measurement, attempts_of }
-import ./lab { Build, Lab, Stage, are_different_sets, outcomes_of }
+import ./lab { Build, Lab, Stage, are_different_sets, has_seen_a_reference_fail, outcomes_of }
 import ./subset { Subset }
 import ./trial {
   FillerLog, Halt, Jobs, Repeat, Retests, Trial, build_all, continue_from, follow,
-  has_failed_reference, have_own_builds, lack_a_reference, time_all,
+  has_failed_reference, have_own_builds, know_of_failures, lack_a_reference, time_all,
 }
 import ./verdict { References }
 
@@ -137,6 +137,9 @@ pub fn measure_references(edit journal: Journal, plan: Plan, fillers: [Build]) f
     uses lab.Lab, Progress, FillerLog {
   proved require journal.latest.is_empty() and journal.references is none
   claim before Lab.run(stage, builds, beside) { is_allowed(stage, builds, beside, fillers, plan) }
+  claim before Lab.run(_, _, _) { not has_seen_a_reference_fail() }
+  claim has_seen_a_reference_fail() == has_failure(journal)
+  claim if has_seen_a_reference_fail() { succeeds and journal.references is none }
   claim every _, measurement in journal.latest { is_from(Lab.run.calls, measurement, plan, false) }
   claim if succeeds and (journal.references is not none or not has_failure(journal)) {
     gains_from(Lab.run.calls, journal, old journal, plan, true)
@@ -165,6 +168,7 @@ pub fn measure_references(edit journal: Journal, plan: Plan, fillers: [Build]) f
 
     invariant journal.latest.size == if retests == 0 { 0 } else { 2 }
     invariant have_their_flags(pair, plan)
+    invariant has_seen_a_reference_fail() == lack_a_reference(pair) and not has_failure(journal)
     invariant are_from(Lab.run.calls, pair)
     invariant every _, measurement in journal.latest {
       is_from(Lab.run.calls, measurement, plan, true)
@@ -236,6 +240,8 @@ pub fn measure(edit journal: Journal, plan: Plan, fillers: [Build], subsets: [Su
     and journal.is_numbered()
     and are_all_finished(journal, plan)
   claim before Lab.run(stage, builds, beside) { is_allowed(stage, builds, beside, fillers, plan) }
+  claim before Lab.run(_, _, _) { not has_seen_a_reference_fail() }
+  claim not has_seen_a_reference_fail()
   claim gains_from(Lab.run.calls, journal, old journal, plan, succeeds)
   claim journal.keeps_verdicts_of(old journal) and keeps_to(journal, plan)
   claim every subset, _ in journal.latest {
@@ -256,7 +262,7 @@ pub fn measure(edit journal: Journal, plan: Plan, fillers: [Build], subsets: [Su
     }
 
     invariant are_due(trials, journal, retests) and have_had_tests(trials, plan, retests)
-    invariant have_their_flags(trials, plan)
+    invariant have_their_flags(trials, plan) and not has_seen_a_reference_fail()
 
     // The journal has gained the sets in their first test, and only the trials need another.
     invariant journal.keeps_verdicts_of(old journal)
@@ -337,6 +343,8 @@ fn test_and_record(
   proved require are_due(trials, journal, retests) and have_had_tests(trials, plan, retests)
   proved require retests <= plan.retests and keeps_to(journal, plan)
   proved require every trial in trials { not trial.build.is_reference }
+  claim before Lab.run(_, _, _) { not has_seen_a_reference_fail() }
+  claim not has_seen_a_reference_fail()
   claim before Lab.run(stage, builds, beside) { is_allowed(stage, builds, beside, fillers, plan) }
   claim every build: Build {
     outcomes_of(build, Lab.run.calls) == [] or any trial in old trials { trial.build == build }
@@ -412,6 +420,7 @@ fn start_trials(subsets: [Subset], journal: Journal, plan: Plan) -> List<Trial> 
 
   claim if succeeds { have_their_flags(result, plan) }
   claim if succeeds { are_from(Lab.run.calls, result) }
+  claim has_seen_a_reference_fail() == (succeeds and lack_a_reference(result))
   claim every build: Build {
     outcomes_of(build, Lab.run.calls) == []
       or journal.latest.size < build.number <= journal.latest.size + subsets.size
@@ -428,7 +437,11 @@ fn start_trials(subsets: [Subset], journal: Journal, plan: Plan) -> List<Trial> 
 fn test_all(edit trials: List<Trial>, fillers: [Build], plan: Plan) fails Halt {
   proved require have_own_builds(trials)
   claim continue_from(trials, old trials)
-  claim follow(trials, old trials, Lab.run.calls)
+  claim follow(trials, old trials, Lab.run.calls) and know_of_failures(trials, old trials)
+  claim if fails and lack_a_reference(trials) {
+    fails Halt.fillers_failed(_) and not fillers.is_empty()
+  }
+
   claim every tests: Size {
     if succeeds and not lack_a_reference(trials) and have_had_tests(old trials, plan, tests) {
       have_had_tests(trials, plan, tests + 1)

@@ -14,6 +14,9 @@ pub fn measure_again(
   proved require journal.latest.is_empty() and journal.references is none
   proved require has_no_number_twice(numbers)
   claim before Lab.run(stage, builds, beside) { is_allowed(stage, builds, beside, [], plan) }
+  claim before Lab.run(_, _, _) { not has_seen_a_reference_fail() }
+  claim has_seen_a_reference_fail() == journal.lacks_a_reference(plan.flags.size)
+  claim if has_seen_a_reference_fail() { succeeds }
   claim keeps_to(journal, plan) and journal.has_true_references(plan.flags.size)
   claim every subset, measurement in journal.latest {
     is_again(measurement.build(plan.flags), subset, numbers, plan)
@@ -47,6 +50,7 @@ pub fn measure_again(
     invariant are_due(trials, journal, retests) and have_had_tests(trials, plan, retests)
     invariant has_only_failures_besides(trials, journal)
     invariant not journal.lacks_a_reference(plan.flags.size)
+    invariant has_seen_a_reference_fail() == lack_a_reference(trials)
     invariant every trial in trials { is_again(trial.build, trial.subset, numbers, plan) }
 
     invariant every subset, _ in numbers {
@@ -159,6 +163,7 @@ fn start_again(numbers: Map<Subset, Size>, plan: Plan) -> List<Trial> {
   }
 
   claim if succeeds { are_apart(result) and are_from(Lab.run.calls, result) }
+  claim has_seen_a_reference_fail() == (succeeds and lack_a_reference(result))
 
   subsets = numbers.keys()
   var trials = List.filled_by(subsets.size, at => {
@@ -208,7 +213,11 @@ fn test_together(edit journal: Journal, edit trials: List<Trial>, plan: Plan, re
     }
   }
 
-  claim if fails { identical(journal, old journal) }
+  claim know_of_failures(trials, old trials)
+  claim if fails {
+    identical(journal, old journal) and not lack_a_reference(trials)
+  }
+
   claim every subset: Subset {
     journal.latest.get(subset) == (old journal).latest.get(subset)
       or any trial in old trials { trial.subset == subset }

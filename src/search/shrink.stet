@@ -2,7 +2,7 @@
 pub module
 
 import ./journal { Journal }
-import ./lab { Build, Lab, are_different, outcomes_of }
+import ./lab { Build, Lab, are_different, has_seen_a_reference_fail, outcomes_of }
 import ./measure {
   Plan, Progress, are_all_finished, are_distinct, gains_from, has_both_references, is_allowed,
   is_from, keeps_to, measure, measure_references,
@@ -37,6 +37,10 @@ pub fn search(plan: Plan) -> Findings uses Lab, Progress, FillerLog {
 
   claim keeps_to(result.journal, plan)
   claim if result.ending is :found(_) | :no_slowdown { are_all_finished(result.journal, plan) }
+
+  // No batch follows one in which a reference failed, and that failure is the ending.
+  claim before Lab.run(_, _, _) { not has_seen_a_reference_fail() }
+  claim has_seen_a_reference_fail() == (result.ending == :reference_failed)
 
   // No batch has too many commands, or two for one folder.
   claim before Lab.run(_, builds, fillers) { builds.size <= plan.jobs and fillers.size < plan.jobs }
@@ -96,6 +100,8 @@ spec fn is_explained(ending: Ending, journal: Journal, flag_count: Int) -> Bool 
 
 fn find_ending(edit journal: Journal, plan: Plan) -> Ending {
   proved require journal.latest.is_empty() and journal.references is none
+  claim before Lab.run(_, _, _) { not has_seen_a_reference_fail() }
+  claim has_seen_a_reference_fail() == (succeeds and result == :reference_failed)
   claim if succeeds and result is :found(culprit) { is_culprit(culprit, journal) }
   claim every _, measurement in journal.latest {
     is_from(
@@ -184,6 +190,8 @@ fn narrow(edit journal: Journal, plan: Plan, fillers: [Build]) -> Subset {
 
   claim before Lab.run(stage, builds, beside) { is_allowed(stage, builds, beside, fillers, plan) }
   claim gains_from(Lab.run.calls, journal, old journal, plan, succeeds)
+  claim before Lab.run(_, _, _) { not has_seen_a_reference_fail() }
+  claim not has_seen_a_reference_fail()
   claim if succeeds and plan.jobs == 1 { is_smallest_slow(result, journal) }
   claim if succeeds { is_plain_culprit(result, journal, plan.flags.size) }
   claim if succeeds { is_culprit(result, journal) and is_settled(journal, plan) }
@@ -199,7 +207,7 @@ fn narrow(edit journal: Journal, plan: Plan, fillers: [Build]) -> Subset {
       Int(not has_each_smaller(tried, suspect.positions)),
     )
     invariant suspect.size() == 1 or 2 <= part_count <= suspect.size()
-    invariant journal.verdict(suspect) == :slow
+    invariant journal.verdict(suspect) == :slow and not has_seen_a_reference_fail()
     invariant if plan.jobs == 1 { is_smallest_slow(suspect, journal) }
     invariant are_positions_of(tried, passed) and tried.has([])
     invariant is_on_path(journal, plan.flags.size, suspect.positions, tried, part_count)
@@ -262,6 +270,8 @@ fn measure_until_slow(
 ) -> Size {
   proved require is_settled(journal, plan) and has_both_references(journal, plan)
   claim before Lab.run(stage, builds, beside) { is_allowed(stage, builds, beside, fillers, plan) }
+  claim before Lab.run(_, _, _) { not has_seen_a_reference_fail() }
+  claim not has_seen_a_reference_fail()
   claim journal.keeps_verdicts_of(old journal) and keeps_to(journal, plan)
   claim gains_from(Lab.run.calls, journal, old journal, plan, succeeds)
   claim if succeeds {
@@ -289,6 +299,7 @@ fn measure_until_slow(
 
     invariant journal.keeps_verdicts_of(old journal) and is_settled(journal, plan)
     invariant gains_from(Lab.run.calls, journal, old journal, plan, true)
+    invariant not has_seen_a_reference_fail()
     invariant every i in 0..at { journal.verdict(candidates[i]) is some(:fast | :undecided) }
 
     if not journal.latest.has(candidate) {

@@ -4,8 +4,8 @@ pub module
 import ./flag { Flag }
 import ./interval { Interval }
 import ./lab {
-  Build, Failure, Lab, Outcome, Phase, Batch, Stage, are_different, are_different_sets, load_of,
-  outcome_in, outcomes_of,
+  Build, Failure, Lab, Outcome, Phase, Batch, Stage, are_different, are_different_sets,
+  has_seen_a_reference_fail, load_of, outcome_in, outcomes_of,
 }
 import ./subset { Subset }
 
@@ -64,6 +64,11 @@ pub fn has_failed_reference(trials: [Trial]) -> Bool {
   claim result == lack_a_reference(trials)
 
   trials.any(trial => trial.build.is_reference and trial.failure is not none)
+}
+
+// The trials know of each reference that has failed since they were as in `earlier`.
+pub spec fn know_of_failures(trials: [Trial], earlier: [Trial]) -> Bool {
+  lack_a_reference(trials) == (lack_a_reference(earlier) or has_seen_a_reference_fail())
 }
 
 pub spec fn have_own_builds(trials: [Trial]) -> Bool {
@@ -134,6 +139,7 @@ pub fn build_fillers(count: Size) -> List<Build> fails Halt uses lab.Lab, Filler
   }
 
   claim every build: Build { build.is_filler or outcomes_of(build, Lab.run.calls) == [] }
+  claim not has_seen_a_reference_fail()
 
   if count == 0 { return [] }
   builds = List.filled_by(count, at => Build { number: at + 1, flags: [], is_filler: true })
@@ -156,18 +162,25 @@ pub fn build_fillers(count: Size) -> List<Build> fails Halt uses lab.Lab, Filler
 pub fn build_all(edit trials: List<Trial>, jobs: Jobs) fails Halt uses lab.Lab {
   proved require have_own_builds(trials)
   claim before Lab.run(_, builds, _) { are_different_sets(builds) }
+  claim before Lab.run(_, _, _) {
+    not lack_a_reference(old trials) and not has_seen_a_reference_fail()
+  }
+
   claim before Lab.run(stage, builds, beside) {
     stage == :build and builds.size <= jobs and beside.is_empty()
   }
 
   claim continue_from(trials, old trials)
   claim follow(trials, old trials, Lab.run.calls)
+  claim know_of_failures(trials, old trials)
+  claim if fails { not has_seen_a_reference_fail() }
   claim every at in 0..trials.size { trials[at].timings == (old trials)[at].timings }
 
   positions = working(trials)
   for from in 0..positions.size by jobs {
     invariant continue_from(trials, old trials)
     invariant follow(trials, old trials, Lab.run.calls)
+    invariant know_of_failures(trials, old trials)
     invariant every at in 0..trials.size { trials[at].timings == (old trials)[at].timings }
     invariant every i in from..positions.size { trials[positions[i]].failure is none }
 
@@ -182,12 +195,21 @@ pub fn time_all(edit trials: List<Trial>, fillers: [Build], repeat: Repeat, retr
     fails Halt uses lab.Lab, FillerLog {
   proved require have_own_builds(trials)
   claim before Lab.run(_, builds, _) { are_different_sets(builds) }
+  claim before Lab.run(_, _, _) {
+    not lack_a_reference(old trials) and not has_seen_a_reference_fail()
+  }
+
   claim before Lab.run(stage, builds, beside) {
     stage == :benchmark and builds.size <= fillers.size + 1 and beside == fillers
   }
 
   claim continue_from(trials, old trials)
   claim follow(trials, old trials, Lab.run.calls)
+  claim know_of_failures(trials, old trials)
+  claim if fails and lack_a_reference(trials) {
+    fails Halt.fillers_failed(_) and not fillers.is_empty()
+  }
+
   claim if succeeds {
     lack_a_reference(trials) or have_more_timings(trials, old trials, repeat)
   }
@@ -195,6 +217,7 @@ pub fn time_all(edit trials: List<Trial>, fillers: [Build], repeat: Repeat, retr
   for turn in 0..repeat {
     invariant continue_from(trials, old trials)
     invariant follow(trials, old trials, Lab.run.calls)
+    invariant know_of_failures(trials, old trials)
     invariant lack_a_reference(trials) or have_more_timings(trials, old trials, turn)
 
     if has_failed_reference(trials) { return }
@@ -209,9 +232,15 @@ pub spec fn have_more_timings(trials: [Trial], earlier: [Trial], more: Int) -> B
 }
 
 fn time_each_once(edit trials: List<Trial>, fillers: [Build], retries: Retests, is_reversed: Bool) {
-  proved require have_own_builds(trials)
+  proved require have_own_builds(trials), not lack_a_reference(trials)
+  claim before Lab.run(_, _, _) { not has_seen_a_reference_fail() }
   claim continue_from(trials, old trials)
   claim follow(trials, old trials, Lab.run.calls)
+  claim know_of_failures(trials, old trials)
+  claim if fails and lack_a_reference(trials) {
+    fails Halt.fillers_failed(_) and not fillers.is_empty()
+  }
+
   claim if succeeds {
     lack_a_reference(trials) or have_more_timings(trials, old trials, 1)
   }
@@ -222,7 +251,8 @@ fn time_each_once(edit trials: List<Trial>, fillers: [Build], retries: Retests, 
     decreases positions.size - from
     invariant continue_from(trials, old trials)
     invariant follow(trials, old trials, Lab.run.calls)
-    invariant 0 <= from <= positions.size
+    invariant know_of_failures(trials, old trials)
+    invariant 0 <= from <= positions.size and not lack_a_reference(trials)
     invariant every i in from..positions.size { trials[positions[i]] == (old trials)[positions[i]] }
     invariant every i in 0..from {
       at = positions[i]
@@ -240,10 +270,16 @@ fn time_each_once(edit trials: List<Trial>, fillers: [Build], retries: Retests, 
 // the usual load. They're dropped, and the trials that still work are run again, unless a reference
 // has failed.
 fn time_once(edit trials: List<Trial>, group: [Int], fillers: [Build], retries: Retests) {
-  proved require have_own_builds(trials), is_group(group, trials)
+  proved require have_own_builds(trials), is_group(group, trials), not lack_a_reference(trials)
+  claim before Lab.run(_, _, _) { not has_seen_a_reference_fail() }
   claim continue_from(trials, old trials)
   claim follow(trials, old trials, Lab.run.calls)
+  claim know_of_failures(trials, old trials)
   claim every at in 0..trials.size { group.has(at) or trials[at] == (old trials)[at] }
+  claim if fails and lack_a_reference(trials) {
+    fails Halt.fillers_failed(_) and not fillers.is_empty()
+  }
+
   claim if succeeds and not lack_a_reference(trials) {
     every at in group {
       if trials[at].failure is none { trials[at].timings.size == (old trials)[at].timings.size + 1 }
@@ -254,9 +290,10 @@ fn time_once(edit trials: List<Trial>, group: [Int], fillers: [Build], retries: 
   while not left.is_empty() {
     invariant continue_from(trials, old trials)
     invariant follow(trials, old trials, Lab.run.calls)
+    invariant know_of_failures(trials, old trials)
     decreases left.size + retries_left + 1
     invariant retries_left >= 0 or (retries_left == -1 and left.is_empty())
-    invariant is_group(left, trials)
+    invariant is_group(left, trials) and not lack_a_reference(trials)
     invariant every at in left { group.has(at) }
     invariant every at in group { left.has(at) or trials[at].failure is not none }
     invariant every at in 0..trials.size { group.has(at) or trials[at] == (old trials)[at] }
@@ -284,7 +321,10 @@ fn run_group(edit trials: List<Trial>, stage: Stage, group: [Int], fillers: [Bui
   proved require have_own_builds(trials), is_group(group, trials)
   claim continue_from(trials, old trials)
   claim follow(trials, old trials, Lab.run.calls)
+  claim know_of_failures(trials, old trials)
   claim every at in 0..trials.size { group.has(at) or trials[at] == (old trials)[at] }
+  claim if fails { not has_seen_a_reference_fail() }
+  claim if succeeds and fillers.is_empty() { result.filler_failure is none }
   claim if succeeds {
     result.outcomes.size == group.size and every index, at in group {
       (trials[at].failure is none) == (result.outcomes[index] is :took(_))
@@ -340,7 +380,9 @@ fn working(trials: [Trial]) -> List<Int> {
 
 fn run_batch(stage: Stage, builds: [Build], fillers: [Build]) -> Batch {
   claim if succeeds { result.outcomes.size == builds.size }
+  claim if succeeds and fillers.is_empty() { result.filler_failure is none }
   claim succeeds == (Lab.run returned :ended(_))
+  claim has_seen_a_reference_fail() == (succeeds and lab.fails_a_reference(builds, result))
   claim every build: Build {
     outcomes_of(build, Lab.run.calls)
       == if succeeds { outcome_in(build, stage, builds, result) } else { [] }
@@ -350,6 +392,6 @@ fn run_batch(stage: Stage, builds: [Build], fillers: [Build]) -> Batch {
     :ended(batch) => batch
     :broken(problem) => fail Halt.lab_broke(problem)
     :canceled | :timed_out => fail Halt.interrupted
-    :malformed => panic("the lab gives one outcome for each build")
+    :malformed => panic("the lab only gives outcomes for the batch's builds, and one for each")
   }
 }
