@@ -25,7 +25,7 @@ fail() {
 echo "Two flags of forty are slow together."
 expect_exit 0 -j 4 -n 3 --retests 8 \
   --build 'echo " $FLAGS " > "$BUILD_DIR/flags"' \
-  --bench 'if grep -q " -f7 .*-f31 " "$BUILD_DIR/flags"; then sleep 0.5; fi' \
+  --bench 'if grep -q " -f7 .*-f31 " "$BUILD_DIR/flags"; then sleep 0.25; fi' \
   -- $(seq -f '-f%g' 40)
 expect_line 'Culprit: -f7 -f31'
 

@@ -95,8 +95,7 @@ fn ShellLab.command(self, stage: Stage) -> ShellCommand {
 }
 
 // A run can cost the next one time, as by leaving it a cold cache. So a benchmark that runs alone
-// is only timed straight after a run of its own build, and gets an untimed one first if it needs
-// that.
+// gets an untimed run first, unless its own build was the last to run.
 fn ShellLab.run_warm(edit self, stage: Stage, builds: [Build], fillers: [Build]) -> Batch
     fails Trouble {
   spec is_alone = stage == :benchmark and builds.size == 1 and fillers.is_empty()
@@ -116,8 +115,10 @@ fn ShellLab.run_warm(edit self, stage: Stage, builds: [Build], fillers: [Build])
   claim if succeeds { last ShellLab.run_all returned batch and batch == result }
 
   // A lone time is a second run's, unless that build was the last to run. No other run is added.
+  spec runs = if is_alone and old @last_run != builds[0] { 2 } else { 1 }
+  claim ShellLab.run_all.calls.size <= runs
   claim if succeeds and result.outcomes.first() is some(:took(_)) {
-    ShellLab.run_all.calls.size == if is_alone and old @last_run != builds[0] { 2 } else { 1 }
+    ShellLab.run_all.calls.size == runs
   }
 
   claim if @last_run is some(build) { succeeds and is_alone and builds[0] == build }

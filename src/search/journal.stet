@@ -127,8 +127,7 @@ pub fn Journal.is_above_baseline(self, subset: Subset) -> Bool {
   @interval(subset) is some(interval) and interval.low > baseline.high
 }
 
-// It's fast, and wholly above the baseline's median but not its interval. More runs may settle
-// that.
+// It's fast, and wholly above the baseline's median, but not above the baseline's interval.
 pub fn Journal.is_too_noisy_to_clear(self, subset: Subset) -> Bool {
   baseline = @references?.baseline else return false
   interval = @interval(subset) else return false

@@ -70,7 +70,8 @@ test "no rest is cleared once the slowdown is gone, not even an empty one" {
 
 test "a reference that fails comes before a rest that does" {
   (given, unless) = each(("", "b"), ("a", ""))
-  Lab.quirks.push(Quirk { given, unless, effect: :breaks_build })
+  Lab.quirks.push(Quirk { given, unless, effect: each(:breaks_build, :hangs(1)) })
+  Lab.quirks.push(for_rest(:breaks_build))
   expect checked(rest_size: each(0, 1)).ruling == :reference_failed
 }
 

@@ -457,8 +457,7 @@ pub spec fn are_distinct(subsets: [Subset]) -> Bool {
   }
 }
 
-// Ends a test that a reference's failure has cut short. The times that it took until then are
-// dropped.
+// Ends a test that a reference's failure has cut short, and drops that test's times.
 fn record_failures(edit journal: Journal, trials: [Trial], plan: Plan, retests: Size) {
   proved require are_due(trials, journal, retests) and have_their_flags(trials, plan)
   proved require retests <= plan.retests and keeps_to(journal, plan) and lack_a_reference(trials)
