@@ -86,6 +86,18 @@ test "if a set with one flag fewer times out, it's undecided and the exit code i
   })
 }
 
+test "so is one whose untimed run times out, though its timed runs wouldn't" {
+  run_as_written()
+  with_tool(() => {
+    process = start_command("--bench-timeout 3s {arguments}")
+    wait_for_folder("/000004")
+    Exec.register_once("sh", Script { steps: [:sleep(20s)] }, ["benchmark", "-z"])
+    expect process.wait_for_exit(5m) == 3
+    expect process.stdout().contains("without -x  set 4  undecided  the benchmark timed out\n")
+    expect process.stderr().contains(`set 4 verdict="failed" failure="the benchmark timed out"`)
+  })
+}
+
 test "if the slow build's benchmark times out, that's no slowdown, and it exits with 4" {
   run_as_written()
   with_tool(() => {
@@ -144,7 +156,7 @@ test "a wrong command line exits with 2, and runs nothing" {
   with_tool(() => {
     result = run_command(line)
     expect result.exit_code == 2 and result.stderr.contains(message)
-    expect Exec.calls.is_empty()
+    expect result.stdout.is_empty() and Exec.calls.is_empty()
   })
 }
 
@@ -645,6 +657,27 @@ test "--all exits with 6 if the rest fails, or is still slower when the rounds a
     expect result.exit_code == 6
     expect result.stdout.starts_with("Culprit: -x -z\nNot cleared: -y\n")
     expect not result.stderr.contains("keep")
+  })
+}
+
+test "--all exits with 6 if the rest is fast, but only a stall of the baseline reaches it" {
+  run_as_written()
+  with_tool(() => {
+    play(["benchmark", "-y"], 1.2s)
+    play(["benchmark", "-x", "-y", "-z"], 2.2s)
+    process = start_command("--rounds 1 --retests 0 {find_all_arguments}")
+    wait_for_folder("/last-check/")
+
+    // The baseline's untimed run comes first, and the stall is in the next.
+    while not Exec.calls[Exec.calls.size - 1].has("benchmark") { wait(0.25s) }
+    Exec.register_once("sh", Script { steps: [:sleep(1.4s)] })
+    expect process.wait_for_exit(5m) == 6
+    expect process.stdout().starts_with("""
+      Culprit: -x -z
+      Not cleared: -y
+      In the last check, the times were too noisy to clear these flags.
+      """)
+    expect process.stderr().contains(`last check: check of set 3 verdict="fast"`)
   })
 }
 

@@ -35,6 +35,19 @@ expect_exit 4 --build '[ $# = 0 ] || printf "<%s>" "$@" > seen' --bench false \
 printf '<-z><-D A="b  c"><$(touch ran)><><--><*><\377><-z>' | cmp - seen
 [ ! -e ran ]
 
+echo "A flag of two words reaches the build as two, through an unquoted FLAGS."
+cat > build.sh <<'END'
+while [ $# -ge 2 ]; do
+  [ "$1" = --param ] && [ "$2" = n=1 ] && touch "$BUILD_DIR/slow"
+  shift
+done
+END
+expect_exit 0 -n 3 --build 'sh build.sh $FLAGS' \
+  --bench 'if [ -e "$BUILD_DIR/slow" ]; then sleep 0.09; else sleep 0.01; fi' \
+  -- -a '--param n=1' -c
+expect_line "Culprit: '--param n=1'"
+grep -qF 'flags="--param n=1"' err || fail "expected the culprit in the progress log"
+
 echo "A failed build is reported with its output."
 expect_exit 4 --build '[ $# = 0 ] || { seq 100000; echo "no such flag" >&2; exit 7; }' --bench true -- -x
 expect_line '  set 2, test: failed, the build exited with code 7'
