@@ -77,7 +77,7 @@ spec fn is_code_for(code: u8, findings: CheckedFindings) -> Bool {
     }
     :unconfirmed(_) => code == 5
     :no_slowdown => code == 1
-    :reference_failed | :halted(_) => code == 4
+    :reference_failed(_) | :halted(_) => code == 4
   }
 }
 
@@ -89,7 +89,7 @@ fn exit_for(findings: CheckedFindings) -> Exit {
     :confirmed(_) => :unsure_culprit
     :unconfirmed(_) => :unconfirmed
     :no_slowdown => :no_slowdown
-    :reference_failed | :halted(_) => :could_not_finish
+    :reference_failed(_) | :halted(_) => :could_not_finish
   }
 }
 

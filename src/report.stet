@@ -68,7 +68,7 @@ fn headline(conclusion: Conclusion, listed: Listing) -> Text {
     :unconfirmed(_) => describe_dispute(listed.dispute else panic("a dispute is listed"))
     :no_slowdown =>
       "No culprit: the build with all flags wasn't measurably slower than the baseline."
-    :reference_failed => "No culprit: {reference_failure}."
+    :reference_failed(_) => "No culprit: {reference_failure}."
     :halted(halt) => "No culprit: {describe_halt(halt)}."
   }
 }

@@ -38,7 +38,7 @@ fn describe_rest(survey: Survey, flags: Str) -> Text {
     :rest_failed => "The build with these flags, or its benchmark, failed in round {last_round}."
     :stopped => match survey.rounds[last_round - 1].findings.conclusion {
       :halted(halt) => "It stopped in round {last_round}: {describe_halt(halt)}."
-      :reference_failed => "It stopped in round {last_round}: {reference_failure}."
+      :reference_failed(_) => "It stopped in round {last_round}: {reference_failure}."
       :confirmed(_) | :unconfirmed(_) | :no_slowdown => panic("that round didn't finish")
     }
   }

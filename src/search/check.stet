@@ -10,13 +10,13 @@ import ./measure {
 }
 import ./shrink { Ending, search }
 import ./subset { Subset }
-import ./trial { FillerLog, Halt }
+import ./trial { FillerLog, Halt, Reference, has_reason_to_halt }
 
 pub type Conclusion =
   | confirmed(culprit: Subset)
   | unconfirmed(suspect: Subset)
   | no_slowdown
-  | reference_failed
+  | reference_failed(Reference)
   | halted(Halt)
 
 // `checked` is empty if the search found no culprit.
@@ -46,13 +46,13 @@ pub fn search_and_check(plan: Plan) -> CheckedFindings uses Lab, Progress, Fille
       }
   }
 
-  claim if result.conclusion is :halted(_) { trial.run_batch failed _ or FillerLog.failed called }
+  claim if result.conclusion is :halted(_) { has_reason_to_halt() }
   claim keeps_to(result.searched, plan) and keeps_to(result.checked, plan)
   claim result.checked.has_true_references(plan.flags.size)
 
   // No batch follows one in which a reference failed, and that failure is the conclusion.
   claim before Lab.run(_, _, _) { not has_seen_a_reference_fail() }
-  claim has_seen_a_reference_fail() == (result.conclusion == :reference_failed)
+  claim has_seen_a_reference_fail() == (result.conclusion is :reference_failed(_))
 
   // No batch has too many commands, or two for one folder. Benchmarks run alone by default.
   claim before Lab.run(_, builds, fillers) { builds.size <= plan.jobs and fillers.size < plan.jobs }
@@ -68,7 +68,7 @@ pub fn search_and_check(plan: Plan) -> CheckedFindings uses Lab, Progress, Fille
       Conclusion.halted(halt)
     }
     :no_slowdown => :no_slowdown
-    :reference_failed => :reference_failed
+    :reference_failed(reference) => :reference_failed(reference)
     :halted(halt) => :halted(halt)
   }
 
@@ -80,8 +80,8 @@ spec fn goes_on_from(ending: Ending, findings: CheckedFindings, plan: Plan) -> B
     :found(suspect) => findings.conclusion is :halted(_)
       or is_decided_by(findings.checked, findings.conclusion, suspect, findings.searched, plan)
     :no_slowdown => findings.conclusion == :no_slowdown and findings.checked.latest.is_empty()
-    :reference_failed =>
-      findings.conclusion == :reference_failed and findings.checked.latest.is_empty()
+    :reference_failed(reference) =>
+      findings.conclusion == :reference_failed(reference) and findings.checked.latest.is_empty()
     :halted(halt) => findings.conclusion == :halted(halt) and findings.checked.latest.is_empty()
   }
 }
@@ -103,7 +103,7 @@ spec fn is_decided_by(
     and match conclusion {
       :confirmed(culprit) => culprit == suspect and is_whole and stands(suspect, checked)
       :unconfirmed(blamed) => blamed == suspect and is_whole and not stands(suspect, checked)
-      :reference_failed => checked.lacks_a_reference(plan.flags.size)
+      :reference_failed(reference) => checked.shows_failure_of(reference, plan.flags.size)
       :no_slowdown | :halted(_) => false
     }
 }
@@ -134,7 +134,8 @@ spec fn stands(suspect: Subset, checked: Journal) -> Bool {
 fn check(edit checked: Journal, searched: Journal, plan: Plan, suspect: Subset) -> Conclusion {
   proved require checked.latest.is_empty() and checked.references is none
   claim before Lab.run(_, _, _) { not has_seen_a_reference_fail() }
-  claim has_seen_a_reference_fail() == (succeeds and result == :reference_failed)
+  claim has_seen_a_reference_fail() == (succeeds and result is :reference_failed(_))
+  claim if fails { has_reason_to_halt() }
   claim if succeeds { is_decided_by(checked, result, suspect, searched, plan) }
   claim keeps_to(checked, plan) and checked.has_true_references(plan.flags.size)
 
@@ -145,7 +146,7 @@ fn check(edit checked: Journal, searched: Journal, plan: Plan, suspect: Subset) 
         Lab.run.calls,
         measurement,
         plan,
-        is_whole: succeeds and result != :reference_failed,
+        is_whole: succeeds and result is not :reference_failed(_),
       )
   }
 
@@ -157,8 +158,10 @@ fn check(edit checked: Journal, searched: Journal, plan: Plan, suspect: Subset) 
   }
 
   numbers = numbers_of(sets_to_check(suspect, searched, plan.flags.size), searched)
-  measure_again(edit checked, plan, numbers)
-  if checked.has_failed_reference(plan.flags.size) { return :reference_failed }
+  if measure_again(edit checked, plan, numbers) is some(reference) {
+    return :reference_failed(reference)
+  }
+
   if confirms(checked, suspect) { :confirmed(suspect) } else { :unconfirmed(suspect) }
 }
 

@@ -19,7 +19,7 @@ fn outcome(flags: Str, quirks: List<Quirk>) -> Text {
     :confirmed(culprit) => if findings.is_known_minimal(culprit) { "minimal" } else { "unsure" }
     :unconfirmed(_) => "unconfirmed"
     :no_slowdown => "no slowdown"
-    :reference_failed => "reference failed"
+    :reference_failed(_) => "reference failed"
     :halted(_) => "halted"
   }
 

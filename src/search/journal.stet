@@ -5,7 +5,7 @@ import ./flag { Flag }
 import ./interval { Interval }
 import ./lab { Build, Outcome, Phase }
 import ./subset { Subset }
-import ./trial { Reading }
+import ./trial { Reading, Reference, is_to_blame }
 import ./verdict { References, Verdict }
 
 // `timings` has every run so far, in order, and `reading` is made from all of them.
@@ -40,8 +40,6 @@ pub data Attempt { measurement: Measurement, verdict: Verdict, new_runs: List<Du
 pub type Journal {
   // This is none until the baseline and the slow build have been told apart.
   pub references: References? = none,
-  // A filler failed beside the run in which a reference did.
-  pub has_failed_filler: Bool = false,
   pub readonly latest: Map<Subset, Measurement> = Map(),
   pub readonly attempts: List<Attempt> = [],
 }
@@ -182,12 +180,12 @@ pub spec fn Journal.lacks_a_reference(self, flag_count: Int) -> Bool {
   }
 }
 
-pub fn Journal.has_failed_reference(self, flag_count: Size) -> Bool {
-  claim result == @lacks_a_reference(flag_count)
+pub spec fn Journal.lacks_the_baseline(self) -> Bool {
+  any subset, measurement in @latest { subset.is_first(0) and measurement.reading is :failed(_) }
+}
 
-  [Subset.first(0), Subset.first(flag_count)].any(subset => {
-    @latest.get(subset)?.reading is some(:failed(_))
-  })
+pub spec fn Journal.shows_failure_of(self, reference: Reference, flag_count: Int) -> Bool {
+  @lacks_a_reference(flag_count) and is_to_blame(reference, @lacks_the_baseline())
 }
 
 // The numbers above the count of sets are free.

@@ -9,7 +9,7 @@ import ./measure {
   Plan, Progress, are_level, has_no_number_twice, is_allowed, is_from, keeps_to, measure_again,
 }
 import ./subset { Subset }
-import ./trial { FillerLog, Halt }
+import ./trial { FillerLog, Halt, has_reason_to_halt }
 
 // Why the rest isn't cleared, though both references were timed.
 pub type Doubt = failed | references_overlap | slow | undecided | above_baseline | too_noisy
@@ -20,7 +20,7 @@ pub data LastCheck { journal: Journal, ruling: Ruling }
 
 pub fn check_rest(plan: Plan, rest: Subset) -> LastCheck uses Lab, Progress, FillerLog {
   claim is_ruled_by(result.journal, result.ruling, rest, plan)
-  claim if result.ruling is :halted(_) { trial.run_batch failed _ or FillerLog.failed called }
+  claim if result.ruling is :halted(_) { has_reason_to_halt() }
   claim keeps_to(result.journal, plan) and result.journal.has_true_references(plan.flags.size)
 
   // Its timings are those of its own builds, whose benchmarks run alone.
@@ -57,11 +57,12 @@ pub fn check_rest(plan: Plan, rest: Subset) -> LastCheck uses Lab, Progress, Fil
   }
 
   var journal = Journal.new()
-  measure_again(edit journal, plan, numbered_sets(rest, plan.flags.size), rest) catch halt {
+  numbers = numbered_sets(rest, plan.flags.size)
+  failed = measure_again(edit journal, plan, numbers, rest) catch halt {
     return LastCheck { journal, ruling: :halted(halt) }
   }
 
-  ruling = ruling_on(rest, journal, plan.flags.size)
+  ruling = if failed is none { ruling_on(rest, journal) } else { :reference_failed }
   LastCheck { journal, ruling }
 }
 
@@ -104,8 +105,7 @@ fn numbered_sets(rest: Subset, flag_count: Size) -> Map<Subset, Size> {
   numbers
 }
 
-fn ruling_on(rest: Subset, journal: Journal, flag_count: Size) -> Ruling {
-  if journal.has_failed_reference(flag_count) { return :reference_failed }
+fn ruling_on(rest: Subset, journal: Journal) -> Ruling {
   if journal.interval(rest) is none { return :doubted(:failed) }
   if journal.references is none { return :doubted(:references_overlap) }
 

@@ -9,8 +9,9 @@ import ./journal { Attempt, Journal, Measurement, attempts_of }
 import ./lab { Build, Lab, Stage, are_different_sets, has_seen_a_reference_fail, outcomes_of }
 import ./subset { Subset }
 import ./trial {
-  FillerLog, Halt, Jobs, Repeat, Retests, Trial, build_all, continue_from, follow,
-  has_failed_reference, have_own_builds, know_of_failures, lack_a_reference, time_all,
+  FillerLog, Halt, Jobs, Reference, Repeat, Retests, Trial, build_all, continue_from, follow,
+  has_reason_to_halt, have_own_builds, is_failure_among, know_of_failures, lack_a_reference,
+  lack_the_baseline, time_all,
 }
 import ./verdict { References }
 
@@ -132,30 +133,36 @@ pub port Progress {
 }
 
 // Measures the build with no flags and the one with all of them. If they can be told apart, they
-// become the journal's references.
-pub fn measure_references(edit journal: Journal, plan: Plan, fillers: [Build]) fails Halt
-    uses lab.Lab, Progress, FillerLog {
+// become the journal's references. If one of them fails, this returns it.
+pub fn measure_references(edit journal: Journal, plan: Plan, fillers: [Build]) -> Reference?
+    fails Halt uses lab.Lab, Progress, FillerLog {
   proved require journal.latest.is_empty() and journal.references is none
   claim before Lab.run(stage, builds, beside) { is_allowed(stage, builds, beside, fillers, plan) }
   claim before Lab.run(_, _, _) { not has_seen_a_reference_fail() }
-  claim has_seen_a_reference_fail() == has_failure(journal)
-  claim if has_seen_a_reference_fail() { succeeds and journal.references is none }
+  claim if fails { has_reason_to_halt() }
+  claim has_seen_a_reference_fail() == journal.lacks_a_reference(plan.flags.size)
+  claim has_seen_a_reference_fail() == (succeeds and result is not none)
+  claim if succeeds and result is some(reference) {
+    journal.references is none and journal.shows_failure_of(reference, plan.flags.size)
+  }
+
   claim every _, measurement in journal.latest { is_from(Lab.run.calls, measurement, plan, false) }
-  claim if succeeds and (journal.references is not none or not has_failure(journal)) {
+  claim if succeeds and result is none {
     gains_from(Lab.run.calls, journal, old journal, plan, true)
   }
 
-  claim if succeeds and journal.references is none and not has_failure(journal) {
+  claim if succeeds and result is none and journal.references is none {
     journal.shows_no_slowdown(plan.flags.size)
   }
 
   claim keeps_to(journal, plan) and journal.has_true_references(plan.flags.size)
   claim every subset, _ in journal.latest { subset.is_first(0) or subset.is_first(plan.flags.size) }
-  claim if succeeds and (journal.references is not none or not has_failure(journal)) {
+  claim if succeeds and result is none {
     journal.latest.size == 2 and journal.is_numbered() and are_all_finished(journal, plan)
   }
 
   var pair = start_trials([Subset.first(0), Subset.first(plan.flags.size)], journal, plan)
+  var failed: Reference? = none
   for retests in 0..=plan.retests {
     invariant pair.size == 2
       and pair[0].subset.is_first(0)
@@ -168,7 +175,8 @@ pub fn measure_references(edit journal: Journal, plan: Plan, fillers: [Build]) f
 
     invariant journal.latest.size == if retests == 0 { 0 } else { 2 }
     invariant have_their_flags(pair, plan)
-    invariant has_seen_a_reference_fail() == lack_a_reference(pair) and not has_failure(journal)
+    invariant has_seen_a_reference_fail() == lack_a_reference(pair)
+    invariant failed is none and not journal.lacks_a_reference(plan.flags.size)
     invariant are_from(Lab.run.calls, pair)
     invariant every _, measurement in journal.latest {
       is_from(Lab.run.calls, measurement, plan, true)
@@ -180,49 +188,91 @@ pub fn measure_references(edit journal: Journal, plan: Plan, fillers: [Build]) f
 
     invariant are_due(pair, journal, retests) and have_had_tests(pair, plan, retests)
 
-    spec untested = pair
-    test_all(edit pair, fillers, plan) catch halt {
-      prove are_from(Lab.run.calls, pair)
-      prove every _, measurement in journal.latest {
-        is_from(Lab.run.calls, measurement, plan, false)
-      }
-
-      // The fillers are builds of the baseline, so they fail if it does. Report the cause.
-      if halt is not :fillers_failed(_) or not has_failed_reference(pair) { fail halt }
-      journal.has_failed_filler = true
-    }
-
-    proof stay_due(pair, untested, journal, retests)
-    if has_failed_reference(pair) {
-      prove are_from(Lab.run.calls, pair)
-      prove every _, measurement in journal.latest {
-        is_from(Lab.run.calls, measurement, plan, false)
-      }
-
-      record_failures(edit journal, pair, plan, retests)
-      prove has_failure(journal)
-      prove every _, measurement in journal.latest {
-        is_from(Lab.run.calls, measurement, plan, false)
-      }
-
-      break
-    }
-
-    if pair[0].reading() is :timed(baseline) and pair[1].reading() is :timed(slow_build) {
-      journal.references = References.of(baseline, slow_build)
-    }
-
-    record_all(edit journal, pair, plan, retests)
+    failed = test_together(edit journal, edit pair, plan, fillers, retests)
     prove are_from(Lab.run.calls, pair)
-    prove every _, measurement in journal.latest { is_from(Lab.run.calls, measurement, plan, true) }
-    if journal.references is not none { break }
+    prove every _, measurement in journal.latest {
+      is_from(Lab.run.calls, measurement, plan, is_whole: failed is none)
+    }
+
+    if failed is not none or journal.references is not none { break }
   }
 
   _ = Lab.discard(pair.map(trial => trial.build))
+  failed
 }
 
-pub spec fn has_failure(journal: Journal) -> Bool {
-  any _, measurement in journal.latest { measurement.reading is :failed(_) }
+// Gives each trial one more test, and records it. Both references are among the trials, and all are
+// judged by those as they then are. If a reference fails, this returns it.
+fn test_together(
+  edit journal: Journal,
+  edit trials: List<Trial>,
+  plan: Plan,
+  fillers: [Build],
+  retests: Size,
+) -> Reference? fails Halt {
+  proved require are_due(trials, journal, retests) and have_had_tests(trials, plan, retests)
+  proved require retests <= plan.retests and keeps_to(journal, plan)
+  proved require has_only_failures_besides(trials, journal) and have_their_flags(trials, plan)
+  proved require not journal.lacks_a_reference(plan.flags.size)
+  claim before Lab.run(stage, builds, beside) { is_allowed(stage, builds, beside, fillers, plan) }
+  claim before Lab.run(_, _, _) {
+    not lack_a_reference(old trials) and not has_seen_a_reference_fail()
+  }
+
+  claim continue_from(trials, old trials) and follow(trials, old trials, Lab.run.calls)
+  claim know_of_failures(trials, old trials) and keeps_to(journal, plan)
+  claim if fails { identical(journal, old journal) and has_reason_to_halt() }
+  claim every subset: Subset {
+    journal.latest.get(subset) == (old journal).latest.get(subset)
+      or any trial in old trials { trial.subset == subset }
+  }
+
+  // A reference's failure is both recorded and returned.
+  claim lack_a_reference(trials) == journal.lacks_a_reference(plan.flags.size)
+  claim lack_a_reference(trials) == (succeeds and result is not none)
+  claim if succeeds and result is some(reference) {
+    journal.references is none
+      and journal.shows_failure_of(reference, plan.flags.size)
+      and only_gains_from(trials, journal, old journal, plan)
+  }
+
+  // Otherwise the whole test is recorded.
+  claim if succeeds and result is none {
+    (every trial in trials { is_recorded(trial, journal, retests) })
+      and have_had_tests(trials, plan, retests + 1)
+      and has_only_failures_besides(trials, journal)
+      and journal.latest.size
+        == (old journal).latest.size + if retests == 0 { trials.size } else { 0 }
+  }
+
+  claim if succeeds and result is none {
+    journal.has_true_references(plan.flags.size)
+      and (journal.references is not none or journal.shows_no_slowdown(plan.flags.size))
+  }
+
+  failed = test_all(edit trials, fillers, plan)
+  proof stay_due(trials, old trials, journal, retests)
+  if failed is none {
+    journal.references = references_among(trials, plan.flags.size)
+    record_all(edit journal, trials, plan, retests)
+  } else {
+    record_failures(edit journal, trials, plan, retests)
+  }
+
+  failed
+}
+
+fn references_among(trials: [Trial], flag_count: Size) -> References? {
+  baseline = try interval_among(trials, Subset.first(0))
+  slow_build = try interval_among(trials, Subset.first(flag_count))
+  References.of(baseline, slow_build)
+}
+
+// Returns none if the set has failed.
+fn interval_among(trials: [Trial], subset: Subset) -> Interval? {
+  trial = trials.first_where(each => each.subset == subset) else panic("the set is being measured")
+  :timed(interval) = trial.reading() else return none
+  interval
 }
 
 pub spec fn has_both_references(journal: Journal, plan: Plan) -> Bool {
@@ -242,6 +292,7 @@ pub fn measure(edit journal: Journal, plan: Plan, fillers: [Build], subsets: [Su
   claim before Lab.run(stage, builds, beside) { is_allowed(stage, builds, beside, fillers, plan) }
   claim before Lab.run(_, _, _) { not has_seen_a_reference_fail() }
   claim not has_seen_a_reference_fail()
+  claim if fails { has_reason_to_halt() }
   claim gains_from(Lab.run.calls, journal, old journal, plan, succeeds)
   claim journal.keeps_verdicts_of(old journal) and keeps_to(journal, plan)
   claim every subset, _ in journal.latest {
@@ -364,7 +415,7 @@ fn test_and_record(
     }
   }
 
-  claim if fails { identical(journal, old journal) }
+  claim if fails { identical(journal, old journal) and has_reason_to_halt() }
   claim keeps_to(journal, plan) and differs_only_in(old trials, journal, old journal)
   claim if succeeds {
     are_due(trials, journal, retests + 1)
@@ -391,7 +442,7 @@ fn test_and_record(
     }
   }
 
-  test_all(edit trials, fillers, plan)
+  _ = test_all(edit trials, fillers, plan)  // None of these is a reference.
   proof stay_due(trials, old trials, journal, retests)
   record_all(edit journal, trials, plan, retests)
   keep_undecided(edit trials, journal)
@@ -434,14 +485,11 @@ fn start_trials(subsets: [Subset], journal: Journal, plan: Plan) -> List<Trial> 
   trials
 }
 
-fn test_all(edit trials: List<Trial>, fillers: [Build], plan: Plan) fails Halt {
+fn test_all(edit trials: List<Trial>, fillers: [Build], plan: Plan) -> Reference? fails Halt {
   proved require have_own_builds(trials)
   claim continue_from(trials, old trials)
   claim follow(trials, old trials, Lab.run.calls) and know_of_failures(trials, old trials)
-  claim if fails and lack_a_reference(trials) {
-    fails Halt.fillers_failed(_) and not fillers.is_empty()
-  }
-
+  claim if succeeds { is_failure_among(result, trials) } else { not lack_a_reference(trials) }
   claim every tests: Size {
     if succeeds and not lack_a_reference(trials) and have_had_tests(old trials, plan, tests) {
       have_had_tests(trials, plan, tests + 1)
@@ -463,13 +511,9 @@ fn record_failures(edit journal: Journal, trials: [Trial], plan: Plan, retests: 
   proved require retests <= plan.retests and keeps_to(journal, plan) and lack_a_reference(trials)
   claim keeps_to(journal, plan)
   claim journal.references is none and journal.lacks_a_reference(plan.flags.size)
-  claim every subset, measurement in journal.latest {
-    (old journal).latest.get(subset) == measurement or any trial in trials {
-      trial.subset == subset
-        and trial.build == measurement.build(plan.flags)
-        and trial.outcomes() == measurement.outcomes()
-    }
-  }
+  claim journal.lacks_the_baseline()
+    == ((old journal).lacks_the_baseline() or lack_the_baseline(trials))
+  claim only_gains_from(trials, journal, old journal, plan)
 
   record_all(edit journal, trials.filter(trial => trial.failure is not none), plan, retests)
   prove every trial in trials {

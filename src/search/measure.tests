@@ -10,7 +10,7 @@ fn plan(retests: Retests) -> Plan {
 fn history(retests: Retests) -> Text {
   var journal = Journal.new()
   fillers = trial.build_fillers(1)
-  measure_references(edit journal, plan(retests), fillers)
+  _ = measure_references(edit journal, plan(retests), fillers)
   if journal.references is not none {
     measure(edit journal, plan(retests), fillers, Subset.first(2).parts_and_complements(2))
   }
@@ -73,11 +73,11 @@ test "each attempt is announced, with its retest count" {
 // Measures the same four sets, and then measures them again with one more quirk.
 fn history_again(quirk: Quirk, retests: Retests) -> Text {
   var searched = Journal.new(), journal = Journal.new()
-  measure_references(edit searched, plan(retests), [])
+  _ = measure_references(edit searched, plan(retests), [])
   measure(edit searched, plan(retests), [], Subset.first(2).parts_and_complements(2))
   Lab.quirks.push(quirk)
   numbers = Map.of(searched.latest.values(), each => (each.subset, each.number))
-  measure_again(edit journal, plan(retests), numbers)
+  _ = measure_again(edit journal, plan(retests), numbers)
   story_of(journal)
 }
 

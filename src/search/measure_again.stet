@@ -4,19 +4,24 @@ part of measure
 
 // `numbers` has each set's number, in the order of their turns, and includes both references. Their
 // builds aren't discarded, so that the report doesn't wait for that. `rest` is the set that the
-// last check is to clear.
+// last check is to clear. If a reference fails, this returns it.
 pub fn measure_again(
   edit journal: Journal,
   plan: Plan,
   numbers: Map<Subset, Size>,
   rest: Subset? = none,
-) fails Halt uses lab.Lab, Progress, FillerLog {
+) -> Reference? fails Halt uses lab.Lab, Progress, FillerLog {
   proved require journal.latest.is_empty() and journal.references is none
   proved require has_no_number_twice(numbers)
   claim before Lab.run(stage, builds, beside) { is_allowed(stage, builds, beside, [], plan) }
   claim before Lab.run(_, _, _) { not has_seen_a_reference_fail() }
+  claim if fails { has_reason_to_halt() }
   claim has_seen_a_reference_fail() == journal.lacks_a_reference(plan.flags.size)
-  claim if has_seen_a_reference_fail() { succeeds }
+  claim has_seen_a_reference_fail() == (succeeds and result is not none)
+  claim if succeeds and result is some(reference) {
+    journal.shows_failure_of(reference, plan.flags.size)
+  }
+
   claim keeps_to(journal, plan) and journal.has_true_references(plan.flags.size)
   claim every subset, measurement in journal.latest {
     is_again(measurement.build(plan.flags), subset, numbers, plan)
@@ -71,16 +76,13 @@ pub fn measure_again(
     spec tested = trials
     spec earlier = journal
     spec earlier_calls = Lab.run.calls
-    test_together(edit journal, edit trials, plan, retests)
-    if has_failed_reference(trials) {
-      proof stay_due(trials, tested, journal, retests)
+    if test_together(edit journal, edit trials, plan, [], retests) is some(reference) {
       prove are_from(Lab.run.calls, trials)
-      prove every _, measurement in journal.latest {
+      prove every _, measurement in earlier.latest {
         is_from(Lab.run.calls, measurement, plan, false)
       }
 
-      record_failures(edit journal, trials, plan, retests)
-      break
+      return reference
     }
 
     prove every trial in tested {
@@ -116,16 +118,13 @@ pub fn measure_again(
       is_again(measurement.build(plan.flags), subset, numbers, plan)
     }
 
+    keep_working(edit trials)
     is_undecided = trials.any(trial => journal.verdict(trial.subset) == :undecided)
     is_too_noisy = rest is some(subset) and journal.is_too_noisy_to_clear(subset)
     if not is_undecided and not is_too_noisy { break }
   }
-}
 
-spec fn has_only_failures_besides(trials: [Trial], journal: Journal) -> Bool {
-  every subset, measurement in journal.latest {
-    measurement.reading is :failed(_) or any trial in trials { trial.subset == subset }
-  }
+  none
 }
 
 // All that haven't failed have had as many tests as each other.
@@ -174,99 +173,10 @@ fn start_again(numbers: Map<Subset, Size>, plan: Plan) -> List<Trial> {
   trials
 }
 
-// Gives each trial one more test, and judges them all by the references as they then are. Leaves
-// the trials that haven't failed. If a reference fails, it leaves them all, and records nothing.
-fn test_together(edit journal: Journal, edit trials: List<Trial>, plan: Plan, retests: Size)
-    fails Halt {
-  proved require are_due(trials, journal, retests) and have_had_tests(trials, plan, retests)
-  proved require retests <= plan.retests and keeps_to(journal, plan)
-  proved require has_only_failures_besides(trials, journal) and have_their_flags(trials, plan)
-  proved require not journal.lacks_a_reference(plan.flags.size)
-  claim before Lab.run(stage, builds, beside) { is_allowed(stage, builds, beside, [], plan) }
-  claim every build: Build {
-    outcomes_of(build, Lab.run.calls) == [] or any trial in old trials { trial.build == build }
-  }
-
-  claim if succeeds and lack_a_reference(trials) {
-    identical(journal, old journal)
-      and continue_from(trials, old trials)
-      and follow(trials, old trials, Lab.run.calls)
-  }
-
-  claim if succeeds and not lack_a_reference(trials) {
-    every earlier in old trials {
-      journal.latest.get(earlier.subset) is some(measurement)
-        and measurement.number == earlier.build.number
-        and measurement.phase == earlier.build.phase
-        and measurement.outcomes() == earlier.outcomes() + outcomes_of(earlier.build, Lab.run.calls)
-    }
-  }
-
-  claim if succeeds and not lack_a_reference(trials) {
-    every trial in trials {
-      journal.latest.get(trial.subset) is some(measurement)
-        and measurement.outcomes() == trial.outcomes()
-        and measurement.retests == retests
-        and any earlier in old trials {
-          earlier.subset == trial.subset and earlier.build == trial.build
-        }
-    }
-  }
-
-  claim know_of_failures(trials, old trials)
-  claim if fails {
-    identical(journal, old journal) and not lack_a_reference(trials)
-  }
-
-  claim every subset: Subset {
-    journal.latest.get(subset) == (old journal).latest.get(subset)
-      or any trial in old trials { trial.subset == subset }
-  }
-
-  claim if succeeds and not lack_a_reference(trials) {
-    are_due(trials, journal, retests + 1)
-      and have_had_tests(trials, plan, retests + 1)
-      and has_only_failures_besides(trials, journal)
-      and keeps_to(journal, plan)
-  }
-
-  claim not journal.lacks_a_reference(plan.flags.size)
-  claim if succeeds and not lack_a_reference(trials) {
-    journal.has_true_references(plan.flags.size)
-      and (journal.references is not none or journal.shows_no_slowdown(plan.flags.size))
-  }
-
-  test_all(edit trials, [], plan)
-  if has_failed_reference(trials) { return }
-  proof stay_due(trials, old trials, journal, retests)
-  journal.references = references_among(trials, plan.flags.size)
-  record_all(edit journal, trials, plan, retests)
-  prove has_only_failures_besides(trials, journal)
-  prove every subset, measurement in journal.latest {
-    measurement.reading is :failed(_)
-      or any trial in trials { trial.subset == subset and trial.failure is none }
-  }
-
-  keep_working(edit trials)
-}
-
 fn keep_working(edit trials: List<Trial>) {
   claim every trial in trials { (old trials).has(trial) and trial.failure is none }
   claim every trial in old trials { trials.has(trial) or trial.failure is not none }
   claim if are_apart(old trials) { are_apart(trials) }
 
   trials.retain(trial => trial.failure is none)
-}
-
-fn references_among(trials: [Trial], flag_count: Size) -> References? {
-  baseline = try interval_among(trials, Subset.first(0))
-  slow_build = try interval_among(trials, Subset.first(flag_count))
-  References.of(baseline, slow_build)
-}
-
-// Returns none if the set has failed.
-fn interval_among(trials: [Trial], subset: Subset) -> Interval? {
-  trial = trials.first_where(each => each.subset == subset) else panic("the set is being measured")
-  :timed(interval) = trial.reading() else return none
-  interval
 }

@@ -66,6 +66,23 @@ spec fn differs_only_in(trials: [Trial], journal: Journal, earlier: Journal) -> 
     }
 }
 
+// Each measurement is as it was, or has all that one of the trials has.
+spec fn only_gains_from(trials: [Trial], journal: Journal, earlier: Journal, plan: Plan) -> Bool {
+  every subset, measurement in journal.latest {
+    earlier.latest.get(subset) == measurement or any trial in trials {
+      trial.subset == subset
+        and trial.build == measurement.build(plan.flags)
+        and trial.outcomes() == measurement.outcomes()
+    }
+  }
+}
+
+spec fn has_only_failures_besides(trials: [Trial], journal: Journal) -> Bool {
+  every subset, measurement in journal.latest {
+    measurement.reading is :failed(_) or any trial in trials { trial.subset == subset }
+  }
+}
+
 proof fn stay_due(trials: [Trial], earlier: [Trial], journal: Journal, retests: Int) {
   require continue_from(trials, earlier), are_due(earlier, journal, retests)
   claim are_due(trials, journal, retests)

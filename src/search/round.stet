@@ -50,9 +50,9 @@ pub fn Round.rest_after(self) -> Subset {
 // These are the rules that README.md gives for the next round.
 pub spec fn Round.leads_to(self, sequel: Sequel, flag_count: Int) -> Bool {
   conclusion = @findings.conclusion
-  has_failed = conclusion == :reference_failed
-  must_stop = conclusion is :halted(_)
-    or (has_failed and (@flags.size() == flag_count or not @has_working_baseline()))
+  has_failed = conclusion is :reference_failed(_)
+  must_stop = conclusion is :halted(_) | :reference_failed(:baseline)
+    or (has_failed and @flags.size() == flag_count)
   is_done = (conclusion == :no_slowdown and @flags == @rest)
     or (conclusion is :confirmed(_) and @left().is_empty())
   match sequel {
@@ -91,16 +91,9 @@ pub fn Round.sequel(self, flag_count: Size) -> Sequel {
         :search(@flags.select(suspect))
     :unconfirmed(_) => :search(@rest)
     :no_slowdown => if @is_on_rest() { :nothing_to_search } else { :search(@rest) }
-    :reference_failed if @flags.size() == flag_count or not @has_working_baseline() => :stop
-    :reference_failed => if @is_on_rest() { :rest_failed } else { :search(@rest) }
+    :reference_failed(:baseline) => :stop
+    :reference_failed(:slow_build) if @flags.size() == flag_count => :stop
+    :reference_failed(:slow_build) => if @is_on_rest() { :rest_failed } else { :search(@rest) }
     :halted(_) => :stop
   }
-}
-
-// It's asked of the search or the check that ended with a failed reference. The baseline may never
-// have been timed then. The fillers are builds of it too.
-fn Round.has_working_baseline(self) -> Bool {
-  journal = if @findings.checked.latest.is_empty() { @findings.searched } else { @findings.checked }
-  journal.latest.get(Subset.first(0))?.reading is not some(:failed(_))
-    and not journal.has_failed_filler
 }

@@ -9,9 +9,9 @@ import ./measure {
 }
 import ./plain_search { agrees_with, has_each_smaller, is_on_path, plain_culprit, stays_on_path }
 import ./subset { Subset, pieces_of }
-import ./trial { FillerLog, Halt, build_fillers }
+import ./trial { FillerLog, Halt, Reference, build_fillers, has_reason_to_halt }
 
-pub type Ending = found(culprit: Subset) | no_slowdown | reference_failed | halted(Halt)
+pub type Ending = found(culprit: Subset) | no_slowdown | reference_failed(Reference) | halted(Halt)
 
 pub data Findings { journal: Journal, ending: Ending }
 
@@ -27,7 +27,7 @@ pub fn search(plan: Plan) -> Findings uses Lab, Progress, FillerLog {
   }
 
   claim is_explained(result.ending, result.journal, plan.flags.size)
-  claim if result.ending is :halted(_) { trial.run_batch failed _ or FillerLog.failed called }
+  claim if result.ending is :halted(_) { has_reason_to_halt() }
 
   // The journal follows from what the lab said.
   claim result.journal.has_true_references(plan.flags.size)
@@ -40,7 +40,7 @@ pub fn search(plan: Plan) -> Findings uses Lab, Progress, FillerLog {
 
   // No batch follows one in which a reference failed, and that failure is the ending.
   claim before Lab.run(_, _, _) { not has_seen_a_reference_fail() }
-  claim has_seen_a_reference_fail() == (result.ending == :reference_failed)
+  claim has_seen_a_reference_fail() == (result.ending is :reference_failed(_))
 
   // No batch has too many commands, or two for one folder.
   claim before Lab.run(_, builds, fillers) { builds.size <= plan.jobs and fillers.size < plan.jobs }
@@ -93,7 +93,7 @@ spec fn is_explained(ending: Ending, journal: Journal, flag_count: Int) -> Bool 
   match ending {
     :found(_) => journal.references is not none
     :no_slowdown => journal.references is none and journal.shows_no_slowdown(flag_count)
-    :reference_failed => journal.lacks_a_reference(flag_count)
+    :reference_failed(reference) => journal.shows_failure_of(reference, flag_count)
     :halted(_) => true
   }
 }
@@ -101,7 +101,7 @@ spec fn is_explained(ending: Ending, journal: Journal, flag_count: Int) -> Bool 
 fn find_ending(edit journal: Journal, plan: Plan) -> Ending {
   proved require journal.latest.is_empty() and journal.references is none
   claim before Lab.run(_, _, _) { not has_seen_a_reference_fail() }
-  claim has_seen_a_reference_fail() == (succeeds and result == :reference_failed)
+  claim has_seen_a_reference_fail() == (succeeds and result is :reference_failed(_))
   claim if succeeds and result is :found(culprit) { is_culprit(culprit, journal) }
   claim every _, measurement in journal.latest {
     is_from(
@@ -128,23 +128,23 @@ fn find_ending(edit journal: Journal, plan: Plan) -> Ending {
   claim if succeeds and result is :found(_) | :no_slowdown { are_all_finished(journal, plan) }
 
   fillers = build_fillers(plan.load() - 1)
-  measure_references(edit journal, plan, fillers)
-
-  // allow(slow-guard): it only looks up the two references, once.
-  if journal.references is not none {
-    spec earlier = journal
-    spec earlier_calls = Lab.run.calls
-    culprit = narrow(edit journal, plan, fillers) catch halt {
-      proof stays_from(earlier_calls, Lab.run.calls, earlier, journal, plan, false)
-      fail halt
-    }
-
-    proof stays_from(earlier_calls, Lab.run.calls, earlier, journal, plan, true)
-    return :found(culprit)
+  if measure_references(edit journal, plan, fillers) is some(reference) {
+    return :reference_failed(reference)
   }
 
-  has_failure = journal.latest.any((_, measurement) => measurement.reading is :failed(_))
-  if has_failure { :reference_failed } else { :no_slowdown }
+  if journal.references is none { return :no_slowdown }
+
+  spec earlier = journal
+  spec earlier_calls = Lab.run.calls
+
+  // allow(slow-guard): it only looks up the two references, once.
+  culprit = narrow(edit journal, plan, fillers) catch halt {
+    proof stays_from(earlier_calls, Lab.run.calls, earlier, journal, plan, false)
+    fail halt
+  }
+
+  proof stays_from(earlier_calls, Lab.run.calls, earlier, journal, plan, true)
+  :found(culprit)
 }
 
 // The references and the later sets were measured by different calls, which don't mix.
@@ -189,6 +189,7 @@ fn narrow(edit journal: Journal, plan: Plan, fillers: [Build]) -> Subset {
   }
 
   claim before Lab.run(stage, builds, beside) { is_allowed(stage, builds, beside, fillers, plan) }
+  claim if fails { has_reason_to_halt() }
   claim gains_from(Lab.run.calls, journal, old journal, plan, succeeds)
   claim before Lab.run(_, _, _) { not has_seen_a_reference_fail() }
   claim not has_seen_a_reference_fail()
@@ -273,6 +274,7 @@ fn measure_until_slow(
   claim before Lab.run(_, _, _) { not has_seen_a_reference_fail() }
   claim not has_seen_a_reference_fail()
   claim journal.keeps_verdicts_of(old journal) and keeps_to(journal, plan)
+  claim if fails { has_reason_to_halt() }
   claim gains_from(Lab.run.calls, journal, old journal, plan, succeeds)
   claim if succeeds {
     result <= candidates.size

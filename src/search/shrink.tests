@@ -66,7 +66,7 @@ test "there's no search without a slowdown" {
 
 test "there's no search if a reference fails" {
   Lab.quirks = [slow("a"), Quirk { given: "", unless: each("a", ""), effect: :breaks_build }]
-  expect search(plan("a b")).ending == :reference_failed
+  expect search(plan("a b")).ending == :reference_failed(:baseline)
 }
 
 test "a search that's halted keeps what it had measured" {

@@ -1,6 +1,7 @@
 import ./fake_lab { FakeLab, Quirk, flags_in }
 import ./flag { joined }
 import ./lab { Phase }
+import ./trial { Reference }
 
 with Lab = FakeLab { quirks: [] }
 
@@ -22,7 +23,7 @@ fn story(flags: Str, quirks: List<Quirk>, max_rounds: MaxRounds = 10) -> Text {
       :confirmed(culprit) => joined(culprit.flags(round.plan.flags))
       :unconfirmed(suspect) => joined(suspect.flags(round.plan.flags)) + "?"
       :no_slowdown => "none"
-      :reference_failed => "failed"
+      :reference_failed(_) => "failed"
       :halted(_) => "halted"
     }
   })
@@ -134,14 +135,17 @@ test "it stops if all of the flags fail, or the lab breaks" {
 
 test "it stops if a filler fails beside the run in which the rest does, in a test or a retest" {
   run = each(1, 7)
-  (filler_run, ending) = each((run, Ending.stopped), (run + 1, Ending.rest_failed))
+  (filler_run, blamed, ending) = each(
+    (run, Reference.baseline, Ending.stopped),
+    (run + 1, Reference.slow_build, Ending.rest_failed),
+  )
   Lab.quirks = [
     slow("a"),
     during(2, Quirk { given: "b", effect: :hangs(run) }),
     during(2, Quirk { given: "", effect: :crashes_fillers(filler_run) }),
   ]
   survey = find_all(Plan { ..plan("a b c d"), side_by_side: true, jobs: 3 }, 10)
-  expect survey.rounds[1].findings.conclusion == :reference_failed
+  expect survey.rounds[1].findings.conclusion == :reference_failed(blamed)
   expect survey.ending == ending
 }
 

@@ -16,6 +16,11 @@ pub type Retests = Int where it >= 0, "can't be negative"
 // Why the search had to stop before it had an answer.
 pub type Halt = interrupted | lab_broke(Text) | fillers_failed(Failure)
 
+// The lab broke or was interrupted, or a filler failed.
+pub spec fn has_reason_to_halt() -> Bool { run_batch failed _ or FillerLog.failed called }
+
+pub type Reference = baseline | slow_build
+
 pub type Reading = timed(Interval) | failed(Failure)
 
 // A subset that's being measured.
@@ -59,11 +64,35 @@ pub spec fn lack_a_reference(trials: [Trial]) -> Bool {
   any trial in trials { trial.build.is_reference and trial.failure is not none }
 }
 
-// Nothing can be judged without both references, so no command is started once one has failed.
-pub fn has_failed_reference(trials: [Trial]) -> Bool {
-  claim result == lack_a_reference(trials)
+pub spec fn lack_the_baseline(trials: [Trial]) -> Bool {
+  any trial in trials { trial.subset.is_first(0) and trial.failure is not none }
+}
 
-  trials.any(trial => trial.build.is_reference and trial.failure is not none)
+// The baseline is blamed whenever it failed, and otherwise only if a filler did.
+pub spec fn is_to_blame(reference: Reference, has_baseline_failed: Bool) -> Bool {
+  match reference {
+    :baseline => has_baseline_failed or FillerLog.failed called
+    :slow_build => not has_baseline_failed
+  }
+}
+
+pub spec fn is_failure_among(failed: Reference?, trials: [Trial]) -> Bool {
+  (failed is not none) == lack_a_reference(trials)
+    and if failed is some(reference) { is_to_blame(reference, lack_the_baseline(trials)) }
+}
+
+// Nothing can be judged without both references, so no command is started once one has failed.
+// This says which is to blame. It's the baseline if both failed, and also if a filler failed in the
+// same batch, since that's a build of the baseline and can no longer be retried.
+fn failed_reference(trials: [Trial], filler_failure: Failure? = none) -> Reference? {
+  claim (result is not none) == lack_a_reference(trials)
+  claim if result is some(reference) {
+    (reference == :baseline) == (lack_the_baseline(trials) or filler_failure is not none)
+  }
+
+  if not trials.any(trial => trial.build.is_reference and trial.failure is not none) { return none }
+  has_baseline_failed = trials.any(trial => trial.subset.size() == 0 and trial.failure is not none)
+  if has_baseline_failed or filler_failure is not none { :baseline } else { :slow_build }
 }
 
 // The trials know of each reference that has failed since they were as in `earlier`.
@@ -184,15 +213,20 @@ pub fn build_all(edit trials: List<Trial>, jobs: Jobs) fails Halt uses lab.Lab {
     invariant every at in 0..trials.size { trials[at].timings == (old trials)[at].timings }
     invariant every i in from..positions.size { trials[positions[i]].failure is none }
 
-    if has_failed_reference(trials) { return }
+    if failed_reference(trials) is not none { return }
     _ = run_group(edit trials, :build, positions[from..].first_items(jobs), [])
   }
 }
 
 // The trials take turns, one run each, so that a change in the machine's speed reaches all of them.
 // If they run alone, every second turn is in reverse, so that none always has the same place in it.
-pub fn time_all(edit trials: List<Trial>, fillers: [Build], repeat: Repeat, retries: Retests)
-    fails Halt uses lab.Lab, FillerLog {
+// If a reference fails, or didn't build, this stops and returns it.
+pub fn time_all(
+  edit trials: List<Trial>,
+  fillers: [Build],
+  repeat: Repeat,
+  retries: Retests,
+) -> Reference? fails Halt uses lab.Lab, FillerLog {
   proved require have_own_builds(trials)
   claim before Lab.run(_, builds, _) { are_different_sets(builds) }
   claim before Lab.run(_, _, _) {
@@ -206,23 +240,25 @@ pub fn time_all(edit trials: List<Trial>, fillers: [Build], repeat: Repeat, retr
   claim continue_from(trials, old trials)
   claim follow(trials, old trials, Lab.run.calls)
   claim know_of_failures(trials, old trials)
-  claim if fails and lack_a_reference(trials) {
-    fails Halt.fillers_failed(_) and not fillers.is_empty()
-  }
-
+  claim if fails { has_reason_to_halt() }
+  claim if succeeds { is_failure_among(result, trials) } else { not lack_a_reference(trials) }
   claim if succeeds {
     lack_a_reference(trials) or have_more_timings(trials, old trials, repeat)
   }
 
+  if failed_reference(trials) is some(reference) { return reference }
   for turn in 0..repeat {
     invariant continue_from(trials, old trials)
     invariant follow(trials, old trials, Lab.run.calls)
     invariant know_of_failures(trials, old trials)
-    invariant lack_a_reference(trials) or have_more_timings(trials, old trials, turn)
+    invariant not lack_a_reference(trials) and have_more_timings(trials, old trials, turn)
 
-    if has_failed_reference(trials) { return }
-    time_each_once(edit trials, fillers, retries, is_reversed: fillers.is_empty() and turn % 2 == 1)
+    is_reversed = fillers.is_empty() and turn % 2 == 1
+    failed = time_each_once(edit trials, fillers, retries, is_reversed)
+    if failed is not none { return failed }
   }
+
+  none
 }
 
 pub spec fn have_more_timings(trials: [Trial], earlier: [Trial], more: Int) -> Bool {
@@ -231,16 +267,19 @@ pub spec fn have_more_timings(trials: [Trial], earlier: [Trial], more: Int) -> B
   }
 }
 
-fn time_each_once(edit trials: List<Trial>, fillers: [Build], retries: Retests, is_reversed: Bool) {
+fn time_each_once(
+  edit trials: List<Trial>,
+  fillers: [Build],
+  retries: Retests,
+  is_reversed: Bool,
+) -> Reference? {
   proved require have_own_builds(trials), not lack_a_reference(trials)
   claim before Lab.run(_, _, _) { not has_seen_a_reference_fail() }
   claim continue_from(trials, old trials)
   claim follow(trials, old trials, Lab.run.calls)
   claim know_of_failures(trials, old trials)
-  claim if fails and lack_a_reference(trials) {
-    fails Halt.fillers_failed(_) and not fillers.is_empty()
-  }
-
+  claim if fails { has_reason_to_halt() }
+  claim if succeeds { is_failure_among(result, trials) } else { not lack_a_reference(trials) }
   claim if succeeds {
     lack_a_reference(trials) or have_more_timings(trials, old trials, 1)
   }
@@ -260,26 +299,31 @@ fn time_each_once(edit trials: List<Trial>, fillers: [Build], retries: Retests, 
     }
 
     group = positions[from..].first_items(load_of(fillers))
-    time_once(edit trials, group, fillers, retries)
-    if has_failed_reference(trials) { return }
+    failed = time_once(edit trials, group, fillers, retries)
+    if failed is not none { return failed }
     from += group.size
   }
+
+  none
 }
 
 // A command that fails may have hung or done no work, so the times beside it weren't taken under
 // the usual load. They're dropped, and the trials that still work are run again, unless a reference
 // has failed.
-fn time_once(edit trials: List<Trial>, group: [Int], fillers: [Build], retries: Retests) {
+fn time_once(
+  edit trials: List<Trial>,
+  group: [Int],
+  fillers: [Build],
+  retries: Retests,
+) -> Reference? {
   proved require have_own_builds(trials), is_group(group, trials), not lack_a_reference(trials)
   claim before Lab.run(_, _, _) { not has_seen_a_reference_fail() }
   claim continue_from(trials, old trials)
   claim follow(trials, old trials, Lab.run.calls)
   claim know_of_failures(trials, old trials)
   claim every at in 0..trials.size { group.has(at) or trials[at] == (old trials)[at] }
-  claim if fails and lack_a_reference(trials) {
-    fails Halt.fillers_failed(_) and not fillers.is_empty()
-  }
-
+  claim if fails { has_reason_to_halt() }
+  claim if succeeds { is_failure_among(result, trials) } else { not lack_a_reference(trials) }
   claim if succeeds and not lack_a_reference(trials) {
     every at in group {
       if trials[at].failure is none { trials[at].timings.size == (old trials)[at].timings.size + 1 }
@@ -300,20 +344,18 @@ fn time_once(edit trials: List<Trial>, group: [Int], fillers: [Build], retries: 
     invariant every at in 0..trials.size { trials[at].timings == (old trials)[at].timings }
 
     batch = run_group(edit trials, :benchmark, left, fillers)
-    if had_full_load(batch) { return }
-    left.retain(at => trials[at].failure is none)
-    is_over = has_failed_reference(trials)
-    if batch.filler_failure is some(failure) {
-      FillerLog.failed(failure)
-      if is_over or (retries_left == 0 and not left.is_empty()) {
-        fail Halt.fillers_failed(failure)
-      }
+    if had_full_load(batch) { return none }
+    if batch.filler_failure is some(failure) { FillerLog.failed(failure) }
+    if failed_reference(trials, batch.filler_failure) is some(reference) { return reference }
 
+    left.retain(at => trials[at].failure is none)
+    if batch.filler_failure is some(failure) {
+      if retries_left == 0 and not left.is_empty() { fail Halt.fillers_failed(failure) }
       retries_left -= 1
     }
-
-    if is_over { return }
   }
+
+  none
 }
 
 // Runs one batch for the group, and records each failure, and each time that counts.

@@ -6,7 +6,7 @@ fn measure_four(jobs: Jobs) -> List<Trial> {
   subsets = [whole, whole.without(0), whole.without(1), whole.without(2)]
   var trials = List.filled_by(4, at => Trial.new(subsets[at], at, flags_in("a b c d")))
   build_all(edit trials, jobs)
-  time_all(edit trials, build_fillers(min(jobs, 4) - 1), 3, retries: 1)
+  _ = time_all(edit trials, build_fillers(min(jobs, 4) - 1), 3, retries: 1)
   trials
 }
 
@@ -24,7 +24,7 @@ test "every second turn of a test is in reverse, unless the benchmarks run side 
     with Lab = FakeLab { quirks: [] } {
   (jobs, one_test) = each((1, "0 1 2 3 3 2 1 0 0 1 2 3"), (2, "0 1 2 3 0 1 2 3 0 1 2 3"))
   var trials = measure_four(jobs)
-  time_all(edit trials, build_fillers(jobs - 1), 3, retries: 1)
+  _ = time_all(edit trials, build_fillers(jobs - 1), 3, retries: 1)
   timed = Lab.run.calls
     .filter(call => call.args.stage == :benchmark)
     .flat_map(call => call.args.builds.map(build => "{build.number}"))
@@ -69,13 +69,29 @@ test "a batch whose filler fails is run again, as often as the budget allows"
   spoiled = Batch { outcomes: [:took(1ms)], filler_failure }
 
   for _ in 0..2 { Lab.run.answer_next(:ended(spoiled)) }
-  time_all(edit trials, fillers, 2, retries: 2)
+  _ = time_all(edit trials, fillers, 2, retries: 2)
   expect trials[0].timings == [100ms, 100ms]
   expect FillerLog.failed.calls.size == 2
 
   for _ in 0..3 { Lab.run.answer_next(:ended(spoiled)) }
   expect time_all(edit trials, fillers, 2, retries: 2) fails Halt.fillers_failed(filler_failure)
   expect trials[0].timings == [100ms, 100ms] and trials[0].failure is none
+}
+
+test "a reference that fails is returned, and a filler that fails beside it counts as the baseline"
+    with Lab = FakeLab { quirks: [] } {
+  failure = Failure { stage: :benchmark, cause: :timed_out }
+  (outcomes, filler_failure, blamed): (List<Outcome>, Failure?, Reference) = each(
+    ([:failed(failure), :took(1s)], none, :baseline),
+    ([:took(1s), :failed(failure)], none, :slow_build),
+    ([:failed(failure), :failed(failure)], none, :baseline),
+    ([:took(1s), :failed(failure)], failure, :baseline),
+  )
+  var pair = List.filled_by(2, size => Trial.new(Subset.first(size), size + 1, flags_in("a")))
+  fillers = build_fillers(1)
+  Lab.run.answer_next(:ended(Batch { outcomes, filler_failure }))
+  expect time_all(edit pair, fillers, 2, retries: each(0, 2)) == blamed
+  expect FillerLog.failed.calls.size == Int(filler_failure is not none)
 }
 
 test "a filler that doesn't build is logged and left out" with Lab = FakeLab { quirks: [] } {
