@@ -1,6 +1,6 @@
 #!/bin/sh
 # Runs the built program, $PROGRAM, on a benchmark that its own copies slow down.
-set -eu
+. "$(dirname "$0")/helpers.sh"
 
 cat > bench.sh <<'END'
 # Takes 40 ms more for each other copy that is running, and 60 ms more if it has every flag in $BAD.
@@ -23,8 +23,8 @@ expect_culprit() {
   shift
   search_in together --side-by-side "$@" &
   together=$!
-  search_in alone "$@" || { wait; exit 1; }
-  wait $together
+  search_in alone "$@" || { echo "That was without --side-by-side."; wait; exit 1; }
+  wait $together || { echo "That was with --side-by-side."; exit 1; }
 }
 
 # Takes a folder of its own, and then options.
@@ -33,18 +33,11 @@ search_in() (
   shift
   mkdir -p $mode
   cd $mode
-  code=0
-  "$PROGRAM" --repeat 3 "$@" > out 2> err || code=$?
-  [ "$(head -n 1 out)" = "Culprit: $BAD" ] || fail "expected the culprit $BAD $mode"
-  [ "$code" = 0 ] || fail "expected exit code 0 $mode, but got $code"
-  grep -qF "flags=\"$BAD\"" err || fail "expected the culprit in the progress log $mode"
+  use_own_tmp
+  expect_exit 0 --repeat 3 "$@"
+  expect_opening "Culprit: $BAD"
+  expect_logged "flags=\"$BAD\""
 )
-
-fail() {
-  echo "$1"
-  cat out err
-  exit 1
-}
 
 bench='sh ../bench.sh "$@"'
 

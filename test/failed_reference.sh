@@ -1,22 +1,17 @@
 #!/bin/sh
 # Runs the built program, $PROGRAM, with a reference that fails.
-set -eu
+. "$(dirname "$0")/helpers.sh"
+
+# The commands that it mustn't wait for take 20 s.
+time_limit=10
 
 # Takes the baseline's failure, and then options.
 expect_failure_at_once() {
   failure=$1
   shift
-  code=0
-  timeout 10 "$PROGRAM" --bench 'sh bench.sh "$@"' "$@" -- -a -b > out 2> err || code=$?
-  [ "$code" = 4 ] || fail "expected exit code 4, but got $code"
-  grep -qF "set 1 verdict=\"failed\" failure=\"$failure\"" err || fail "expected it in the log"
-  grep -qxF "  set 1, test: failed, $failure" out || fail "expected it in the report"
-}
-
-fail() {
-  echo "$1"
-  cat out err
-  exit 1
+  expect_exit 4 --bench 'sh bench.sh "$@"' "$@" -- -a -b
+  expect_logged "set 1 verdict=\"failed\" failure=\"$failure\""
+  expect_line "  set 1, test: failed, $failure"
 }
 
 echo "The baseline doesn't build."
@@ -36,9 +31,7 @@ expect_failure_at_once 'the benchmark exited with code 7' --build true
 
 # Takes options, and has the whole report as its input.
 expect_whole_report() {
-  code=0
-  "$PROGRAM" --bench true "$@" > out 2> err || code=$?
-  [ "$code" = 4 ] || fail "expected exit code 4, but got $code"
+  expect_exit 4 --bench true "$@"
   diff - out || fail "expected another report"
 }
 

@@ -1,26 +1,6 @@
 #!/bin/sh
-# Runs the built program, $PROGRAM, with real child processes. It starts in an empty folder.
-set -eu
-mkdir tmp
-export TMPDIR="$PWD/tmp"
-
-# Runs the program, saves what it prints in the files out and err, and checks its exit code.
-expect_exit() {
-  expected_code=$1
-  shift
-  code=0
-  "$PROGRAM" "$@" > out 2> err || code=$?
-  [ "$code" = "$expected_code" ] || fail "expected exit code $expected_code, but got $code"
-  [ -z "$(ls -A tmp)" ] || fail "a build was left behind"
-}
-
-expect_line() { grep -qxF -- "$1" out || fail "expected the line '$1'"; }
-
-fail() {
-  echo "$1"
-  cat out err
-  exit 1
-}
+# Runs the built program, $PROGRAM, with real child processes.
+. "$(dirname "$0")/helpers.sh"
 
 echo "Two flags of forty are slow together."
 expect_exit 0 -j 4 -n 3 --retests 8 \
@@ -46,7 +26,7 @@ expect_exit 0 -n 3 --build 'sh build.sh $FLAGS' \
   --bench 'if [ -e "$BUILD_DIR/slow" ]; then sleep 0.09; else sleep 0.01; fi' \
   -- -a '--param n=1' -c
 expect_line "Culprit: '--param n=1'"
-grep -qF 'flags="--param n=1"' err || fail "expected the culprit in the progress log"
+expect_logged 'flags="--param n=1"'
 
 echo "A failed build is reported with its output."
 expect_exit 4 --build '[ $# = 0 ] || { seq 100000; echo "no such flag" >&2; exit 7; }' --bench true -- -x
@@ -97,7 +77,7 @@ expect_clean_stop() {
   code=0
   wait $program || code=$?
   [ "$code" = "$expected_code" ] || fail "expected to end by SIG$signal, but got $code"
-  [ -z "$(ls -A tmp)" ] || fail "a build was left behind"
+  expect_no_builds
   expect_line 'No culprit: the search was interrupted.'
   expect_no_survivors
 }
@@ -118,4 +98,4 @@ echo "If nobody reads the output, the exit code is 4, and no build is left."
   echo $code > code
 } | { exec <&-; touch closed; }
 [ "$(cat code)" = 4 ] || fail "expected exit code 4, but got $(cat code)"
-[ -z "$(ls -A tmp)" ] || fail "a build was left behind"
+expect_no_builds
