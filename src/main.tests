@@ -30,6 +30,35 @@ fn play(words: [Text], time: Duration, code: Int = 0) {
   Exec.register("sh", Script { steps: [:sleep(time)], code }, words)
 }
 
+// A command that the tool has started.
+data Command { words: List<Text>, variables: List<exec.Variable> }
+
+// Leaves out the commands before number `from`.
+fn started_commands(from: Size = 0) -> List<Command> {
+  List.filled_by(Exec.calls.size - from, at => {
+    Command { words: Exec.calls[from + at], variables: Exec.start_settings[from + at].env }
+  })
+}
+
+fn Command.variable(self, name: Str) -> Text {
+  @variables.first_where(variable => variable.name == name)?.value else panic("it has the variable")
+}
+
+fn Command.build_dir(self) -> Text { @variable("BUILD_DIR") }
+fn Command.is_benchmark(self) -> Bool { @words.has("benchmark") }
+fn Command.is_filler(self) -> Bool { @build_dir().cut_last('/').1?.starts_with("f") == true }
+
+// They come after `sh -c -- LINE STAGE` and any stand-ins.
+fn Command.flags(self) -> List<Text> { @words[5..].filter(word => word.starts_with("-")) }
+
+// The check's first build goes here.
+const check_folder = "/c00001"
+
+// Waits until a command has started whose $BUILD_DIR has this in it.
+fn wait_for_folder(part: Str) {
+  while not started_commands().any(command => command.build_dir().contains(part)) { wait(1s) }
+}
+
 test "it finds the culprit, and logs each set as it goes" {
   set_time_limit(120s)
   with_tool(() => {
@@ -66,7 +95,7 @@ test "without a slowdown, it uses up the retests and exits with 1" {
 
     // Alone, the very first run is untimed, and so is one in each turn. A retest needs no more.
     untimed = if mode.is_empty() { 1 + 3 * 6 } else { 0 }
-    expect Exec.start_settings.count(start => not start.env[0].value.ends_with("/f00001"))
+    expect started_commands().count(command => not command.build_dir().ends_with("/f00001"))
       == 2 * (1 + 3 * 6) + untimed
     expect result.stderr.lines().last()
       == `warn: set 2 verdict="undecided" interval="1000.000..1000.000 ms" retests=2 flags="-x -y"`
@@ -181,16 +210,11 @@ test "a signal ends it with a report of what was measured, and the cut-off run i
   })
 }
 
-// Waits until the check's first builds have started.
-fn wait_for_check() {
-  while not Exec.start_settings.any(start => is_for_check(start.env[0].value)) { wait(1s) }
-}
-
 test "if the check doesn't confirm the culprit, it exits with 5, and doesn't search again" {
   run_as_written()
   with_tool(() => {
     process = start_command(arguments)
-    wait_for_check()
+    wait_for_folder(check_folder)
     play(["benchmark", "-z"], 2s)
     expect process.wait_for_exit(5m) == 5
     expect process.stdout().starts_with("Unconfirmed: -x -z\n")
@@ -204,7 +228,7 @@ test "if a reference fails in the check, there's no culprit, and it exits with 4
   run_as_written()
   with_tool(() => {
     process = start_command(arguments)
-    wait_for_check()
+    wait_for_folder(check_folder)
     play(["benchmark", "-x", "-y", "-z"], 2s, code: 7)
     expect process.wait_for_exit(5m) == 4
     expect process.stdout()
@@ -218,7 +242,7 @@ test "a signal during the check's builds or its runs gives no culprit, and leave
   run_as_written()
   with_tool(() => {
     process = start_command(arguments)
-    wait_for_check()
+    wait_for_folder(check_folder)
     wait(each(2s, 20s))
     process.signal(:int)
     expect process.wait_for_exit(2s) == 130
@@ -236,10 +260,26 @@ type FewJobs = Int where 1 <= it <= 4
 // A command's process, which runs until the second `end`.
 data Process { is_benchmark: Bool, has_flags: Bool, folder: Text, end: Int }
 
-// Watches a search from outside, and returns the processes that were running in each second.
+// Searches three flags. In the middle of each second, `each_second` gets the commands that have
+// started since its last call.
+fn watch(options: Str, each_second: fn([Command])) -> scenarios.CommandResult {
+  tool = start_command("--build make --bench ./bench {options} -- -f0 -f1 -f2")
+  wait(0.5s)
+  var seen = 0
+  while tool.stdout().is_empty() {
+    each_second(started_commands(from: seen))
+    seen = Exec.calls.size
+    wait(1s)
+  }
+
+  exit_code = tool.wait_for_exit(1s) else panic("it ends once it has reported")
+  scenarios.CommandResult { exit_code, stdout: tool.stdout(), stderr: tool.stderr() }
+}
+
+// Returns the processes that were running in each second of a search.
 // `drawn` has the sets between the baseline and the one with all flags, in the order of their bit
 // masks.
-fn watch(drawn: [Behavior; 6], options: Str) -> List<List<Process>> {
+fn processes_by_second(drawn: [Behavior; 6], options: Str) -> List<List<Process>> {
   var seconds = Map<List<Text>, Int>()
   for mask in 0..8 {
     flags = flags_of(mask)
@@ -257,24 +297,21 @@ fn watch(drawn: [Behavior; 6], options: Str) -> List<List<Process>> {
     }
   }
 
-  tool = start_command("--build make --bench ./bench -n 2 {options} -- -f0 -f1 -f2")
-  wait(0.5s)
-  var seen = 0, running = List<Process>(), history = List<List<Process>>()
-  while tool.stdout().is_empty() {
+  var running = List<Process>(), history = List<List<Process>>()
+  _ = watch("-n 2 {options}", started => {
     now = history.size
-    for at in seen..Exec.calls.size {
-      is_benchmark = Exec.calls[at].has("benchmark")
-      flags = Exec.calls[at].filter(word => word.starts_with("-f"))
-      folder = Exec.start_settings[at].env[0].value
-      end = now + if is_benchmark { seconds[flags] } else { 1 }
-      running.push(Process { is_benchmark, has_flags: not flags.is_empty(), folder, end })
+    for command in started {
+      running.push(Process {
+        is_benchmark: command.is_benchmark(),
+        has_flags: not command.flags().is_empty(),
+        folder: command.build_dir(),
+        end: now + if command.is_benchmark() { seconds[command.flags()] } else { 1 },
+      })
     }
 
-    seen = Exec.calls.size
     running.retain(process => process.end > now)
     history.push(running)
-    wait(1s)
-  }
+  })
 
   history
 }
@@ -288,7 +325,7 @@ test "every set is timed under the same load from start to end, and no folder is
   set_time_limit(120s)
   with_tool(() => {
     var loads = Set<Int>(), check_loads = Set<Int>()
-    for running in watch(drawn, "--side-by-side -j {jobs}") {
+    for running in processes_by_second(drawn, "--side-by-side -j {jobs}") {
       expect running.size <= jobs
       expect Set.of(running.map(process => process.folder)).size == running.size
       for process in running.filter(each => each.is_benchmark) {
@@ -312,7 +349,7 @@ test "by default, nothing runs beside a benchmark, though builds run beside each
 ) {
   set_time_limit(120s)
   with_tool(() => {
-    history = watch(drawn, "-j {jobs}")
+    history = processes_by_second(drawn, "-j {jobs}")
     for running in history {
       expect running.size <= if running.any(process => process.is_benchmark) { 1 } else { jobs }
     }
@@ -433,27 +470,19 @@ fn flags_of(mask: Int) -> List<Text> {
 // Searches three flags. Before each benchmark, which has to take whole seconds, `prepare` gets the
 // flags of all those that have started.
 fn run_prepared(options: Str, prepare: fn([List<Text>])) -> scenarios.CommandResult {
-  var earlier = List<List<Text>>(), seen = 0
+  var earlier = List<List<Text>>()
   prepare(earlier)
-  tool = start_command("--build make --bench ./bench {options} -- -f0 -f1 -f2")
-  wait(0.5s)
-  while tool.stdout().is_empty() {
-    for words in Exec.calls[seen..].filter(each => each.has("benchmark")) {
-      earlier.push(words.filter(word => word.starts_with("-f")))
+  watch(options, started => {
+    for command in started.filter(each => each.is_benchmark()) {
+      earlier.push(command.flags())
       prepare(earlier)
     }
-
-    seen = Exec.calls.size
-    wait(1s)
-  }
-
-  exit_code = tool.wait_for_exit(1s) else panic("it ends once it has reported")
-  scenarios.CommandResult { exit_code, stdout: tool.stdout(), stderr: tool.stderr() }
+  })
 }
 
 // The BUILD_DIR of each command so far, unless it has been removed.
 fn build_folders() -> List<Text> {
-  folders = Set.of(Exec.start_settings.map(start => start.env[0].value)).keys()
+  folders = Set.of(started_commands().map(command => command.build_dir())).keys()
   main_host().edit_disk(disk => folders.filter(folder => disk.is_folder(folder)))
 }
 
@@ -585,11 +614,9 @@ test "every set's benchmark is started with as many arguments and variables, of 
     expect result.stdout.starts_with("Culprit: -x -z\n")
 
     var costs = Set<(Int, Int)>()
-    for at, words in Exec.calls {
-      variables = Exec.start_settings[at].env.map(variable => variable.value)
-      is_filler = variables[0].cut_last('/').1?.starts_with("f") == true
-      if is_filler or not words.has("benchmark") { continue }
-      passed = words + variables
+    for command in started_commands() {
+      if command.is_filler() or not command.is_benchmark() { continue }
+      passed = command.words + command.variables.map(variable => variable.value)
       _ = costs.add((passed.size, passed.sum(word => word.size)))
     }
 
@@ -669,7 +696,7 @@ test "--all exits with 6 if the rest is fast, but only a stall of the baseline r
     wait_for_folder("/last-check/")
 
     // The baseline's untimed run comes first, and the stall is in the next.
-    while not Exec.calls[Exec.calls.size - 1].has("benchmark") { wait(0.25s) }
+    while started_commands().last()?.is_benchmark() != true { wait(0.25s) }
     Exec.register_once("sh", Script { steps: [:sleep(1.4s)] })
     expect process.wait_for_exit(5m) == 6
     expect process.stdout().starts_with("""
@@ -692,11 +719,6 @@ test "--all uses at most 10 rounds by default" {
   })
 }
 
-// Waits until a command has started in a folder whose path has this in it.
-fn wait_for_folder(part: Str) {
-  while not Exec.start_settings.any(start => start.env[0].value.contains(part)) { wait(1s) }
-}
-
 test "with no culprit, --all exits as its last round on the rest does" {
   run_as_written()
   with_tool(() => {
@@ -704,7 +726,7 @@ test "with no culprit, --all exits as its last round on the rest does" {
 
     // The check finds -z slow too, and the second round no slowdown in the flags that were blamed.
     process = start_command("--rounds 2 {find_all_arguments}")
-    wait_for_check()
+    wait_for_folder(check_folder)
     play(["benchmark", "-z"], 2s)
     wait_for_folder("/round-2/")
     play(["benchmark"], 2s)
@@ -774,13 +796,11 @@ test "whenever a reference fails, no command starts after it, and it's logged an
 
 // Looks among the commands from number `from` on, and leaves out the fillers'.
 fn has_started(from: Size, words: [Text], folder_end: Str) -> Bool {
-  for at in from..Exec.calls.size {
-    folder = Exec.start_settings[at].env[0].value
-    is_its_folder = folder.ends_with(folder_end) and not folder.ends_with("f{folder_end}")
-    if is_its_folder and words.all(word => Exec.calls[at].has(word)) { return true }
-  }
-
-  false
+  started_commands(from).any(command => {
+    command.build_dir().ends_with(folder_end)
+      and not command.is_filler()
+      and words.all(word => command.words.has(word))
+  })
 }
 
 test "a round's builds are gone before the next starts, and its fillers too" {
@@ -802,7 +822,7 @@ test "a signal while a round's builds are being removed gives its culprit, and l
   run_as_written()
   with_tool(() => {
     process = start_command(find_all_arguments)
-    wait_for_check()
+    wait_for_folder(check_folder)
 
     // Each set has two timed runs and two untimed, less one for each of the five groups.
     while Exec.calls.count(words => words.has("benchmark")) < 4 * (8 + 5) - 5 { wait(0.25s) }
@@ -853,9 +873,9 @@ test "each copy of a searched flag keeps its side of a flag of --always, in late
 
 // The $FLAGS of each build in a folder whose path has this in it.
 fn builds_in(part: Str) -> List<Text> {
-  Exec.start_settings
-    .filter(start => start.env.size == 2 and start.env[0].value.contains(part))
-    .map(start => start.env[1].value)
+  started_commands()
+    .filter(command => not command.is_benchmark() and command.build_dir().contains(part))
+    .map(command => command.variable("FLAGS"))
 }
 
 type Letter = a | b | s | i | l
@@ -892,8 +912,8 @@ test "every command gets each flag of --always, in order, and no culprit has one
 
     expect result.exit_code == 0
     expect result.stdout.starts_with("{opening}\nIn every build: {needed.join(" ")}\n\n")
-    for words in Exec.calls {
-      flags = words[5..].filter(word => word.starts_with("-"))
+    for command in started_commands() {
+      flags = command.flags()
       expect flags.filter(flag => needed.has(flag)) == needed
       expect is_in_order(flags, given)
     }

@@ -1,5 +1,5 @@
 import search/check
-import search/fake_lab { Effect, FakeLab, Quirk, flags_in }
+import search/fake_lab { Effect, FakeLab, Quirk, flags_in, slow }
 import search/lab { Lab, Step }
 import search/survey { MaxRounds, find_all }
 
@@ -8,8 +8,6 @@ with Lab = FakeLab { quirks: [] }
 fn plan(flags: Str) -> Plan {
   Plan { flags: flags_in(flags), repeat: 2, retests: 1, jobs: 2 }
 }
-
-fn slow(given: Str, by_time: Duration = 100ms) -> Quirk { Quirk { given, effect: :adds(by_time) } }
 
 fn report_of(flags: Str, quirks: List<Quirk>, max_rounds: MaxRounds = 10) -> Text {
   Lab.quirks = quirks

@@ -29,6 +29,13 @@ fn script(flag: Text, steps: List<exec.ScriptStep>, code: Int = 0) {
   Exec.register("sh", Script { steps, code }, [flag])
 }
 
+// The variable's value in each command that has had it.
+fn values_of(name: Str) -> List<Text> {
+  Exec.start_settings
+    .flat_map(start => start.env.filter(variable => variable.name == name))
+    .map(variable => variable.value)
+}
+
 test "the commands run at the same time, and each has its own time" {
   script("-a", [:sleep(3s)])
   script("-b", [:sleep(1s)])
@@ -81,7 +88,7 @@ test "every command also gets the flags of --always, in their places among the s
     "./bench benchmark -I",
     "./bench benchmark -I",
   ]
-  expect Exec.start_settings[..4].map(start => start.env[1].value) == ["-I", "-a -I", "-I -a", "-I"]
+  expect values_of("FLAGS") == ["-I", "-a -I", "-I -a", "-I"]
 }
 
 test "a lone benchmark gets an untimed run first, unless the latest command was a lone run of it" {
@@ -201,7 +208,7 @@ test "each step has new folders, and begins by removing the builds of the one be
       _ = Lab.begin(step)
       _ = Lab.run(:build, [Build { number: 1, flags: numbered(["-a"]) }], [])
       expect io.list_names("builds") == [name]
-      expect Exec.start_settings.last()?.env[0].value == io.real_path("builds/{name}/000001")
+      expect values_of("BUILD_DIR").last() == io.real_path("builds/{name}/000001")
     }
   }
 }

@@ -1,4 +1,4 @@
-import ./fake_lab { Effect, FakeLab, Quirk, flags_in }
+import ./fake_lab { Effect, FakeLab, Quirk, flags_in, in_check, slow }
 import ./flag { joined }
 import ./lab { Phase }
 
@@ -7,9 +7,6 @@ with Lab = FakeLab { quirks: [] }
 fn plan(flags: Str) -> Plan {
   Plan { flags: flags_in(flags), repeat: 6, retests: 2, jobs: 2 }
 }
-
-fn slow(given: Str) -> Quirk { Quirk { given, effect: :adds(100ms) } }
-fn in_check(quirk: Quirk) -> Quirk { Quirk { ..quirk, only_in: :check } }
 
 // The conclusion, and then each set of the check with its verdict.
 fn outcome(flags: Str, quirks: List<Quirk>) -> Text {

@@ -20,6 +20,12 @@ pub data Quirk {
   only_during: Step? = none,
 }
 
+pub fn slow(given: Str, by_time: Duration = 100ms) -> Quirk {
+  Quirk { given, effect: :adds(by_time) }
+}
+
+pub fn in_check(quirk: Quirk) -> Quirk { Quirk { ..quirk, only_in: :check } }
+
 pub fn words(text: Str) -> List<Text> { text.words().map(word => copy word) }
 
 pub fn flags_in(text: Str) -> List<Flag> { numbered(words(text)) }

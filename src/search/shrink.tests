@@ -1,4 +1,4 @@
-import ./fake_lab { Effect, FakeLab, Quirk, flags_in, words }
+import ./fake_lab { Effect, FakeLab, Quirk, flags_in, slow, words }
 import ./flag { joined, numbered, texts_of }
 
 with Lab = FakeLab { quirks: [] }
@@ -6,8 +6,6 @@ with Lab = FakeLab { quirks: [] }
 fn plan(flags: Str, jobs: Int = 2, side_by_side: Bool = true) -> Plan {
   Plan { flags: flags_in(flags), repeat: 6, retests: 2, jobs, side_by_side }
 }
-
-fn slow(given: Str, by_time: Duration = 100ms) -> Quirk { Quirk { given, effect: :adds(by_time) } }
 
 fn culprit_of(flags: Str, quirks: List<Quirk>, jobs: Int = 2) -> Text? {
   Lab.quirks = quirks

@@ -1,4 +1,4 @@
-import ./fake_lab { FakeLab, Quirk, flags_in }
+import ./fake_lab { FakeLab, Quirk, flags_in, in_check, slow }
 import ./flag { joined }
 import ./lab { Phase }
 import ./trial { Reference }
@@ -9,10 +9,8 @@ fn plan(flags: Str) -> Plan {
   Plan { flags: flags_in(flags), repeat: 6, retests: 2, jobs: 2 }
 }
 
-fn slow(given: Str, by_time: Duration = 100ms) -> Quirk { Quirk { given, effect: :adds(by_time) } }
 fn broken(given: Str, unless: Str = "") -> Quirk { Quirk { given, unless, effect: :breaks_build } }
 fn during(number: Size, quirk: Quirk) -> Quirk { Quirk { ..quirk, only_during: :round(number) } }
-fn in_check(quirk: Quirk) -> Quirk { Quirk { ..quirk, only_in: :check } }
 
 // Each round's flags and conclusion, and then the rest and the ending.
 fn story(flags: Str, quirks: List<Quirk>, max_rounds: MaxRounds = 10) -> Text {
