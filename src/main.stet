@@ -251,7 +251,7 @@ fn describe_mistake(mistake: Mistake) -> LogLine {
   }
 }
 
-fn main() -> u8 {
+pub fn main() -> u8 {
   claim if divide failed _ { run never called }
 
   options = cli.read<Options>("slowflags") catch e { return cli.report(e) }
