@@ -29,10 +29,7 @@ pub ProgressLog is Progress {
 
     logging.log(
       if attempt.verdict == :undecided { :warn } else { :info },
-      @in_step(match measurement.phase {
-        :search => "set {measurement.number}"
-        :check => "check of set {measurement.number}"
-      }),
+      @in_step(measurement.name()),
       [
         ("verdict", "{measurement.label(attempt.verdict)}"),
         evidence,

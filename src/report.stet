@@ -16,45 +16,49 @@ const shown_output_lines = 8
 
 pub const reference_failure = "the baseline or the build with all flags failed"
 
+// `opening` has the lines before the first blank one, and each of the sections begins with one.
+pub data Report { opening: List<Text>, sections: List<Text> }
+
 pub fn write(findings: CheckedFindings, plan: Plan) -> Text {
   proved require keeps_to(findings.searched, plan) and keeps_to(findings.checked, plan)
 
-  note_always(write_search(findings, plan), plan.always)
+  Report.of_search(findings, plan).to_text(plan.always)
+}
+
+// The flags of --always get a line at the end of the opening.
+pub fn Report.to_text(self, always: [Flag] = []) -> Text {
+  var text = @opening.map(line => "{line}\n").join("")
+  if not always.is_empty() { text.add("In every build: {flag_list(always)}\n") }
+  text + @sections.join("")
 }
 
 // This is also the report of each round of --all.
-pub fn write_search(findings: CheckedFindings, plan: Plan) -> Text {
+pub fn Report.of_search(findings: CheckedFindings, plan: Plan) -> Report {
   proved require keeps_to(findings.searched, plan) and keeps_to(findings.checked, plan)
 
-  put_into_words(findings.conclusion, Listing.of(findings, plan))
+  listed = Listing.of(findings, plan)
+  Report { opening: opening_of(findings.conclusion, listed), sections: sections_of(listed) }
 }
 
-// Adds a line for the flags of --always, just before the report's first blank line.
-pub fn note_always(take report: Text, always: [Flag]) -> Text {
-  if always.is_empty() { return report }
-  (opening, some(rest)) = report.cut_text("\n\n") else panic("every report has a section")
-  "{opening}\nIn every build: {flag_list(always)}\n\n{rest}"
-}
-
-fn put_into_words(conclusion: Conclusion, listed: Listing) -> Text {
-  var report = "{headline(conclusion, listed)}\n"
+fn sections_of(listed: Listing) -> List<Text> {
+  var sections = List<Text>()
   if listed.answer is some(answer) {
-    report.add(section("With one flag fewer", one_flag_fewer(answer)))
+    sections.push(key_intervals(answer))
+    sections.push(section("With one flag fewer", one_flag_fewer(answer)))
   }
 
   if listed.dispute is some(dispute) {
-    report.add(section("Disagreed", change_table(dispute.changes)))
+    sections.push(section("Disagreed", change_table(dispute.changes)))
   }
 
-  report.add(section("Undecided", measurement_table(listed.undecided)))
-  report.add(section("Measurements", measurement_table(listed.measured)))
+  sections.push(section("Undecided", measurement_table(listed.undecided)))
+  sections.push(section("Measurements", measurement_table(listed.measured)))
   if not listed.checked.is_empty() {
-    report.add(section("Check", measurement_table(listed.checked)))
+    sections.push(section("Check", measurement_table(listed.checked)))
   }
 
-  entries = (listed.log + listed.check_log).map(attempt => log_entry(attempt))
-  report.add(section("Run log", entries.join("")))
-  report
+  sections.push(run_log(listed.log + listed.check_log))
+  sections
 }
 
 pub fn section(title: Str, body: Str) -> Text {
@@ -62,14 +66,15 @@ pub fn section(title: Str, body: Str) -> Text {
   "\n{title}:\n" + body.lines().map(line => "  {line}\n").join("")
 }
 
-fn headline(conclusion: Conclusion, listed: Listing) -> Text {
+fn opening_of(conclusion: Conclusion, listed: Listing) -> List<Text> {
   match conclusion {
     :confirmed(_) => describe_culprit(listed.answer else panic("a culprit is listed"))
     :unconfirmed(_) => describe_dispute(listed.dispute else panic("a dispute is listed"))
-    :no_slowdown =>
-      "No culprit: the build with all flags wasn't measurably slower than the baseline."
-    :reference_failed(_) => "No culprit: {reference_failure}."
-    :halted(halt) => "No culprit: {describe_halt(halt)}."
+    :no_slowdown => [
+      "No culprit: the build with all flags wasn't measurably slower than the baseline.",
+    ]
+    :reference_failed(_) => ["No culprit: {reference_failure}."]
+    :halted(halt) => ["No culprit: {describe_halt(halt)}."]
   }
 }
 
@@ -81,36 +86,40 @@ pub fn describe_halt(halt: Halt) -> Text {
   }
 }
 
-fn describe_culprit(answer: Answer) -> Text {
-  :timed(interval) = answer.culprit.measurement.reading else panic("a culprit was measured slow")
+fn describe_culprit(answer: Answer) -> List<Text> {
   verdict = if answer.is_minimal {
     "Every set with one flag fewer was measured fast."
   } else {
     "It may not need all of these flags: a set with one flag fewer is undecided."
   }
 
+  ["Culprit: {flag_list(answer.culprit.flags)}", verdict]
+}
+
+// This section has no title.
+fn key_intervals(answer: Answer) -> Text {
+  :timed(interval) = answer.culprit.measurement.reading else panic("a culprit was measured slow")
   """
-    Culprit: {flag_list(answer.culprit.flags)}
-    {verdict}
 
       baseline   {answer.references.baseline.describe()}
       all flags  {answer.references.slow_build.describe()}
       culprit    {interval.describe()}
+
     """
 }
 
-fn describe_dispute(dispute: Dispute) -> Text {
+fn describe_dispute(dispute: Dispute) -> List<Text> {
   reason = if dispute.are_references_apart {
     "the check disagreed"
   } else {
     "in the check, the baseline and the build with all flags were no longer apart"
   }
 
-  """
-    Unconfirmed: {flag_list(dispute.flags)}
-    The search blamed these flags, but {reason}.
-    The machine's speed may have changed, or runs may have disturbed each other. Search again.
-    """
+  [
+    "Unconfirmed: {flag_list(dispute.flags)}",
+    "The search blamed these flags, but {reason}.",
+    "The machine's speed may have changed, or runs may have disturbed each other. Search again.",
+  ]
 }
 
 fn change_table(changes: [Change]) -> Text {
@@ -133,7 +142,7 @@ fn one_flag_fewer(answer: Answer) -> Text {
     measurement = answer.one_fewer[index].measurement
     rows.push([
       "without {spelled(flag.text)}",
-      set_name(measurement),
+      "{measurement.name()}",
       answer.one_fewer[index].verdict.name,
       evidence(measurement),
     ])
@@ -168,11 +177,15 @@ pub fn measurement_table(listed: [Row]) -> Text {
   unicode.format_table(rows, [])
 }
 
-pub fn log_entry(attempt: Attempt) -> Text {
+pub fn run_log(attempts: [Attempt]) -> Text {
+  section("Run log", attempts.map(attempt => log_entry(attempt)).join(""))
+}
+
+fn log_entry(attempt: Attempt) -> Text {
   measurement = attempt.measurement
   kind = if measurement.retests == 0 { "test" } else { "retest {measurement.retests}" }
   label = measurement.label(attempt.verdict)
-  heading = "{set_name(measurement)}, {kind}: {label}, {evidence(measurement)}"
+  heading = "{measurement.name()}, {kind}: {label}, {evidence(measurement)}"
   match measurement.reading {
     :timed(_) =>
       "{heading}, new runs: {attempt.new_runs.map(time => milliseconds(time)).join(" ")}\n"
@@ -182,14 +195,6 @@ pub fn log_entry(attempt: Attempt) -> Text {
       shown = lines.last_items(shown_output_lines)
       "{heading}\n" + shown.map(line => "  | {printf.replace_control_chars(line)}\n").join("")
     }
-  }
-}
-
-// A set keeps its number in the check.
-fn set_name(measurement: Measurement) -> Text {
-  match measurement.phase {
-    :search => "set {measurement.number}"
-    :check => "check of set {measurement.number}"
   }
 }
 

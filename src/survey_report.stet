@@ -4,37 +4,38 @@ import search/measure { Plan }
 import search/survey { Survey }
 import ./listing { rows_of }
 import ./report {
-  describe_halt, flag_list, log_entry, measurement_table, note_always, reference_failure, section,
+  Report, describe_halt, flag_list, measurement_table, reference_failure, run_log, section,
 }
 
 pub fn write(survey: Survey, plan: Plan) -> Text {
   proved require survey.keeps_to(plan)
 
-  reports = survey.rounds.map(round => report.write_search(round.findings, round.plan))
-  var text = if survey.culprits.is_empty() {
-    "{reports[survey.deciding_round()].cut('\n').0}\n"
+  reports = survey.rounds.map(round => Report.of_search(round.findings, round.plan))
+  headlines: List<Text> = if survey.culprits.is_empty() {
+    [reports[survey.deciding_round()].opening[0]]
   } else {
-    survey.culprits.map(culprit => "Culprit: {flag_list(culprit.flags(plan.flags))}\n").join("")
+    survey.culprits.map(culprit => "Culprit: {flag_list(culprit.flags(plan.flags))}")
   }
 
-  text.add(describe_rest(survey, flag_list(plan.with_always(survey.rest))))
+  opening = headlines + describe_rest(survey, flag_list(plan.with_always(survey.rest)))
+  var sections = List<Text>()
   if survey.ending is :checked(last) {
-    text.add(section("Last check", measurement_table(rows_of(last.journal, plan))))
-    text.add(section("Run log", last.journal.attempts.map(attempt => log_entry(attempt)).join("")))
+    sections.push(section("Last check", measurement_table(rows_of(last.journal, plan))))
+    sections.push(run_log(last.journal.attempts))
   }
 
   for at, round in survey.rounds {
-    text.add("\nRound {at + 1}: {flag_list(round.plan.flags)}\n{reports[at]}")
+    sections.push("\nRound {at + 1}: {flag_list(round.plan.flags)}\n{reports[at].to_text()}")
   }
 
-  note_always(text, plan.always)
+  Report { opening, sections }.to_text(plan.always)
 }
 
-fn describe_rest(survey: Survey, flags: Str) -> Text {
+fn describe_rest(survey: Survey, flags: Str) -> List<Text> {
   last_round = survey.rounds.size
   reason = match survey.ending {
-    :no_culprit => return ""
-    :checked(last) => why_not_cleared(last.ruling) else return "Keep: {flags}\n"
+    :no_culprit => return []
+    :checked(last) => why_not_cleared(last.ruling) else return ["Keep: {flags}"]
     :rest_failed => "The build with these flags, or its benchmark, failed in round {last_round}."
     :stopped => match survey.rounds[last_round - 1].findings.conclusion {
       :halted(halt) => "It stopped in round {last_round}: {describe_halt(halt)}."
@@ -43,7 +44,7 @@ fn describe_rest(survey: Survey, flags: Str) -> Text {
     }
   }
 
-  "Not cleared: {flags}\n{reason}\n"
+  ["Not cleared: {flags}", reason]
 }
 
 // Returns none if the rest is cleared.

@@ -243,6 +243,14 @@ pub fn Journal.record(edit self, take measurement: Measurement) -> Attempt {
   attempt
 }
 
+// What the report and the progress log call it. A set keeps its number in the check.
+pub fn Measurement.name(self) -> LogLine {
+  match @phase {
+    :search => "set {@number}"
+    :check => "check of set {@number}"
+  }
+}
+
 // One word for a verdict, which tells a failure apart from other undecided sets.
 pub fn Measurement.label(self, verdict: Verdict) -> Text {
   if @reading is :failed(_) { "failed" } else { verdict.name }
