@@ -108,7 +108,7 @@ spec fn is_about(answer: Answer, culprit: Subset, findings: CheckedFindings, pla
     and findings.searched.references == answer.references
     and answer.one_fewer.size == culprit.size()
     and (every index, row in answer.one_fewer {
-      row.measurement.subset.positions == culprit.positions.without(index)
+      row.measurement.subset.indexes == culprit.indexes.without(index)
         and sums_up(row, row.measurement.subset, findings, plan)
     })
     and answer.is_minimal == every row in answer.one_fewer { row.verdict == :fast }

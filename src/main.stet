@@ -6,7 +6,7 @@ import system
 import tasks
 import launch/shell_lab { ShellCommand, ShellLab }
 import search/check { CheckedFindings }
-import search/flag { Flag }
+import search/flag { Flag, numbered }
 import search/lab { Lab }
 import search/measure { Plan, Progress, keeps_to }
 import search/survey { MaxRounds, Survey, SurveyLog, find_all }
@@ -67,7 +67,7 @@ spec fn is_code_for(code: u8, findings: CheckedFindings) -> Bool {
     :confirmed(culprit) => {
       is_minimal = every index in 0..culprit.size() {
         any subset, _ in findings.searched.latest {
-          subset.positions == culprit.positions.without(index)
+          subset.indexes == culprit.indexes.without(index)
             and findings.searched.verdict(subset) == :fast
             and findings.checked.verdict(subset) == :fast
         }
@@ -135,7 +135,7 @@ fn lab_in(folder: Path, options: Options, always: [Flag]) -> ShellLab {
     build: ShellCommand { line: options.build, timeout: options.build_timeout },
     benchmark: ShellCommand { line: options.bench, timeout: options.bench_timeout },
     builds_folder: folder,
-    all_flags: options.flags,
+    all_flags: numbered(options.flags),
     always,
   }
 }

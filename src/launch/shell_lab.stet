@@ -18,12 +18,13 @@ const kept_output_bytes = 2000
 pub data ShellCommand { line: Text, timeout: Duration }
 
 // Each build gets a folder of its own inside `builds_folder`, which this creates if it has to.
-// Its flags are some of `all_flags`, in the same order, and its commands also get `always`.
+// `all_flags` has every flag on the command line. A build has some of them, and its commands also
+// get those in `always`.
 pub data ShellLab {
   build: ShellCommand,
   benchmark: ShellCommand,
   builds_folder: Path,
-  all_flags: List<Text>,
+  all_flags: List<Flag>,
   always: List<Flag> = [],
   step: Step? = none,
   // This is none unless the latest command was a benchmark that ran alone.
@@ -212,19 +213,23 @@ fn ShellLab.make_folder(self, build: Build) -> Text fails Trouble {
 
 // A shell takes longer to start with more arguments, which would look like an effect of the flags.
 // So a timed one also gets a stand-in for each flag that it lacks, and begins by dropping those.
-fn ShellLab.arguments(self, stage: Stage, flags: [Text], is_filler: Bool) -> List<Text> {
-  claim result.ends_with(flags)
+fn ShellLab.arguments(self, stage: Stage, flags: [Flag], is_filler: Bool) -> List<Text> {
+  claim result.ends_with(texts_of(flags))
 
   line = @command(stage).line
-  if stage == :build or is_filler { return ["-c", "--", line, stage.name] + flags }
+  if stage == :build or is_filler { return ["-c", "--", line, stage.name] + texts_of(flags) }
 
   var stand_ins = List<Text>(), matched = 0
   for flag in @all_flags {
-    if flags.get(matched) == flag { matched += 1 } else { stand_ins.push("_".repeat(flag.size)) }
+    if flags.get(matched)?.text == flag.text {
+      matched += 1
+    } else {
+      stand_ins.push("_".repeat(flag.text.size))
+    }
   }
 
   count = "{stand_ins.size}".pad_start("{@all_flags.size}".size)
-  ["-c", "--", "shift {count}; {line}", stage.name] + stand_ins + flags
+  ["-c", "--", "shift {count}; {line}", stage.name] + stand_ins + texts_of(flags)
 }
 
 // Also returns when it began, once the command was ready.
@@ -276,7 +281,7 @@ fn ShellLab.start(
     env,
   }
 
-  command = exec.any_program("sh", @arguments(stage, texts_of(flags), build.is_filler))
+  command = exec.any_program("sh", @arguments(stage, flags, build.is_filler))
   started_at = Clock.monotonic()
   (started_at, exec.start(command, options))
 }

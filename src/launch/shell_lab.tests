@@ -11,7 +11,7 @@ fn shell() -> ShellLab {
     build: ShellCommand { line: "make", timeout: 1m },
     benchmark: ShellCommand { line: "./bench", timeout: 10s },
     builds_folder: "builds",
-    all_flags: ["-a", "-b", "-z"],
+    all_flags: numbered(["-a", "-b", "-z"]),
   }
 }
 
@@ -60,15 +60,14 @@ test "each stage has its own command, and only a build has the flags in a variab
 
 test "every command also gets the flags of --always, in their places among the set's" {
   Exec.register("sh", Script { steps: [:sleep(1s)] })
-  all_flags: List<Text> = ["-a", "-I", "-a"]
-  flags = numbered(all_flags)
+  flags = numbered(["-a", "-I", "-a"])
   builds: List<Build> = [
     Build { number: 1, flags: [] },
     Build { number: 2, flags: [flags[0]] },
     Build { number: 3, flags: [flags[2]] },
     Build { number: 1, flags: [], is_filler: true },
   ]
-  with Lab = ShellLab { ..shell(), all_flags, always: [flags[1]] } {
+  with Lab = ShellLab { ..shell(), all_flags: flags, always: [flags[1]] } {
     for stage in Stage.all {
       for build in builds { _ = Lab.run(stage, [build], []) }
     }

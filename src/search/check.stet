@@ -116,7 +116,7 @@ spec fn has_role(subset: Subset, suspect: Subset, searched: Journal, flag_count:
 }
 
 spec fn is_one_fewer(subset: Subset, suspect: Subset) -> Bool {
-  any index in 0..suspect.size() { subset.positions == suspect.positions.without(index) }
+  any index in 0..suspect.size() { subset.indexes == suspect.indexes.without(index) }
 }
 
 // Both references were timed, and only count as not apart if they aren't. No retest is owed.

@@ -1,5 +1,5 @@
 // The search as a plain recursion, for claims to compare with. It knows nothing of jobs, builds or
-// timings, but only which sets are slow. A set is a list of positions on the command line.
+// timings, but only which sets are slow. A set is a list of indexes into the plan's flags.
 import ./journal { Journal }
 import ./subset { Subset, pieces_of }
 
@@ -7,7 +7,7 @@ import ./subset { Subset, pieces_of }
 pub spec fn agrees_with(slow: [List<Int>], journal: Journal) -> Bool {
   opaque
   every subset, _ in journal.latest {
-    slow.has(subset.positions) == (journal.verdict(subset) == :slow)
+    slow.has(subset.indexes) == (journal.verdict(subset) == :slow)
   }
 }
 
@@ -65,7 +65,7 @@ pub proof fn stays_on_path(
   require is_on_path(earlier, flag_count, suspect, passed, part_count),
     journal.keeps_verdicts_of(earlier)
   require not has_each_smaller(passed, suspect), 2 <= part_count <= suspect.size
-  require candidates.map(candidate => candidate.positions) == pieces_of(suspect, part_count)
+  require candidates.map(candidate => candidate.indexes) == pieces_of(suspect, part_count)
   require 0 <= at <= candidates.size
   require every i in 0..at { journal.verdict(candidates[i]) is some(:fast | :undecided) }
   require at == candidates.size or journal.verdict(candidates[at]) == :slow
@@ -98,12 +98,12 @@ pub proof fn stays_on_path(
     }
   } by {
     prove every i in 0..at { not slow.has(pieces[i]) } by {
-      prove journal.latest.has(candidates[i]) and pieces[i] == candidates[i].positions
+      prove journal.latest.has(candidates[i]) and pieces[i] == candidates[i].indexes
     }
 
     if at < pieces.size {
       prove journal.latest.has(candidates[at])
-        and pieces[at] == candidates[at].positions
+        and pieces[at] == candidates[at].indexes
         and slow.has(pieces[at])
     }
   }

@@ -6,7 +6,7 @@ import ./measure { Plan, keeps_to }
 import ./subset { Subset }
 
 // `flags` are those that it searched, and `rest` those that were in no culprit when it began. Both
-// have positions on the command line, while the sets in `findings` count within `plan.flags`.
+// index the whole survey's flags, while the sets in `findings` index this round's `plan.flags`.
 pub data Round { flags: Subset, rest: Subset, plan: Plan, findings: CheckedFindings }
 
 // `stop` is for when the tool can't finish.
@@ -22,27 +22,23 @@ pub spec fn Round.is_part_of(self, whole: Plan) -> Bool {
     and keeps_to(@findings.checked, @plan)
 }
 
-// The positions of its confirmed culprit's flags, and then of the rest without those.
+// The indexes of its confirmed culprit's flags, and then of the rest without those.
 pub spec fn Round.dropped(self) -> [Int] {
   if @findings.conclusion is :confirmed(culprit) { @flags.selected(culprit) } else { [] }
 }
 
-pub spec fn Round.left(self) -> [Int] {
-  @rest.positions.filter(position => not @dropped().has(position))
-}
+pub spec fn Round.left(self) -> [Int] { @rest.indexes.filter(index => not @dropped().has(index)) }
 
 pub fn Round.culprit(self) -> Subset? {
   claim (result is not none) == (@findings.conclusion is :confirmed(_))
-  claim if result is some(culprit) {
-    culprit.positions == @dropped() and culprit.is_within(@flags)
-  }
+  claim if result is some(culprit) { culprit.indexes == @dropped() and culprit.is_within(@flags) }
 
   :confirmed(culprit) = @findings.conclusion else return none
   @flags.select(culprit)
 }
 
 pub fn Round.rest_after(self) -> Subset {
-  claim result.positions == @left()
+  claim result.indexes == @left()
 
   if @culprit() is some(culprit) { @rest.minus(culprit) } else { @rest }
 }
@@ -60,23 +56,23 @@ pub spec fn Round.leads_to(self, sequel: Sequel, flag_count: Int) -> Bool {
     :rest_failed => not must_stop and has_failed and @flags == @rest
     :nothing_to_search => is_done
     :search(next) => not (must_stop or (has_failed and @flags == @rest) or is_done)
-      and next.positions == @next_positions()
+      and next.indexes == @next_indexes()
   }
 }
 
-spec fn Round.next_positions(self) -> [Int] {
+spec fn Round.next_indexes(self) -> [Int] {
   :unconfirmed(suspect) = @findings.conclusion else return @left()
   is_lead = suspect.size() < @flags.size() and @findings.checked.shows_above_baseline(suspect)
   if is_lead { @flags.selected(suspect) } else { @left() }
 }
 
-// `flag_count` counts the whole command line's.
+// `flag_count` counts the whole survey's flags, which leave out those of --always.
 pub fn Round.sequel(self, flag_count: Size) -> Sequel {
   claim @leads_to(result, flag_count)
 
   // No flag of a culprit is searched again.
   claim if result is :search(next) and @flags.is_within(@rest) {
-    every position in next.positions { @left().has(position) }
+    every index in next.indexes { @left().has(index) }
   }
 
   match @findings.conclusion {

@@ -76,7 +76,7 @@ spec fn is_culprit(culprit: Subset, journal: Journal) -> Bool {
 spec fn is_plain_culprit(culprit: Subset, journal: Journal, flag_count: Int) -> Bool {
   opaque
   every slow: List<List<Int>> {
-    if agrees_with(slow, journal) { culprit.positions == plain_culprit(slow, flag_count) }
+    if agrees_with(slow, journal) { culprit.indexes == plain_culprit(slow, flag_count) }
   }
 }
 
@@ -200,28 +200,28 @@ fn narrow(edit journal: Journal, plan: Plan, fillers: [Build]) -> Subset {
 
   var suspect = Subset.first(plan.flags.size), passed = Set.of([Subset.first(0)]), part_count = 2
   spec var tried: [[Int]] = [[]]
-  prove suspect.positions == range_list(0, plan.flags.size)
+  prove suspect.indexes == range_list(0, plan.flags.size)
   while not has_tried_dropping_each_flag(suspect, passed) {
     decreases (
       suspect.size(),
       max(suspect.size() - part_count, 0),
-      Int(not has_each_smaller(tried, suspect.positions)),
+      Int(not has_each_smaller(tried, suspect.indexes)),
     )
     invariant suspect.size() == 1 or 2 <= part_count <= suspect.size()
     invariant journal.verdict(suspect) == :slow and not has_seen_a_reference_fail()
     invariant if plan.jobs == 1 { is_smallest_slow(suspect, journal) }
-    invariant are_positions_of(tried, passed) and tried.has([])
-    invariant is_on_path(journal, plan.flags.size, suspect.positions, tried, part_count)
+    invariant are_indexes_of(tried, passed) and tried.has([])
+    invariant is_on_path(journal, plan.flags.size, suspect.indexes, tried, part_count)
     invariant gains_from(Lab.run.calls, journal, old journal, plan, true)
     invariant journal.keeps_verdicts_of(old journal) and is_settled(journal, plan)
     invariant every subset in passed { journal.verdict(subset) is some(:fast | :undecided) }
 
     candidates = suspect.parts_and_complements(part_count)
     spec earlier = journal
-    spec pieces = pieces_of(suspect.positions, part_count)
+    spec pieces = pieces_of(suspect.indexes, part_count)
     at = measure_until_slow(edit journal, plan, fillers, candidates)
     proof stays_on_path(
-      earlier, journal, plan.flags.size, suspect.positions, tried, part_count, candidates, at,
+      earlier, journal, plan.flags.size, suspect.indexes, tried, part_count, candidates, at,
     )
     passed.extend(candidates[..at])
     spec tried = tried + pieces[..at]
@@ -241,15 +241,15 @@ spec fn is_settled(journal: Journal, plan: Plan) -> Bool {
   keeps_to(journal, plan) and journal.is_numbered() and are_all_finished(journal, plan)
 }
 
-spec fn are_positions_of(sets: [[Int]], subsets: Set<Subset>) -> Bool {
-  (every subset in subsets { sets.has(subset.positions) }) and every set in sets {
-    any subset in subsets { subset.positions == set }
+spec fn are_indexes_of(sets: [[Int]], subsets: Set<Subset>) -> Bool {
+  (every subset in subsets { sets.has(subset.indexes) }) and every set in sets {
+    any subset in subsets { subset.indexes == set }
   }
 }
 
 fn has_tried_dropping_each_flag(suspect: Subset, passed: Set<Subset>) -> Bool {
   claim result == every index in 0..suspect.size() {
-    any subset in passed { subset.positions == suspect.positions.without(index) }
+    any subset in passed { subset.indexes == suspect.indexes.without(index) }
   }
 
   claim result == every index in 0..suspect.size() { passed.has(suspect.without(index)) }

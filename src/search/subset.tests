@@ -25,7 +25,7 @@ test "the parts cover the set, and stay the same when one of them is dropped" {
     whole = Subset.first(size)
     for count in 3..=size {
       subsets = whole.parts_and_complements(count)
-      expect subsets[..count].flat_map(part => copy part.positions) == whole.positions
+      expect subsets[..count].flat_map(part => copy part.indexes) == whole.indexes
       expect subsets.all(subset => 0 < subset.size() < size)
 
       for dropped in 0..count {
@@ -39,6 +39,6 @@ test "the parts cover the set, and stay the same when one of them is dropped" {
 test "a part of a set is told apart from other copies of its flags" {
   last_three = Subset.first(4).without(0)
   part = last_three.select(Subset.first(3).without(1))
-  expect part.positions == [1, 3]
-  expect Subset.first(4).minus(part).positions == [0, 2]
+  expect part.indexes == [1, 3]
+  expect Subset.first(4).minus(part).indexes == [0, 2]
 }

@@ -60,7 +60,7 @@ pub fn find_all(plan: Plan, max_rounds: MaxRounds) -> Survey
   // Each has the flags that the one before calls for, and they only end for a reason.
   claim follow_on(result.rounds, plan.flags.size)
   claim result.rounds.last() is some(last)
-    and result.rest.positions == last.left()
+    and result.rest.indexes == last.left()
     and any sequel: Sequel {
       last.leads_to(sequel, plan.flags.size)
         and (sequel is not :search(_) or result.rounds.size == max_rounds)
@@ -68,7 +68,7 @@ pub fn find_all(plan: Plan, max_rounds: MaxRounds) -> Survey
     }
 
   // The culprits are those that were confirmed, and no flag is lost or given twice.
-  claim result.culprits.map(culprit => culprit.positions) == dropped_by(result.rounds)
+  claim result.culprits.map(culprit => culprit.indexes) == dropped_by(result.rounds)
   claim share_out(result.culprits, result.rest, plan.flags.size)
 
   // The one last check is of the rest, and only it can get flags logged as kept.
@@ -93,13 +93,13 @@ pub fn find_all(plan: Plan, max_rounds: MaxRounds) -> Survey
     invariant every round in rounds { round.is_part_of(plan) and was_searched(round) }
     invariant follow_on(rounds, plan.flags.size)
     invariant if rounds.last() is some(last) {
-      rest.positions == last.left() and last.leads_to(sequel, plan.flags.size)
+      rest.indexes == last.left() and last.leads_to(sequel, plan.flags.size)
     } else {
       rest.is_first(plan.flags.size) and sequel == :search(rest)
     }
 
     invariant if sequel is :search(next) { next.is_within(rest) }
-    invariant culprits.map(culprit => culprit.positions) == dropped_by(rounds)
+    invariant culprits.map(culprit => culprit.indexes) == dropped_by(rounds)
     invariant share_out(culprits, rest, plan.flags.size)
 
     :search(flags) = sequel else break
@@ -141,7 +141,7 @@ spec fn follow_on(rounds: [Round], flag_count: Int) -> Bool {
     first.rest.is_first(flag_count) and first.flags == first.rest
   })
     and every at in 1..rounds.size {
-      rounds[at].rest.positions == rounds[at - 1].left()
+      rounds[at].rest.indexes == rounds[at - 1].left()
         and rounds[at - 1].leads_to(:search(rounds[at].flags), flag_count)
     }
 }
@@ -161,9 +161,9 @@ spec fn dropped_by(rounds: [Round]) -> [[Int]] {
 
 // Each flag is in exactly one culprit, or else in the rest, and they have nothing else.
 spec fn share_out(culprits: [Subset], rest: Subset, flag_count: Int) -> Bool {
-  every position: Size {
-    culprits.count(culprit => culprit.positions.has(position)) + Int(rest.positions.has(position))
-      == Int(position < flag_count)
+  every index: Size {
+    culprits.count(culprit => culprit.indexes.has(index)) + Int(rest.indexes.has(index))
+      == Int(index < flag_count)
   }
 }
 

@@ -156,9 +156,9 @@ test "on a steady machine, just the flags that cost nothing are kept" (
   flags = List.filled_by(costs.size, at => "f{at}")
   Lab.quirks = List.filled_by(costs.size, at => slow(flags[at], 20ms * costs[at]))
   survey = find_all(Plan { ..plan(flags.join(" ")), side_by_side }, 10)
-  positions = Subset.first(costs.size).positions
-  expect survey.rest.positions == positions.filter(at => costs[at] == 0)
-  expect survey.culprits.flat_map(culprit => copy culprit.positions).sorted()
-    == positions.filter(at => costs[at] > 0)
+  indexes = Subset.first(costs.size).indexes
+  expect survey.rest.indexes == indexes.filter(at => costs[at] == 0)
+  expect survey.culprits.flat_map(culprit => copy culprit.indexes).sorted()
+    == indexes.filter(at => costs[at] > 0)
   expect survey.culprits.is_empty() or (survey.ending is :checked(last) and last.ruling == :cleared)
 }

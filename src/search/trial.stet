@@ -106,7 +106,7 @@ pub spec fn have_own_builds(trials: [Trial]) -> Bool {
   }
 }
 
-// The group has positions of trials that haven't failed, and none of them twice.
+// The group has indexes of trials that haven't failed, and none of them twice.
 spec fn is_group(group: [Int], trials: [Trial]) -> Bool {
   (every at in group { 0 <= at < trials.size and trials[at].failure is none })
     and every i in 0..group.size {
@@ -205,16 +205,16 @@ pub fn build_all(edit trials: List<Trial>, jobs: Jobs) fails Halt uses lab.Lab {
   claim if fails { not has_seen_a_reference_fail() }
   claim every at in 0..trials.size { trials[at].timings == (old trials)[at].timings }
 
-  positions = working(trials)
-  for from in 0..positions.size by jobs {
+  indexes = working(trials)
+  for from in 0..indexes.size by jobs {
     invariant continue_from(trials, old trials)
     invariant follow(trials, old trials, Lab.run.calls)
     invariant know_of_failures(trials, old trials)
     invariant every at in 0..trials.size { trials[at].timings == (old trials)[at].timings }
-    invariant every i in from..positions.size { trials[positions[i]].failure is none }
+    invariant every i in from..indexes.size { trials[indexes[i]].failure is none }
 
     if failed_reference(trials) is not none { return }
-    _ = run_group(edit trials, :build, positions[from..].first_items(jobs), [])
+    _ = run_group(edit trials, :build, indexes[from..].first_items(jobs), [])
   }
 }
 
@@ -284,21 +284,21 @@ fn time_each_once(
     lack_a_reference(trials) or have_more_timings(trials, old trials, 1)
   }
 
-  positions = if is_reversed { working(trials).reversed() } else { working(trials) }
+  indexes = if is_reversed { working(trials).reversed() } else { working(trials) }
   var from = 0
-  while from < positions.size {
-    decreases positions.size - from
+  while from < indexes.size {
+    decreases indexes.size - from
     invariant continue_from(trials, old trials)
     invariant follow(trials, old trials, Lab.run.calls)
     invariant know_of_failures(trials, old trials)
-    invariant 0 <= from <= positions.size and not lack_a_reference(trials)
-    invariant every i in from..positions.size { trials[positions[i]] == (old trials)[positions[i]] }
+    invariant 0 <= from <= indexes.size and not lack_a_reference(trials)
+    invariant every i in from..indexes.size { trials[indexes[i]] == (old trials)[indexes[i]] }
     invariant every i in 0..from {
-      at = positions[i]
+      at = indexes[i]
       if trials[at].failure is none { trials[at].timings.size == (old trials)[at].timings.size + 1 }
     }
 
-    group = positions[from..].first_items(load_of(fillers))
+    group = indexes[from..].first_items(load_of(fillers))
     failed = time_once(edit trials, group, fillers, retries)
     if failed is not none { return failed }
     from += group.size
@@ -412,7 +412,7 @@ fn had_full_load(batch: Batch) -> Bool {
   batch.filler_failure is none and batch.outcomes.all(each => each is :took(_))
 }
 
-// The positions of the trials that haven't failed.
+// The indexes of the trials that haven't failed.
 fn working(trials: [Trial]) -> List<Int> {
   claim is_group(result, trials)
   claim every at in 0..trials.size { result.has(at) or trials[at].failure is not none }
