@@ -27,9 +27,9 @@ data Options {
   build: ShellLine,              // a shell line that builds into $BUILD_DIR with "$@" or $FLAGS
   bench: ShellLine,              // a shell line that runs the build in $BUILD_DIR, and is timed
   always: List<Text>,            // a flag that every build needs, as in --always=-Iinclude
-  repeat: Repeat = 6,            // how many times each test runs the benchmark
+  repeat: Repeat = 6,            // how many timed runs of the benchmark each test has
   retests: Retests = 3,          // how many more tests an undecided set may get
-  jobs: Jobs = 2,                // how many commands may run at once
+  jobs: Jobs = 2,                // how many builds run at once, and benchmarks with --side-by-side
   side_by_side: Bool,            // run benchmarks at once too, and not just builds
   all: Bool,                     // find every cause, in rounds, and say which flags can be kept
   rounds: MaxRounds?,            // the most rounds that --all may use (10 by default)

@@ -3,7 +3,7 @@
 import search/lab { Failure, Outcome }
 
 // The right to run one build's command. It can't be copied, and only a Rota gives one out.
-pub unique type Turn { pub readonly at: Size }
+pub unique type Permit { pub readonly at: Size }
 
 // A filler goes back to waiting when it ends.
 type State = waiting | running | ended(Outcome)
@@ -17,7 +17,7 @@ pub type Rota {
   claim @build_count <= @states.size
   claim every at in @build_count..@states.size { @states[at] is not :ended(_) }
 
-  // No more turns are out than there are builds, or than one build and all of the fillers.
+  // No more permits are out than there are builds, or than one build and all of the fillers.
   claim @states.count(state => state == :running)
     <= max(@build_count, @states.size - @build_count + 1)
 
@@ -31,20 +31,20 @@ pub fn Rota.new(build_count: Size, filler_count: Size) -> Rota {
 
 // After a filler or a reference fails, the batch's times are of no use, so no more fillers are
 // started.
-pub fn Rota.next_turn(edit self) -> Turn? {
+pub fn Rota.next_permit(edit self) -> Permit? {
   claim @build_count == old @build_count and @filler_failure == old @filler_failure
   claim @has_failed_reference == old @has_failed_reference
-  claim if @has_failed_reference and result is some(turn) { turn.at < @build_count }
+  claim if @has_failed_reference and result is some(permit) { permit.at < @build_count }
 
-  // A build has one turn at a time.
-  claim if result is some(turn) {
-    (old @states).get(turn.at) == :waiting
-      and @states == (old @states).with_item_at(turn.at, :running)
+  // A build has one permit at a time.
+  claim if result is some(permit) {
+    (old @states).get(permit.at) == :waiting
+      and @states == (old @states).with_item_at(permit.at, :running)
   } else {
     @states == old @states
   }
 
-  // While a set's command has yet to end, a turn is only refused if the load is full.
+  // While a set's command has yet to end, a permit is only refused if the load is full.
   claim if result is none
       and @filler_failure is none
       and not @has_failed_reference
@@ -63,27 +63,27 @@ pub fn Rota.next_turn(edit self) -> Turn? {
   if at >= @build_count and not needs_fillers { return none }
 
   @states[at] = :running
-  Turn { at }
+  Permit { at }
 }
 
-pub fn Rota.end_turn(edit self, take turn: Turn, take outcome: Outcome, is_reference: Bool) {
+pub fn Rota.hand_back(edit self, take permit: Permit, take outcome: Outcome, is_reference: Bool) {
   claim @build_count == old @build_count
   claim @has_failed_reference
     == (old @has_failed_reference or (is_reference and outcome is :failed(_)))
   claim @states == (old @states).with_item_at(
-    turn.at,
-    if turn.at < @build_count { :ended(outcome) } else { :waiting },
+    permit.at,
+    if permit.at < @build_count { :ended(outcome) } else { :waiting },
   )
 
   // No filler's failure goes unreported, and no set's is taken for one.
   claim (@filler_failure is not none)
-    == (old @filler_failure is not none or (turn.at >= @build_count and outcome is :failed(_)))
+    == (old @filler_failure is not none or (permit.at >= @build_count and outcome is :failed(_)))
 
   if is_reference and outcome is :failed(_) { @has_failed_reference = true }
-  if turn.at < @build_count {
-    @states[turn.at] = :ended(outcome)
+  if permit.at < @build_count {
+    @states[permit.at] = :ended(outcome)
   } else {
-    @states[turn.at] = :waiting
+    @states[permit.at] = :waiting
     if @filler_failure is none and outcome is :failed(failure) { @filler_failure = failure }
   }
 }
@@ -91,7 +91,7 @@ pub fn Rota.end_turn(edit self, take turn: Turn, take outcome: Outcome, is_refer
 pub fn Rota.outcome_of(self, at: Size) -> Outcome {
   claim @states.get(at) == :ended(result)
 
-  :ended(outcome) = @states[at] else panic("every build has had its turn")
+  :ended(outcome) = @states[at] else panic("every build's command has ended")
   outcome
 }
 

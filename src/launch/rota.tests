@@ -1,42 +1,42 @@
 type Count = Int where 0 <= it <= 4
 
-// Asks for a turn, or ends one of those that are out.
+// Asks for a permit, or ends one of those that are out.
 type Step = ask | end(which: u8, has_failed: Bool)
 
-test "turns that overlap keep to the limit, and no build has two at once" (
+test "permits that overlap keep to the limit, and no build has two at once" (
   build_count: Count,
   filler_count: Count,
   reference_count: Count,
   steps: List<Step>,
 ) {
   failure = Failure { stage: :benchmark, cause: :exited(1) }
-  var rota = Rota.new(build_count, filler_count), out = List<Turn>()
+  var rota = Rota.new(build_count, filler_count), out = List<Permit>()
   var outcomes = Map<Int, Outcome>(), has_filler_failed = false, has_reference_failed = false
   for number, step in steps {
     match step {
       :ask => {
         is_needed =
           outcomes.size < build_count and not has_filler_failed and not has_reference_failed
-        if rota.next_turn() is some(turn) {
-          expect not out.any(other => other.at == turn.at) and not outcomes.has(turn.at)
-          expect turn.at < build_count or is_needed
-          out.push(turn)
+        if rota.next_permit() is some(permit) {
+          expect not out.any(other => other.at == permit.at) and not outcomes.has(permit.at)
+          expect permit.at < build_count or is_needed
+          out.push(permit)
         } else if is_needed {
           expect out.size >= filler_count + 1
         }
       }
       :end(which, has_failed) => if not out.is_empty() {
-        turn = out.remove(Int(which) % out.size)
+        permit = out.remove(Int(which) % out.size)
         outcome: Outcome = if has_failed { :failed(failure) } else { :took(number * 1ms) }
-        if turn.at < build_count {
-          outcomes[turn.at] = outcome
+        if permit.at < build_count {
+          outcomes[permit.at] = outcome
         } else if has_failed {
           has_filler_failed = true
         }
 
-        is_reference = turn.at < min(reference_count, build_count)
+        is_reference = permit.at < min(reference_count, build_count)
         if is_reference and has_failed { has_reference_failed = true }
-        rota.end_turn(turn, outcome, is_reference)
+        rota.hand_back(permit, outcome, is_reference)
       }
     }
 

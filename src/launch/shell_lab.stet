@@ -9,7 +9,7 @@ import logging
 import tasks
 import search/flag { Flag, is_merged, joined, merged, texts_of }
 import search/lab { Build, Cause, Failure, Lab, Outcome, Batch, Stage, Step, load_of }
-import ./rota { Rota, Turn }
+import ./rota { Rota, Permit }
 
 // How much of the end of a command's output is kept, to explain a failure.
 const kept_output_bytes = 2000
@@ -140,14 +140,14 @@ fn ShellLab.run_warm(edit self, stage: Stage, builds: [Build], fillers: [Build])
   timed
 }
 
-shared port Turns = Rota { next_turn, end_turn, outcome_of, first_filler_failure }
+shared port Permits = Rota { next_permit, hand_back, outcome_of, first_filler_failure }
 
 // Each lane runs one command at a time, in its own task, so that a child's end is seen even while
 // another is starting. A filler is left to finish, since killing it could leave a lock behind.
 fn ShellLab.run_all(self, stage: Stage, builds: [Build], fillers: [Build]) -> Batch fails Trouble {
   claim if succeeds { result.outcomes.size == builds.size }
 
-  // A command needs a turn, and they all come from one rota.
+  // A command needs a permit, and they all come from one rota.
   claim never uses programs except [ShellLab.run_one]
   claim Rota.new.calls.size <= 1
   claim before Rota.new(build_count, filler_count) {
@@ -156,18 +156,18 @@ fn ShellLab.run_all(self, stage: Stage, builds: [Build], fillers: [Build]) -> Ba
 
   all = builds + fillers
   folders = all.map(build => @make_folder(build))
-  with Turns = Rota.new(builds.size, fillers.size) {
+  with Permits = Rota.new(builds.size, fillers.size) {
     _ = tasks.map_index(max(builds.size, load_of(fillers)), _ => {
-      while Turns.next_turn() is some(turn) {
-        var held = take turn
+      while Permits.next_permit() is some(permit) {
+        var held = take permit
         outcome = @run_one(stage, edit held, all, folders)
         is_reference = all[held.at].is_reference
-        Turns.end_turn(held, outcome, is_reference)
+        Permits.hand_back(held, outcome, is_reference)
       }
     })
 
-    outcomes = List.filled_by(builds.size, at => Turns.outcome_of(at))
-    Batch { outcomes, filler_failure: Turns.first_filler_failure() }
+    outcomes = List.filled_by(builds.size, at => Permits.outcome_of(at))
+    Batch { outcomes, filler_failure: Permits.first_filler_failure() }
   }
 }
 
@@ -286,17 +286,19 @@ fn ShellLab.start(
   (started_at, exec.start(command, options))
 }
 
-// The turn is passed with `edit`, so that nothing else can use it until this returns.
+// The permit is passed with `edit`, so that nothing else can use it until this returns.
 fn ShellLab.run_one(
   self,
   stage: Stage,
-  edit turn: Turn,
+  edit permit: Permit,
   builds: [Build],
   folders: [Text],
 ) -> Outcome fails Trouble {
   claim ShellLab.start.calls.size <= 1
   claim before ShellLab.start(_, started, build, folder) {
-    started == stage and builds.get((old turn).at) == build and folders.get((old turn).at) == folder
+    started == stage
+      and builds.get((old permit).at) == build
+      and folders.get((old permit).at) == folder
   }
 
   claim if succeeds {
@@ -305,8 +307,8 @@ fn ShellLab.run_one(
       and outcome == result
   }
 
-  build = builds[turn.at]
-  folder = folders[turn.at]
+  build = builds[permit.at]
+  folder = folders[permit.at]
   var child = Children<Size>.new(max_queued_bytes: 0), output = List<u8>()
 
   // The grace period lets a compiler remove its temporary files.

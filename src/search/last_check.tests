@@ -11,7 +11,7 @@ fn checked(rest_size: Size = 1) -> LastCheck {
 fn for_rest(effect: Effect) -> Quirk { Quirk { given: "a", unless: "b", effect } }
 
 // The numbers of the sets in each batch of benchmarks.
-fn turns() -> List<List<Size>> {
+fn batches() -> List<List<Size>> {
   Lab.run.calls
     .filter(call => call.args.stage == :benchmark)
     .map(call => (call.args.builds + call.args.fillers).map(build => build.number))
@@ -21,7 +21,7 @@ test "the baseline, all flags and the rest are built, and then timed alone and i
   expect checked().ruling == :cleared
   expect Lab.built.map(flags => flags.join(" ")) == ["", "a b", "a"]
   there_and_back: List<List<Size>> = [[1], [2], [3], [3], [2], [1]]
-  expect turns() == there_and_back + there_and_back + there_and_back
+  expect batches() == there_and_back + there_and_back + there_and_back
 }
 
 test "an empty rest is the baseline" {
@@ -29,7 +29,7 @@ test "an empty rest is the baseline" {
   expect Lab.built.size == 2
 }
 
-test "the rest is only cleared if it's fast, and not wholly above the baseline" {
+test "the rest is only cleared if it's fast, and not wholly above the baseline's median" {
   (effect, ruling, tests) = each(
     (Effect.adds(-10ms), Ruling.cleared, 1),
     (:adds(0ms), :cleared, 1),

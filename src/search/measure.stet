@@ -18,7 +18,7 @@ import ./verdict { References }
 pub type Flags = List<Flag> where it.size > 0
 
 // `flags` are those to search. The lab adds `always` to every build, so no subset has them.
-// `retests` is the budget of each subset. A retest adds `repeat` runs of the same build.
+// `retests` is the budget of each subset. A retest adds `repeat` timed runs of the same build.
 pub data Plan {
   flags: Flags,
   repeat: Repeat,

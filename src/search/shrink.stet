@@ -80,8 +80,7 @@ spec fn is_plain_culprit(culprit: Subset, journal: Journal, flag_count: Int) -> 
   }
 }
 
-// No set with fewer flags was measured slow. With several jobs, one that was measured ahead of its
-// turn can be.
+// No set with fewer flags was measured slow. With several jobs, one measured early can be.
 spec fn is_smallest_slow(culprit: Subset, journal: Journal) -> Bool {
   every subset, _ in journal.latest {
     journal.verdict(subset) != :slow or subset.size() >= culprit.size()
@@ -178,7 +177,7 @@ proof fn stays_from(
 // Cuts the suspect into parts, and goes on from the first slow part or complement. If there's none,
 // it cuts finer, until the complements are the sets with one flag fewer.
 //
-// With several jobs, the journal also has sets that were measured ahead of their turn. They only
+// With several jobs, the journal also has sets that were measured early. They only
 // count once the search has `passed` them or stopped at one, so its path doesn't depend on `jobs`.
 fn narrow(edit journal: Journal, plan: Plan, fillers: [Build]) -> Subset {
   require journal.verdict(Subset.first(plan.flags.size)) == :slow
@@ -283,7 +282,7 @@ fn measure_until_slow(
       and (result == candidates.size or journal.verdict(candidates[result]) == :slow)
   }
 
-  // One job measures nothing ahead of its turn.
+  // One job measures nothing early.
   claim if succeeds and plan.jobs == 1 {
     every subset, _ in journal.latest {
       (old journal).latest.has(subset)
