@@ -26,7 +26,7 @@ With `--all`, these hold in each round too, whose own flags are its slow build.
 ### The search and the checks
 - A flag that's given twice counts as two flags.
 - If separate groups of flags each cause the slowdown, a search reports one group.
-- Sets are measured in groups of `--jobs`, but the search goes on from the first slow one in its own order. The others are reported too, so with several jobs the report can show a slow set that's smaller than the culprit.
+- Sets are measured in groups of `--jobs`, but the search goes on from the first slow one in its own order. The others are reported too, so the report can show a slow set that's smaller than the culprit. With `--jobs 1` it never does.
 - Each set is built once for the search, and a retest uses the same build. Each round and each check build in new folders, so a build that couldn't be removed is never used again.
 - The check keeps all of its builds until the end: as many as three more than the culprit has flags. A test's first turn goes to the baseline, all flags, the culprit, and then the smaller sets.
 - A retest in the check adds to the check's earlier runs, the references' too, so it can change a verdict that was settled.

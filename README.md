@@ -1,17 +1,22 @@
 # slowflags
 
-Finds the few compiler flags that make a benchmark slow. It builds subsets of your flags, several at once, times them, and narrows them by delta debugging to a slow set from which no one flag can be dropped. It retests what noise leaves undecided, and lists whatever stays undecided. It [checks](#the-check) a culprit before giving it. With `--all`, it [goes on to the other causes](#finding-every-cause), and says which flags you can keep.
+If a build with many compiler flags runs your benchmark more slowly than the default build does, slowflags finds the few flags that are responsible.
+
+It builds *sets* of your flags, several at once, and times them against the *baseline*, which is the build with none. By delta debugging, it narrows them to a *culprit*: a slow set from which no one flag can be dropped. It retests what noise leaves undecided, lists whatever stays undecided, and [checks](#the-check) a culprit before giving it. With `--all`, it [goes on to the other causes](#finding-every-cause), and says which flags you can keep.
+
+Before you act on an answer, read its [limits](#limits), and [what's proved](#whats-proved-and-whats-tested) about it.
 
 ## Running it
 
-Build it with `stet release -o out/slowflags`. Then try it on the loop in example/:
+From this folder, build the tool, and try it on the loop in example/, which needs gcc:
 
+    stet release -o out/slowflags
     out/slowflags --jobs 2 --repeat 6 \
       --build 'gcc -O3 "$@" example/loop.c -o "$BUILD_DIR/loop"' \
       --bench '"$BUILD_DIR/loop"' \
       -- -g -Wall -fno-plt -fwrapv -fno-tree-vectorize -fno-inline -pipe
 
-The report goes to standard output, and begins like this:
+The report goes to standard output, and begins like this, with your machine's times:
 
     Culprit: -fno-tree-vectorize
     Every set with one flag fewer was measured fast.
@@ -20,7 +25,7 @@ The report goes to standard output, and begins like this:
       all flags  46.081..49.675 ms
       culprit    50.201..51.808 ms
 
-Then come the sets with one flag fewer, the undecided sets, every set's interval in the search and in the check, and the run log, which has each test's timings or the end of a failed command's output. Progress is logged on standard error. After Ctrl-C, the report shows what was measured until then.
+Then come the sets with one flag fewer, the undecided sets, every set's interval in the search and in the check, and the run log, which has each test's timings or the end of a failed command's output. Progress is logged on standard error. After Ctrl-C, SIGTERM or SIGHUP, the report shows what was measured until then, and the tool ends by that signal.
 
 The report spells flags so that you can paste them into bash. One with a control character, or a byte that isn't UTF-8, is written as `$'…'`, with each such byte in octal, as in `$'-Icaf\351'`. The progress log's spelling isn't for pasting.
 
@@ -47,8 +52,19 @@ Both commands are lines for `sh`, and run in the current folder.
 | 1 | The build with all flags wasn't measurably slower than the baseline |
 | 2 | The command line is wrong |
 | 3 | It found a culprit, but a set with one flag fewer is undecided or failed, in either |
-| 4 | It couldn't finish, as when the baseline or the build with all flags fails |
+| 4 | It couldn't finish, as when the baseline or the build with all flags fails, or the report can't be printed |
 | 5 | The check didn't confirm what the search found, so there's no culprit. Search again |
+
+## Limits
+
+- **A flag that speeds things up, such as `-O3`, can hide a slow one or get it kept,** since the two together may still beat the baseline. Name it with [`--always`](#flags-that-every-build-needs), as in `--always=-O3`.
+- **The culprit can be a flag that a later one overrides.** If you have `-O0` and then `-O3`, it can blame `-O0`, though dropping that changes nothing.
+- `Keep:` quotes a flag of two words as one, as in `'--param max-unroll-times=1'`. Remove those quotes before a compiler gets it.
+- If your builds use a compile server, such as sccache, start it before the tool. One that a build starts is killed when that build ends, though others may be using it.
+- SIGQUIT leaves the builds behind, in `$TMPDIR` or /tmp.
+- Your commands inherit no file descriptor above 2.
+
+[`--all`](#finding-every-cause) and [`--side-by-side`](#running-side-by-side) have further limits of their own.
 
 ## Flags that every build needs
 
@@ -114,7 +130,7 @@ If the rest isn't cleared, its line begins `Not cleared:`, and the next says why
 
 Each progress line says `round 2` or `last check`. The log also gets `culprit flags="-d -e"` as each is confirmed, and `keep flags="-a -c"` if the rest is cleared.
 
-It has two limits:
+It has two limits of its own:
 - **A whole culprit is dropped, though dropping one of its flags might do.** If `-d` and `-e` are only slow together, you could keep either.
 - **Kept flags can hide a slowdown smaller than the noise.** A higher `--repeat` narrows the intervals.
 
@@ -136,58 +152,23 @@ If any of those could matter, or the benchmark needs something to itself, such a
 
 ## What's proved, and what's tested
 
-The search, in src/search, decides what to measure and can reach no file or program. It asks the *launcher*, in src/launch, to run each *batch* of commands that run at once. The proofs of the search and the check hold whatever the launcher answers. That its answers are true of the real processes is only tested.
+The search, in src/search, decides what to measure, and the *launcher*, in src/launch, runs the commands. The proofs of the search hold whatever the launcher answers. That its answers are true of the real processes is only tested.
 
-Proved of the measurements, for the search and the check separately:
-- A set's timings and its failure are what the launcher gave for that set's own build, in order. A build's time is never a timing, and nor is a time from a batch in which any command failed. Nothing else is left out, unless a reference failed or the measuring was cut short. A test that's cut short, as by Ctrl-C, can lose its timings and its failures.
-- A set that failed has no interval. Any other's is made from all of its timings: the median is the middle one, and the bounds have the ranks that NOTES.md gives. That those ranks give 95% confidence is only tested, for up to 600 timings.
-- The references are the intervals of the build with none of the searched flags and the one with all. A set is judged slow or fast only under the conditions above, and a failure is judged neither.
-- Each test gives `--repeat` timings, and no set gets more than `--retests` retests. Unless a reference failed or the measuring was cut short, every undecided set has failed or had them all. That there's no needless retest is only tested.
+These are proved:
+- **Timings.** A set's interval is made from the times that the launcher gave for its own benchmark. A failure or a timeout never becomes a timing.
+- **Verdicts.** A set is only judged slow or fast under the conditions [above](#how-it-decides), and one that failed is neither.
+- **The culprit.** It was slow in the search and again in the check. Every set with one flag fewer was tried, and was slow in neither. Given the same verdicts, it's the same at any `--jobs`.
+- **Your limits.** The search keeps to `--jobs`, `--retests` and `--rounds`, and asks for each benchmark alone unless you pass `--side-by-side`. A search or a check asks for no more commands once one of its references has failed, and ends as long as the launcher answers.
+- **`--all`.** Each searched flag is in exactly one culprit or in the rest. The rest is only cleared if the last check found it fast, and not wholly above the baseline's median.
+- **`--always`.** A flag that it names is never searched or blamed.
+- **The report, before it's put into words.** It lists every measured set, and the undecided ones again, with their flags in your order. The exit code for each outcome is the one in the tables.
 
-Proved of the answer:
-- A culprit is only given if it was judged slow in the search, and slow again from the check's own timings and references. Every set with one flag fewer was tried, and was slow in neither.
-- Unless a reference fails or it's cut short, a check has exactly the sets that are named [above](#the-check), and all that haven't failed get the same number of runs.
-- Given the same verdicts, the search blames the same flags at any `--jobs`. That an even load keeps the verdicts the same is only tested.
-- With `--jobs 1`, no smaller set was measured slow in the search.
-- You get a culprit unless the references show no slowdown, a reference or a filler failed, the launcher broke or was interrupted, or the check didn't confirm it.
-- The search and the check end, as long as the launcher answers each request. The timeouts that see to that are only tested.
+These are only tested:
+- The search finds the true culprit, and one change in the machine's speed doesn't get a wrong one through the check.
+- An interval has 95% confidence, for 6 to 600 timings.
+- Sets take turns, and fillers keep the load even.
+- The command line is read correctly, and your commands get the right flags and folders.
+- Commands are timed, stopped and cleaned up after, also at a timeout or a signal.
+- All that's printed is right, including the flags after `Culprit:` and `Keep:`.
 
-Proved of the commands:
-- Without `--side-by-side`, and in every check, each benchmark is asked for alone, with no fillers. That one batch's processes are gone before the next starts is only tested.
-- Once the launcher has answered that a reference failed, a search or a check asks it for no more commands, and ends with that failure among its measurements. That the launcher starts no more fillers in that same batch is only tested.
-- The launcher is never asked for more than `--jobs` commands at once, counting fillers, or for one build twice in a batch. The search asks for every benchmark with the same fillers, and so for the same number at once. That it makes full use of `--jobs` is only tested.
-- Within a batch, the launcher runs no more commands at once than it was asked to, and never two for one build. Different builds have different folder names. Making those folders, and pairing each with its build, are only tested.
-- For a benchmark that runs alone, the launcher only gives a time from the second of two runs, or from a run of the build that it ran last. It adds no other run, and none after an untimed one that failed.
-- With `--side-by-side`, a filler is allowed to take any free place until the sets' commands have ended, or a filler or a reference fails. That it does so promptly is only tested.
-- The rule that turns a command's ending into a time or a failure only gives a time for exit code 0. That it's given the command's real ending, and that the search gets each result and each filler's failure, are only tested.
-
-Proved of the report, before it's put into words:
-- It lists every set of the search and of the check with its verdict, exactly the undecided ones again, and each set with one flag fewer than the culprit, which is only called fast if it was in both. Flags are in their command-line order.
-- A set's interval, verdict and retest count follow from its entries in the run log, and the check's from the check's entries, except that a set may go back to undecided once a reference fails. Which sets are listed as having disagreed is only tested.
-- Without `--all`, the search gets your flags, except those of `--always`, and `--repeat`, `--retests`, `--jobs` and `--side-by-side`, and the report is of that search and its check. The exit code is 0, 1, 3, 4 or 5 as in the table above.
-- In either mode, the code is 4 if the report can't be printed, and the last builds are only removed once it has tried to print it.
-
-Proved of `--all`:
-- Each round is one search and check of its own flags, with your options, so what's proved of those holds in it. No more rounds run than `--rounds`, and they end as long as the launcher answers.
-- Each round has the flags that [the rules above](#finding-every-cause) give it, and the rounds only end for one of the reasons there. Telling a failed baseline from a failure of the round's own flags is only tested.
-- The culprits are those that the rounds confirmed, in that order. Each searched flag is in exactly one of them or in the rest, in your order.
-- The last check is of that rest, and is made just when the rules say. Unless a reference fails or it's cut short, it has exactly the baseline, all your flags and the rest, and all that haven't failed get the same number of runs. Its timings are those of its own builds, each asked for alone.
-- The rest is cleared just if that check ends with it fast, and not wholly above the baseline's median. Only then is it passed to the log as flags to keep. The times are only called too noisy once every retest is used.
-- The launcher is told of each round, and of the last check, before any of its commands. That it then removes the earlier builds, and uses new folders, is only tested.
-- The report is written from those rounds and that check, and the exit code is as in the table.
-
-Proved of `--always`:
-- It's accepted just if each name is one of your flags, and some flag isn't named. Otherwise nothing runs. The code 2 and its message are only tested.
-- No search, in any round, has a copy of a named flag, so no culprit has one. All of your other flags are searched.
-- For every command in every round, a filler's too, the launcher prepares every copy of the named flags along with the set's, in command-line order. That `"$@"` and `$FLAGS` then hold just those is only tested.
-- With `--all`, the flags that are passed to the log to keep are the named ones and those left over from the rounds, in command-line order.
-
-Only tested, besides what's named above:
-- That the search finds the true culprit, and that one change in the machine's speed never gets a wrong one through the check.
-- That sets take turns, and in which order, in the search and in every check.
-- All that's printed, in the report and the progress log. That includes which flags appear after `Culprit:`, `Keep:`, `Not cleared:` and `In every build:`, and how they're spelled. One test works out every printed row again from the printed run log, and another has bash read back flags with every byte.
-- Reading the command line.
-- Passing on your commands and flags, timing, timeouts, killing what a command leaves running, and removing the builds.
-- Stopping at a signal. The tool then ends by that signal, and not with a code from the tables.
-
-Checked at run time: that the launcher gives one outcome for each build, and no filler's failure where there are no fillers. It isn't proved that the tool never panics.
+It isn't proved that the tool never panics. `stet prove --list-claims` lists the exact claims, which cover more than this summary.
