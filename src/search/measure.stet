@@ -489,7 +489,8 @@ fn test_all(edit trials: List<Trial>, fillers: [Build], plan: Plan) -> Reference
   proved require have_own_builds(trials)
   claim continue_from(trials, old trials)
   claim follow(trials, old trials, Lab.run.calls) and know_of_failures(trials, old trials)
-  claim if succeeds { is_failure_among(result, trials) } else { not lack_a_reference(trials) }
+  claim if fails { not lack_a_reference(trials) }
+  claim if succeeds { is_failure_among(result, trials) }
   claim every tests: Size {
     if succeeds and not lack_a_reference(trials) and have_had_tests(old trials, plan, tests) {
       have_had_tests(trials, plan, tests + 1)

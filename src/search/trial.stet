@@ -241,7 +241,8 @@ pub fn time_all(
   claim follow(trials, old trials, Lab.run.calls)
   claim know_of_failures(trials, old trials)
   claim if fails { has_reason_to_halt() }
-  claim if succeeds { is_failure_among(result, trials) } else { not lack_a_reference(trials) }
+  claim if fails { not lack_a_reference(trials) }
+  claim if succeeds { is_failure_among(result, trials) }
   claim if succeeds {
     lack_a_reference(trials) or have_more_timings(trials, old trials, repeat)
   }
@@ -279,7 +280,8 @@ fn time_each_once(
   claim follow(trials, old trials, Lab.run.calls)
   claim know_of_failures(trials, old trials)
   claim if fails { has_reason_to_halt() }
-  claim if succeeds { is_failure_among(result, trials) } else { not lack_a_reference(trials) }
+  claim if fails { not lack_a_reference(trials) }
+  claim if succeeds { is_failure_among(result, trials) }
   claim if succeeds {
     lack_a_reference(trials) or have_more_timings(trials, old trials, 1)
   }
@@ -323,7 +325,8 @@ fn time_once(
   claim know_of_failures(trials, old trials)
   claim every at in 0..trials.size { group.has(at) or trials[at] == (old trials)[at] }
   claim if fails { has_reason_to_halt() }
-  claim if succeeds { is_failure_among(result, trials) } else { not lack_a_reference(trials) }
+  claim if fails { not lack_a_reference(trials) }
+  claim if succeeds { is_failure_among(result, trials) }
   claim if succeeds and not lack_a_reference(trials) {
     every at in group {
       if trials[at].failure is none { trials[at].timings.size == (old trials)[at].timings.size + 1 }
