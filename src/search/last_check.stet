@@ -62,7 +62,15 @@ pub fn check_rest(plan: Plan, rest: Subset) -> LastCheck uses Lab, Progress, Fil
     return LastCheck { journal, ruling: :halted(halt) }
   }
 
-  ruling = if failed is none { ruling_on(rest, journal) } else { :reference_failed }
+  if failed is not none { return LastCheck { journal, ruling: :reference_failed } }
+
+  // These two steps keep the proof of `is_ruled_by` short.
+  prove are_level(journal) and is_conclusive(journal, plan)
+  prove every subset: Subset {
+    journal.latest.has(subset) == has_role(subset, rest, plan.flags.size)
+  }
+
+  ruling = ruling_on(rest, journal)
   LastCheck { journal, ruling }
 }
 
